@@ -1,0 +1,136 @@
+// The form that every pass works on: a list of nodes, each followed by its operands in order.
+//
+// A node is known by its position. So a subtree is a range, the root is 0, and of two nodes on one
+// path from the root, the deeper has the larger number. No pass has to recurse, however deep the
+// expression is.
+import ../subexpr { Behavior, Operand }
+
+// Variables refer to binders by number and not by name, so moving them can't cause a capture. A
+// free variable has a binder too, which no node declares.
+pub type Binder = Int
+
+pub type Label =
+  | variable(Binder)
+  | let(Binder)
+  // A position in `Symbols.operators`, and the first of the consecutive binders that it declares.
+  | apply(Int, Binder)
+
+// One of the user's operators, with a fixed number of names and operands.
+pub data Operator { behavior: Behavior, cost: u32, name_count: Size, operands: List<Operand> }
+
+// What labels refer to. Each binder has a name, which is none if the package made that binder.
+pub data Symbols { operators: List<Operator> = [], names: List<Text?> = [] }
+
+pub data Node {
+  label: Label,
+  parent: Int,         // The root is its own parent.
+  slot: Int,           // Which of its parent's operands this is.
+  end: Int,            // The position just after its subtree.
+  behavior: Behavior,  // The worst in its whole subtree.
+  // The innermost operand around it that might not run, or the root. It may be the node itself.
+  region: Int,
+  // The same, for an operand that might run more than once.
+  loop_body: Int,
+}
+
+pub type Tree { pub readonly nodes: List<Node>, pub readonly symbols: Symbols }
+
+const let_value = Operand { timing: :always }
+const let_body = Operand { timing: :always, binds: [0] }
+
+// The labels have to be those of one whole expression, each before its operands'.
+pub fn Tree.new(labels: [Label], take symbols: Symbols) -> Tree {
+  var nodes = List<Node>()
+  var vacancies = List<(Int, Int)>()  // The parent and slot of each operand that's still to come.
+  for at, label in labels {
+    var node = Node {
+      label,
+      parent: 0,
+      slot: 0,
+      end: at + 1,
+      behavior: symbols.behavior(label),
+      region: 0,
+      loop_body: 0,
+    }
+
+    if at > 0 {
+      (node.parent, node.slot) = vacancies.pop() else panic("labels follow a whole expression")
+      parent = nodes[node.parent]
+      timing = symbols.operand(parent.label, node.slot).timing
+      node.region = if timing == :always { parent.region } else { at }
+      node.loop_body = if timing == :repeatedly { at } else { parent.loop_body }
+    }
+
+    nodes.push(node)
+    for slot in reverse 0..symbols.arity(label) { vacancies.push((at, slot)) }
+  }
+
+  if not vacancies.is_empty() { panic("an operand has no label") }
+
+  for at in reverse 1..nodes.size {
+    child = nodes[at]
+    edit parent = nodes[child.parent]
+    parent.end = max(parent.end, child.end)
+    parent.behavior = worse(parent.behavior, child.behavior)
+  }
+
+  Tree { nodes, symbols }
+}
+
+table worse(a: Behavior, b: Behavior) -> Behavior {
+  :has_effects | _            => :has_effects
+  _            | :has_effects => :has_effects
+  :harmless    | :harmless    => :harmless
+  _            | _            => :can_fail
+}
+
+pub fn Tree.children(self, at: Int) -> List<Int> {
+  var children = List<Int>(), child = at + 1
+  while child < @nodes[at].end {
+    children.push(child)
+    child = @nodes[child].end
+  }
+
+  children
+}
+
+// Returns the binders that come into scope for this node, which its parent declares.
+pub fn Tree.binders_entering(self, at: Int) -> List<Binder> {
+  if at == 0 { return [] }
+  node = @nodes[at]
+  @symbols.binders_seen(@nodes[node.parent].label, node.slot)
+}
+
+pub fn Symbols.binders_seen(self, label: Label, slot: Int) -> List<Binder> {
+  match label {
+    :variable(_) => panic("a variable has no operands")
+    :let(first) | :apply(_, first) => @operand(label, slot).binds.map(position => first + position)
+  }
+}
+
+pub fn Symbols.operand(self, label: Label, slot: Int) -> read Operand {
+  match label {
+    :variable(_) => panic("a variable has no operands")
+    :let(_) => if slot == 0 { let_value } else { let_body }
+    :apply(operator, _) => @operators[operator].operands[slot]
+  }
+}
+
+pub fn Symbols.arity(self, label: Label) -> Size {
+  match label {
+    :variable(_) => 0
+    :let(_) => 2
+    :apply(operator, _) => @operators[operator].operands.size
+  }
+}
+
+// Returns what a node does by itself, without its operands.
+pub fn Symbols.behavior(self, label: Label) -> Behavior {
+  if label is :apply(operator, _) { @operators[operator].behavior } else { :harmless }
+}
+
+// Adds a binder. One with no name gets a fresh one when the tree is written out.
+pub fn Symbols.declare(edit self, take name: Text?) -> Binder {
+  @names.push(name)
+  @names.size - 1
+}
