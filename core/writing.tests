@@ -1,5 +1,6 @@
-import ../tests/language { describe, parse, show }
+import ../tests/language { Op, describe, parse, show }
 import ./reading { read_expr }
+import ./tree { Label, Symbols }
 
 test "an expression is written as it was read, shadowing and all" {
   expr = parse(
@@ -18,23 +19,29 @@ test "an expression is written as it was read, shadowing and all" {
   expect write_expr(input.tree, input.ops, "t") == expr
 }
 
-// Gives the binders other names, as if their variables had been moved, and writes the result.
-fn respelled(text: Str, take names: List<Text?>) -> Text {
+// Gives every binder with a name of one letter the name x, as if its variables had been moved, and
+// writes the result.
+fn respelled(text: Str) -> Text {
   input = read_expr(parse(text), describe)
   var symbols = input.tree.symbols
-  symbols.names = names
+  for edit name in symbols.names {
+    if name?.size == 1 { name = "x" }
+  }
+
   show(write_expr(Tree(input.tree.nodes.map(node => node.label), symbols), input.ops, "t"))
 }
 
 test "a binder with no name gets one that the expression doesn't use" {
-  expect respelled("(let a b (let c a c))", [none, "t2", none]) == "(let t1 t2 (let t3 t1 t3))"
+  labels: List<Label> = [:let(0), :variable(1), :let(2), :variable(0), :variable(2)]
+  tree = Tree(labels, Symbols { names: [none, "t2", none] })
+  expect show(write_expr<Op>(tree, [], "t")) == "(let t1 t2 (let t3 t1 t3))"
 }
 
 test "only a binder that would capture a variable is renamed" {
-  expect respelled("(sum [a] 1 (+ a b))", ["x", "x"]) == "(sum [x_1] 1 (+ x_1 x))"
-  expect respelled("(let a 1 (let b 2 (+ a b)))", ["x", "x"]) == "(let x 1 (let x_1 2 (+ x x_1)))"
-  expect respelled("(sum [a] b a)", ["x", "x"]) == "(sum [x] x x)"
-  expect respelled("(sum [a] c b)", ["x", "x_1", "x"]) == "(sum [x_2] x_1 x)"
-  expect respelled("(let a 1 (let b 2 (let c 3 (+ b a))))", ["x", "x", "x"])
+  expect respelled("(sum [a] 1 (+ a b))") == "(sum [x_1] 1 (+ x_1 x))"
+  expect respelled("(let a 1 (let b 2 (+ a b)))") == "(let x 1 (let x_1 2 (+ x x_1)))"
+  expect respelled("(sum [a] b a)") == "(sum [x] x x)"
+  expect respelled("(sum [a] x_1 b)") == "(sum [x_2] x_1 x)"
+  expect respelled("(let a 1 (let b 2 (let c 3 (+ b a))))")
     == "(let x 1 (let x_2 2 (let x_1 3 (+ x_2 x))))"
 }
