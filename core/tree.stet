@@ -101,11 +101,15 @@ pub fn Tree.binders_entering(self, at: Int) -> List<Binder> {
   @symbols.binders_seen(@nodes[node.parent].label, node.slot)
 }
 
-pub fn Symbols.binders_seen(self, label: Label, slot: Int) -> List<Binder> {
-  match label {
-    :variable(_) => panic("a variable has no operands")
-    :let(first) | :apply(_, first) => @operand(label, slot).binds.map(position => first + position)
+pub fn Label.first_binder(self) -> Binder {
+  match self {
+    :variable(_) => panic("a variable declares nothing")
+    :let(first) | :apply(_, first) => first
   }
+}
+
+pub fn Symbols.binders_seen(self, label: Label, slot: Int) -> List<Binder> {
+  @operand(label, slot).binds.map(position => label.first_binder() + position)
 }
 
 pub fn Symbols.operand(self, label: Label, slot: Int) -> read Operand {

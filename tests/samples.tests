@@ -1,0 +1,55 @@
+// Random expressions that are full of repeats, and of lookalikes under different binders.
+import random
+import ../subexpr { Expr }
+import ./language { Op }
+
+// There are few names, so binders often hide each other, and two are like the package's own.
+const names: List<Text> = ["x", "y", "t1", "x_1"]
+
+// Each operator with its numbers of names and operands.
+const signatures: List<(Op, Int, Int)> = [
+  (:add, 0, 2),
+  (:multiply, 0, 2),
+  (:list, 0, 3),
+  (:list, 0, 5),
+  (:heavy, 0, 1),
+  (:divide, 0, 2),
+  (:root, 0, 1),
+  (:print, 0, 1),
+  (:tick, 0, 0),
+  (:choose, 0, 3),
+  (:rescue, 0, 2),
+  (:sum, 1, 2),
+  (:pair, 2, 2),
+  (:switch, 2, 3),
+  (:until, 1, 3),
+]
+
+// Builds each expression from earlier ones. A sample draws on only some of the operators, since
+// one with all of them has effects and conditions everywhere, and little in it can move.
+pub fn sample(seed: Int, max_size: Int) -> Expr<Op> {
+  var rng = random.new(seed)
+  chosen = rng.sample(signatures, rng.between(2, 7)) + rng.sample(signatures[..7], 2)
+  let_chance = rng.float() * 0.5
+
+  var pool: List<(Expr<Op>, Int)> = names.map(name => (Expr<Op>.variable(name), 1))
+  pool.push((:apply(:number(2), [], []), 1))
+  for _ in 0..rng.between(3, 30) {
+    (op, name_count, arity) = chosen[rng.below(chosen.size)]
+    is_let = rng.chance(let_chance)
+    parts = List.filled_by(if is_let { 2 } else { arity }, _ => pool[rng.below(pool.size)])
+    size = 1 + parts.sum(part => part.1)
+    if size > max_size { continue }
+
+    expr: Expr<Op> = if is_let {
+      :let(names[rng.below(names.size)], parts[0].0, parts[1].0)
+    } else {
+      :apply(op, rng.sample(names, name_count), parts.map(part => part.0))
+    }
+
+    pool.push((expr, size))
+  }
+
+  largest = pool.max_by(entry => entry.1) else panic("the pool starts with leaves")
+  largest.0
+}
