@@ -133,6 +133,11 @@ pub fn Symbols.behavior(self, label: Label) -> Behavior {
   if label is :apply(operator, _) { @operators[operator].behavior } else { :harmless }
 }
 
+// Returns what a node costs by itself, without its operands.
+pub fn Symbols.cost(self, label: Label) -> Int {
+  if label is :apply(operator, _) { @operators[operator].cost } else { 0 }
+}
+
 // Adds a binder. One with no name gets a fresh one when the tree is written out.
 pub fn Symbols.declare(edit self, take name: Text?) -> Binder {
   @names.push(name)

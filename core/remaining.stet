@@ -1,0 +1,73 @@
+// Keeps track of what's left of a tree while copies of its subtrees are replaced by names, so that
+// no saving is counted twice.
+import ./totals { Totals }
+import ./tree { Tree }
+
+pub type Remaining {
+  tree: read Tree,
+  classes: [Int],
+  by_class: List<Int>,  // Every node, in order of class and then of position.
+  ranks: List<Int>,     // Where each node is in `by_class`.
+  is_gone: List<Bool>,
+  counts: Totals,  // In the order of `by_class`, 1 for each node that's left.
+  costs: Totals,   // Each node's own cost, if it's left.
+}
+
+// A node and its later copies: how many there are in all, and which is last.
+pub data Copies { count: Int, last: Int }
+
+pub fn Remaining.new(tree: Tree, classes: [Int]) -> Remaining {
+  var by_class = List.filled_by(classes.size, at => at), ranks = List.filled(classes.size, 0)
+  by_class.sort_by_int(at => classes[at])
+  for rank, at in by_class { ranks[at] = rank }
+
+  Remaining {
+    tree,
+    classes,
+    by_class,
+    ranks,
+    is_gone: List.filled(classes.size, false),
+    counts: Totals(List.filled(classes.size, 1)),
+    costs: Totals(tree.nodes.map(node => tree.symbols.cost(node.label))),
+  }
+}
+
+pub fn Remaining.has(self, at: Int) -> Bool { not @is_gone[at] }
+
+pub fn Remaining.cost(self, at: Int) -> Int { @costs.between(at, @tree.nodes[at].end) }
+
+// A quick test that rules most nodes out. The copy that it finds may be gone.
+pub fn Remaining.may_repeat(self, at: Int) -> Bool {
+  @by_class.get(@ranks[at] + 1) is some(next) and @classes[next] == @classes[at]
+}
+
+// Counts a node that's left, and the copies of it that are left between it and `end`.
+pub fn Remaining.copies(self, first: Int, end: Int) -> Copies {
+  class = @classes[first]
+  end_rank = @by_class.partition_point(at => (@classes[at], at) < (class, end))
+  last_rank = @counts.last_nonzero(end_rank) else panic("the first copy is left")
+  Copies { count: @counts.between(@ranks[first], end_rank), last: @by_class[last_rank] }
+}
+
+// Removes the copies after `first`, as far as `last`, and returns them.
+pub fn Remaining.remove_copies(edit self, first: Int, last: Int) -> List<Int> {
+  copies = @by_class[@ranks[first] + 1..@ranks[last] + 1].filter(at => @has(at))
+  for top in copies { @remove_subtree(top) }
+  copies
+}
+
+fn Remaining.remove_subtree(edit self, top: Int) {
+  var at = top
+  while at < @tree.nodes[top].end {
+    node = @tree.nodes[at]
+    if @is_gone[at] {
+      at = node.end
+      continue
+    }
+
+    @is_gone[at] = true
+    @counts.subtract(@ranks[at], 1)
+    @costs.subtract(at, @tree.symbols.cost(node.label))
+    at += 1
+  }
+}
