@@ -5,6 +5,10 @@
 
 pub module
 
+import ./core/reading { read_expr }
+import ./core/sharing { share }
+import ./core/writing { write_expr }
+
 // An expression over your own operators. A literal is an operator with no operands. A variable
 // never changes, and reading it can't fail, so anything that can change is an operator too.
 pub type Expr<Op: Owned> =
@@ -55,4 +59,25 @@ NameMismatch<Op> is Shown {
     given = @name_count.with_noun("name", "names")
     "an operator has {given}, but is described as binding those at positions {@described}"
   }
+}
+
+pub data Options {
+  // What one new name costs, in the unit of the operators' costs. A repeat is named if that saves
+  // something, and at least as much as its names cost.
+  name_cost: u32 = 1,
+  // Whether harmless work may be lifted out of a condition or a loop, to be shared with a copy
+  // elsewhere. That makes the expression smaller, but a run may do work that it used to skip.
+  lifts_from_conditions: Bool = true,
+  // New names are this and a number, and differ from every name in the expression.
+  prefix: Text = "t",
+}
+
+// Binds each worthwhile repeat to a fresh name, at the deepest safe point.
+pub fn name_repeats<Op: Key + Copy + Owned>(
+  expr: Expr<Op>,
+  describe: fn(Op) -> Description,
+  options: Options = Options {},
+) -> Expr<Op> fails NameMismatch<Op> {
+  input = read_expr(expr, describe)
+  write_expr(share(input.tree, options), input.ops, options.prefix)
 }

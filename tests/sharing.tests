@@ -1,0 +1,71 @@
+import ../subexpr { Options, name_repeats }
+import ./language { describe, parse, show }
+
+fn named(text: Str, options: Options = Options {}) -> Text {
+  show(name_repeats(parse(text), describe, options))
+}
+
+fn is_left_alone(text: Str, options: Options = Options {}) -> Bool { named(text, options) == text }
+
+test "a repeat is bound just above its copies" {
+  expect named("(* (+ a b) (+ a b))") == "(let t1 (+ a b) (* t1 t1))"
+  expect named("(list c (* (+ a b) (+ a b)))") == "(list c (let t1 (+ a b) (* t1 t1)))"
+  expect named("(if c (* (+ a b) (+ a b)) 0)") == "(if c (let t1 (+ a b) (* t1 t1)) 0)"
+}
+
+test "what repeats only as part of a larger repeat gets no name of its own" {
+  expect named("(* (heavy (+ a b)) (heavy (+ a b)))") == "(let t1 (heavy (+ a b)) (* t1 t1))"
+}
+
+test "a name that another's value uses is bound before it, or inside that value" {
+  expect named("(list (* (heavy (+ a b)) (heavy (+ a b))) (+ a b))")
+    == "(let t1 (+ a b) (list (let t2 (heavy t1) (* t2 t2)) t1))"
+  expect named("(* (list (heavy (+ a b)) (+ a b)) (heavy (+ a b)))")
+    == "(let t1 (+ a b) (let t2 (heavy t1) (* (list t2 t1) t2)))"
+  expect named("(list (* (+ a b) (+ a b)) (* (+ a b) (+ a b)))")
+    == "(let t1 (let t2 (+ a b) (* t2 t2)) (list t1 t1))"
+}
+
+test "lookalikes with different binders stay separate" {
+  expect is_left_alone("(+ (heavy i) (sum [i] n (heavy i)))")
+  expect is_left_alone("(+ (sum [i] n (heavy i)) (sum [i] m (heavy i)))")
+  expect is_left_alone("(let x 1 (+ (heavy x) (let x 2 (heavy x))))")
+  expect is_left_alone("(until [i] (heavy i) (heavy i) 0)")
+}
+
+test "work is shared inside its binder, and across binders that it doesn't use" {
+  expect named("(sum [i] n (* (heavy i) (heavy i)))") == "(sum [i] n (let t1 (heavy i) (* t1 t1)))"
+  expect named("(+ (heavy x) (sum [i] n (heavy x)))") == "(let t1 (heavy x) (+ t1 (sum [i] n t1)))"
+  expect named("(+ (sum [i] n (* i x)) (sum [j] n (* j x)))")
+    == "(let t1 (sum [i] n (* i x)) (+ t1 t1))"
+}
+
+test "work with effects is never shared, though its harmless parts are" {
+  expect is_left_alone("(+ (tick) (tick))")
+  expect is_left_alone("(+ (heavy (tick)) (heavy (tick)))")
+  expect named("(+ (print (heavy x)) (print (heavy x)))")
+    == "(let t1 (heavy x) (+ (print t1) (print t1)))"
+}
+
+test "a repeat is named only if it saves what a name costs" {
+  dear = Options { name_cost: 2 }
+  expect is_left_alone("(* (+ a b) (+ a b))", dear)
+  expect named("(list (+ a b) (+ a b) (+ a b))", dear) == "(let t1 (+ a b) (list t1 t1 t1))"
+  expect is_left_alone("(list 1 1 x x)", Options { name_cost: 0 })
+
+  // The second heavy is gone by the time that the sum is weighed, so two copies are left of three.
+  expect named("(list (heavy (+ a b)) (heavy (+ a b)) (+ a b))", dear)
+    == "(let t1 (heavy (+ a b)) (list t1 t1 (+ a b)))"
+}
+
+test "harmless work leaves its condition only if that's allowed" {
+  cautious = Options { lifts_from_conditions: false }
+  expect named("(if c (heavy x) (heavy x))") == "(let t1 (heavy x) (if c t1 t1))"
+  expect is_left_alone("(if c (heavy x) (heavy x))", cautious)
+  expect named("(if (heavy x) (heavy x) 0)", cautious) == "(let t1 (heavy x) (if t1 t1 0))"
+}
+
+test "a new name is unlike any in the expression" {
+  expect named("(let t2 1 (* (heavy t1) (heavy t1)))") == "(let t2 1 (let t3 (heavy t1) (* t3 t3)))"
+  expect named("(* (+ a b) (+ a b))", Options { prefix: "v" }) == "(let v1 (+ a b) (* v1 v1))"
+}
