@@ -10,4 +10,4 @@
 3. Work with effects is never shared, and never dropped.
 4. Every variable still means what it meant: lookalikes with different binders stay separate, and no name captures another.
 5. A new name pays for itself, and stands at the deepest safe point.
-6. Inlining never makes a run do more work.
+6. Inlining never turns work that ran once into work that runs many times.

@@ -1,0 +1,80 @@
+// Tries the rules of NOTES.md on name_repeats, with random expressions.
+import ../core/meaning { find_meanings }
+import ../core/reading { read_expr }
+import ../subexpr { Expr, Options, name_repeats }
+import ./language { Op, describe }
+import ./measuring { count_lets, count_operators, count_uses, is_harmless, parts, subexpressions }
+import ./measuring { written_cost }
+import ./running { run }
+import ./samples { sample }
+
+type NameCost = u32 where it <= 12
+
+// No sample has a name that starts like this.
+const new_prefix = "new"
+
+fn samples(seed: u16) -> List<Expr<Op>> { List.filled_by(20, i => sample(Int(seed) * 20 + i, 80)) }
+
+test "the value, the failure and the effects stay the same" (seed: u16, lifts: Bool) {
+  for expr in samples(seed) {
+    for name_cost in [u32(0), 1, 3] {
+      named = name_repeats(expr, describe, Options { name_cost, lifts_from_conditions: lifts })
+      for world in 0..6 { expect run(named, world).outcome == run(expr, world).outcome }
+    }
+  }
+}
+
+// A failure may cut a run short just after a let, and before the work was due.
+test "if nothing may leave a condition, a run with no failure does no more work" (seed: u16) {
+  for expr in samples(seed) {
+    named = name_repeats(expr, describe, Options { lifts_from_conditions: false })
+    for world in 0..6 {
+      before = run(expr, world)
+      if not before.had_failure { expect run(named, world).work <= before.work }
+    }
+  }
+}
+
+test "the names cost no more than they save" (seed: u16, name_cost: NameCost, lifts: Bool) {
+  for expr in samples(seed) {
+    named = name_repeats(expr, describe, Options { name_cost, lifts_from_conditions: lifts })
+    name_count = count_lets(named) - count_lets(expr)
+    expect written_cost(named) + name_count * name_cost <= written_cost(expr)
+    expect named == expr or written_cost(named) < written_cost(expr)
+  }
+}
+
+test "no new name holds an effect, or could be bound any deeper" (seed: u16, lifts: Bool) {
+  for expr in samples(seed) {
+    options = Options { prefix: new_prefix, lifts_from_conditions: lifts }
+    named = name_repeats(expr, describe, options)
+    expect count_operators(named, :has_effects) == count_operators(expr, :has_effects)
+    for each in subexpressions(named) {
+      :let(name, value, body) = each else continue
+      if not name.starts_with(new_prefix) { continue }
+      expect count_operators(value, :has_effects) == 0
+      expect count_uses(body, name) >= 2 and is_needed_here(name, body)
+    }
+  }
+}
+
+// Whether a let has to be around this body: two of its operands use the name, or else the next new
+// let's value does.
+fn is_needed_here(name: Str, body: Expr<Op>) -> Bool {
+  if body is :let(other, value, rest) and other.starts_with(new_prefix) {
+    if count_uses(value, name) == 0 { return is_needed_here(name, rest) }
+  }
+
+  parts(body).count(part => count_uses(part, name) > 0) >= 2
+}
+
+// This one relies on find_meanings, which core/meaning.tests compares with a plain version.
+test "when names are free, no harmless work is left twice" (seed: u16) {
+  for expr in samples(seed) {
+    named = name_repeats(expr, describe, Options { name_cost: 0 })
+    classes = find_meanings(read_expr(named, describe).tree).classes
+    for at, each in subexpressions(named) {
+      if is_harmless(each) and written_cost(each) > 0 { expect not classes[..at].has(classes[at]) }
+    }
+  }
+}
