@@ -11,6 +11,7 @@ pub type Remaining {
   is_gone: List<Bool>,
   counts: Totals,  // In the order of `by_class`, 1 for each node that's left.
   costs: Totals,   // Each node's own cost, if it's left.
+  risks: Totals,   // 1 for each node that's left and isn't harmless by itself.
 }
 
 // A node and its later copies: how many there are in all, and which is last.
@@ -29,12 +30,15 @@ pub fn Remaining.new(tree: Tree, classes: [Int]) -> Remaining {
     is_gone: List.filled(classes.size, false),
     counts: Totals(List.filled(classes.size, 1)),
     costs: Totals(tree.nodes.map(node => tree.symbols.cost(node.label))),
+    risks: Totals(tree.nodes.map(node => Int(tree.symbols.behavior(node.label) != :harmless))),
   }
 }
 
 pub fn Remaining.has(self, at: Int) -> Bool { not @is_gone[at] }
 
 pub fn Remaining.cost(self, at: Int) -> Int { @costs.between(at, @tree.nodes[at].end) }
+
+pub fn Remaining.can_fail(self, at: Int) -> Bool { @risks.between(at, @tree.nodes[at].end) > 0 }
 
 // A quick test that rules most nodes out. The copy that it finds may be gone.
 pub fn Remaining.may_repeat(self, at: Int) -> Bool {
@@ -68,6 +72,7 @@ fn Remaining.remove_subtree(edit self, top: Int) {
     @is_gone[at] = true
     @counts.subtract(@ranks[at], 1)
     @costs.subtract(at, @tree.symbols.cost(node.label))
+    if @tree.symbols.behavior(node.label) != :harmless { @risks.subtract(at, 1) }
     at += 1
   }
 }

@@ -1,62 +1,93 @@
 // Decides which repeats get names, and where those are bound.
 //
 // It goes through the tree in the order of evaluation, so it meets a repeat at its first copy, and
-// before any repeat inside it. That copy becomes the value of the new let.
+// before any repeat inside it. That copy becomes the value of the new let. Later copies only have
+// to be in the let's scope, so they may be under conditions of their own.
 import ../subexpr { Options }
 import ./meaning { find_meanings }
+import ./obstacles { Obstacles }
 import ./remaining { Remaining }
 import ./rewriting { Changes, NewLet, rewrite }
 import ./tree { Tree }
 
-// A name for the node `value`, whose let goes around the node `place`.
-data Name { value: Int, place: Int, other_copies: List<Int> }
+// Work that can fail goes first, since it drags other work along as it moves. Harmless work is then
+// placed among lets that stay where they are.
+pub fn share(tree: Tree, options: Options) -> Tree {
+  share_one_kind(share_one_kind(tree, :fallible, options), :harmless, options)
+}
+
+type Kind = fallible | harmless
+
+// A let goes around a node, or wherever the let for a later node goes.
+type Place = around(Int) | ahead_of(Int)
+
+data Name { place: Place, other_copies: List<Int> = [] }
+
+// A node that has been given a name, and the node that its let goes around.
+data Move { node: Int, place: Int }
 
 type Search {
   tree: read Tree,
   homes: [Int],
+  kind: Kind,
   options: read Options,
   remaining: Remaining,
-  path: List<Int> = [],         // The nodes above the current one, from the root down.
-  unfinished: List<Name> = [],  // The names whose values are on that path.
-  finished: List<Name> = [],    // The rest, each after any name that its value uses.
+  obstacles: Obstacles = Obstacles.new(),
+  path: List<Int> = [],           // The nodes above the current one, from the root down.
+  moves: List<Move> = [],         // Those of them that have names.
+  names: Map<Int, Name> = Map(),  // By the node that is the name's value.
 }
 
-pub fn share(tree: Tree, options: Options) -> Tree {
+fn share_one_kind(tree: Tree, kind: Kind, options: Options) -> Tree {
   meanings = find_meanings(tree)
   remaining = Remaining(tree, meanings.classes)
-  var search = Search { tree, homes: meanings.homes, options, remaining }
-  for at in 0..tree.nodes.size {
-    search.leave_until(at)
-    if search.remaining.has(at) { search.enter(at) }
+  var search = Search { tree, homes: meanings.homes, kind, options, remaining }
+  for at, node in tree.nodes {
+    if not search.remaining.has(at) { continue }
+    while search.path.last() is some(above) and above != node.parent { search.leave(above) }
+    search.consider(at)
+    search.path.push(at)
   }
 
-  search.leave_until(tree.nodes.size)
-  bind_names(tree, search.finished)
+  bind_names(tree, search.names)
 }
 
-fn Search.enter(edit self, at: Int) {
-  if @name_for(at) is some(name) { @unfinished.push(name) }
-  @path.push(at)
-}
+fn Search.consider(edit self, at: Int) {
+  if not @remaining.may_repeat(at) { return }
+  ceiling = @ceiling(at) else return
 
-// Leaves the nodes that end before `next`.
-fn Search.leave_until(edit self, next: Int) {
-  while @path.last() is some(at) and @tree.nodes[at].end <= next {
-    _ = @path.pop()
-    if @unfinished.last()?.value == at and @unfinished.pop() is some(name) { @finished.push(name) }
+  // The ceiling needn't be on the path, and may rule out every node that is.
+  top = @path.get(@path.partition_point(above => above < ceiling)) else return
+  copies = @remaining.copies(at, @tree.nodes[top].end)
+  if net_saving(copies.count, @remaining.cost(at), 1, @options.name_cost) is none { return }
+
+  place = @place_for(copies.last)
+  lifted = @obstacles.lift_to(place)
+  if lifted.last() is some(last) {
+    for node in lifted {
+      @names[node].place = if node == last { :around(place) } else { :ahead_of(last) }
+    }
   }
-}
-
-fn Search.name_for(edit self, at: Int) -> Name? {
-  node = @tree.nodes[at]
-  if node.behavior != :harmless or not @remaining.may_repeat(at) { return none }
-
-  ceiling = if @options.lifts_from_conditions { @homes[at] } else { max(@homes[at], node.region) }
-  copies = @remaining.copies(at, @tree.nodes[ceiling].end)
-  _ = try net_saving(copies.count, @remaining.cost(at), 1, @options.name_cost)
 
   other_copies = @remaining.remove_copies(at, copies.last)
-  Name { value: at, place: @place_for(copies.last), other_copies }
+  @names[at] = Name { place: :around(place), other_copies }
+  @moves.push(Move { node: at, place })
+}
+
+// Returns a lower limit on the place of a let for this node, or none if it can't have one now.
+fn Search.ceiling(self, at: Int) -> Int? {
+  node = @tree.nodes[at]
+  within_condition = max(@homes[at], node.region)
+  match (@kind, node.behavior) {
+    (:harmless, :harmless) => if @options.lifts_from_conditions {
+      @homes[at]
+    } else {
+      within_condition
+    }
+    // If all that could fail in it has been named already, it waits for the harmless pass.
+    (:fallible, :can_fail) if @remaining.can_fail(at) => max(within_condition, @obstacles.ceiling())
+    else => none
+  }
 }
 
 // Returns what's gained by doing some work once in place of `count` times, at the price of some new
@@ -72,21 +103,47 @@ fn Search.place_for(self, last_copy: Int) -> Int {
   var place = @path[@path.partition_point(at => last_copy < @tree.nodes[at].end) - 1]
 
   // If the current node is inside another name's value, it has moved to that name's place.
-  for name in reverse @unfinished {
-    if name.value <= place { break }
-    place = min(place, name.place)
+  for move in reverse @moves {
+    if move.node <= place { break }
+    place = min(place, move.place)
   }
 
   place
 }
 
-fn bind_names(tree: Tree, names: [Name]) -> Tree {
+// Leaves the last node of the path, which may be an obstacle to what follows it.
+fn Search.leave(edit self, at: Int) {
+  _ = @path.pop()
+  move = if @moves.last()?.node == at { @moves.pop() } else { none }
+  if @kind == :harmless { return }
+
+  holds_obstacle = @obstacles.close(at)
+  if move is some(named) {
+    @obstacles.push(at, named.place, @homes[at])
+  } else if holds_obstacle or @tree.symbols.behavior(@tree.nodes[at].label) != :harmless {
+    @obstacles.push(at, at, at)
+  }
+}
+
+fn bind_names(tree: Tree, names: Map<Int, Name>) -> Tree {
+  // Lets at one place go in the order that their values used to finish, which also puts each after
+  // the names that it uses.
+  values = names.keys().sorted_by(at => (tree.nodes[at].end, -at))
+
+  var places = Map<Int, Int>()
+  for value in reverse values {
+    places[value] = match names[value].place {
+      :around(at) => at
+      :ahead_of(later) => places[later]
+    }
+  }
+
   var symbols = tree.symbols, changes = Changes {}
-  for name in names {
+  for value in values {
     binder = symbols.declare(none)
-    changes.lets.get_or_insert(name.place, []).push(NewLet { binder, value: name.value })
-    changes.replacements[name.value] = :variable(binder)
-    for at in name.other_copies { changes.replacements[at] = :variable(binder) }
+    changes.lets.get_or_insert(places[value], []).push(NewLet { binder, value })
+    changes.replacements[value] = :variable(binder)
+    for at in names[value].other_copies { changes.replacements[at] = :variable(binder) }
   }
 
   rewrite(tree, changes, symbols)

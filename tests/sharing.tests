@@ -69,3 +69,40 @@ test "a new name is unlike any in the expression" {
   expect named("(let t2 1 (* (heavy t1) (heavy t1)))") == "(let t2 1 (let t3 (heavy t1) (* t3 t3)))"
   expect named("(* (+ a b) (+ a b))", Options { prefix: "v" }) == "(let v1 (+ a b) (* v1 v1))"
 }
+
+test "work that can fail is shared with the copies that run after it" {
+  expect named("(* (/ a b) (/ a b))") == "(let t1 (/ a b) (* t1 t1))"
+  expect named("(+ (/ a b) (if c (/ a b) 0))") == "(let t1 (/ a b) (+ t1 (if c t1 0)))"
+  expect named("(+ (/ a b) (rescue (/ a b) 0))") == "(let t1 (/ a b) (+ t1 (rescue t1 0)))"
+  expect named("(list (/ a b) (tick) (/ a b))") == "(let t1 (/ a b) (list t1 (tick) t1))"
+}
+
+test "work that can fail never leaves its condition, loop or handler" {
+  expect is_left_alone("(if c (root x) (root x))")
+  expect is_left_alone("(+ (if c (root x) 0) (root x))")
+  expect is_left_alone("(+ (sum [i] n (root x)) (sum [i] m (root x)))")
+  expect is_left_alone("(+ (rescue (root x) 0) (rescue (root x) 1))")
+  expect named("(+ (if c (* (root x) (root x)) 0) (root x))")
+    == "(+ (if c (let t1 (root x) (* t1 t1)) 0) (root x))"
+
+  // It can go along with its condition, though.
+  expect named("(+ (if c (root x) 0) (if c (root x) 0))") == "(let t1 (if c (root x) 0) (+ t1 t1))"
+}
+
+test "work that can fail never overtakes an effect" {
+  expect is_left_alone("(list (tick) (root x) (root x))")
+  expect named("(list (tick) (* (root x) (root x)) (root x))")
+    == "(list (tick) (let t1 (root x) (* t1 t1)) (root x))"
+}
+
+test "repeats that can fail keep their order, even if one has to be bound higher for that" {
+  expect named("(list (/ a b) (root x) (root x) (/ a b))")
+    == "(let t1 (/ a b) (let t2 (root x) (list t1 t2 t2 t1)))"
+  expect named("(+ (list (/ a b) (/ a b) (root x)) (root x))")
+    == "(let t1 (/ a b) (let t2 (root x) (+ (list t1 t1 t2) t2)))"
+}
+
+test "once its failure is behind it, work may leave a condition" {
+  expect named("(+ (/ a b) (if c (heavy (/ a b)) (heavy (/ a b))))")
+    == "(let t1 (/ a b) (+ t1 (let t2 (heavy t1) (if c t2 t2))))"
+}

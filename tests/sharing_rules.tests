@@ -49,13 +49,37 @@ test "no new name holds an effect, or could be bound any deeper" (seed: u16, lif
     options = Options { prefix: new_prefix, lifts_from_conditions: lifts }
     named = name_repeats(expr, describe, options)
     expect count_operators(named, :has_effects) == count_operators(expr, :has_effects)
+    values = new_values(named)
     for each in subexpressions(named) {
       :let(name, value, body) = each else continue
-      if not name.starts_with(new_prefix) { continue }
+      if not values.has(name) { continue }
       expect count_operators(value, :has_effects) == 0
+      if can_fail(value, values) and starts_with_failing_let(body, values) { continue }
       expect count_uses(body, name) >= 2 and is_needed_here(name, body)
     }
   }
+}
+
+fn new_values(expr: Expr<Op>) -> Map<Text, Expr<Op>> {
+  var values = Map<Text, Expr<Op>>()
+  for each in subexpressions(expr) {
+    if each is :let(name, value, _) and name.starts_with(new_prefix) { values[name] = value }
+  }
+
+  values
+}
+
+// Whether this could fail if the new names in it were written out.
+fn can_fail(expr: Expr<Op>, values: Map<Text, Expr<Op>>) -> Bool {
+  not is_harmless(expr) or subexpressions(expr).any(each => {
+    each is :variable(name) and values.get(name) is some(value) and can_fail(value, values)
+  })
+}
+
+// A let that can fail has to stay ahead of another.
+fn starts_with_failing_let(body: Expr<Op>, values: Map<Text, Expr<Op>>) -> Bool {
+  :let(name, value, rest) = body else return false
+  values.has(name) and (can_fail(value, values) or starts_with_failing_let(rest, values))
 }
 
 // Whether a let has to be around this body: two of its operands use the name, or else the next new
