@@ -47,17 +47,27 @@ pub fn Remaining.may_repeat(self, at: Int) -> Bool {
 
 // Counts a node that's left, and the copies of it that are left between it and `end`.
 pub fn Remaining.copies(self, first: Int, end: Int) -> Copies {
-  class = @classes[first]
-  end_rank = @by_class.partition_point(at => (@classes[at], at) < (class, end))
+  end_rank = @rank_from(first, end)
   last_rank = @counts.last_nonzero(end_rank) else panic("the first copy is left")
   Copies { count: @counts.between(@ranks[first], end_rank), last: @by_class[last_rank] }
 }
 
-// Removes the copies after `first`, as far as `last`, and returns them.
-pub fn Remaining.remove_copies(edit self, first: Int, last: Int) -> List<Int> {
-  copies = @by_class[@ranks[first] + 1..@ranks[last] + 1].filter(at => @has(at))
-  for top in copies { @remove_subtree(top) }
+// Removes the copies of a node that are left from `start` up to `end`, and returns them.
+pub fn Remaining.remove_copies(edit self, node: Int, start: Int, end: Int) -> List<Int> {
+  start_rank = @rank_from(node, start)
+  end_rank = @rank_from(node, end)
+  var copies = List<Int>()
+  while @counts.last_nonzero(end_rank) is some(rank) and rank >= start_rank {
+    copies.push(@by_class[rank])
+    @remove_subtree(@by_class[rank])
+  }
+
   copies
+}
+
+// Returns where a node's copies from `start` on begin in `by_class`.
+fn Remaining.rank_from(self, node: Int, start: Int) -> Int {
+  @by_class.partition_point(at => (@classes[at], at) < (@classes[node], start))
 }
 
 fn Remaining.remove_subtree(edit self, top: Int) {

@@ -10,9 +10,9 @@ test "a copy that has been replaced no longer counts, and nor does anything in i
   expect remaining.may_repeat(1) and not remaining.may_repeat(5)
   expect remaining.copies(2, 12) == Copies { count: 3, last: 9 } and remaining.cost(0) == 24
 
-  expect remaining.remove_copies(1, 5) == [5]
+  expect remaining.remove_copies(1, 2, 12) == [5]
   expect remaining.has(2) and not remaining.has(6) and remaining.cost(0) == 13
   expect remaining.copies(2, 12) == Copies { count: 2, last: 9 }
   expect remaining.copies(2, 9) == Copies { count: 1, last: 2 }
-  expect remaining.remove_copies(2, 9) == [9]
+  expect remaining.remove_copies(2, 3, 12) == [9]
 }

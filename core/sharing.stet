@@ -26,6 +26,8 @@ data Name { place: Place, other_copies: List<Int> = [] }
 // A node that has been given a name, and the node that its let goes around.
 data Move { node: Int, place: Int }
 
+data Offer { place: Int, gain: Int }
+
 type Search {
   tree: read Tree,
   homes: [Int],
@@ -55,23 +57,24 @@ fn share_one_kind(tree: Tree, kind: Kind, options: Options) -> Tree {
 fn Search.consider(edit self, at: Int) {
   if not @remaining.may_repeat(at) { return }
   ceiling = @ceiling(at) else return
+  place = @best_place(at, ceiling) else return
 
-  // The ceiling needn't be on the path, and may rule out every node that is.
-  top = @path.get(@path.partition_point(above => above < ceiling)) else return
-  copies = @remaining.copies(at, @tree.nodes[top].end)
-  if net_saving(copies.count, @remaining.cost(at), 1, @options.name_cost) is none { return }
-
-  place = @place_for(copies.last)
-  lifted = @obstacles.lift_to(place)
-  if lifted.last() is some(last) {
-    for node in lifted {
-      @names[node].place = if node == last { :around(place) } else { :ahead_of(last) }
-    }
-  }
-
-  other_copies = @remaining.remove_copies(at, copies.last)
-  @names[at] = Name { place: :around(place), other_copies }
   @moves.push(Move { node: at, place })
+  @name(at, :around(place), at, place)
+
+  lifted = @obstacles.lift_to(place)
+  last = lifted.last() else return
+  for node in lifted {
+    @name(node, if node == last { :around(place) } else { :ahead_of(last) }, at, place)
+  }
+}
+
+// Names a node or moves its let, and has the name replace the copies that follow the current node
+// within `scope`.
+fn Search.name(edit self, node: Int, place: Place, current: Int, scope: Int) {
+  edit name = @names.get_or_insert(node, Name { place })
+  name.place = place
+  name.other_copies.append(@remaining.remove_copies(node, current + 1, @tree.nodes[scope].end))
 }
 
 // Returns a lower limit on the place of a let for this node, or none if it can't have one now.
@@ -79,15 +82,37 @@ fn Search.ceiling(self, at: Int) -> Int? {
   node = @tree.nodes[at]
   within_condition = max(@homes[at], node.region)
   match (@kind, node.behavior) {
-    (:harmless, :harmless) => if @options.lifts_from_conditions {
-      @homes[at]
-    } else {
-      within_condition
-    }
+    (:harmless, :harmless) if @options.lifts_from_conditions => @homes[at]
+    (:harmless, :harmless) => within_condition
     // If all that could fail in it has been named already, it waits for the harmless pass.
-    (:fallible, :can_fail) if @remaining.can_fail(at) => max(within_condition, @obstacles.ceiling())
+    (:fallible, :can_fail) if @remaining.can_fail(at) => within_condition
     else => none
   }
+}
+
+// A higher let reaches more copies, but may overtake more obstacles, which then need names too.
+// This tries allowing 0, 1, 2, 4 and so on of those, and returns the place that gains the most.
+fn Search.best_place(self, at: Int, ceiling: Int) -> Int? {
+  var best: Int? = none, best_gain = 0, allowance = 0
+  loop {
+    if @offer(at, max(ceiling, @obstacles.ceiling(allowance))) is some(offer) {
+      if offer.gain >= best_gain { (best, best_gain) = (offer.place, offer.gain) }
+    }
+
+    if allowance >= @obstacles.names_needed(ceiling) { return best }
+    allowance = max(1, allowance * 2)
+  }
+}
+
+// Weighs one name for all the copies that a let under this ceiling can reach.
+fn Search.offer(self, at: Int, ceiling: Int) -> Offer? {
+  // The ceiling needn't be on the path, and may rule out every node that is.
+  top = try @path.get(@path.partition_point(above => above < ceiling))
+  copies = @remaining.copies(at, @tree.nodes[top].end)
+  place = @place_for(copies.last)
+  name_count = 1 + @obstacles.names_needed(place)
+  gain = try net_saving(copies.count, @remaining.cost(at), name_count, @options.name_cost)
+  Offer { place, gain }
 }
 
 // Returns what's gained by doing some work once in place of `count` times, at the price of some new
@@ -117,11 +142,14 @@ fn Search.leave(edit self, at: Int) {
   move = if @moves.last()?.node == at { @moves.pop() } else { none }
   if @kind == :harmless { return }
 
+  node = @tree.nodes[at]
   holds_obstacle = @obstacles.close(at)
   if move is some(named) {
     @obstacles.push(at, named.place, @homes[at])
-  } else if holds_obstacle or @tree.symbols.behavior(@tree.nodes[at].label) != :harmless {
-    @obstacles.push(at, at, at)
+  } else if node.behavior == :has_effects {
+    @obstacles.push(at, none, at)  // It stays where it is, so nothing gets past it.
+  } else if holds_obstacle or @tree.symbols.behavior(node.label) == :can_fail {
+    @obstacles.push(at, none, @homes[at])
   }
 }
 

@@ -106,3 +106,30 @@ test "once its failure is behind it, work may leave a condition" {
   expect named("(+ (/ a b) (if c (heavy (/ a b)) (heavy (/ a b))))")
     == "(let t1 (/ a b) (+ t1 (let t2 (heavy t1) (if c t2 t2))))"
 }
+
+test "earlier work that can fail is named too, to keep it ahead" {
+  expect named("(list (/ a b) (root x) (root x))")
+    == "(let t1 (/ a b) (let t2 (root x) (list t1 t2 t2)))"
+
+  // However much of a long sum comes first, it takes one name.
+  expect named("(+ (+ (+ (/ a b) (/ c d)) (root x)) (root x))")
+    == "(let t1 (+ (/ a b) (/ c d)) (let t2 (root x) (+ (+ t1 t2) t2)))"
+
+  // This division isn't worth a name by itself, but once it has one, its copy uses it.
+  expect named("(list (/ a b) (root x) (/ a b) (root x))", Options { name_cost: 2 })
+    == "(let t1 (/ a b) (let t2 (root x) (list t1 t2 t1 t2)))"
+}
+
+test "the saving has to pay for those names as well" {
+  expect is_left_alone("(list (/ c d) (/ a b) (/ a b))")
+
+  // A third copy isn't worth two more names.
+  expect named("(list (/ c d) (/ e f) (* (/ a b) (/ a b)) (/ a b))")
+    == "(list (/ c d) (/ e f) (let t1 (/ a b) (* t1 t1)) (/ a b))"
+}
+
+test "earlier work can't be taken out of its binder's scope to make way" {
+  expect is_left_alone("(+ (let y 1 (+ (/ a y) (root x))) (root x))")
+  expect named("(+ (let y (/ a b) (+ y (root x))) (root x))")
+    == "(let t1 (/ a b) (let t2 (root x) (+ (let y t1 (+ y t2)) t2)))"
+}
