@@ -5,6 +5,7 @@
 
 pub module
 
+import ./core/inlining { inline_lets }
 import ./core/reading { read_expr }
 import ./core/sharing { share }
 import ./core/writing { write_expr }
@@ -80,4 +81,14 @@ pub fn name_repeats<Op: Key + Copy + Owned>(
 ) -> Expr<Op> fails NameMismatch<Op> {
   input = read_expr(expr, describe)
   write_expr(share(input.tree, options), input.ops, options.prefix)
+}
+
+// Inlines each name that's used once, and removes each unused one whose value is harmless. A name
+// stays if its value would run more often, or would fail or have its effects at another time.
+pub fn inline_names<Op: Key + Copy + Owned>(
+  expr: Expr<Op>,
+  describe: fn(Op) -> Description,
+) -> Expr<Op> fails NameMismatch<Op> {
+  input = read_expr(expr, describe)
+  write_expr(inline_lets(input.tree), input.ops, Options {}.prefix)
 }

@@ -53,3 +53,7 @@ pub fn sample(seed: Int, max_size: Int) -> Expr<Op> {
   largest = pool.max_by(entry => entry.1) else panic("the pool starts with leaves")
   largest.0
 }
+
+pub fn samples(seed: u16) -> List<Expr<Op>> {
+  List.filled_by(20, i => sample(Int(seed) * 20 + i, 80))
+}

@@ -6,14 +6,12 @@ import ./language { Op, describe }
 import ./measuring { count_lets, count_operators, count_uses, is_harmless, parts, subexpressions }
 import ./measuring { written_cost }
 import ./running { run }
-import ./samples { sample }
+import ./samples { samples }
 
 type NameCost = u32 where it <= 12
 
 // No sample has a name that starts like this.
 const new_prefix = "new"
-
-fn samples(seed: u16) -> List<Expr<Op>> { List.filled_by(20, i => sample(Int(seed) * 20 + i, 80)) }
 
 test "the value, the failure and the effects stay the same" (seed: u16, lifts: Bool) {
   for expr in samples(seed) {

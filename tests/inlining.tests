@@ -1,0 +1,36 @@
+import ../subexpr { inline_names }
+import ./language { describe, parse, show }
+
+fn inlined(text: Str) -> Text { show(inline_names(parse(text), describe)) }
+
+fn is_left_alone(text: Str) -> Bool { inlined(text) == text }
+
+test "a harmless name that's used once is inlined, even into a branch" {
+  expect inlined("(let a (+ x y) (* a 2))") == "(* (+ x y) 2)"
+  expect inlined("(let a (+ x y) (let b (heavy a) (if (tick) b 0)))")
+    == "(if (tick) (heavy (+ x y)) 0)"
+  expect inlined("(let a (heavy x) a)") == "(heavy x)"
+  expect is_left_alone("(let a (+ x y) (* a a))")
+}
+
+test "work isn't moved into a loop" {
+  expect is_left_alone("(let a (heavy x) (sum [i] n a))")
+  expect inlined("(let a (heavy x) (sum [i] a i))") == "(sum [i] (heavy x) i)"
+  expect inlined("(sum [i] n (let a (heavy i) (+ a 1)))") == "(sum [i] n (+ (heavy i) 1))"
+}
+
+test "an unused name is removed only if it's harmless" {
+  expect inlined("(let a (heavy x) 1)") == "1"
+  expect is_left_alone("(let a (/ x y) 1)")
+  expect is_left_alone("(let a (if c (print x) 0) 1)")
+}
+
+test "a use in a value that's removed doesn't count" {
+  expect inlined("(let a (heavy x) (let b (+ a a) 1))") == "1"
+  expect inlined("(let a (heavy x) (let b (+ a a) a))") == "(heavy x)"
+}
+
+test "a binder that would capture an inlined variable is renamed" {
+  expect inlined("(let a (heavy x) (pair [x y] 1 (+ a x)))") == "(pair [x_1 y] 1 (+ (heavy x) x_1))"
+  expect inlined("(let a x (let x (tick) (list x x a)))") == "(let x_1 (tick) (list x_1 x_1 x))"
+}

@@ -1,0 +1,42 @@
+// Tries the rules of NOTES.md on inline_names, with random expressions.
+import ../subexpr { inline_names, name_repeats }
+import ./language { describe }
+import ./measuring { count_operators }
+import ./running { run }
+import ./samples { samples }
+
+test "the value, the failure and the effects stay the same" (seed: u16) {
+  for expr in samples(seed) {
+    inlined = inline_names(expr, describe)
+    there_and_back = inline_names(name_repeats(expr, describe), describe)
+    for world in 0..6 {
+      expect run(inlined, world).outcome == run(expr, world).outcome
+      expect run(there_and_back, world).outcome == run(expr, world).outcome
+    }
+  }
+}
+
+test "a run with no failure does no more work" (seed: u16) {
+  for expr in samples(seed) {
+    inlined = inline_names(expr, describe)
+    for world in 0..6 {
+      before = run(expr, world)
+      if not before.had_failure { expect run(inlined, world).work <= before.work }
+    }
+  }
+}
+
+test "nothing that can fail or has effects is dropped or copied" (seed: u16) {
+  for expr in samples(seed) {
+    inlined = inline_names(expr, describe)
+    expect count_operators(inlined, :can_fail) == count_operators(expr, :can_fail)
+    expect count_operators(inlined, :has_effects) == count_operators(expr, :has_effects)
+  }
+}
+
+test "one call leaves nothing for another to do" (seed: u16) {
+  for expr in samples(seed) {
+    inlined = inline_names(expr, describe)
+    expect inline_names(inlined, describe) == inlined
+  }
+}
