@@ -2,7 +2,12 @@
 import ./rewriting { Changes, rewrite }
 import ./tree { Binder, Tree }
 
-pub fn inline_lets(tree: Tree) -> Tree { rewrite(tree, harmless_changes(tree), tree.symbols) }
+// Harmless values go first, since moving or dropping one changes where and how often the other
+// names are used.
+pub fn inline_lets(tree: Tree) -> Tree {
+  tidied = rewrite(tree, harmless_changes(tree), tree.symbols)
+  rewrite(tidied, ordered_changes(tidied), tidied.symbols)
+}
 
 type Uses = unused | once(Int) | many
 
@@ -42,6 +47,69 @@ fn harmless_changes(tree: Tree) -> Changes {
   }
 
   changes
+}
+
+// A value that can fail or has effects can only move to a use that's sure to be reached, with
+// nothing but harmless work on the way. A subtree's *leading* variables are the ones that it reads
+// like that, in order. This works them out from the leaves up, allowing for the lets already
+// inlined.
+fn ordered_changes(tree: Tree) -> Changes {
+  uses = count_uses(tree)
+  var changes = Changes {}
+  var finished = List<Deque<Binder>>()  // For the current node's operands, with the first on top.
+  for at, node in reverse tree.nodes {
+    var leading = Deque<Binder>()
+    match node.label {
+      :variable(binder) => if uses[binder] is :once(_) { leading.push_back(binder) }
+      :let(binder) if tree.nodes[at + 1].behavior != :harmless => {
+        in_value = next(edit finished)
+        var in_body = next(edit finished)
+        if uses[binder] is :once(use) and cut_at(edit in_body, binder) {
+          inline_let(tree, at, use, edit changes)
+          leading = in_body
+        }
+
+        leading = joined(leading, in_value)
+      }
+      :let(_) | :apply(_, _) => {
+        var is_reached = true
+        for child in tree.children(at) {
+          in_child = next(edit finished)
+          if tree.nodes[child].region != node.region { is_reached = false }
+          if is_reached { leading = joined(leading, in_child) }
+          if tree.nodes[child].behavior != :harmless { is_reached = false }
+        }
+      }
+    }
+
+    finished.push(leading)
+  }
+
+  changes
+}
+
+fn next(edit finished: List<Deque<Binder>>) -> Deque<Binder> {
+  finished.pop() else panic("a tree has every operand")
+}
+
+// Keeps only the variables that come before this one, and returns whether it was there.
+fn cut_at(edit leading: Deque<Binder>, binder: Binder) -> Bool {
+  while leading.pop_back() is some(last) {
+    if last == binder { return true }
+  }
+
+  false
+}
+
+// Moves the shorter into the longer, so that a long chain doesn't take quadratic time.
+fn joined(take front: Deque<Binder>, take back: Deque<Binder>) -> Deque<Binder> {
+  if front.size < back.size {
+    while front.pop_back() is some(binder) { back.push_front(binder) }
+    return back
+  }
+
+  for binder in back { front.push_back(binder) }
+  front
 }
 
 fn remove_let(tree: Tree, at: Int, edit changes: Changes) {

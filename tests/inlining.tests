@@ -34,3 +34,22 @@ test "a binder that would capture an inlined variable is renamed" {
   expect inlined("(let a (heavy x) (pair [x y] 1 (+ a x)))") == "(pair [x_1 y] 1 (+ (heavy x) x_1))"
   expect inlined("(let a x (let x (tick) (list x x a)))") == "(let x_1 (tick) (list x_1 x_1 x))"
 }
+
+test "a value that can fail or has effects is inlined if it keeps its turn" {
+  expect inlined("(let a (/ x y) (+ (heavy z) a))") == "(+ (heavy z) (/ x y))"
+  expect inlined("(let a (tick) (let b (/ x y) (list a b (tick))))")
+    == "(list (tick) (/ x y) (tick))"
+  expect inlined("(let a (tick) (let b (/ a y) (if b 1 0)))") == "(if (/ (tick) y) 1 0)"
+  expect inlined("(let a (tick) (let b (/ x y) (+ b a)))") == "(let a (tick) (+ (/ x y) a))"
+  expect is_left_alone("(let a (/ x y) (+ (tick) a))")
+  expect is_left_alone("(let a (/ x y) (+ (root z) a))")
+  expect is_left_alone("(let a (tick) (let b (print 1) (list a b b)))")
+}
+
+test "it isn't inlined where it might be skipped, repeated or caught" {
+  expect is_left_alone("(let a (/ x y) (if c a 0))")
+  expect is_left_alone("(let a (tick) (sum [i] n a))")
+  expect is_left_alone("(let a (/ x y) (rescue a 0))")
+  expect inlined("(let a (/ x y) (let b (heavy a) (if c b 0)))")
+    == "(let a (/ x y) (if c (heavy a) 0))"
+}

@@ -1,12 +1,19 @@
 // Tries the rules of NOTES.md on inline_names, with random expressions.
-import ../subexpr { inline_names, name_repeats }
-import ./language { describe }
+import random
+import ../subexpr { Expr, inline_names, name_repeats }
+import ./language { Op, describe }
 import ./measuring { count_operators }
 import ./running { run }
-import ./samples { samples }
+import ./samples { samples, with_needless_names }
+
+fn samples_with_lets(seed: u16) -> List<Expr<Op>> {
+  var rng = random.new(seed)
+  plain = samples(seed)
+  plain + plain.map(expr => with_needless_names(expr, edit rng))
+}
 
 test "the value, the failure and the effects stay the same" (seed: u16) {
-  for expr in samples(seed) {
+  for expr in samples_with_lets(seed) {
     inlined = inline_names(expr, describe)
     there_and_back = inline_names(name_repeats(expr, describe), describe)
     for world in 0..6 {
@@ -17,7 +24,7 @@ test "the value, the failure and the effects stay the same" (seed: u16) {
 }
 
 test "a run with no failure does no more work" (seed: u16) {
-  for expr in samples(seed) {
+  for expr in samples_with_lets(seed) {
     inlined = inline_names(expr, describe)
     for world in 0..6 {
       before = run(expr, world)
@@ -27,7 +34,7 @@ test "a run with no failure does no more work" (seed: u16) {
 }
 
 test "nothing that can fail or has effects is dropped or copied" (seed: u16) {
-  for expr in samples(seed) {
+  for expr in samples_with_lets(seed) {
     inlined = inline_names(expr, describe)
     expect count_operators(inlined, :can_fail) == count_operators(expr, :can_fail)
     expect count_operators(inlined, :has_effects) == count_operators(expr, :has_effects)
@@ -35,7 +42,7 @@ test "nothing that can fail or has effects is dropped or copied" (seed: u16) {
 }
 
 test "one call leaves nothing for another to do" (seed: u16) {
-  for expr in samples(seed) {
+  for expr in samples_with_lets(seed) {
     inlined = inline_names(expr, describe)
     expect inline_names(inlined, describe) == inlined
   }

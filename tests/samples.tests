@@ -57,3 +57,24 @@ pub fn sample(seed: Int, max_size: Int) -> Expr<Op> {
 pub fn samples(seed: u16) -> List<Expr<Op>> {
   List.filled_by(20, i => sample(Int(seed) * 20 + i, 80))
 }
+
+// Gives some of the operands names that are used once, with the lets in any order. Few of the lets
+// in a plain sample are like that.
+pub fn with_needless_names(expr: Expr<Op>, edit rng: random.Rng) -> Expr<Op> {
+  :apply(op, bound, operands) = expr else return expr
+  var parts = List<Expr<Op>>(), lets = List<(Text, Expr<Op>)>()
+  for slot, operand in operands {
+    part = with_needless_names(operand, edit rng)
+    if rng.chance(0.5) {
+      lets.push(("v{slot}", part))
+      parts.push(:variable("v{slot}"))
+    } else {
+      parts.push(part)
+    }
+  }
+
+  if rng.chance(0.3) { rng.shuffle(edit lets) }
+  var whole: Expr<Op> = :apply(op, bound, parts)
+  for (name, value) in reverse lets { whole = :let(name, value, whole) }
+  whole
+}
