@@ -1,0 +1,100 @@
+// Runs the package on very deep and very wide expressions. Each has a shape that would overflow the
+// stack, or take quadratic time, if some pass were written in the obvious way.
+import subexpr { Description, Expr, Operand, inline_names, name_repeats }
+
+const terms = 100_000
+
+type Op = number(Int) | add | divide | root | choose | sum
+type Formula = Expr<Op>
+
+data WrongCount { title: Text, found: Int, expected: Int }
+
+fn describe(op: Op) -> Description {
+  always = Operand { timing: :always }
+  match op {
+    :number(_) => Description { behavior: :harmless, cost: 0 }
+    :add => Description { behavior: :harmless }
+    :divide => Description { behavior: :can_fail }
+    :root => Description { behavior: :can_fail, cost: 10 }
+    :choose => Description {
+      behavior: :harmless,
+      operands: [always, Operand { timing: :conditionally }],
+    }
+    :sum => Description {
+      behavior: :harmless,
+      operands: [Operand { timing: :repeatedly, binds: [0] }],
+    }
+  }
+}
+
+fn call(op: Op, take operands: List<Formula>) -> Formula { :apply(op, [], operands) }
+
+// Work that's like no other, unless it has the same number.
+fn term(op: Op, n: Int) -> Formula { call(op, [:variable("x"), call(:number(n), [])]) }
+
+fn nest(step: fn(Int, take Formula) -> Formula, take inner: Formula = :variable("x")) -> Formula {
+  for n in 0..terms { inner = step(n, inner) }
+  inner
+}
+
+fn count_lets(formula: Formula) -> Int {
+  var count = 0, waiting: List<read Formula> = [formula]
+  while waiting.pop() is some(next) {
+    match next {
+      :variable(_) => {}
+      :let(_, value, body) => {
+        count += 1
+        waiting.push(value)
+        waiting.push(body)
+      }
+      :apply(_, _, operands) => for operand in operands { waiting.push(operand) }
+    }
+  }
+
+  count
+}
+
+fn expect_lets(title: Str, expected: Int, rewrite: fn() -> Formula fails subexpr.NameMismatch<Op>) {
+  start = Clock.monotonic()
+  found = count_lets(rewrite())
+  Console.print("{title}: {found} lets in {Clock.monotonic() - start}")
+  if found != expected { fail WrongCount { title, found, expected } }
+}
+
+fn expect_named(title: Str, expected: Int, formula: Formula) {
+  expect_lets(title, expected, () => name_repeats(formula, describe))
+}
+
+fn expect_inlined(title: Str, expected: Int, formula: Formula) {
+  expect_lets(title, expected, () => inline_names(formula, describe))
+}
+
+fn main() {
+  // Each repeat is bound above the last, and takes all the earlier ones along. The first and
+  // last roots aren't repeated, and the first needs a name to stay ahead.
+  long_sum = nest((n, rest) => call(:add, [rest, term(:root, n), term(:root, n - 1)]))
+  expect_named("a long sum", terms, long_sum)
+
+  all_twice = List.filled_by(2 * terms, n => term(:root, n % terms))
+  expect_named("a wide list", terms, call(:add, all_twice))
+
+  // The divisions that come first would cost more names than the repeat can save.
+  crowded = List.filled_by(2 * terms, n => term(:divide, min(n, terms)))
+  expect_named("a repeat that never pays", 0, call(:add, crowded))
+
+  branches = nest((_, rest) => call(:choose, [:variable("x"), term(:root, 0), rest]))
+  expect_named("nested conditions", 0, branches)
+
+  every_index = call(:add, List.filled_by(terms, n => Formula.variable("i{n}")))
+  loops = nest((n, body) => :apply(:sum, ["i{n}"], [body]), every_index)
+  expect_named("nested binders", 1, call(:add, [loops, loops]))
+
+  in_order = nest((n, body) => :let("i{terms - 1 - n}", term(:root, n), body), every_index)
+  expect_inlined("lets in order", 0, in_order)
+
+  out_of_order = nest((n, body) => :let("i{n}", term(:root, n), body), every_index)
+  expect_inlined("lets out of order", terms - 1, out_of_order)
+
+  shadowing = nest((n, body) => :let("x", term(:add, n), body))
+  expect_inlined("one name for every let", 0, shadowing)
+}
