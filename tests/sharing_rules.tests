@@ -1,6 +1,7 @@
 // Tries the rules of NOTES.md on name_repeats, with random expressions.
 import ../core/meaning { find_meanings }
 import ../core/reading { read_expr }
+import ../core/tree { Tree }
 import ../subexpr { Expr, Options, name_repeats }
 import ./language { Op, describe }
 import ./measuring { count_lets, count_operators, count_uses, is_harmless, parts, subexpressions }
@@ -90,13 +91,35 @@ fn is_needed_here(name: Str, body: Expr<Op>) -> Bool {
   parts(body).count(part => count_uses(part, name) > 0) >= 2
 }
 
-// This one relies on find_meanings, which core/meaning.tests compares with a plain version.
-test "when names are free, no harmless work is left twice" (seed: u16) {
+// This one relies on the tree and on find_meanings, which have tests of their own.
+test "when names are free, no work is left twice that could be shared" (seed: u16) {
   for expr in samples(seed) {
     named = name_repeats(expr, describe, Options { name_cost: 0 })
-    classes = find_meanings(read_expr(named, describe).tree).classes
-    for at, each in subexpressions(named) {
-      if is_harmless(each) and written_cost(each) > 0 { expect not classes[..at].has(classes[at]) }
+    tree = read_expr(named, describe).tree
+    meanings = find_meanings(tree)
+    for later, each in subexpressions(named) {
+      if count_operators(each, :has_effects) > 0 or written_cost(each) == 0 { continue }
+      for first in 0..later {
+        if meanings.classes[first] != meanings.classes[later] { continue }
+        expect not is_harmless(each) and is_held_back(tree, meanings.homes, first, later)
+      }
     }
   }
+}
+
+// Whether something keeps the first copy from being bound above both: a condition, an earlier
+// effect, or earlier work that can fail and needs a binder on the way.
+fn is_held_back(tree: Tree, homes: [Int], first: Int, later: Int) -> Bool {
+  var place = first
+  while tree.nodes[place].end <= later { place = tree.nodes[place].parent }
+  if tree.nodes[first].region > place { return true }
+
+  for at in place..first {
+    node = tree.nodes[at]
+    is_earlier_operand = node.end <= first < tree.nodes[node.parent].end
+    is_stuck = node.behavior == :has_effects or (node.behavior == :can_fail and homes[at] > place)
+    if is_earlier_operand and is_stuck { return true }
+  }
+
+  false
 }
