@@ -79,6 +79,12 @@ fn Search.name(edit self, node: Int, place: Place, current: Int, scope: Int) {
 
 // Returns a lower limit on the place of a let for this node, or none if it can't have one now.
 fn Search.ceiling(self, at: Int) -> Int? {
+  claim if result is some(ceiling) {
+    @tree.nodes[at].behavior != :has_effects
+      and ceiling >= @homes[at]
+      and (@tree.nodes[at].behavior == :harmless or ceiling >= @tree.nodes[at].region)
+  }
+
   node = @tree.nodes[at]
   within_condition = max(@homes[at], node.region)
   match (@kind, node.behavior) {
@@ -118,6 +124,12 @@ fn Search.offer(self, at: Int, ceiling: Int) -> Offer? {
 // Returns what's gained by doing some work once in place of `count` times, at the price of some new
 // names, or none if that isn't worthwhile.
 fn net_saving(count: Int, cost: Int, name_count: Int, name_cost: u32) -> Int? {
+  spec before = count * cost
+  spec after = cost + name_count * name_cost
+
+  claim (result is not none) == (cost < before and after <= before)
+  claim if result is some(gain) { gain == before - after }
+
   saving = (count - 1) * cost
   price = name_count * name_cost
   if saving > 0 and saving >= price { saving - price } else { none }

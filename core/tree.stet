@@ -34,6 +34,17 @@ pub data Node {
 }
 
 pub type Tree { pub readonly nodes: List<Node>, pub readonly symbols: Symbols }
+  // However deep a failure or an effect is, every node above it knows.
+  claim every at in 1..@nodes.size { 0 <= @nodes[at].parent < at }
+  claim every at in 1..@nodes.size {
+    covers(@nodes[@nodes[at].parent].behavior, @nodes[at].behavior)
+  }
+  claim every node in @nodes { covers(node.behavior, @symbols.behavior(node.label)) }
+
+// Whether work that's known as `whole` may do all that `part` does.
+spec fn covers(whole: Behavior, part: Behavior) -> Bool {
+  whole == part or whole == :has_effects or part == :harmless
+}
 
 const let_value = Operand { timing: :always }
 const let_body = Operand { timing: :always, binds: [0] }
