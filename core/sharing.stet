@@ -8,7 +8,7 @@ import ./meaning { find_meanings }
 import ./obstacles { Obstacles }
 import ./remaining { Remaining }
 import ./rewriting { Changes, NewLet, rewrite }
-import ./tree { Tree }
+import ./tree { Node, Tree }
 
 // Work that can fail goes first, since it drags other work along as it moves. Harmless work is then
 // placed among lets that stay where they are.
@@ -51,7 +51,7 @@ fn share_one_kind(tree: Tree, kind: Kind, options: Options) -> Tree {
     search.path.push(at)
   }
 
-  bind_names(tree, search.names)
+  bind_names(tree, meanings.homes, search.names)
 }
 
 fn Search.consider(edit self, at: Int) {
@@ -165,7 +165,7 @@ fn Search.leave(edit self, at: Int) {
   }
 }
 
-fn bind_names(tree: Tree, names: Map<Int, Name>) -> Tree {
+fn bind_names(tree: Tree, homes: [Int], names: Map<Int, Name>) -> Tree {
   // Lets at one place go in the order that their values used to finish, which also puts each after
   // the names that it uses.
   values = names.keys().sorted_by(at => (tree.nodes[at].end, -at))
@@ -180,6 +180,10 @@ fn bind_names(tree: Tree, names: Map<Int, Name>) -> Tree {
 
   var symbols = tree.symbols, changes = Changes {}
   for value in values {
+    if not may_move(tree.nodes[value], homes[value], places[value]) {
+      panic("the search only makes safe moves")
+    }
+
     binder = symbols.declare(none)
     changes.lets.get_or_insert(places[value], []).push(NewLet { binder, value })
     changes.replacements[value] = :variable(binder)
@@ -187,4 +191,13 @@ fn bind_names(tree: Tree, names: Map<Int, Name>) -> Tree {
   }
 
   rewrite(tree, changes, symbols)
+}
+
+// A let can be moved several times to keep its turn, so its final place is checked again.
+fn may_move(node: Node, home: Int, place: Int) -> Bool {
+  match node.behavior {
+    :harmless => place >= home
+    :can_fail => place >= home and place >= node.region
+    :has_effects => false
+  }
 }
