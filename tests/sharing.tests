@@ -1,5 +1,5 @@
-import ../subexpr { Options, name_repeats }
-import ./language { describe, parse, show }
+import ../subexpr { Description, Options, name_repeats }
+import ./language { Op, describe, parse, show }
 
 fn named(text: Str, options: Options = Options {}) -> Text {
   show(name_repeats(parse(text), describe, options))
@@ -132,4 +132,18 @@ test "earlier work can't be taken out of its binder's scope to make way" {
   expect is_left_alone("(+ (let y 1 (+ (/ a y) (root x))) (root x))")
   expect named("(+ (let y (/ a b) (+ y (root x))) (root x))")
     == "(let t1 (/ a b) (let t2 (root x) (+ (let y t1 (+ y t2)) t2)))"
+}
+
+fn at_highest_cost(op: Op) -> Description { Description { ..describe(op), cost: u32.max_value() } }
+
+test "the largest costs are weighed exactly" {
+  options = Options { name_cost: u32.max_value() }
+  expr = parse("(list (/ c d) (/ a b) (/ a b) (+ x y) (+ x y))")
+  expect show(name_repeats(expr, at_highest_cost, options))
+    == "(let t1 (+ x y) (list (/ c d) (/ a b) (/ a b) t1 t1))"
+}
+
+test "a binder that its description leaves out is refused, and the message says why" {
+  message = named("(heavy [i] i)") catch e { "{e}" }
+  expect message == "an operator has 1 name, but is described as binding those at positions []"
 }
