@@ -53,3 +53,8 @@ test "it isn't inlined where it might be skipped, repeated or caught" {
   expect inlined("(let a (/ x y) (let b (heavy a) (if c b 0)))")
     == "(let a (/ x y) (if c (heavy a) 0))"
 }
+
+test "a use inside an inlined value comes after the uses that the value was moved past" {
+  expect inlined("(let a (tick) (let b (print 1) (let c (/ a y) (+ b c))))")
+    == "(let a (tick) (+ (print 1) (/ a y)))"
+}

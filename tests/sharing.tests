@@ -147,3 +147,9 @@ test "a binder that its description leaves out is refused, and the message says 
   message = named("(heavy [i] i)") catch e { "{e}" }
   expect message == "an operator has 1 name, but is described as binding those at positions []"
 }
+
+test "names that have moved once all move again for a later repeat" {
+  expect named("(+ (list (/ a b) (/ c d) (root x) (root x) (root y)) (root y))")
+    == "(let t1 (/ a b) (let t2 (/ c d) (let t3 (root x) (let t4 (root y) "
+      + "(+ (list t1 t2 t3 t3 t4) t4)))))"
+}
