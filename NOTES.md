@@ -11,3 +11,16 @@
 4. Every variable still means what it meant: lookalikes with different binders stay separate, and no name captures another.
 5. A new name pays for itself, and stands at the deepest safe point.
 6. Inlining never turns work that ran once into work that runs many times.
+
+## Other rules that a user would notice
+- Expressions that differ only in the names of their own bound variables are repeats. No algebra is tried, so `a + b` and `b + a` aren't, and nor are a let's name and its value.
+- `name_repeats` keeps the user's lets and names. It doesn't reuse one for a repeat.
+- Work that can fail is shared from its first copy onward, and only if that copy is sure to run. So in `(if c then a/b else 0) + a/b` both stay. The same goes for harmless work when `lifts_from_conditions` is off.
+- Work that can fail isn't lifted past an effect, or past earlier work that can fail and needs a binder on the way.
+- Names for work that can fail, or that holds such work, keep their order. So one is bound higher than its uses need if a later one has to be there.
+- Repeats are weighed one at a time, from the left and from the outside in, on the copies that are left by then. The total is a gain, but not always the best possible one.
+- An `:always` operand that's listed after one of another kind is treated as conditional.
+- `inline_names` never moves a value into an operand that runs `:repeatedly`, however cheap the value is.
+- It inlines a value that can fail or has effects only if its use is sure to be reached, with nothing but harmless work on the way.
+- If a binder would capture an inlined variable, it's renamed, as `x` to `x_1`.
+- Harmless work may change places with a failure, so a run that fails may do more or less of it than before.

@@ -1,3 +1,79 @@
 # subexpr
+A Stet package that finds repeated work in your expression trees and gives it local names at safe places, and that inlines needless names again. The rewritten expression gives the same value, failure and effects.
 
-A Stet package that finds repeated work in expression trees and gives it local names at safe places, and inlines needless names again.
+    x / sqrt(x*x + y*y) + y / sqrt(x*x + y*y)   =>   let t1 = sqrt(x*x + y*y) in x / t1 + y / t1
+
+Add it to a project with `stet add DIR local/subexpr`, where DIR is this folder. You supply a type of operators, and a function that describes them:
+
+```stet
+import local/subexpr { Description, Expr, Operand }
+
+type Op = number(Int) | add | divide | if_nonzero
+
+fn describe(op: Op) -> Description {
+  match op {
+    :number(_) => Description { behavior: :harmless, cost: 0 }
+    :add => Description { behavior: :harmless }
+    :divide => Description { behavior: :can_fail, cost: 4 }
+    :if_nonzero => Description {
+      behavior: :harmless,
+      operands: [Operand { timing: :always }, Operand { timing: :conditionally }],
+    }
+  }
+}
+
+fn call(op: Op, take operands: List<Expr<Op>>) -> Expr<Op> { :apply(op, [], operands) }
+
+test "a division is shared, and stays behind its test" {
+  y = Expr<Op>.variable("y")
+  t1 = Expr<Op>.variable("t1")
+  zero = call(:number(0), [])
+  ratio = call(:divide, [:variable("x"), y])
+
+  // if y then x/y + x/y else 0   =>   if y then (let t1 = x/y in t1 + t1) else 0
+  formula = call(:if_nonzero, [y, call(:add, [ratio, ratio]), zero])
+  expect subexpr.name_repeats(formula, describe)
+    == call(:if_nonzero, [y, :let("t1", ratio, call(:add, [t1, t1])), zero])
+
+  expect subexpr.inline_names(:let("t1", ratio, t1), describe) == ratio
+}
+```
+
+demo/main.stet is a whole program, with an operator that binds a variable and one that has effects.
+
+| Call | What it does |
+|-|-|
+| `name_repeats(expr, describe, options)` | Binds each worthwhile repeat to a fresh name, at the deepest safe point. `options` may be left out. |
+| `inline_names(expr, describe)` | Inlines names that are used once, where that's safe, and removes unused ones that are harmless. |
+
+Both fail with `NameMismatch` if an operator comes with other names than its description binds. There's no limit on size or depth, and the time is close to linear: under a second for 700,000 nodes.
+
+| Option | Default | Meaning |
+|-|-|-|
+| `name_cost` | 1 | What a name costs. Sharing n copies saves n − 1 times their cost, which has to be at least the cost of the names. |
+| `lifts_from_conditions` | true | Harmless work may leave a branch or a loop to be shared. If it's false, a run in which nothing fails never does more work than before. |
+| `prefix` | `"t"` | New names are this and a number. |
+
+## Describing your operators
+An `Expr` is a variable, a `let`, or one of your operators with the names that it binds and its operands. A `let` evaluates its value first, and exactly once. Two operators are the same if they're `==`, and they have to work as a Map's keys, so keep a float literal as its bits or its text.
+
+| Your operator | Its description |
+|-|-|
+| A literal | `:harmless`, with `cost: 0` |
+| Division, checked arithmetic, or anything that may not finish | `:can_fail` |
+| Printing, a random number, reading what can change, or a call that might do those | `:has_effects` |
+| `if`, `and`, `coalesce` | The first operand runs `:always`, and the rest `:conditionally` |
+| `try … catch` | Even the first operand runs `:conditionally`, since its failure is caught |
+| A loop, a lambda or an aggregate | Its body runs `:repeatedly`, and `binds` the operator's names by position |
+
+The package has to trust the description. Each operand has to be an expression that a variable could stand for, so give a `CASE` its conditions and results directly, with no node for a `WHEN`. If an operand depends on something that its operator sets up, such as the current row, make that a name which the operator binds.
+
+## What's proved, checked and tested
+Proved:
+- A node counts as able to fail, or as having effects, if its operator or any node below it does. Linking each node to its parent is only tested.
+- Given a number of copies, their cost and a number of names, sharing is judged worthwhile exactly when it saves work and the names cost no more than it saves. Counting those is only tested.
+- The supply of new names never gives out one that's marked as taken, or the same one twice. Marking all of your names as taken is only tested.
+
+Checked on every call of `name_repeats`: no new name holds an effect, leaves the scope of its variables, or takes work that can fail out of its condition. Finding the scopes and conditions is only tested.
+
+Everything else is only tested, including that the value, the failure and the effects stay the same. The tests run random expressions before and after each rewrite in a plain interpreter, check that names are as deep as their uses and their order allow and that no safe repeat is missed when names are free, and try expressions 100,000 levels deep.
