@@ -13,6 +13,8 @@ test "a variable refers to the innermost binder that its operand sees" {
   expect variables("(+ (sum [i] i i) i)") == [1, 0, 1]
   expect variables("(switch [a b] a (+ a b) (+ a b))") == [2, 0, 3, 2, 1]
   expect variables("(pair [a a] 1 a)") == [1]
+  expect variables("(swap [a a] 1 a)") == [0]
+  expect variables("(handle [e] e e)") == [1, 0]
 }
 
 test "each node knows its subtree, and what guards it" {

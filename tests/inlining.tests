@@ -58,3 +58,23 @@ test "a use inside an inlined value comes after the uses that the value was move
   expect inlined("(let a (tick) (let b (print 1) (let c (/ a y) (+ b c))))")
     == "(let a (tick) (+ (print 1) (/ a y)))"
 }
+
+test "a value isn't inlined into a handler, or an operand that an effect comes before" {
+  expect is_left_alone("(let a (/ x y) (handle [e] a e))")
+  expect is_left_alone("(let a (/ x y) (handle [e] x a))")
+  expect is_left_alone("(let a (/ x y) (log c a))")
+  expect inlined("(let a (/ x y) (log a c))") == "(log (/ x y) c)"
+}
+
+test "work that can fail is kept and isn't passed, even if it's free or has no operands" {
+  expect is_left_alone("(let a (narrow x) 1)")
+  expect is_left_alone("(let a (rate) 1)")
+  expect is_left_alone("(let a (tick) (+ (narrow x) a))")
+  expect is_left_alone("(let a (tick) (+ (rate) a))")
+}
+
+test "two names that are spelled alike are both renamed if they would capture" {
+  expect inlined("(let a (heavy x) (pair [x x] 1 (+ a x)))")
+    == "(pair [x_2 x_1] 1 (+ (heavy x) x_1))"
+  expect inlined("(let a (heavy e) (handle [e] 1 (+ a e)))") == "(handle [e_1] 1 (+ (heavy e) e_1))"
+}

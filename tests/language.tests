@@ -19,6 +19,11 @@ pub type Op =
   | pair
   | switch
   | until
+  | log
+  | handle
+  | swap
+  | narrow
+  | rate
 
 const spellings: List<(Text, Op)> = [
   ("+", :add),
@@ -35,6 +40,11 @@ const spellings: List<(Text, Op)> = [
   ("pair", :pair),
   ("switch", :switch),
   ("until", :until),
+  ("log", :log),
+  ("handle", :handle),
+  ("swap", :swap),
+  ("narrow", :narrow),
+  ("rate", :rate),
 ]
 
 pub fn describe(op: Op) -> Description {
@@ -65,6 +75,21 @@ pub fn describe(op: Op) -> Description {
     }
     // (until [i] test step start) lists its first operand to run last, and binds i in two.
     :until => Description { behavior: :harmless, operands: [body, body, always] }
+    // (log test message) has one effect before the message, which it may skip, and one after.
+    :log => Description { behavior: :has_effects, operands: [always, branch] }
+    // (handle [e] attempt handler), where the handler sees the failure.
+    :handle => Description {
+      behavior: :harmless,
+      operands: [branch, Operand { ..branch, binds: [0] }],
+    }
+    // (swap [a b] value body) is like pair, but binds b first, so a hides a name that's the same.
+    :swap => Description {
+      behavior: :harmless,
+      operands: [always, Operand { timing: :always, binds: [1, 0] }],
+    }
+    :narrow => Description { behavior: :can_fail, cost: 0 }
+    // (rate) has no operands, like a constant that may not be defined.
+    :rate => Description { behavior: :can_fail, cost: 2 }
   }
 }
 

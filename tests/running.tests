@@ -61,22 +61,40 @@ fn Machine.evaluate_with(edit self, names: [Text], values: [u64], body: Expr<Op>
   value
 }
 
+fn Machine.mix_operands(edit self, start: u64, operands: [Expr<Op>]) -> u64 {
+  var value = start
+  for operand in operands { value = mix(value, @evaluate(operand)) }
+  value
+}
+
 fn Machine.apply(edit self, op: Op, names: [Text], operands: [Expr<Op>]) -> u64 {
   var value = hash(0, "{op}")
   match op {
-    :number(_) | :add | :multiply | :list | :heavy | :divide | :root | :print | :tick => {
-      for operand in operands { value = mix(value, @evaluate(operand)) }
-      if op is :divide | :root and mix(value, @world) % 4 == 0 { fail Failure { code: value } }
-      if op is :print | :tick { @effects.push(value) }
+    :number(_) | :add | :multiply | :list | :heavy => @mix_operands(value, operands)
+    :divide | :root | :narrow | :rate => {
+      value = @mix_operands(value, operands)
+      if mix(value, @world) % 4 == 0 { fail Failure { code: value } }
+      value
+    }
+    :print | :tick => {
+      value = @mix_operands(value, operands)
+      @effects.push(value)
       mix(value, if op == :tick { u64(@effects.size) } else { 0 })
     }
+    :log => {
+      value = mix(value, @evaluate(operands[0]))
+      @effects.push(value)
+      if value % 2 == 0 { value = mix(value, @evaluate(operands[1])) }
+      @effects.push(value)
+      value
+    }
     :choose => @evaluate(operands[if @evaluate(operands[0]) % 2 == 0 { 1 } else { 2 }])
-    :rescue => {
+    :rescue | :handle => {
       outer = @variables.size
-      @evaluate(operands[0]) catch _ {
+      @evaluate(operands[0]) catch e {
         @has_rescued = true
         @variables.truncate(outer)
-        @evaluate(operands[1])
+        @evaluate_with(names, [e.code], operands[1])
       }
     }
     :sum => {
@@ -86,9 +104,10 @@ fn Machine.apply(edit self, op: Op, names: [Text], operands: [Expr<Op>]) -> u64 
 
       value
     }
-    :pair => {
+    :pair | :swap => {
       whole = @evaluate(operands[0])
-      @evaluate_with(names, [mix(whole, 0), mix(whole, 1)], operands[1])
+      ordered = if op == :swap { names.reversed() } else { copy names }
+      @evaluate_with(ordered, [mix(whole, 0), mix(whole, 1)], operands[1])
     }
     :switch => {
       subject = @evaluate(operands[0])

@@ -6,8 +6,8 @@ import ./language { Op }
 // There are few names, so binders often hide each other, and two are like the package's own.
 const names: List<Text> = ["x", "y", "t1", "x_1"]
 
-// Each operator with its numbers of names and operands.
-const signatures: List<(Op, Int, Int)> = [
+// Each operator with its numbers of names and operands. These ones leave work free to move.
+const plain_signatures: List<(Op, Int, Int)> = [
   (:add, 0, 2),
   (:multiply, 0, 2),
   (:list, 0, 3),
@@ -15,6 +15,11 @@ const signatures: List<(Op, Int, Int)> = [
   (:heavy, 0, 1),
   (:divide, 0, 2),
   (:root, 0, 1),
+  (:narrow, 0, 1),
+  (:rate, 0, 0),
+]
+
+const signatures: List<(Op, Int, Int)> = plain_signatures + [
   (:print, 0, 1),
   (:tick, 0, 0),
   (:choose, 0, 3),
@@ -23,13 +28,16 @@ const signatures: List<(Op, Int, Int)> = [
   (:pair, 2, 2),
   (:switch, 2, 3),
   (:until, 1, 3),
+  (:log, 0, 2),
+  (:handle, 1, 2),
+  (:swap, 2, 2),
 ]
 
 // Builds each expression from earlier ones. A sample draws on only some of the operators, since
 // one with all of them has effects and conditions everywhere, and little in it can move.
 pub fn sample(seed: Int, max_size: Int) -> Expr<Op> {
   var rng = random.new(seed)
-  chosen = rng.sample(signatures, rng.between(2, 7)) + rng.sample(signatures[..7], 2)
+  chosen = rng.sample(signatures, rng.between(2, 7)) + rng.sample(plain_signatures, 2)
   let_chance = rng.float() * 0.5
 
   var pool: List<(Expr<Op>, Int)> = names.map(name => (Expr<Op>.variable(name), 1))
@@ -44,7 +52,8 @@ pub fn sample(seed: Int, max_size: Int) -> Expr<Op> {
     expr: Expr<Op> = if is_let {
       :let(names[rng.below(names.size)], parts[0].0, parts[1].0)
     } else {
-      :apply(op, rng.sample(names, name_count), parts.map(part => part.0))
+      bound = List.filled_by(name_count, _ => names[rng.below(names.size)])
+      :apply(op, bound, parts.map(part => part.0))
     }
 
     pool.push((expr, size))

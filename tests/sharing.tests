@@ -153,3 +153,33 @@ test "names that have moved once all move again for a later repeat" {
     == "(let t1 (/ a b) (let t2 (/ c d) (let t3 (root x) (let t4 (root y) "
       + "(+ (list t1 t2 t3 t3 t4) t4)))))"
 }
+
+test "a handler's name and its attempt are both kept apart from what's outside" {
+  expect is_left_alone("(handle [e] (heavy e) (heavy e))")
+  expect is_left_alone("(+ (handle [e] (root x) e) (root x))")
+  expect named("(handle [e] x (* (root e) (root e)))")
+    == "(handle [e] x (let t1 (root e) (* t1 t1)))"
+}
+
+test "an operator with effects guards its conditional operand, and is never overtaken" {
+  expect is_left_alone("(+ (log c (root x)) (root x))")
+  expect is_left_alone("(list (log c 1) (root x) (root x))")
+  expect is_left_alone("(+ (log c 1) (log c 1))")
+  expect named("(log (root x) (root x))") == "(let t1 (root x) (log t1 t1))"
+}
+
+test "work that can fail keeps its turn, even if it's free or has no operands" {
+  expect is_left_alone("(+ (narrow x) (narrow x))", Options { name_cost: 0 })
+  expect named("(list (narrow x) (root y) (root y))")
+    == "(let t1 (narrow x) (let t2 (root y) (list t1 t2 t2)))"
+  expect named("(+ (rate) (rate))") == "(let t1 (rate) (+ t1 t1))"
+  expect named("(list (rate) (root y) (root y))")
+    == "(let t1 (rate) (let t2 (root y) (list t1 t2 t2)))"
+  expect is_left_alone("(if c (rate) (rate))")
+}
+
+test "of two names that are spelled alike, only the one that's seen counts" {
+  expect named("(+ (pair [a a] x a) (pair [a b] x b))") == "(let t1 (pair [a a] x a) (+ t1 t1))"
+  expect is_left_alone("(+ (pair [a a] x a) (pair [a b] x a))")
+  expect named("(+ (swap [a a] x a) (swap [a b] x a))") == "(let t1 (swap [a a] x a) (+ t1 t1))"
+}
