@@ -24,6 +24,8 @@ pub type Op =
   | swap
   | narrow
   | rate
+  | lambda
+  | call
 
 const spellings: List<(Text, Op)> = [
   ("+", :add),
@@ -45,6 +47,8 @@ const spellings: List<(Text, Op)> = [
   ("swap", :swap),
   ("narrow", :narrow),
   ("rate", :rate),
+  ("lambda", :lambda),
+  ("call", :call),
 ]
 
 pub fn describe(op: Op) -> Description {
@@ -90,6 +94,9 @@ pub fn describe(op: Op) -> Description {
     :narrow => Description { behavior: :can_fail, cost: 0 }
     // (rate) has no operands, like a constant that may not be defined.
     :rate => Description { behavior: :can_fail, cost: 2 }
+    // (lambda [x] body) runs nothing until (call function argument).
+    :lambda => Description { behavior: :harmless, operands: [body] }
+    :call => Description { behavior: :has_effects }
   }
 }
 

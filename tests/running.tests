@@ -3,7 +3,7 @@
 // Most operators give a hash of their operands, so that any slip changes the result, and a failure
 // holds its operator's hash, so that two failures can be told apart.
 import ../subexpr { Expr }
-import ./language { Op, describe }
+import ./language { Op, describe, parse }
 
 pub type Ending = value(u64) | failure(u64)
 
@@ -15,20 +15,33 @@ pub data Run { outcome: Outcome, work: Int, had_failure: Bool }
 
 data Failure { code: u64 }
 
+// A plain operator passes on the first function among its operands, so that a random expression
+// often has one to call. It's a position in the machine's `functions`.
+data Value { number: u64, function: Int? = none }
+
+data Function { parameter: Text, body: Expr<Op>, variables: List<(Text, Value)> }
+
 type Machine {
   world: u64,
-  variables: List<(Text, u64)> = [],
+  variables: List<(Text, Value)> = [],
+  functions: List<Function> = [],
   effects: List<u64> = [],
   work: Int = 0,
   has_rescued: Bool = false,
 }
 
-// The world decides the free variables, and so which branches are taken and what fails.
+// The world decides the free variables, and so which branches are taken and what fails. If the
+// result holds a function, that's called too.
 pub fn run(expr: Expr<Op>, world: Int) -> Run {
   var machine = Machine { world: u64(world) }
-  ending = Ending.value(machine.evaluate(expr)) catch e { Ending.failure(e.code) }
+  ending = Ending.value(machine.finish(expr)) catch e { Ending.failure(e.code) }
   had_failure = machine.has_rescued or ending is :failure(_)
   Run { outcome: Outcome { ending, effects: machine.effects }, work: machine.work, had_failure }
+}
+
+fn Machine.finish(edit self, expr: Expr<Op>) -> u64 {
+  value = @evaluate(expr)
+  mix(value.number, @call(value, 0).number)
 }
 
 fn mix(a: u64, b: u64) -> u64 {
@@ -42,9 +55,16 @@ fn hash(start: u64, text: Str) -> u64 {
   value
 }
 
-fn Machine.evaluate(edit self, expr: Expr<Op>) -> u64 fails Failure {
+fn Value.mixed(self, number: u64) -> Value { Value { ..self, number: mix(@number, number) } }
+
+fn Value.joined(self, other: Value) -> Value {
+  Value { number: mix(@number, other.number), function: @function else other.function }
+}
+
+fn Machine.evaluate(edit self, expr: Expr<Op>) -> Value fails Failure {
   match expr {
-    :variable(name) => @variables.last_where(entry => entry.0 == name)?.1 else hash(@world, name)
+    :variable(name) => @variables.last_where(entry => entry.0 == name)?.1
+      else Value { number: hash(@world, name) }
     :let(name, value, body) => @evaluate_with([name], [@evaluate(value)], body)
     :apply(op, names, operands) => {
       @work += describe(op).cost
@@ -53,7 +73,7 @@ fn Machine.evaluate(edit self, expr: Expr<Op>) -> u64 fails Failure {
   }
 }
 
-fn Machine.evaluate_with(edit self, names: [Text], values: [u64], body: Expr<Op>) -> u64 {
+fn Machine.evaluate_with(edit self, names: [Text], values: [Value], body: Expr<Op>) -> Value {
   outer = @variables.size
   for i, name in names { @variables.push((name, values[i])) }
   value = @evaluate(body)
@@ -61,45 +81,62 @@ fn Machine.evaluate_with(edit self, names: [Text], values: [u64], body: Expr<Op>
   value
 }
 
-fn Machine.mix_operands(edit self, start: u64, operands: [Expr<Op>]) -> u64 {
-  var value = start
-  for operand in operands { value = mix(value, @evaluate(operand)) }
+// The argument is only a number, so no function can reach itself.
+fn Machine.call(edit self, callee: Value, argument: u64) -> Value {
+  function = @functions[callee.function else return callee]
+  outer = replace(edit @variables, function.variables)
+  value = @evaluate_with(
+    [function.parameter],
+    [Value { number: argument }],
+    function.body,
+  ) catch e {
+    @variables = outer
+    fail e
+  }
+
+  @variables = outer
   value
 }
 
-fn Machine.apply(edit self, op: Op, names: [Text], operands: [Expr<Op>]) -> u64 {
-  var value = hash(0, "{op}")
+fn Machine.join_operands(edit self, start: Value, operands: [Expr<Op>]) -> Value {
+  var value = start
+  for operand in operands { value = value.joined(@evaluate(operand)) }
+  value
+}
+
+fn Machine.apply(edit self, op: Op, names: [Text], operands: [Expr<Op>]) -> Value {
+  var value = Value { number: hash(0, "{op}") }
   match op {
-    :number(_) | :add | :multiply | :list | :heavy => @mix_operands(value, operands)
+    :number(_) | :add | :multiply | :list | :heavy => @join_operands(value, operands)
     :divide | :root | :narrow | :rate => {
-      value = @mix_operands(value, operands)
-      if mix(value, @world) % 4 == 0 { fail Failure { code: value } }
+      value = @join_operands(value, operands)
+      if mix(value.number, @world) % 4 == 0 { fail Failure { code: value.number } }
       value
     }
     :print | :tick => {
-      value = @mix_operands(value, operands)
-      @effects.push(value)
-      mix(value, if op == :tick { u64(@effects.size) } else { 0 })
+      value = @join_operands(value, operands)
+      @effects.push(value.number)
+      value.mixed(if op == :tick { u64(@effects.size) } else { 0 })
     }
     :log => {
-      value = mix(value, @evaluate(operands[0]))
-      @effects.push(value)
-      if value % 2 == 0 { value = mix(value, @evaluate(operands[1])) }
-      @effects.push(value)
+      value = value.joined(@evaluate(operands[0]))
+      @effects.push(value.number)
+      if value.number % 2 == 0 { value = value.joined(@evaluate(operands[1])) }
+      @effects.push(value.number)
       value
     }
-    :choose => @evaluate(operands[if @evaluate(operands[0]) % 2 == 0 { 1 } else { 2 }])
+    :choose => @evaluate(operands[if @evaluate(operands[0]).number % 2 == 0 { 1 } else { 2 }])
     :rescue | :handle => {
       outer = @variables.size
       @evaluate(operands[0]) catch e {
         @has_rescued = true
         @variables.truncate(outer)
-        @evaluate_with(names, [e.code], operands[1])
+        @evaluate_with(names, [Value { number: e.code }], operands[1])
       }
     }
     :sum => {
-      for i in 0..@evaluate(operands[0]) % 3 {
-        value = mix(value, @evaluate_with(names, [i], operands[1]))
+      for i in 0..@evaluate(operands[0]).number % 3 {
+        value = value.joined(@evaluate_with(names, [Value { number: i }], operands[1]))
       }
 
       value
@@ -107,22 +144,39 @@ fn Machine.apply(edit self, op: Op, names: [Text], operands: [Expr<Op>]) -> u64 
     :pair | :swap => {
       whole = @evaluate(operands[0])
       ordered = if op == :swap { names.reversed() } else { copy names }
-      @evaluate_with(ordered, [mix(whole, 0), mix(whole, 1)], operands[1])
+      @evaluate_with(ordered, [whole.mixed(0), whole.mixed(1)], operands[1])
     }
     :switch => {
       subject = @evaluate(operands[0])
-      arm = Int(subject % 5) / 2
-      if arm == 2 { fail Failure { code: mix(value, subject) } }
+      arm = Int(subject.number % 5) / 2
+      if arm == 2 { fail Failure { code: mix(value.number, subject.number) } }
       @evaluate_with([names[arm]], [subject], operands[arm + 1])
     }
     :until => {
       value = @evaluate(operands[2])
       for _ in 0..2 {
-        if @evaluate_with(names, [value], operands[0]) % 3 == 0 { break }
-        value = @evaluate_with(names, [mix(value, 0)], operands[1])
+        if @evaluate_with(names, [value], operands[0]).number % 3 == 0 { break }
+        value = @evaluate_with(names, [value.mixed(0)], operands[1])
       }
 
       value
     }
+    :lambda => {
+      @functions.push(Function { parameter: names[0], body: operands[0], variables: @variables })
+      Value { ..value, function: @functions.size - 1 }
+    }
+    :call => {
+      callee = @evaluate(operands[0])
+      argument = @evaluate(operands[1])
+      @call(callee, argument.number).mixed(mix(callee.number, argument.number))
+    }
   }
+}
+
+fn effects_of(text: Str) -> List<u64> { run(parse(text), 0).outcome.effects }
+
+test "a function's body runs at each call, and sees the variables from where it was written" {
+  expect effects_of("(let f (lambda [i] (tick)) 1)").is_empty()
+  expect effects_of("(let f (lambda [i] (print (+ i x))) (let x (tick) (+ (call f 1) (call f 2))))")
+    == effects_of("(list (tick) (print (+ 1 x)) (print (+ 2 x)))")
 }

@@ -31,13 +31,15 @@ const signatures: List<(Op, Int, Int)> = plain_signatures + [
   (:log, 0, 2),
   (:handle, 1, 2),
   (:swap, 2, 2),
+  (:lambda, 1, 1),
 ]
 
 // Builds each expression from earlier ones. A sample draws on only some of the operators, since
 // one with all of them has effects and conditions everywhere, and little in it can move.
 pub fn sample(seed: Int, max_size: Int) -> Expr<Op> {
   var rng = random.new(seed)
-  chosen = rng.sample(signatures, rng.between(2, 7)) + rng.sample(plain_signatures, 2)
+  var chosen = rng.sample(signatures, rng.between(2, 7)) + rng.sample(plain_signatures, 2)
+  if chosen.any(signature => signature.0 == :lambda) { chosen.push((:call, 0, 2)) }
   let_chance = rng.float() * 0.5
 
   var pool: List<(Expr<Op>, Int)> = names.map(name => (Expr<Op>.variable(name), 1))

@@ -183,3 +183,11 @@ test "of two names that are spelled alike, only the one that's seen counts" {
   expect is_left_alone("(+ (pair [a a] x a) (pair [a b] x a))")
   expect named("(+ (swap [a a] x a) (swap [a b] x a))") == "(let t1 (swap [a a] x a) (+ t1 t1))"
 }
+
+test "a function's body keeps what can fail, since it may run later or never" {
+  expect is_left_alone("(+ (lambda [i] (root x)) (root x))")
+  expect is_left_alone("(+ (lambda [i] (print i)) (lambda [i] (print i)))")
+  expect named("(+ (root x) (lambda [i] (root x)))") == "(let t1 (root x) (+ t1 (lambda [i] t1)))"
+  expect named("(+ (call (lambda [i] (heavy i)) 1) (call (lambda [j] (heavy j)) 1))")
+    == "(let t1 (lambda [i] (heavy i)) (+ (call t1 1) (call t1 1)))"
+}
