@@ -4,16 +4,17 @@ import ../subexpr { Expr, inline_names, name_repeats }
 import ./language { Op, describe }
 import ./measuring { count_operators }
 import ./running { run }
-import ./samples { samples, with_needless_names }
+import ./samples { large_samples, samples, with_needless_names }
 
-fn samples_with_lets(seed: u16) -> List<Expr<Op>> {
+fn with_more_lets(plain: List<Expr<Op>>, seed: u16) -> List<Expr<Op>> {
   var rng = random.new(seed)
-  plain = samples(seed)
   plain + plain.map(expr => with_needless_names(expr, edit rng))
 }
 
+fn samples_with_lets(seed: u16) -> List<Expr<Op>> { with_more_lets(samples(seed), seed) }
+
 test "the value, the failure and the effects stay the same" (seed: u16) {
-  for expr in samples_with_lets(seed) {
+  for expr in with_more_lets(samples(seed) + large_samples(seed), seed) {
     inlined = inline_names(expr, describe)
     there_and_back = inline_names(name_repeats(expr, describe), describe)
     for world in 0..6 {

@@ -7,8 +7,9 @@ import ./language { Op, describe, parse }
 
 pub type Ending = value(u64) | failure(u64)
 
-// All that a user can see of a run.
-pub data Outcome { ending: Ending, effects: List<u64> }
+// All that a user can see of a run. `turns` has each effect, and the first try of each calculation
+// that can fail, in order. If those differ, some world would show it, even if this one doesn't.
+pub data Outcome { ending: Ending, effects: List<u64>, turns: List<u64> }
 
 // `had_failure` is also true if the failure was caught.
 pub data Run { outcome: Outcome, work: Int, had_failure: Bool }
@@ -26,17 +27,20 @@ type Machine {
   variables: List<(Text, Value)> = [],
   functions: List<Function> = [],
   effects: List<u64> = [],
+  turns: List<u64> = [],
   work: Int = 0,
   has_rescued: Bool = false,
 }
 
-// The world decides the free variables, and so which branches are taken and what fails. If the
-// result holds a function, that's called too.
+// The world decides the free variables, and so which branches are taken and what fails. In a world
+// with an odd number nothing fails, so that a long expression runs to its end. If the result holds
+// a function, that's called too.
 pub fn run(expr: Expr<Op>, world: Int) -> Run {
   var machine = Machine { world: u64(world) }
   ending = Ending.value(machine.finish(expr)) catch e { Ending.failure(e.code) }
   had_failure = machine.has_rescued or ending is :failure(_)
-  Run { outcome: Outcome { ending, effects: machine.effects }, work: machine.work, had_failure }
+  outcome = Outcome { ending, effects: machine.effects, turns: machine.turns }
+  Run { outcome, work: machine.work, had_failure }
 }
 
 fn Machine.finish(edit self, expr: Expr<Op>) -> u64 {
@@ -98,6 +102,16 @@ fn Machine.call(edit self, callee: Value, argument: u64) -> Value {
   value
 }
 
+fn Machine.risk_failure(edit self, code: u64) {
+  _ = @turns.push_unique(code)
+  if @world % 2 == 0 and mix(code, @world) % 4 == 0 { fail Failure { code } }
+}
+
+fn Machine.have_effect(edit self, code: u64) {
+  @turns.push(code)
+  @effects.push(code)
+}
+
 fn Machine.join_operands(edit self, start: Value, operands: [Expr<Op>]) -> Value {
   var value = start
   for operand in operands { value = value.joined(@evaluate(operand)) }
@@ -110,19 +124,19 @@ fn Machine.apply(edit self, op: Op, names: [Text], operands: [Expr<Op>]) -> Valu
     :number(_) | :add | :multiply | :list | :heavy => @join_operands(value, operands)
     :divide | :root | :narrow | :rate => {
       value = @join_operands(value, operands)
-      if mix(value.number, @world) % 4 == 0 { fail Failure { code: value.number } }
+      @risk_failure(value.number)
       value
     }
     :print | :tick => {
       value = @join_operands(value, operands)
-      @effects.push(value.number)
+      @have_effect(value.number)
       value.mixed(if op == :tick { u64(@effects.size) } else { 0 })
     }
     :log => {
       value = value.joined(@evaluate(operands[0]))
-      @effects.push(value.number)
+      @have_effect(value.number)
       if value.number % 2 == 0 { value = value.joined(@evaluate(operands[1])) }
-      @effects.push(value.number)
+      @have_effect(value.number)
       value
     }
     :choose => @evaluate(operands[if @evaluate(operands[0]).number % 2 == 0 { 1 } else { 2 }])
@@ -148,8 +162,8 @@ fn Machine.apply(edit self, op: Op, names: [Text], operands: [Expr<Op>]) -> Valu
     }
     :switch => {
       subject = @evaluate(operands[0])
-      arm = Int(subject.number % 5) / 2
-      if arm == 2 { fail Failure { code: mix(value.number, subject.number) } }
+      @risk_failure(mix(value.number, subject.number))
+      arm = Int(subject.number % 2)
       @evaluate_with([names[arm]], [subject], operands[arm + 1])
     }
     :until => {
@@ -179,4 +193,10 @@ test "a function's body runs at each call, and sees the variables from where it 
   expect effects_of("(let f (lambda [i] (tick)) 1)").is_empty()
   expect effects_of("(let f (lambda [i] (print (+ i x))) (let x (tick) (+ (call f 1) (call f 2))))")
     == effects_of("(list (tick) (print (+ 1 x)) (print (+ 2 x)))")
+}
+
+test "a run in which nothing fails still shows the order of what could" {
+  first = run(parse("(let a (root x) (let b (root y) (+ a b)))"), 1).outcome
+  second = run(parse("(let b (root y) (let a (root x) (+ a b)))"), 1).outcome
+  expect first.ending == second.ending and first != second
 }

@@ -65,9 +65,52 @@ pub fn sample(seed: Int, max_size: Int) -> Expr<Op> {
   largest.0
 }
 
-pub fn samples(seed: u16) -> List<Expr<Op>> {
-  List.filled_by(20, i => sample(Int(seed) * 20 + i, 80))
+// Builds a formula of many terms, most of which can fail and occur several times. Names then have
+// to pass each other again and again, which they seldom do in a plain sample.
+pub fn formula(seed: Int, term_count: Int) -> Expr<Op> {
+  var rng = random.new(seed)
+  chosen = rng.sample(signatures, 3)
+  hindrance = rng.float() * 0.3
+
+  var terms = List<Expr<Op>>()
+  for n in 0..rng.between(2, term_count) {
+    (op, _, arity) = plain_signatures[rng.between(4, plain_signatures.size - 1)]
+    terms.push(:apply(op, [], List.filled_by(arity, _ => term_operand(terms, n, edit rng))))
+  }
+
+  // Neighbors are joined until only one is left.
+  var parts = List.filled_by(term_count, _ => terms[rng.below(terms.size)])
+  while parts.size > 1 {
+    (op, name_count, arity) = if rng.chance(hindrance) {
+      chosen[rng.below(chosen.size)]
+    } else {
+      (Op.list, 0, rng.between(2, min(parts.size, 5)))
+    }
+
+    if arity > parts.size { continue }
+    at = rng.between(0, parts.size - arity)
+    bound = List.filled_by(name_count, _ => names[rng.below(names.size)])
+    joined = Expr.apply(op, bound, copy parts[at..at + arity])
+    parts.remove_range(at, at + arity)
+    parts.insert(at, joined)
+  }
+
+  parts[0]
 }
+
+fn term_operand(earlier: [Expr<Op>], n: Int, edit rng: random.Rng) -> Expr<Op> {
+  if n > 0 and rng.chance(0.2) { return earlier[rng.below(n)] }
+  if rng.chance(0.5) { :variable(names[rng.below(names.size)]) } else { :apply(:number(n), [], []) }
+}
+
+pub fn samples(seed: u16) -> List<Expr<Op>> {
+  first = Int(seed) * 20
+  List.filled_by(20, i => sample(first + i, 80))
+    + List.filled_by(10, i => formula(first + i, 5 + 2 * i))
+}
+
+// These have hundreds or thousands of nodes, which is too many for the slower tests.
+pub fn large_samples(seed: u16) -> List<Expr<Op>> { [sample(seed, 1000), formula(seed, 300)] }
 
 // Gives some of the operands names that are used once, with the lets in any order. Few of the lets
 // in a plain sample are like that.

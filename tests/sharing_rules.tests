@@ -7,7 +7,7 @@ import ./language { Op, describe }
 import ./measuring { count_lets, count_operators, count_uses, is_harmless, parts, subexpressions }
 import ./measuring { written_cost }
 import ./running { run }
-import ./samples { samples }
+import ./samples { large_samples, samples }
 
 type NameCost = u32 where it <= 12
 
@@ -15,7 +15,7 @@ type NameCost = u32 where it <= 12
 const new_prefix = "new"
 
 test "the value, the failure and the effects stay the same" (seed: u16, lifts: Bool) {
-  for expr in samples(seed) {
+  for expr in samples(seed) + large_samples(seed) {
     for name_cost in [u32(0), 1, 3] {
       named = name_repeats(expr, describe, Options { name_cost, lifts_from_conditions: lifts })
       for world in 0..6 { expect run(named, world).outcome == run(expr, world).outcome }
