@@ -139,6 +139,14 @@ pub fn Symbols.arity(self, label: Label) -> Size {
   }
 }
 
+pub fn Symbols.name_count(self, label: Label) -> Size {
+  match label {
+    :variable(_) => 0
+    :let(_) => 1
+    :apply(operator, _) => @operators[operator].name_count
+  }
+}
+
 // Returns what a node does by itself, without its operands.
 pub fn Symbols.behavior(self, label: Label) -> Behavior {
   if label is :apply(operator, _) { @operators[operator].behavior } else { :harmless }

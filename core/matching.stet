@@ -1,0 +1,76 @@
+// Matches up two trees that should differ only in their names. The `named` one has some *extra*
+// lets, whose binders the `plain` one doesn't declare. Writing out each extra let's value at each
+// of its uses has to give the plain tree, with every variable still tied to the same binder.
+//
+// This checks the passes' results, so it uses nothing that they worked out.
+import ./tree { Binder, Label, Tree }
+
+pub type Mismatch = declared_twice | out_of_scope | different_work | different_variable
+
+// Returns, for each node of the plain tree, the node of the named tree that it's a copy of.
+pub fn find_origins(named: Tree, plain: Tree) -> List<Int> fails Mismatch {
+  binder_count = max(named.symbols.names.size, plain.symbols.names.size)
+  in_named = declared_binders(named, binder_count)
+  in_plain = declared_binders(plain, binder_count)
+  is_free = List.filled_by(binder_count, binder => not in_named[binder] and not in_plain[binder])
+  check_scopes(named, is_free)
+
+  var values = List<Int?>.filled(binder_count, none)                 // Those of the extra lets.
+  var counterparts = List.filled_by(binder_count, binder => binder)  // In the latest copy.
+  var origins = List<Int>(), waiting: List<Int> = [0]
+  for node in plain.nodes {
+    var at = waiting.pop() else panic("operators that match have as many operands")
+    loop {
+      match named.nodes[at].label {
+        :let(binder) if not in_plain[binder] => {
+          values[binder] = at + 1
+          at = named.nodes[at + 1].end
+        }
+        :variable(binder) => at = values[binder] else break
+        :let(_) | :apply(_, _) => break
+      }
+    }
+
+    match_labels(named, named.nodes[at].label, node.label, edit counterparts)
+    origins.push(at)
+    for child in reverse named.children(at) { waiting.push(child) }
+  }
+
+  origins
+}
+
+// Two copies of one value declare different binders, so this notes which stand for which.
+fn match_labels(named: Tree, label: Label, other: Label, edit counterparts: [Binder]) {
+  match (label, other) {
+    (:variable(a), :variable(b)) => if counterparts[a] != b { fail Mismatch.different_variable }
+    (:let(a), :let(b)) => counterparts[a] = b
+    (:apply(operator, a), :apply(other_operator, b))
+      if operator == other_operator => for i in 0..named.symbols.name_count(label) {
+        counterparts[a + i] = b + i
+      }
+    else => fail Mismatch.different_work
+  }
+}
+
+fn declared_binders(tree: Tree, binder_count: Size) -> List<Bool> {
+  var is_declared = List.filled(binder_count, false)
+  for node in tree.nodes {
+    for i in 0..tree.symbols.name_count(node.label) {
+      binder = node.label.first_binder() + i
+      if is_declared[binder] { fail Mismatch.declared_twice }
+      is_declared[binder] = true
+    }
+  }
+
+  is_declared
+}
+
+fn check_scopes(tree: Tree, is_free: [Bool]) {
+  var scope_ends = List.filled(is_free.size, 0)
+  for at, node in tree.nodes {
+    for binder in tree.binders_entering(at) { scope_ends[binder] = node.end }
+    if node.label is :variable(binder) and not is_free[binder] and scope_ends[binder] <= at {
+      fail Mismatch.out_of_scope
+    }
+  }
+}
