@@ -4,7 +4,7 @@
 // before any repeat inside it. That copy becomes the value of the new let. Later copies only have
 // to be in the let's scope, so they may be under conditions of their own.
 import ../subexpr { Options }
-import ./matching { find_origins }
+import ./checking { naming_flaw }
 import ./meaning { find_meanings }
 import ./obstacles { Obstacles }
 import ./remaining { Remaining }
@@ -14,8 +14,10 @@ import ./tree { Node, Tree }
 // Work that can fail goes first, since it drags other work along as it moves. Harmless work is then
 // placed among lets that stay where they are.
 pub fn share(tree: Tree, options: Options) -> Tree {
+  claim naming_flaw(tree, result) is none
+
   named = share_one_kind(share_one_kind(tree, :fallible, options), :harmless, options)
-  _ = find_origins(named, tree) catch e { panic("naming changed the expression: {e}") }
+  if naming_flaw(tree, named) is some(flaw) { panic("a naming failed its check: {flaw}") }
   named
 }
 

@@ -1,0 +1,81 @@
+// Checks a whole rewrite, from nothing but the trees before and after it.
+//
+// Naming and inlining are each other's reverse, so both come down to comparing a tree that has
+// extra lets with the one in which they're written out. Once those match, they can only differ in
+// when and how often each piece of work runs. That's safe if all work that isn't harmless first
+// runs under the same guards and in the same order, and if what runs again has no effects, since it
+// then gives what it gave before.
+import ./matching { Mismatch, find_origins }
+import ./tree { Tree }
+
+pub type Flaw = mismatch(Mismatch) | dropped | changed_guard | changed_order | shared_effect
+
+// Returns why a naming might change the value, the failure or the effects, or none if it can't.
+pub fn naming_flaw(before: Tree, after: Tree) -> Flaw? {
+  _ = compare(after, before) catch flaw { return flaw }
+  none
+}
+
+type Comparison {
+  named: read Tree,
+  plain: read Tree,
+  origins: List<Int>,        // For each plain node, the named one that it's a copy of.
+  first_copies: List<Int?>,  // For each named node, its first copy among the plain ones.
+}
+
+fn compare(named: Tree, plain: Tree) -> Comparison fails Flaw {
+  origins = find_origins(named, plain) catch mismatch { fail Flaw.mismatch(mismatch) }
+  var first_copies = List<Int?>.filled(named.nodes.size, none)
+  for at, origin in reverse origins { first_copies[origin] = at }
+
+  comparison = Comparison { named, plain, origins, first_copies }
+  comparison.check_guards()
+  comparison.check_order()
+  comparison.check_later_copies()
+  comparison
+}
+
+// A harmless operator is checked too if it holds other work, since it may be that work's guard.
+fn Comparison.check_guards(self) fails Flaw {
+  for at, node in @named.nodes {
+    if node.label is not :apply(_, _) or node.behavior == :harmless { continue }
+    region = @plain.nodes[@first_copy(at)].region
+    if not @is_same_operand(node.region, region) { fail :changed_guard }
+  }
+}
+
+fn Comparison.check_order(self) fails Flaw {
+  var turns = List<Int>()
+  for at, node in reverse @named.nodes {
+    if @named.symbols.behavior(node.label) != :harmless { turns.push(at) }
+  }
+
+  // Of two nodes that end together, the inner one finishes first.
+  turns.sort_by_int(at => @named.nodes[at].end)
+  for i in 1..turns.size {
+    if not finishes_before(@plain, @first_copy(turns[i - 1]), @first_copy(turns[i])) {
+      fail :changed_order
+    }
+  }
+}
+
+fn finishes_before(tree: Tree, a: Int, b: Int) -> Bool {
+  (tree.nodes[a].end, -a) < (tree.nodes[b].end, -b)
+}
+
+fn Comparison.check_later_copies(self) fails Flaw {
+  for at, node in @plain.nodes {
+    if node.behavior == :has_effects and not @is_first_copy(at) { fail :shared_effect }
+  }
+}
+
+fn Comparison.first_copy(self, at: Int) -> Int fails Flaw { @first_copies[at] else fail :dropped }
+
+fn Comparison.is_first_copy(self, at: Int) -> Bool { @first_copies[@origins[at]] == at }
+
+// Whether a named node and a plain one are the same operand of the same operator, or both the root.
+fn Comparison.is_same_operand(self, in_named: Int, in_plain: Int) -> Bool {
+  if in_named == 0 or in_plain == 0 { return in_named == in_plain }
+  (a, b) = (@named.nodes[in_named], @plain.nodes[in_plain])
+  @first_copies[a.parent] == b.parent and a.slot == b.slot
+}
