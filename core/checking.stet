@@ -8,11 +8,23 @@
 import ./matching { Mismatch, find_origins }
 import ./tree { Tree }
 
-pub type Flaw = mismatch(Mismatch) | dropped | changed_guard | changed_order | shared_effect
+pub type Flaw =
+  | mismatch(Mismatch)
+  | dropped
+  | changed_guard
+  | changed_order
+  | shared_effect
+  | repeated_work
 
 // Returns why a naming might change the value, the failure or the effects, or none if it can't.
 pub fn naming_flaw(before: Tree, after: Tree) -> Flaw? {
   _ = compare(after, before) catch flaw { return flaw }
+  none
+}
+
+// Returns the same for an inlining, which mustn't run anything more often either.
+pub fn inlining_flaw(before: Tree, after: Tree) -> Flaw? {
+  compare(before, after).check_repetition() catch flaw { return flaw }
   none
 }
 
@@ -66,6 +78,13 @@ fn finishes_before(tree: Tree, a: Int, b: Int) -> Bool {
 fn Comparison.check_later_copies(self) fails Flaw {
   for at, node in @plain.nodes {
     if node.behavior == :has_effects and not @is_first_copy(at) { fail :shared_effect }
+  }
+}
+
+fn Comparison.check_repetition(self) fails Flaw {
+  for at, node in @plain.nodes {
+    is_in_same_loop = @is_same_operand(@named.nodes[@origins[at]].loop_body, node.loop_body)
+    if not (@is_first_copy(at) and is_in_same_loop) { fail :repeated_work }
   }
 }
 

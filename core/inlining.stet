@@ -1,12 +1,17 @@
 // Decides which lets are needless.
+import ./checking { inlining_flaw }
 import ./rewriting { Changes, rewrite }
 import ./tree { Binder, Tree }
 
 // Harmless values go first, since moving or dropping one changes where and how often the other
 // names are used.
 pub fn inline_lets(tree: Tree) -> Tree {
+  claim inlining_flaw(tree, result) is none
+
   tidied = rewrite(tree, harmless_changes(tree), tree.symbols)
-  rewrite(tidied, ordered_changes(tidied), tidied.symbols)
+  inlined = rewrite(tidied, ordered_changes(tidied), tidied.symbols)
+  if inlining_flaw(tree, inlined) is some(flaw) { panic("an inlining failed its check: {flaw}") }
+  inlined
 }
 
 type Uses = unused | once(Int) | many
