@@ -95,8 +95,7 @@ fn Search.ceiling(self, at: Int) -> Int? {
   match (@kind, node.behavior) {
     (:harmless, :harmless) if @options.lifts_from_conditions => @homes[at]
     (:harmless, :harmless) => within_condition
-    // If all that could fail in it has been named already, it waits for the harmless pass.
-    (:fallible, :can_fail) if @remaining.can_fail(at) => within_condition
+    (:fallible, :can_fail) => within_condition
     else => none
   }
 }
@@ -120,6 +119,11 @@ fn Search.offer(self, at: Int, ceiling: Int) -> Offer? {
   // The ceiling needn't be on the path, and may rule out every node that is.
   top = try @path.get(@path.partition_point(above => above < ceiling))
   copies = @remaining.copies(at, @tree.nodes[top].end)
+
+  // If all that could fail in them has been named already, they wait for the harmless pass. The
+  // last copy decides that, since it may be beyond the names that the first one sees.
+  if @kind == :fallible and not @remaining.can_fail(copies.last) { return none }
+
   place = @place_for(copies.last)
   name_count = 1 + @obstacles.names_needed(place)
   gain = try net_saving(copies.count, @remaining.cost(at), name_count, @options.name_cost)

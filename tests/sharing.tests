@@ -191,3 +191,13 @@ test "a function's body keeps what can fail, since it may run later or never" {
   expect named("(+ (call (lambda [i] (heavy i)) 1) (call (lambda [j] (heavy j)) 1))")
     == "(let t1 (lambda [i] (heavy i)) (+ (call t1 1) (call t1 1)))"
 }
+
+test "a repeat is shared even if its part that can fail has a name that only some copies see" {
+  expect named("(+ (list (narrow x) (root y) (root y) (heavy (narrow x))) (heavy (narrow x)))")
+    == "(let t1 (narrow x) (let t2 (root y) (let t3 (heavy t1) (+ (list t1 t2 t2 t3) t3))))"
+  expect named(
+    "(+ (list (/ c d) (/ e f) (/ a b) (root y) (root y) (heavy (/ a b))) (heavy (/ a b)))"
+  )
+    == "(let t1 (/ c d) (let t2 (/ e f) (let t3 (/ a b) (let t4 (root y) (let t5 (heavy t3) "
+      + "(+ (list t1 t2 t3 t4 t4 t5) t5))))))"
+}
