@@ -1,0 +1,83 @@
+// Looks for a repeat that should have been named and wasn't. This relies on the tree, find_meanings
+// and find_origins, which have tests of their own.
+import ../subexpr { Behavior }
+import ../tests/language { describe }
+import ../tests/pairs { read_pair }
+import ../tests/samples { samples }
+import ./matching { find_origins }
+import ./reading { read_expr }
+
+// Returns the first copy of some work that's still done twice or more, though sharing what's left
+// of it would pay for all the names that it could have needed.
+fn missed_repeat(before: Tree, after: Tree, behavior: Behavior, options: Options) -> Int? {
+  origins = find_origins(after, before)
+  meanings = find_meanings(before)
+  left = List.filled_by(origins.size, at => at).filter(at => origins.find(origins[at]) == at)
+  for first in left {
+    if before.nodes[first].behavior != behavior { continue }
+    copies = left.filter(at => at >= first and meanings.classes[at] == meanings.classes[first])
+    cost = written_cost(after, origins[first])
+    var place = first
+    while place > 0 and copies.size > 1 {
+      place = before.nodes[place].parent
+      name_count = names_needed(before, meanings.homes, first, place, options) else continue
+      saving = (copies.count(at => at < before.nodes[place].end) - 1) * cost
+      if saving > 0 and saving >= name_count * options.name_cost { return first }
+    }
+  }
+
+  none
+}
+
+fn written_cost(tree: Tree, top: Int) -> Int {
+  tree.nodes[top..tree.nodes[top].end].sum(node => tree.symbols.cost(node.label))
+}
+
+// Returns how many names it takes to bind a node at a place above it, or none if that's unsafe. The
+// search may count the earlier work that it passes as the next power of two.
+fn names_needed(tree: Tree, homes: [Int], first: Int, place: Int, options: Options) -> Int? {
+  node = tree.nodes[first]
+  if node.behavior == :has_effects or homes[first] > place { return none }
+  if node.behavior == :harmless and options.lifts_from_conditions { return 1 }
+  if node.region > place { return none }
+  if node.behavior == :harmless { return 1 }
+
+  var passed = 0
+  for at in place + 1..first {
+    earlier = tree.nodes[at]
+    is_earlier_operand = earlier.end <= first < tree.nodes[earlier.parent].end
+    if not is_earlier_operand or earlier.behavior == :harmless { continue }
+    if earlier.behavior == :has_effects or homes[at] > place { return none }
+    passed += 1
+  }
+
+  var allowance = min(passed, 1)
+  while allowance < passed { allowance *= 2 }
+  1 + allowance
+}
+
+test "no repeat is left that would pay for its names" (seed: u16, lifts: Bool) {
+  for expr in samples(seed) {
+    tree = read_expr(expr, describe).tree
+    for name_cost in [0, Options {}.name_cost, 2, 10] {
+      options = Options { name_cost, lifts_from_conditions: lifts }
+      named = share(tree, options)
+      expect missed_repeat(tree, named, :can_fail, options) is none
+
+      // Which copy of harmless work comes first is settled once the other work has moved.
+      halfway = share_one_kind(tree, :fallible, options)
+      expect missed_repeat(if lifts { tree } else { halfway }, named, :harmless, options) is none
+    }
+  }
+}
+
+test "a missed repeat would be noticed" {
+  (before, after) =
+    read_pair("(list (+ a b) (+ a b) (+ a b))", "(let t (+ a b) (list t t (+ a b)))")
+  expect missed_repeat(before, after, :harmless, Options {}) == 1
+  expect missed_repeat(before, after, :harmless, Options { name_cost: 2 }) is none
+
+  (tree, _) = read_pair("(list (/ c d) (rate) (rate))", "x")
+  expect missed_repeat(tree, tree, :can_fail, Options {}) == 4
+  expect missed_repeat(tree, tree, :can_fail, Options { name_cost: 2 }) is none
+}
