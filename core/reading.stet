@@ -78,8 +78,20 @@ fn operator_for<Op: Copy + Owned>(
 // One that's listed after another kind might really run before it or after it, so it counts as
 // conditional, which is safe either way.
 fn describe_operands(listed: [Operand], arity: Size) -> List<Operand> {
+  claim result.size == arity
+  claim every slot, operand in result {
+    spec given = listed_for(listed, slot)
+    spec is_late = given.timing == :always
+      and any earlier in 0..slot { listed_for(listed, earlier).timing != :always }
+    operand.binds == given.binds
+      and operand.timing == if is_late { :conditionally } else { given.timing }
+  }
+
   var operands = List<Operand>(), is_leading = true
   for slot in 0..arity {
+    invariant is_leading
+      == every earlier in 0..slot { listed_for(listed, earlier).timing == :always }
+
     var operand = listed.get(slot) else listed.last() else Operand { timing: :always }
     if operand.timing != :always {
       is_leading = false
@@ -91,4 +103,8 @@ fn describe_operands(listed: [Operand], arity: Size) -> List<Operand> {
   }
 
   operands
+}
+
+spec fn listed_for(listed: [Operand], slot: Int) -> Operand {
+  if listed.is_empty() { Operand { timing: :always } } else { listed[min(slot, listed.size - 1)] }
 }

@@ -40,6 +40,39 @@ pub type Tree { pub readonly nodes: List<Node>, pub readonly symbols: Symbols }
     covers(@nodes[@nodes[at].parent].behavior, @nodes[at].behavior)
   }
   claim every node in @nodes { covers(node.behavior, @symbols.behavior(node.label)) }
+  // The range from a node to its end holds all the nodes below it, and no others.
+  claim every at, node in @nodes { at < node.end <= @nodes.size }
+  claim every at in 1..@nodes.size { @nodes[at].end <= @nodes[@nodes[at].parent].end }
+  claim every at, node in @nodes { stays_below(@nodes, at, node.end) }
+  // A node's operands come in order, and it has no more of them than its label says.
+  claim every at in 1..@nodes.size {
+    follows_siblings(@nodes, @symbols, at, @nodes[at].parent, @nodes[at].slot)
+  }
+  // Each node knows the innermost condition and the innermost loop around it.
+  claim @nodes.is_empty() or (@nodes[0].region == 0 and @nodes[0].loop_body == 0)
+  claim every at in 1..@nodes.size { knows_guards(@nodes, @symbols, at) }
+
+// Whether every node after `top` and before `end` is below `top`.
+spec fn stays_below(nodes: [Node], top: Int, end: Int) -> Bool {
+  every inner in top + 1..end { nodes[inner].parent >= top }
+}
+
+// Whether the parent has this slot, and all of its operands before `at` have lower ones.
+spec fn follows_siblings(nodes: [Node], symbols: Symbols, at: Int, parent: Int, slot: Int) -> Bool {
+  0 <= slot < symbols.arity(nodes[parent].label) and every earlier in 1..at {
+    nodes[earlier].parent != parent or nodes[earlier].slot < slot
+  }
+}
+
+spec fn knows_guards(nodes: [Node], symbols: Symbols, at: Int) -> Bool {
+  node = nodes[at]
+  parent = nodes[node.parent]
+  match symbols.operand(parent.label, node.slot).timing {
+    :always => node.region == parent.region and node.loop_body == parent.loop_body
+    :conditionally => node.region == at and node.loop_body == parent.loop_body
+    :repeatedly => node.region == at and node.loop_body == at
+  }
+}
 
 // Whether work that's known as `whole` may do all that `part` does.
 spec fn covers(whole: Behavior, part: Behavior) -> Bool {
@@ -51,9 +84,18 @@ const let_body = Operand { timing: :always, binds: [0] }
 
 // The labels have to be those of one whole expression, each before its operands'.
 pub fn Tree.new(labels: [Label], take symbols: Symbols) -> Tree {
+  claim result.nodes.size == labels.size and identical(result.symbols, old symbols)
+  claim every at, label in labels { result.nodes[at].label == label }
+
   var nodes = List<Node>()
   var vacancies = List<(Int, Int)>()  // The parent and slot of each operand that's still to come.
   for at, label in labels {
+    invariant nodes.size == at and is_innermost_last(vacancies)
+    invariant every vacancy in vacancies { may_fill(nodes, symbols, at, vacancy.0, vacancy.1) }
+    invariant every done in 1..at {
+      may_fill(nodes, symbols, done, nodes[done].parent, nodes[done].slot)
+    }
+
     var node = Node {
       label,
       parent: 0,
@@ -73,12 +115,21 @@ pub fn Tree.new(labels: [Label], take symbols: Symbols) -> Tree {
     }
 
     nodes.push(node)
-    for slot in reverse 0..symbols.arity(label) { vacancies.push((at, slot)) }
+    for slot in reverse 0..symbols.arity(label) {
+      invariant every vacancy in vacancies { vacancy.0 < at or vacancy.1 >= slot }
+
+      vacancies.push((at, slot))
+    }
   }
 
   if not vacancies.is_empty() { panic("an operand has no label") }
 
   for at in reverse 1..nodes.size {
+    invariant every each in 1..nodes.size { stays_below(nodes, nodes[each].parent, each) }
+    invariant every each, node in nodes {
+      node.end <= nodes.size and stays_below(nodes, each, node.end)
+    }
+
     child = nodes[at]
     edit parent = nodes[child.parent]
     parent.end = max(parent.end, child.end)
@@ -86,6 +137,23 @@ pub fn Tree.new(labels: [Label], take symbols: Symbols) -> Tree {
   }
 
   Tree { nodes, symbols }
+}
+
+// Whether the node at this position could be that operand of that parent.
+spec fn may_fill(nodes: [Node], symbols: Symbols, at: Int, parent: Int, slot: Int) -> Bool {
+  0 <= parent < at
+    and stays_below(nodes, parent, at)
+    and follows_siblings(nodes, symbols, at, parent, slot)
+}
+
+// Whether the deepest parent's vacancies are on top, with its first slot uppermost.
+spec fn is_innermost_last(vacancies: [(Int, Int)]) -> Bool {
+  every upper in 0..vacancies.size {
+    every lower in 0..upper {
+      vacancies[lower].0 < vacancies[upper].0
+        or (vacancies[lower].0 == vacancies[upper].0 and vacancies[lower].1 > vacancies[upper].1)
+    }
+  }
 }
 
 table worse(a: Behavior, b: Behavior) -> Behavior {
