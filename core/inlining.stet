@@ -1,6 +1,6 @@
 // Decides which lets are needless.
 import ./checking { inlining_flaw }
-import ./rewriting { Changes, rewrite }
+import ./rewriting { Changes, Replacement, rewrite }
 import ./tree { Binder, Tree }
 
 // Harmless values go first, since moving or dropping one changes where and how often the other
@@ -19,8 +19,16 @@ type Uses = unused | once(Int) | many
 // Counts each binder's uses, leaving out those in harmless values that are unused themselves. Going
 // backward reaches a let's body before its value, so such a value can be skipped.
 fn count_uses(tree: Tree) -> List<Uses> {
+  claim every binder, each in result {
+    if each is :once(use) { is_use(tree, use, binder) }
+  }
+
   var uses = List.filled(tree.symbols.names.size, Uses.unused), at = tree.nodes.size - 1
   while at >= 0 {
+    invariant every binder, each in uses {
+      if each is :once(use) { is_use(tree, use, binder) }
+    }
+
     node = tree.nodes[at]
     if node.label is :variable(binder) {
       uses[binder] = if uses[binder] is :unused { :once(at) } else { :many }
@@ -36,8 +44,37 @@ fn count_uses(tree: Tree) -> List<Uses> {
   uses
 }
 
+spec fn is_use(tree: Tree, at: Int, binder: Binder) -> Bool {
+  tree.nodes.get(at)?.label == :variable(binder)
+}
+
+// Whether this change puts a let's body in its place.
+spec fn removes_let(tree: Tree, at: Int, change: Replacement) -> Bool {
+  tree.nodes.get(at)?.label is some(:let(_))
+    and change is :node(body)
+    and tree.nodes.get(at + 1)?.end == body
+}
+
+// Whether this change puts a let's value in the place of that let's own variable.
+spec fn inlines_value(tree: Tree, at: Int, change: Replacement) -> Bool {
+  change is :node(value)
+    and tree.nodes.get(value - 1)?.label is some(:let(binder))
+    and is_use(tree, at, binder)
+}
+
+spec fn is_harmless_change(tree: Tree, at: Int, change: Replacement) -> Bool {
+  :node(other) = change else return false
+  if removes_let(tree, at, change) { return tree.nodes.get(at + 1)?.behavior == :harmless }
+  inlines_value(tree, at, change)
+    and tree.nodes.get(other)?.behavior == :harmless
+    and tree.nodes.get(other - 1)?.loop_body == tree.nodes.get(at)?.loop_body
+}
+
 // A harmless value can be dropped, or moved anywhere that won't run it more often.
 fn harmless_changes(tree: Tree) -> Changes {
+  claim result.lets.is_empty()
+  claim every at, change in result.replacements { is_harmless_change(tree, at, change) }
+
   uses = count_uses(tree)
   var changes = Changes {}
   for at, node in tree.nodes {
