@@ -4,19 +4,42 @@ import ./tree { Binder, Tree }
 // Returns a name for each binder. A binder keeps its own, unless it would then capture a variable
 // that has moved into its scope. One that has none gets the prefix and a number.
 pub fn spell_binders(tree: Tree, prefix: Str) -> List<Text> {
+  // A name that the package makes up is none of the user's, and no other binder has it.
+  claim result.size == tree.symbols.names.size
+  claim every binder, name in result {
+    tree.symbols.names[binder] == name or every other in 0..result.size {
+      tree.symbols.names[other] != name and (other == binder or result[other] != name)
+    }
+  }
+
   var supply = NameSupply { taken: Set.of(tree.symbols.names.filter_map(name => name)) }
   var names = tree.symbols.names
 
   for binder in capturing_binders(tree) {
+    invariant are_distinct(tree.symbols.names, names, supply.taken)
+
     if names[binder] is some(name) { names[binder] = supply.fresh("{name}_") }
   }
 
   // Going by nodes numbers the new names in the order that a reader meets them.
   for node in tree.nodes {
+    invariant are_distinct(tree.symbols.names, names, supply.taken)
+
     if node.label is :let(binder) and names[binder] is none { names[binder] = supply.fresh(prefix) }
   }
 
   names.map(name => name else panic("a binder that the package made belongs to a let"))
+}
+
+// Whether every name so far is taken, and each new one is unlike all the others.
+spec fn are_distinct(given: [Text?], names: [Text?], taken: Set<Text>) -> Bool {
+  names.size == given.size and every binder in 0..names.size {
+    (if given[binder] is some(name) { taken.has(name) })
+      and (if names[binder] is some(name) { taken.has(name) })
+      and (names[binder] == given[binder] or every other in 0..names.size {
+        given[other] != names[binder] and (other == binder or names[other] != names[binder])
+      })
+  }
 }
 
 // Returns the binders that stand between a variable and its own binder, and have the same name.

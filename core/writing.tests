@@ -1,4 +1,6 @@
+import random
 import ../tests/language { Op, describe, parse, show }
+import ../tests/samples { samples }
 import ./reading { read_expr }
 import ./tree { Label, Symbols }
 
@@ -44,4 +46,33 @@ test "only a binder that would capture a variable is renamed" {
   expect respelled("(sum [a] x_1 b)") == "(sum [x_2] x_1 x)"
   expect respelled("(let a 1 (let b 2 (let c 3 (+ b a))))")
     == "(let x 1 (let x_2 2 (let x_1 3 (+ x_2 x))))"
+}
+
+test "any expression is written as it was read" (seed: u16) {
+  for expr in samples(seed) {
+    input = read_expr(expr, describe)
+    expect write_expr(input.tree, input.ops, "t") == expr
+  }
+}
+
+// The run-time checks end before the result is spelled, so only tests would see a capture.
+test "each variable keeps its binder, whatever names the binders ask for" (seed: u16) {
+  var rng = random.new(seed)
+  for expr in samples(seed) {
+    input = read_expr(expr, describe)
+    var symbols = input.tree.symbols
+    for node in input.tree.nodes {
+      for i in 0..symbols.name_count(node.label) {
+        is_unnamed = node.label is :let(_) and rng.chance(0.3)
+        name = rng.choice(["x", "y", "t1", "t2", "x_1", "x_2", "x_1_1"])
+        symbols.names[node.label.first_binder() + i] = if is_unnamed { none } else { name }
+      }
+    }
+
+    labels = input.tree.nodes.map(node => node.label)
+    for prefix in ["t", "x_"] {
+      written = write_expr(Tree(labels, symbols), input.ops, prefix)
+      expect read_expr(written, describe).tree.nodes.map(node => node.label) == labels
+    }
+  }
 }
