@@ -2,13 +2,15 @@
 import random
 import ../subexpr { Expr, inline_names, name_repeats }
 import ./language { Op, describe }
-import ./measuring { count_operators }
+import ./measuring { count_nodes, count_operators }
 import ./running { run }
-import ./samples { large_samples, samples, with_needless_names }
+import ./samples { flattened, large_samples, samples, with_needless_names }
 
 fn with_more_lets(plain: List<Expr<Op>>, seed: u16) -> List<Expr<Op>> {
   var rng = random.new(seed)
-  plain + plain.map(expr => with_needless_names(expr, edit rng))
+  plain
+    + plain.map(expr => with_needless_names(expr, edit rng))
+    + plain.filter(expr => count_nodes(expr) < 200).map(expr => flattened(expr, 0.05, edit rng))
 }
 
 fn samples_with_lets(seed: u16) -> List<Expr<Op>> { with_more_lets(samples(seed), seed) }
@@ -46,5 +48,13 @@ test "one call leaves nothing for another to do" (seed: u16) {
   for expr in samples_with_lets(seed) {
     inlined = inline_names(expr, describe)
     expect inline_names(inlined, describe) == inlined
+  }
+}
+
+test "names that are given in the order of evaluation all go again" (seed: u16) {
+  var rng = random.new(seed)
+  for expr in samples(seed) {
+    plain = inline_names(expr, describe)
+    expect inline_names(flattened(plain, 0.0, edit rng), describe) == plain
   }
 }

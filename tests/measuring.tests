@@ -32,6 +32,8 @@ pub fn written_cost(expr: Expr<Op>) -> Int {
   total(expr, each => if each is :apply(op, _, _) { Int(describe(op).cost) } else { 0 })
 }
 
+pub fn count_nodes(expr: Expr<Op>) -> Int { total(expr, _ => 1) }
+
 pub fn count_lets(expr: Expr<Op>) -> Int { total(expr, each => Int(each is :let(_, _, _))) }
 
 pub fn count_operators(expr: Expr<Op>, behavior: Behavior) -> Int {

@@ -2,13 +2,14 @@
 // safety. Whatever the check lets through has to behave as the original did.
 import random
 import ../core/checking { inlining_flaw, naming_flaw }
+import ../core/inlining { inline_lets }
 import ../core/reading { read_expr }
 import ../core/rewriting { Changes, NewLet, rewrite }
 import ../core/tree { Tree }
 import ../core/writing { write_expr }
 import ./language { describe }
 import ./running { run }
-import ./samples { samples, with_needless_names }
+import ./samples { flattened, samples, with_needless_names }
 
 // Binds any node at any point above it, and replaces some nodes that look like it.
 fn name_recklessly(tree: Tree, edit rng: random.Rng) -> Tree {
@@ -34,10 +35,12 @@ fn looks_alike(tree: Tree, a: Int, b: Int) -> Bool {
     and tree.nodes[a].behavior == tree.nodes[b].behavior
 }
 
+fn find_lets(tree: Tree) -> List<Int> {
+  List.filled_by(tree.nodes.size, at => at).filter(at => tree.nodes[at].label is :let(_))
+}
+
 // Removes any let, and puts its value at all of its uses.
-fn inline_recklessly(tree: Tree, edit rng: random.Rng) -> Tree {
-  lets = List.filled_by(tree.nodes.size, at => at).filter(at => tree.nodes[at].label is :let(_))
-  chosen = rng.choice(lets) else return tree
+fn inline_recklessly(tree: Tree, chosen: Int) -> Tree {
   binder = tree.nodes[chosen].label.first_binder()
 
   var changes = Changes {}
@@ -78,7 +81,7 @@ test "an inlining that passes the check behaves the same, and does no more work"
     input = read_expr(expr, describe)
     var tree = input.tree
     for _ in 0..15 {
-      candidate = inline_recklessly(tree, edit rng)
+      candidate = inline_recklessly(tree, rng.choice(find_lets(tree)) else break)
       if inlining_flaw(input.tree, candidate) is not none {
         refused += 1
         continue
@@ -96,4 +99,16 @@ test "an inlining that passes the check behaves the same, and does no more work"
   }
 
   expect passed > 20 and refused > 20
+}
+
+test "inline_names leaves no let that could go and pass the check" (seed: u16) {
+  var rng = random.new(seed)
+  for plain in samples(seed) {
+    for expr in [with_needless_names(plain, edit rng), flattened(plain, 0.05, edit rng)] {
+      tree = inline_lets(read_expr(expr, describe).tree)
+      for at in find_lets(tree) {
+        expect inlining_flaw(tree, inline_recklessly(tree, at)) is not none
+      }
+    }
+  }
 }

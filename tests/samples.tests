@@ -1,7 +1,8 @@
 // Random expressions that are full of repeats, and of lookalikes under different binders.
 import random
 import ../subexpr { Expr }
-import ./language { Op }
+import ./language { Op, describe }
+import ./measuring { count_uses }
 
 // There are few names, so binders often hide each other, and two are like the package's own.
 const names: List<Text> = ["x", "y", "t1", "x_1"]
@@ -131,4 +132,32 @@ pub fn with_needless_names(expr: Expr<Op>, edit rng: random.Rng) -> Expr<Op> {
   var whole: Expr<Op> = :apply(op, bound, parts)
   for (name, value) in reverse lets { whole = :let(name, value, whole) }
   whole
+}
+
+// Gives every operand that's sure to run a name, with all of the lets at the top in the order of
+// evaluation. With `swap_chance`, a let changes places with the one before, if it doesn't use that.
+pub fn flattened(expr: Expr<Op>, swap_chance: F64, edit rng: random.Rng) -> Expr<Op> {
+  var lets = List<(Text, Expr<Op>)>()
+  var whole = name_operands(expr, edit lets)
+  for i in 1..lets.size {
+    if rng.chance(swap_chance) and count_uses(lets[i].1, lets[i - 1].0) == 0 { lets.swap(i - 1, i) }
+  }
+
+  for (name, value) in reverse lets { whole = :let(name, value, whole) }
+  whole
+}
+
+fn name_operands(expr: Expr<Op>, edit lets: List<(Text, Expr<Op>)>) -> Expr<Op> {
+  :apply(op, bound, operands) = expr else return expr
+  if not describe(op).operands.is_empty() { return expr }
+
+  var parts = List<Expr<Op>>()
+  for operand in operands {
+    value = name_operands(operand, edit lets)
+    name = "v{lets.size}"
+    lets.push((name, value))
+    parts.push(:variable(name))
+  }
+
+  :apply(op, bound, parts)
 }
