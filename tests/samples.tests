@@ -72,6 +72,7 @@ pub fn formula(seed: Int, term_count: Int) -> Expr<Op> {
   var rng = random.new(seed)
   chosen = rng.sample(signatures, 3)
   hindrance = rng.float() * 0.3
+  let_chance = rng.float() * 0.5
 
   var terms = List<Expr<Op>>()
   for n in 0..rng.between(2, term_count) {
@@ -91,7 +92,11 @@ pub fn formula(seed: Int, term_count: Int) -> Expr<Op> {
     if arity > parts.size { continue }
     at = rng.between(0, parts.size - arity)
     bound = List.filled_by(name_count, _ => names[rng.below(names.size)])
-    joined = Expr.apply(op, bound, copy parts[at..at + arity])
+    var joined = Expr.apply(op, bound, copy parts[at..at + arity])
+    if rng.chance(let_chance) {
+      joined = :let(names[rng.below(names.size)], :variable("z"), joined)
+    }
+
     parts.remove_range(at, at + arity)
     parts.insert(at, joined)
   }
