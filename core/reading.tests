@@ -42,3 +42,15 @@ test "names that don't match the description are refused" {
   expect tree_of("(sum n i)") fails NameMismatch { operator: Op.sum, name_count: 0, described: [0] }
   expect tree_of("(sum [i j] n i)") fails NameMismatch { name_count: 2, .. }
 }
+
+fn binds_second_name(_op: Op) -> Description {
+  Description { behavior: :harmless, operands: [Operand { timing: :always, binds: [1] }] }
+}
+
+test "so is a description that binds a name beyond the last" {
+  expect read_expr(parse("(list [a] a)"), binds_second_name) fails NameMismatch {
+    name_count: 1,
+    described: [1],
+    ..,
+  }
+}

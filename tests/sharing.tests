@@ -201,3 +201,38 @@ test "a repeat is shared even if its part that can fail has a name that only som
     == "(let t1 (/ c d) (let t2 (/ e f) (let t3 (/ a b) (let t4 (root y) (let t5 (heavy t3) "
       + "(+ (list t1 t2 t3 t4 t4 t5) t5))))))"
 }
+
+test "names that have moved together still can't leave the scope that one of them needs" {
+  expect named("(+ (let y 1 (list (/ a y) (root x) (root x) (root z))) (root z))")
+    == "(+ (let y 1 (let t1 (/ a y) (let t2 (root x) (list t1 t2 t2 (root z))))) (root z))"
+}
+
+test "earlier work moves as one piece, with the names that are inside it" {
+  expect named("(list (+ (/ a b) (/ a b)) (root x) (root x))")
+    == "(let t1 (let t2 (/ a b) (+ t2 t2)) (let t3 (root x) (list t1 t3 t3)))"
+}
+
+test "nothing is moved aside for a repeat whose failure is already behind it" {
+  expect named("(list (/ a b) (/ c d) (heavy (/ a b)) (heavy (/ a b)))")
+    == "(let t1 (/ a b) (let t2 (heavy t1) (list t1 (/ c d) t2 t2)))"
+}
+
+test "of the places that a repeat could have, it gets the one that gains the most" {
+  // The last copy would save 2, and take three more names.
+  expect named("(list (/ 1 d) (/ 2 d) (/ 3 d) (list (rate) (rate) (rate)) (rate))")
+    == "(list (/ 1 d) (/ 2 d) (/ 3 d) (let t1 (rate) (list t1 t1 t1)) (rate))"
+
+  // Only the inner place pays, with no extra names, with two and with three.
+  dear = Options { name_cost: 2 }
+  expect named("(list (/ 1 d) (list (/ 2 d) (list (/ a b) (/ a b) (/ a b)) (/ a b)))", dear)
+    == "(list (/ 1 d) (list (/ 2 d) (let t1 (/ a b) (list t1 t1 t1)) (/ a b)))"
+  expect named(
+    "(list (/ 1 d) (/ 2 d) (list (/ 3 d) (/ 4 d) (rate) (rate) (rate) (rate)) (rate))",
+    dear,
+  )
+    == "(list (/ 1 d) (/ 2 d) (let t1 (/ 3 d) (let t2 (/ 4 d) (let t3 (rate) "
+      + "(list t1 t2 t3 t3 t3 t3)))) (rate))"
+  expect named("(list (/ 1 d) (list (/ 2 d) (/ 3 d) (/ 4 d) (rate) (rate) (rate)))")
+    == "(list (/ 1 d) (let t1 (/ 2 d) (let t2 (/ 3 d) (let t3 (/ 4 d) (let t4 (rate) "
+      + "(list t1 t2 t3 t4 t4 t4))))))"
+}
