@@ -18,6 +18,7 @@ pub fn find_origins(named: Tree, plain: Tree) -> List<Int> fails Mismatch {
   var values = List<Int?>.filled(binder_count, none)                 // Those of the extra lets.
   var counterparts = List.filled_by(binder_count, binder => binder)  // In the latest copy.
   var origins = List<Int>(), waiting: List<Int> = [0]
+  origins.reserve(plain.nodes.size)
   for node in plain.nodes {
     var at = waiting.pop() else panic("operators that match have as many operands")
     loop {

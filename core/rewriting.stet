@@ -18,7 +18,10 @@ pub data Changes {
 type Step = replace(Int) | wrap(Int) | keep(Int) | declare(Binder)
 
 pub fn rewrite(tree: Tree, changes: Changes, take symbols: Symbols) -> Tree {
+  if changes.replacements.is_empty() and changes.lets.is_empty() { return tree }
+
   var labels = List<Label>(), steps: List<Step> = [:replace(0)]
+  labels.reserve(tree.nodes.size)
   while steps.pop() is some(step) {
     match step {
       :replace(at) => match changes.replacements.get(at) {

@@ -88,6 +88,7 @@ pub fn Tree.new(labels: [Label], take symbols: Symbols) -> Tree {
   claim every at, label in labels { result.nodes[at].label == label }
 
   var nodes = List<Node>()
+  nodes.reserve(labels.size)
   var vacancies = List<(Int, Int)>()  // The parent and slot of each operand that's still to come.
   for at, label in labels {
     invariant nodes.size == at and is_innermost_last(vacancies)
