@@ -69,11 +69,28 @@ An `Expr` is a variable, a `let`, or one of your operators with the names that i
 The package has to trust the description. Each operand has to be an expression that a variable could stand for, so give a `CASE` its conditions and results directly, with no node for a `WHEN`. If an operand depends on something that its operator sets up, such as the current row, make that a name which the operator binds.
 
 ## What's proved, checked and tested
-Proved:
-- A node counts as able to fail, or as having effects, if its operator or any node below it does. Linking each node to its parent is only tested.
+That the value, the failure and the effects stay the same is checked on every call, and not proved. Your expression is read into a tree, rewritten, checked and written back, so reading and writing lie outside that check.
+
+**Checked on every call** of either function, by comparing the tree before with the tree after. If a check ever failed, that would be a bug in the package, and the call would panic and give no answer.
+- Writing out the names that were added or removed makes the two the same, with every variable in scope and tied to the same binder. So each replaced copy is inside its let, and means what the let's value does.
+- Work that can fail or has effects is never dropped or added. It first runs under the same conditions, loops and handlers, and in the same order.
+- Work with effects is never shared or copied.
+- `inline_names` copies nothing, and moves nothing into a loop.
+- `name_repeats` gives no new name to an effect.
+
+That these add up to the same behavior is only tested: rewrites are made at random with no regard for safety, and those that pass have to agree with the original in a plain interpreter.
+
+**Proved,** for calls that return:
+- Each operand has the timing and the bound names that its description gives, except that an `:always` one after another kind counts as conditional.
+- In the tree, each node's range holds exactly the nodes below it, and its operands are numbered in rising order. That no number is skipped is only tested.
+- Each node knows the innermost condition and loop around it, and counts as able to fail, or as having effects, if its operator or any node below it does.
+- The inlining of harmless values picks only harmless ones, and puts each only at its own variable, in the same loop. Counting the uses, and inlining other values, are checked and tested.
 - Given a number of copies, their cost and a number of names, sharing is judged worthwhile exactly when it saves work and the names cost no more than it saves. Counting those is only tested.
-- The supply of new names never gives out one that's marked as taken, or the same one twice. Marking all of your names as taken is only tested.
+- A name that the package makes up differs from every name in the tree, and from every other that it makes up. Finding which of your binders need one, to avoid a capture, is only tested.
 
-Checked on every call of `name_repeats`: no new name holds an effect, leaves the scope of its variables, or takes work that can fail out of its condition. Finding the scopes and conditions is only tested.
+**Only tested,** on random expressions of up to a few thousand nodes, with every kind of operator in the table above:
+- A plain interpreter gives the same value, failure and effects before and after each call, and no check fails.
+- Reading ties each variable to the right binder, and writing captures none.
+- On the smaller expressions, names cost no more than they save, and are as deep as their uses and their order allow. No worthwhile repeat is missed, apart from the cases in NOTES.md, and no name stays that could safely be inlined.
 
-Everything else is only tested, including that the value, the failure and the effects stay the same. The tests run random expressions before and after each rewrite in a plain interpreter, check that names are as deep as their uses and their order allow and that no safe repeat is missed when names are free, and try expressions 100,000 levels deep.
+A script also runs expressions that are 100,000 levels deep, or that wide.
