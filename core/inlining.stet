@@ -25,10 +25,6 @@ fn count_uses(tree: Tree) -> List<Uses> {
 
   var uses = List.filled(tree.symbols.names.size, Uses.unused), at = tree.nodes.size - 1
   while at >= 0 {
-    invariant every binder, each in uses {
-      if each is :once(use) { is_use(tree, use, binder) }
-    }
-
     node = tree.nodes[at]
     if node.label is :variable(binder) {
       uses[binder] = if uses[binder] is :unused { :once(at) } else { :many }

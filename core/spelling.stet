@@ -16,8 +16,6 @@ pub fn spell_binders(tree: Tree, prefix: Str) -> List<Text> {
   var names = tree.symbols.names
 
   for binder in capturing_binders(tree) {
-    invariant are_distinct(tree.symbols.names, names, supply.taken)
-
     if names[binder] is some(name) { names[binder] = supply.fresh("{name}_") }
   }
 

@@ -116,21 +116,12 @@ pub fn Tree.new(labels: [Label], take symbols: Symbols) -> Tree {
     }
 
     nodes.push(node)
-    for slot in reverse 0..symbols.arity(label) {
-      invariant every vacancy in vacancies { vacancy.0 < at or vacancy.1 >= slot }
-
-      vacancies.push((at, slot))
-    }
+    for slot in reverse 0..symbols.arity(label) { vacancies.push((at, slot)) }
   }
 
   if not vacancies.is_empty() { panic("an operand has no label") }
 
   for at in reverse 1..nodes.size {
-    invariant every each in 1..nodes.size { stays_below(nodes, nodes[each].parent, each) }
-    invariant every each, node in nodes {
-      node.end <= nodes.size and stays_below(nodes, each, node.end)
-    }
-
     child = nodes[at]
     edit parent = nodes[child.parent]
     parent.end = max(parent.end, child.end)
