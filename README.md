@@ -81,14 +81,14 @@ That the value, the failure and the effects stay the same is checked on every ca
 That these add up to the same behavior is only tested: rewrites are made at random with no regard for safety, and those that pass have to agree with the original in a plain interpreter.
 
 **Proved,** for calls that return:
-- Each operand has the timing and the bound names that its description gives, except that an `:always` one after another kind counts as conditional.
+- Given an operator's description, each operand gets the timing and the bound names that it lists, except that an `:always` one after another kind counts as conditional. Tying each node to its operator is only tested.
 - In the tree, each node's range holds exactly the nodes below it, and its operands are numbered in rising order. That no number is skipped is only tested.
 - Each node knows the innermost condition and loop around it, and counts as able to fail, or as having effects, if its operator or any node below it does.
 - The inlining of harmless values picks only harmless ones, and puts each only at its own variable, in the same loop. Counting the uses, and inlining other values, are checked and tested.
 - Given a number of copies, their cost and a number of names, sharing is judged worthwhile exactly when it saves work and the names cost no more than it saves. Counting those is only tested.
 - A name that the package makes up differs from every name in the tree, and from every other that it makes up. Finding which of your binders need one, to avoid a capture, is only tested.
 
-**Only tested,** on random expressions of up to a few thousand nodes, with every kind of operator in the table above:
+**Only tested,** on random expressions of up to about a thousand nodes, with every kind of operator in the table above:
 - A plain interpreter gives the same value, failure and effects before and after each call, and no check fails.
 - Reading ties each variable to the right binder, and writing captures none.
 - On the smaller expressions, names cost no more than they save, and are as deep as their uses and their order allow. No worthwhile repeat is missed, apart from the cases in NOTES.md, and no name stays that could safely be inlined.

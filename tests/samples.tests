@@ -45,7 +45,7 @@ pub fn sample(seed: Int, max_size: Int) -> Expr<Op> {
 
   var pool: List<(Expr<Op>, Int)> = names.map(name => (Expr<Op>.variable(name), 1))
   pool.push((:apply(:number(2), [], []), 1))
-  for _ in 0..rng.between(3, 30) {
+  for _ in 0..rng.between(3, max(30, max_size / 3)) {
     (op, name_count, arity) = chosen[rng.below(chosen.size)]
     is_let = rng.chance(let_chance)
     parts = List.filled_by(if is_let { 2 } else { arity }, _ => pool[rng.below(pool.size)])
@@ -115,7 +115,7 @@ pub fn samples(seed: u16) -> List<Expr<Op>> {
     + List.filled_by(10, i => formula(first + i, 5 + 2 * i))
 }
 
-// These have hundreds or thousands of nodes, which is too many for the slower tests.
+// These have up to about a thousand nodes, which is too many for the slower tests.
 pub fn large_samples(seed: u16) -> List<Expr<Op>> { [sample(seed, 1000), formula(seed, 300)] }
 
 // Gives some of the operands names that are used once, with the lets in any order. Few of the lets
