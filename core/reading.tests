@@ -54,3 +54,9 @@ test "so is a description that binds a name beyond the last" {
     ..,
   }
 }
+
+test "an operator may leave out the operands that would see its names" {
+  expect variables("(sum [i] i)") == [1]
+  expect variables("(handle [e] e)") == [1]
+  expect variables("(switch [a b] b (+ a b))") == [2, 0, 2]
+}
