@@ -1,7 +1,7 @@
 // Tries both calls on languages that are made up at random, since a user's operators can be
 // described in many more ways than those of the test language are.
 import random
-import ../subexpr { Behavior, Description, Expr, Operand, Options, Timing }
+import ../subexpr { Behavior, Description, Expr, NameMismatch, Operand, Options, Timing }
 import ../subexpr { inline_names, name_repeats }
 
 data Op { id: u64, name_count: Size, description: Description }
@@ -37,7 +37,7 @@ fn any_op(id: u64, edit rng: random.Rng) -> Op {
   Op { id, name_count, description: Description { behavior, cost, operands } }
 }
 
-// Builds each expression from earlier ones.
+// Builds each expression from earlier ones. An operator comes with any number of operands.
 fn any_expr(edit rng: random.Rng) -> Expr<Op> {
   ops = List.filled_by(rng.between(2, 8), id => any_op(u64(id), edit rng))
   let_chance = rng.float() * 0.4
@@ -46,7 +46,7 @@ fn any_expr(edit rng: random.Rng) -> Expr<Op> {
   for _ in 0..rng.between(3, 40) {
     op = pick(ops, edit rng)
     is_let = rng.chance(let_chance)
-    arity = if is_let { 2 } else { rng.between(op.description.operands.size, 5) }
+    arity = if is_let { 2 } else { rng.between(0, 5) }
     parts = List.filled_by(arity, _ => pick(pool, edit rng))
     size = 1 + parts.sum(part => part.1)
     if size > 120 { continue }
@@ -150,6 +150,27 @@ test "the value, the failure and the effects stay the same in any language" (see
     named = name_repeats(expr, describe, options)
     for rewritten in [named, inline_names(expr, describe), inline_names(named, describe)] {
       for world in u64(0)..4 { expect outcome(rewritten, world) == outcome(expr, world) }
+    }
+  }
+}
+
+fn applied(op: Op, name_count: Int, arity: Int) -> Expr<Op> {
+  :apply(op, List.filled_by(name_count, i => "n{i}"), List.filled(arity, Expr<Op>.variable("x")))
+}
+
+test "an operator is refused only for a name too many, or for lacking one that's seen" (seed: u32) {
+  var rng = random.new(seed)
+  op = any_op(0, edit rng)
+  for arity in 0..5 {
+    seen = List.filled_by(arity, slot => op.operand(slot).binds).flat_map(binds => binds)
+    for name_count in 0..5 {
+      expr = applied(op, name_count, arity)
+      if name_count > op.name_count or seen.any(position => position >= name_count) {
+        expect name_repeats(expr, describe) fails NameMismatch { .. }
+        expect inline_names(expr, describe) fails NameMismatch { .. }
+      } else {
+        expect name_repeats(expr, describe) == expr and inline_names(expr, describe) == expr
+      }
     }
   }
 }
