@@ -46,7 +46,7 @@ demo/main.stet is a whole program, with an operator that binds a variable and on
 | `name_repeats(expr, describe, options)` | Binds each worthwhile repeat to a fresh name, at the deepest safe point. `options` may be left out. |
 | `inline_names(expr, describe)` | Inlines names that are used once, where that's safe, and removes unused ones that are harmless. |
 
-Both fail with `NameMismatch` if an operator comes with other names than its description binds. There's no limit on size or depth, and the time is close to linear: under a second for 700,000 nodes.
+Both fail with `NameMismatch` if an operator has a name that its description doesn't bind, or lacks one that's bound in an operand that it has. There's no limit on size or depth, and the time is close to linear: under a second for 700,000 nodes.
 
 | Option | Default | Meaning |
 |-|-|-|

@@ -52,7 +52,8 @@ pub data Description {
 }
 
 // An operator came with `name_count` names, but its description has its operands bind the names at
-// the positions `described`. Those have to be all of the names, and no others.
+// the positions `described`. Those have to include all of the names, and the operands that it came
+// with mustn't bind any others.
 pub data NameMismatch<Op: Owned> { operator: Op, name_count: Size, described: List<Size> }
 
 NameMismatch<Op> is Shown {

@@ -65,11 +65,11 @@ fn operator_for<Op: Copy + Owned>(
   operands = describe_operands(description.operands, arity)
 
   // With a name that no operand binds, a description that forgot to say so would let work be lifted
-  // out of that name's scope.
-  described = Set.of(operands.flat_map(operand => operand.binds)).keys().sorted()
-  if described.size != name_count or described.any(position => position >= name_count) {
-    fail NameMismatch { operator: op, name_count, described }
-  }
+  // out of that name's scope. An operand that's described and left out has said so.
+  described = Set.of(description.operands.flat_map(operand => operand.binds)).keys().sorted()
+  has_spare_name = described.count(position => position < name_count) < name_count
+  lacks_name = operands.any(operand => operand.binds.any(position => position >= name_count))
+  if has_spare_name or lacks_name { fail NameMismatch { operator: op, name_count, described } }
 
   Operator { behavior: description.behavior, cost: description.cost, name_count, operands }
 }
