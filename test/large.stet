@@ -1,10 +1,14 @@
 // Runs the package on very deep and very wide expressions. Each has a shape that would overflow the
 // stack, or take quadratic time, if some pass were written in the obvious way.
 import subexpr { Description, Expr, Operand, inline_names, name_repeats }
+import tasks
 
 const terms = 100_000
 
-type Op = number(Int) | add | divide | root | choose | sum
+// Each case needs about a second and 300 MB at most. Quadratic work would need far more.
+const limits = tasks.Limits { cpu: :total(15s), memory: 1 << 30 }
+
+type Op = number(Int) | add | divide | root | choose | sum | select
 type Formula = Expr<Op>
 
 data WrongCount { title: Text, found: Int, expected: Int }
@@ -23,6 +27,10 @@ fn describe(op: Op) -> Description {
     :sum => Description {
       behavior: :harmless,
       operands: [Operand { timing: :repeatedly, binds: [0] }],
+    }
+    :select => Description {
+      behavior: :harmless,
+      operands: [always, Operand { timing: :repeatedly, binds: List.filled_by(terms, n => n) }],
     }
   }
 }
@@ -56,7 +64,7 @@ fn count_lets(formula: Formula) -> Int {
 
 fn expect_lets(title: Str, expected: Int, rewrite: fn() -> Formula fails subexpr.NameMismatch<Op>) {
   start = Clock.monotonic()
-  found = count_lets(rewrite())
+  found = tasks.isolated(limits: limits, () => count_lets(rewrite()))
   Console.print("{title}: {found} lets in {Clock.monotonic() - start}")
   if found != expected { fail WrongCount { title, found, expected } }
 }
@@ -97,4 +105,9 @@ fn main() {
 
   shadowing = nest((n, body) => :let("x", term(:add, n), body))
   expect_inlined("one name for every let", 0, shadowing)
+
+  // Each of the outputs sees all of the columns.
+  columns = List.filled_by(terms, n => "c{n}")
+  query = Formula.apply(:select, columns, columns.map(name => Formula.variable(name)))
+  expect_named("a wide query", 1, call(:add, [query, query]))
 }
