@@ -1,6 +1,6 @@
 // Runs the package on very deep and very wide expressions. Each has a shape that would overflow the
 // stack, or take quadratic time, if some pass were written in the obvious way.
-import subexpr { Description, Expr, Operand, inline_names, name_repeats }
+import subexpr { Description, Expr, Operand, Timing, inline_names, name_repeats }
 import tasks
 
 const terms = 100_000
@@ -8,8 +8,11 @@ const terms = 100_000
 // Each case needs about a second and 300 MB at most. Quadratic work would need far more.
 const limits = tasks.Limits { cpu: :total(15s), memory: 1 << 30 }
 
-type Op = number(Int) | add | divide | root | choose | sum | select
+type Op = number(Int) | add | divide | root | choose | sum | select(Sight, Timing)
 type Formula = Expr<Op>
+
+// Which of a select's many operands see which of its many names.
+type Sight = every_operand | all_but_first | only_first | one_name_each
 
 data WrongCount { title: Text, found: Int, expected: Int }
 
@@ -28,10 +31,17 @@ fn describe(op: Op) -> Description {
       behavior: :harmless,
       operands: [Operand { timing: :repeatedly, binds: [0] }],
     }
-    :select => Description {
-      behavior: :harmless,
-      operands: [always, Operand { timing: :repeatedly, binds: List.filled_by(terms, n => n) }],
-    }
+    :select(sight, timing) => Description { behavior: :harmless, operands: seeing(sight, timing) }
+  }
+}
+
+fn seeing(sight: Sight, timing: Timing) -> List<Operand> {
+  all = Operand { timing, binds: List.filled_by(terms, n => n) }
+  match sight {
+    :every_operand => [all]
+    :all_but_first => [Operand { timing: :always }, all]
+    :only_first => [all, Operand { timing }]
+    :one_name_each => List.filled_by(terms, n => Operand { timing, binds: [n] })
   }
 }
 
@@ -106,8 +116,15 @@ fn main() {
   shadowing = nest((n, body) => :let("x", term(:add, n), body))
   expect_inlined("one name for every let", 0, shadowing)
 
-  // Each of the outputs sees all of the columns.
+  // However an operator's names are spread over its operands, they mustn't multiply.
   columns = List.filled_by(terms, n => "c{n}")
-  query = Formula.apply(:select, columns, columns.map(name => Formula.variable(name)))
-  expect_named("a wide query", 1, call(:add, [query, query]))
+  outputs = columns.map(name => Formula.variable(name))
+  for sight in Sight.all {
+    for timing in Timing.all {
+      query = Formula.apply(:select(sight, timing), columns, outputs)
+      title = "a wide query, {sight}, {timing}"
+      expect_named("{title}, twice", 1, call(:add, [query, query]))
+      expect_inlined("{title}, in a let", 0, :let("q", query, :variable("q")))
+    }
+  }
 }
