@@ -69,7 +69,7 @@ fn declared_binders(tree: Tree, binder_count: Size) -> List<Bool> {
 fn check_scopes(tree: Tree, is_free: [Bool]) {
   var scope_ends = List.filled(is_free.size, 0)
   for at, node in tree.nodes {
-    for binder in tree.binders_entering(at) { scope_ends[binder] = node.end }
+    for binder in tree.binders_entering(at) { scope_ends[binder] = tree.scope_end(at) }
     if node.label is :variable(binder) and not is_free[binder] and scope_ends[binder] <= at {
       fail Mismatch.out_of_scope
     }

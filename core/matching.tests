@@ -54,3 +54,9 @@ test "no binder may be declared twice" {
   expect origins("(sum [i] n (sum [j] n i))", "(sum [i] n (sum [i] n i))") fails :declared_twice
   expect origins("(let t x (let t y t))", "y") fails :declared_twice
 }
+
+test "further operands see what the last described one does, and nothing else sees it" {
+  expect origins("(sum [i] n i i)", "(sum [i] n i i)") == [0, 1, 2, 3]
+  expect origins("(sum [i] i n n)", "(sum [i] i n n)") fails :out_of_scope
+  expect origins("(+ (sum [i] n i i) i)", "(+ (sum [i] n i i) i)") fails :out_of_scope
+}

@@ -31,10 +31,14 @@ pub fn find_meanings(tree: Tree) -> Meanings {
 // For each node that's a bound variable, returns the operand in which its binder is in scope. For
 // any other node it returns 0, which is no operand.
 fn find_scopes(tree: Tree) -> List<Int> {
-  var latest = List.filled(tree.symbols.names.size, 0), scopes = List<Int>()
+  var owners = List<Int?>.filled(tree.symbols.names.size, none)  // The node that declares each.
+  var latest_operands = List.filled(tree.nodes.size, 0), scopes = List.filled(tree.nodes.size, 0)
   for at, node in tree.nodes {
-    for binder in tree.binders_entering(at) { latest[binder] = at }
-    scopes.push(if node.label is :variable(binder) { latest[binder] } else { 0 })
+    latest_operands[node.parent] = at
+    for binder in tree.binders_entering(at) { owners[binder] = node.parent }
+    if node.label is :variable(binder) and owners[binder] is some(owner) {
+      scopes[at] = latest_operands[owner]
+    }
   }
 
   scopes

@@ -1,6 +1,6 @@
 // Turns the user's expression into a Tree, and finds the binder of each variable.
 import ../subexpr { Description, Expr, NameMismatch, Operand }
-import ./tree { Binder, Label, Operator, Symbols, Tree }
+import ./tree { Binder, Label, Operator, Symbols, Tree, operand_at }
 
 // The user's operator is only needed again to write the result. `ops` has one for each of the
 // tree's operators.
@@ -39,11 +39,14 @@ pub fn read_expr<Op: Key + Copy + Owned>(
         label = Label.apply(operator, symbols.names.size)
         labels.push(label)
         for name in names { _ = symbols.declare(name) }
-        for slot, operand in reverse operands {
-          binders = symbols.binders_seen(label, slot)
+
+        var end = operands.size
+        for first in reverse 0..symbols.scope_count(label) {
+          binders = symbols.binders_seen(label, first)
           for binder in binders { steps.push(:close(binder)) }
-          steps.push(:visit(operand))
+          for operand in reverse operands[first..end] { steps.push(:visit(operand)) }
           for binder in reverse binders { steps.push(:open(binder)) }
+          end = first
         }
       }
     }
@@ -71,15 +74,16 @@ fn operator_for<Op: Copy + Owned>(
   lacks_name = operands.any(operand => operand.binds.any(position => position >= name_count))
   if has_spare_name or lacks_name { fail NameMismatch { operator: op, name_count, described } }
 
-  Operator { behavior: description.behavior, cost: description.cost, name_count, operands }
+  Operator { behavior: description.behavior, cost: description.cost, name_count, arity, operands }
 }
 
-// Returns one entry for each operand. The passes take the operands that always run to come first.
-// One that's listed after another kind might really run before it or after it, so it counts as
-// conditional, which is safe either way.
+// Returns the entries that this many operands use. The passes take the operands that always run to
+// come first. One that's listed after another kind might really run before it or after it, so it
+// counts as conditional, which is safe either way.
 fn describe_operands(listed: [Operand], arity: Size) -> List<Operand> {
-  claim result.size == arity
-  claim every slot, operand in result {
+  claim result.size == min(arity, max(listed.size, 1))
+  claim every slot in 0..arity {
+    spec operand = operand_at(result, slot)
     spec given = listed_for(listed, slot)
     spec is_late = given.timing == :always
       and any earlier in 0..slot { listed_for(listed, earlier).timing != :always }
@@ -88,11 +92,11 @@ fn describe_operands(listed: [Operand], arity: Size) -> List<Operand> {
   }
 
   var operands = List<Operand>(), is_leading = true
-  for slot in 0..arity {
+  for slot in 0..min(arity, max(listed.size, 1)) {
     invariant is_leading
       == every earlier in 0..slot { listed_for(listed, earlier).timing == :always }
 
-    var operand = listed.get(slot) else listed.last() else Operand { timing: :always }
+    var operand = listed.get(slot) else Operand { timing: :always }
     if operand.timing != :always {
       is_leading = false
     } else if not is_leading {

@@ -47,7 +47,7 @@ fn capturing_binders(tree: Tree) -> Set<Binder> {
   for at, node in tree.nodes {
     for binder in tree.binders_entering(at) {
       name = tree.symbols.names[binder] else continue
-      scopes.get_or_insert(name, []).push(Scope { binder, end: node.end })
+      scopes.get_or_insert(name, []).push(Scope { binder, end: tree.scope_end(at) })
     }
 
     :variable(binder) = node.label else continue

@@ -16,7 +16,19 @@ pub type Label =
   | apply(Int, Binder)
 
 // One of the user's operators, with a fixed number of names and operands.
-pub data Operator { behavior: Behavior, cost: u32, name_count: Size, operands: List<Operand> }
+pub data Operator {
+  behavior: Behavior,
+  cost: u32,
+  name_count: Size,
+  arity: Size,
+  // As in a Description, the last of these also stands for any further operands. Those form one
+  // scope, so that many names and many operands don't multiply.
+  operands: List<Operand>,
+}
+
+pub fn operand_at(operands: [Operand], slot: Int) -> read Operand {
+  operands[min(slot, operands.size - 1)]
+}
 
 // What labels refer to. Each binder has a name, which is none if the package made that binder.
 pub data Symbols { operators: List<Operator> = [], names: List<Text?> = [] }
@@ -165,11 +177,19 @@ pub fn Tree.children(self, at: Int) -> List<Int> {
   children
 }
 
-// Returns the binders that come into scope for this node, which its parent declares.
+// Returns the binders that come into scope at this node, which its parent declares. They stay in
+// scope until `scope_end`, which may be several operands later.
 pub fn Tree.binders_entering(self, at: Int) -> List<Binder> {
-  if at == 0 { return [] }
   node = @nodes[at]
-  @symbols.binders_seen(@nodes[node.parent].label, node.slot)
+  label = @nodes[node.parent].label
+  if at == 0 or node.slot >= @symbols.scope_count(label) { return [] }
+  @symbols.binders_seen(label, node.slot)
+}
+
+pub fn Tree.scope_end(self, at: Int) -> Int {
+  node = @nodes[at]
+  parent = @nodes[node.parent]
+  if node.slot < @symbols.scope_count(parent.label) - 1 { node.end } else { parent.end }
 }
 
 pub fn Label.first_binder(self) -> Binder {
@@ -187,7 +207,7 @@ pub fn Symbols.operand(self, label: Label, slot: Int) -> read Operand {
   match label {
     :variable(_) => panic("a variable has no operands")
     :let(_) => if slot == 0 { let_value } else { let_body }
-    :apply(operator, _) => @operators[operator].operands[slot]
+    :apply(operator, _) => operand_at(@operators[operator].operands, slot)
   }
 }
 
@@ -195,8 +215,13 @@ pub fn Symbols.arity(self, label: Label) -> Size {
   match label {
     :variable(_) => 0
     :let(_) => 2
-    :apply(operator, _) => @operators[operator].operands.size
+    :apply(operator, _) => @operators[operator].arity
   }
+}
+
+// Each operand has a scope of its own, except that the last scope has all that are left.
+pub fn Symbols.scope_count(self, label: Label) -> Size {
+  if label is :apply(operator, _) { @operators[operator].operands.size } else { @arity(label) }
 }
 
 pub fn Symbols.name_count(self, label: Label) -> Size {

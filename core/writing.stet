@@ -17,7 +17,7 @@ pub fn write_expr<Op: Copy + Owned>(tree: Tree, ops: [Op], prefix: Str) -> Expr<
       }
       :apply(index, first) => {
         operator = tree.symbols.operators[index]
-        operands = List.filled_by(operator.operands.size, _ => next(edit finished))
+        operands = List.filled_by(operator.arity, _ => next(edit finished))
         :apply(ops[index], copy names[first..first + operator.name_count], operands)
       }
     }

@@ -236,3 +236,9 @@ test "of the places that a repeat could have, it gets the one that gains the mos
     == "(list (/ 1 d) (let t1 (/ 2 d) (let t2 (/ 3 d) (let t3 (/ 4 d) (let t4 (rate) "
       + "(list t1 t2 t3 t4 t4 t4))))))"
 }
+
+test "operands that see the same name still don't share work that uses it" {
+  expect is_left_alone("(sum [i] n (heavy i) (heavy i))")
+  expect named("(sum [i] n (heavy i) (* (heavy i) (heavy i)))")
+    == "(sum [i] n (heavy i) (let t1 (heavy i) (* t1 t1)))"
+}
