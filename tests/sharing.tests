@@ -242,3 +242,10 @@ test "operands that see the same name still don't share work that uses it" {
   expect named("(sum [i] n (heavy i) (* (heavy i) (heavy i)))")
     == "(sum [i] n (heavy i) (let t1 (heavy i) (* t1 t1)))"
 }
+
+test "copies that are moved aside together get one name" {
+  expect named("(list (/ c d) (/ a b) (/ a b) (root x) (root x))")
+    == "(let t1 (/ c d) (let t2 (/ a b) (let t3 (root x) (list t1 t2 t2 t3 t3))))"
+  expect named("(list (narrow x) (narrow x) (narrow x) (root y) (root y))")
+    == "(let t1 (narrow x) (let t2 (root y) (list t1 t1 t1 t2 t2)))"
+}
