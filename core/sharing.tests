@@ -81,3 +81,24 @@ test "a missed repeat would be noticed" {
   expect missed_repeat(tree, tree, :can_fail, Options {}) == 4
   expect missed_repeat(tree, tree, :can_fail, Options { name_cost: 2 }) is none
 }
+
+// The last let of a run is left out, since it's the repeat that the others make way for.
+test "no work gets two names side by side" (seed: u16) {
+  for expr in samples(seed) {
+    for name_cost in [u32(0), 1, 3] {
+      tree = share_one_kind(read_expr(expr, describe).tree, :fallible, Options { name_cost })
+      classes = find_meanings(tree).classes
+      var bound_around = List.filled(tree.nodes.size, List<Int>())
+      for at in 0..tree.nodes.size {
+        if not is_new_let(tree, at) { continue }
+        body = tree.nodes[at + 1].end
+        if is_new_let(tree, body) { expect not bound_around[at].has(classes[at + 1]) }
+        bound_around[body] = bound_around[at] + [classes[at + 1]]
+      }
+    }
+  }
+}
+
+fn is_new_let(tree: Tree, at: Int) -> Bool {
+  tree.nodes[at].label is :let(binder) and tree.symbols.names[binder] is none
+}
