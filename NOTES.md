@@ -3,7 +3,7 @@
 ## Open questions about the spec
 - **May work that isn't repeated get a name?** In `c/d + a/b + a/b`, naming `a/b` alone would make it fail before `c/d` does. We name `c/d` too, ahead of it, if the saving pays for both names. Otherwise few repeats that can fail would ever be shared in a long formula. Work with effects is never moved aside like that.
 - **May harmless work leave its condition?** The spec only forbids that for work that can fail, so by default it may. That shrinks the expression, but can add work to a run that takes none of those branches. An option turns it off.
-- **Is a repeat "worthwhile" if it only becomes so later?** We weigh each one once. In `c/d + a/b + a/b + root(x) + root(x)`, `a/b` can't pay for naming `c/d`. Then `root(x)` pays to move all three ahead of it, and the two `a/b` get a name each. That's safe and still a gain, but one name would do.
+- **Is a repeat "worthwhile" if it only becomes so later?** We weigh each one once. In `list(c/d, a/b, 1 + a/b, root(x), root(x))`, `a/b` can't pay for naming `c/d`. Then `root(x)` pays to move all three ahead of it, and `a/b` is worked out again inside the name for `1 + a/b`, though it has a name by then. That's safe and still a gain. Reusing the name would take another pass.
 
 ## Rules that must always hold
 1. My rewritten expression gives the same value, or the same failure, with the same effects in the same order.
@@ -19,6 +19,7 @@
 - Work that can fail is shared from its first copy onward, and only if that copy is sure to run. So in `(if c then a/b else 0) + a/b` both stay. The same goes for harmless work when `lifts_from_conditions` is off, where a copy that's inside a new name for work that can fail counts from that name's place.
 - Work that can fail isn't lifted past an effect, or past earlier work that can fail and needs a binder on the way.
 - Names for work that can fail, or that holds such work, keep their order. So one is bound higher than its uses need if a later one has to be there.
+- Copies that are moved aside to the same place get one name, unless the later one holds the first use of another name there. They're still weighed as a name each.
 - Repeats are weighed one at a time, from the left and from the outside in, on the copies that are left by then. The total is a gain, but not always the best possible one.
 - To keep the time close to linear, a repeat is tried with up to 0, 1, 2, 4, 8 and so on extra names for earlier work that can fail. One that would only pay with a number in between may be missed.
 - An `:always` operand that's listed after one of another kind is treated as conditional.

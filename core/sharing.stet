@@ -31,6 +31,9 @@ data Name { place: Place, other_copies: List<Int> = [] }
 // A node that has been given a name, and the node that its let goes around.
 data Move { node: Int, place: Int }
 
+// A let whose place is settled, and the other nodes that its name replaces.
+data Binding { value: Int, place: Int, copies: List<Int> }
+
 data Offer { place: Int, gain: Int }
 
 type Search {
@@ -56,7 +59,7 @@ fn share_one_kind(tree: Tree, kind: Kind, options: Options) -> Tree {
     search.path.push(at)
   }
 
-  bind_names(tree, meanings.homes, search.names)
+  bind_names(tree, meanings.homes, merge_twins(in_order(tree, search.names), meanings.classes))
 }
 
 fn Search.consider(edit self, at: Int) {
@@ -174,9 +177,9 @@ fn Search.leave(edit self, at: Int) {
   }
 }
 
-fn bind_names(tree: Tree, homes: [Int], names: Map<Int, Name>) -> Tree {
-  // Lets at one place go in the order that their values used to finish, which also puts each after
-  // the names that it uses.
+// Lets at one place go in the order that their values used to finish, which also puts each after
+// the names that it uses.
+fn in_order(tree: Tree, names: Map<Int, Name>) -> List<Binding> {
   values = names.keys().sorted_by(at => (tree.nodes[at].end, -at))
 
   var places = Map<Int, Int>()
@@ -187,16 +190,51 @@ fn bind_names(tree: Tree, homes: [Int], names: Map<Int, Name>) -> Tree {
     }
   }
 
+  values.map(value => Binding { value, place: places[value], copies: names[value].other_copies })
+}
+
+// Copies that weren't worth sharing can still end up at one place, making way for a later repeat.
+// They then need only one name. That repeat keeps its own, or the others would have moved in vain.
+fn merge_twins(take bindings: List<Binding>, classes: [Int]) -> List<Binding> {
+  var last_values = Map<Int, Int>()  // By place.
+  for binding in bindings { last_values[binding.place] = binding.value }
+
+  var kept = List<Binding>()
+  var positions = Map<(Int, Int), Int>()  // Where each is in `kept`, by its place and its class.
+  var latest_values = Map<Int, Int>()     // The last that was kept at each place.
+  for binding in take bindings {
+    (value, place) = (binding.value, binding.place)
+
+    // A value that finished earlier and starts later is inside this one. If that has a let here
+    // too, this value has to stay, since it holds that name's first use. Lets inside it go with it.
+    if positions.get((place, classes[value])) is some(twin)
+        and value != last_values[place]
+        and latest_values[place] < value {
+      while kept.last() is some(inner) and inner.value > value { _ = kept.pop() }
+      kept[twin].copies.push(value)
+      kept[twin].copies.extend(binding.copies)
+    } else {
+      positions[(place, classes[value])] = kept.size
+      latest_values[place] = value
+      kept.push(binding)
+    }
+  }
+
+  kept
+}
+
+fn bind_names(tree: Tree, homes: [Int], bindings: [Binding]) -> Tree {
   var symbols = tree.symbols, changes = Changes {}
-  for value in values {
-    if not may_move(tree.nodes[value], homes[value], places[value]) {
+  for binding in bindings {
+    (value, place) = (binding.value, binding.place)
+    if not may_move(tree.nodes[value], homes[value], place) {
       panic("the search only makes safe moves")
     }
 
     binder = symbols.declare(none)
-    changes.lets.get_or_insert(places[value], []).push(NewLet { binder, value })
+    changes.lets.get_or_insert(place, []).push(NewLet { binder, value })
     changes.replacements[value] = :variable(binder)
-    for at in names[value].other_copies { changes.replacements[at] = :variable(binder) }
+    for at in binding.copies { changes.replacements[at] = :variable(binder) }
   }
 
   rewrite(tree, changes, symbols)

@@ -249,3 +249,28 @@ test "copies that are moved aside together get one name" {
   expect named("(list (narrow x) (narrow x) (narrow x) (root y) (root y))")
     == "(let t1 (narrow x) (let t2 (root y) (list t1 t1 t1 t2 t2)))"
 }
+
+const three_risks = "(/ 1 d) (/ 2 d) (/ 3 d)"
+const three_lets = "(let t1 (/ 1 d) (let t2 (/ 2 d) (let t3 (/ 3 d)"
+
+test "a copy that takes another's name takes the lets inside it away too" {
+  double = "(+ (/ a b) (/ a b))"
+  expect named("(list {three_risks} {double} {double} (root x) (root x))")
+    == "{three_lets} (let t4 (let t5 (/ a b) (+ t5 t5)) (let t6 (root x) "
+      + "(list t1 t2 t3 t4 t4 t6 t6))))))"
+}
+
+test "a copy keeps its own name if it holds another name's first use" {
+  part = "(narrow (/ a b))"
+  expect named("(list {three_risks} {part} (list {part} (/ a b) (root x)) (root x))")
+    == "{three_lets} (let t4 {part} (let t5 (/ a b) (let t6 (narrow t5) (let t7 (root x) "
+      + "(list t1 t2 t3 t4 (list t6 t5 t7) t7))))))))"
+}
+
+test "so does a repeat that other work has made way for" {
+  moved = "(list {three_risks} (/ a b) (/ c d) (root x) (root x) (root y))"
+  expect named("(list {moved} (root y) (rate) (/ a b) (/ a b) (/ a b))")
+    == "{three_lets} (let t4 (/ a b) (let t5 (/ c d) (let t6 (root x) (let t7 (root y) "
+      + "(let t8 (rate) (let t9 (/ a b) "
+      + "(list (list t1 t2 t3 t4 t5 t6 t6 t7) t7 t8 t9 t9 t9))))))))))"
+}
