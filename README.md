@@ -46,7 +46,7 @@ demo/main.stet is a whole program, with an operator that binds a variable and on
 | `name_repeats(expr, describe, options)` | Binds each worthwhile repeat to a fresh name, at the deepest safe point. `options` may be left out. |
 | `inline_names(expr, describe)` | Inlines names that are used once, where that's safe, and removes unused ones that are harmless. |
 
-Both fail with `NameMismatch` if an operator has a name that its description doesn't bind, or lacks one that's bound in an operand that it has. There's no limit on size or depth, and the time is close to linear: under a second for 700,000 nodes.
+Both fail with `NameMismatch` if an operator has a name that its description doesn't bind, or lacks one that's bound in an operand that it has. There's no limit on size or depth, and the time is close to linear: about a second for 700,000 nodes, or up to three if many repeats nearly pay. Each use of an operator also takes time for the entries of its description that it uses.
 
 | Option | Default | Meaning |
 |-|-|-|
@@ -76,7 +76,7 @@ That the value, the failure and the effects stay the same is checked on every ca
 - Work that can fail or has effects is never dropped or added. It first runs under the same conditions, loops and handlers, and in the same order.
 - Work with effects is never shared or copied.
 - `inline_names` copies nothing, and moves nothing into a loop.
-- `name_repeats` gives no new name to an effect.
+- `name_repeats` gives no new name to an effect. This one is checked as each name is bound.
 
 That these add up to the same behavior is only tested: rewrites are made at random with no regard for safety, and those that pass have to agree with the original in a plain interpreter.
 
@@ -91,6 +91,7 @@ That these add up to the same behavior is only tested: rewrites are made at rand
 **Only tested,** on random expressions of up to about a thousand nodes, with every kind of operator in the table above:
 - A plain interpreter gives the same value, failure and effects before and after each call, and no check fails.
 - Reading ties each variable to the right binder, and writing captures none.
+- On smaller expressions, the same holds for operators whose descriptions are made up at random, and those are refused only when their names don't match.
 - On the smaller expressions, names cost no more than they save, and are as deep as their uses and their order allow. No worthwhile repeat is missed, apart from the cases in NOTES.md, and no name stays that could safely be inlined.
 
-A script also runs expressions that are 100,000 levels deep, or that wide.
+A script also runs expressions that are 100,000 levels deep, or that wide, or that bind that many names at once, within limits on time and memory.
