@@ -9,6 +9,7 @@ pub type Op =
   | multiply
   | list
   | heavy
+  | free
   | divide
   | root
   | print
@@ -32,6 +33,7 @@ const spellings: List<(Text, Op)> = [
   ("*", :multiply),
   ("list", :list),
   ("heavy", :heavy),
+  ("f", :free),
   ("/", :divide),
   ("root", :root),
   ("print", :print),
@@ -56,7 +58,7 @@ pub fn describe(op: Op) -> Description {
   branch = Operand { timing: :conditionally }
   body = Operand { timing: :repeatedly, binds: [0] }
   match op {
-    :number(_) => Description { behavior: :harmless, cost: 0 }
+    :number(_) | :free => Description { behavior: :harmless, cost: 0 }
     :add | :multiply | :list => Description { behavior: :harmless }
     :heavy => Description { behavior: :harmless, cost: 10 }
     :divide => Description { behavior: :can_fail }

@@ -121,7 +121,7 @@ fn Machine.join_operands(edit self, start: Value, operands: [Expr<Op>]) -> Value
 fn Machine.apply(edit self, op: Op, names: [Text], operands: [Expr<Op>]) -> Value {
   var value = Value { number: hash(0, "{op}") }
   match op {
-    :number(_) | :add | :multiply | :list | :heavy => @join_operands(value, operands)
+    :number(_) | :add | :multiply | :list | :heavy | :free => @join_operands(value, operands)
     :divide | :root | :narrow | :rate => {
       value = @join_operands(value, operands)
       @risk_failure(value.number)
