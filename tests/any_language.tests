@@ -1,8 +1,10 @@
 // Tries both calls on languages that are made up at random, since a user's operators can be
 // described in many more ways than those of the test language are.
 import random
+import ../core/reading { read_expr }
 import ../subexpr { Behavior, Description, Expr, NameMismatch, Operand, Options, Timing }
 import ../subexpr { inline_names, name_repeats }
+import ./paying { names_pay, new_prefix }
 
 data Op { id: u64, name_count: Size, description: Description }
 
@@ -151,6 +153,16 @@ test "the value, the failure and the effects stay the same in any language" (see
     for rewritten in [named, inline_names(expr, describe), inline_names(named, describe)] {
       for world in u64(0)..4 { expect outcome(rewritten, world) == outcome(expr, world) }
     }
+  }
+}
+
+test "each name pays or makes way in any language" (seed: u32) {
+  var rng = random.new(seed)
+  for _ in 0..20 {
+    name_cost = pick([u32(0), 1, 2, 4, 12, 40], edit rng)
+    options = Options { name_cost, lifts_from_conditions: rng.chance(0.5), prefix: new_prefix }
+    named = name_repeats(any_expr(edit rng), describe, options)
+    expect names_pay(read_expr(named, describe).tree, name_cost)
   }
 }
 

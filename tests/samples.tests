@@ -14,6 +14,7 @@ const plain_signatures: List<(Op, Int, Int)> = [
   (:list, 0, 3),
   (:list, 0, 5),
   (:heavy, 0, 1),
+  (:free, 0, 1),
   (:divide, 0, 2),
   (:root, 0, 1),
   (:narrow, 0, 1),

@@ -6,13 +6,11 @@ import ../subexpr { Expr, Options, name_repeats }
 import ./language { Op, describe }
 import ./measuring { count_lets, count_operators, count_uses, is_harmless, parts, subexpressions }
 import ./measuring { written_cost }
+import ./paying { names_pay, new_prefix }
 import ./running { run }
 import ./samples { large_samples, samples }
 
 type NameCost = u32 where it <= 12
-
-// No sample has a name that starts like this.
-const new_prefix = "new"
 
 test "the value, the failure and the effects stay the same" (seed: u16, lifts: Bool) {
   for expr in samples(seed) + large_samples(seed) {
@@ -40,6 +38,15 @@ test "the names cost no more than they save" (seed: u16, name_cost: NameCost, li
     name_count = count_lets(named) - count_lets(expr)
     expect written_cost(named) + name_count * name_cost <= written_cost(expr)
     expect named == expr or written_cost(named) < written_cost(expr)
+  }
+}
+
+test "each name pays, or makes way for one that does" (seed: u16, cost: NameCost, lifts: Bool) {
+  for expr in samples(seed) + large_samples(seed) {
+    for name_cost in [u32(1), 3, cost] {
+      options = Options { name_cost, lifts_from_conditions: lifts, prefix: new_prefix }
+      expect names_pay(read_expr(name_repeats(expr, describe, options), describe).tree, name_cost)
+    }
   }
 }
 

@@ -1,0 +1,79 @@
+// Judges the names in a result of name_repeats, from nothing but how that result is written.
+import ../core/reading { read_expr }
+import ../core/tree { Binder, Tree }
+import ./language { describe, parse }
+
+// No sample has a name that starts like this.
+pub const new_prefix = "new"
+
+// A new let. Its value runs from `at + 1` up to `ready`, and `due` is the use that stands for the
+// first copy of that value.
+data NewName { at: Int, binder: Binder, ready: Int, due: Int, saving: Int, is_harmless: Bool }
+
+// Whether each new name pays or makes way for one that does, and together they pay too.
+pub fn names_pay(result: Tree, name_cost: Int) -> Bool {
+  names = new_names(result)
+  payers = names.filter(name => name.saving > 0 and name.saving >= name_cost)
+  others = names.filter(name => not payers.has(name))
+  names.sum(name => name.saving) >= names.size * name_cost
+    and others.all(name => payers.any(payer => makes_way(result, name, payer, others)))
+}
+
+// The payer runs before the name's work was due, and could fail if only the payers had names.
+fn makes_way(tree: Tree, name: NewName, payer: NewName, others: [NewName]) -> Bool {
+  if name.is_harmless or payer.at < name.ready or name.due < payer.ready { return false }
+  not payer.is_harmless or others.any(other => {
+    tree.nodes[payer.at..payer.ready].any(node => node.label == :variable(other.binder))
+  })
+}
+
+fn new_names(tree: Tree) -> List<NewName> {
+  var lets = Map<Binder, Int>()
+  for at, node in tree.nodes {
+    :let(binder) = node.label else continue
+    if tree.symbols.names[binder] is some(name) and name.starts_with(new_prefix) {
+      lets[binder] = at
+    }
+  }
+
+  var dues = Map<Binder, Int>()
+  find_dues(tree, 0, lets, edit dues)
+  lets.map((binder, at) => {
+    value = tree.nodes[at + 1]
+    cost = tree.nodes[at + 1..value.end].sum(node => tree.symbols.cost(node.label))
+    saving = (tree.nodes.count(node => node.label == :variable(binder)) - 1) * cost
+    is_harmless = value.behavior == :harmless
+    NewName { at, binder, ready: value.end, due: dues[binder], saving, is_harmless }
+  })
+}
+
+// Goes through the nodes in the order that they'd have with the new names written out.
+fn find_dues(tree: Tree, at: Int, lets: Map<Binder, Int>, edit dues: Map<Binder, Int>) {
+  match tree.nodes[at].label {
+    :let(binder) if lets.has(binder) => find_dues(tree, tree.nodes[at + 1].end, lets, edit dues)
+    :variable(binder) => if lets.has(binder) and not dues.has(binder) {
+      dues[binder] = at
+      find_dues(tree, lets[binder] + 1, lets, edit dues)
+    }
+    :let(_) | :apply(_, _) => for child in tree.children(at) {
+      find_dues(tree, child, lets, edit dues)
+    }
+  }
+}
+
+fn pays(text: Str, name_cost: Int) -> Bool {
+  names_pay(read_expr(parse(text), describe).tree, name_cost)
+}
+
+test "a name that doesn't pay would be noticed" {
+  sums = "(let new1 (heavy x) (let new2 (+ new1 1) (list new2 new2 new1)))"
+  expect pays(sums, 1) and not pays(sums, 2)
+  expect not pays("(let new1 (f x) (list new1 new1))", 0)
+  expect pays("(let mine (f x) mine)", 1)
+
+  way = "(let new1 (/ a b) (let new2 (root x)"
+  expect pays("{way} (list new1 new2 new2)))", 5) and not pays("{way} (list new1 new2 new2)))", 6)
+  expect not pays("(let new1 (/ a b) (list new1 (let new2 (root x) (+ new2 new2))))", 1)
+  expect not pays("(let new1 (/ a b) (let new2 (heavy x) (list new1 new2 new2)))", 1)
+  expect not pays("(let new1 (+ a b) (let new2 (root x) (list new1 new2 new2)))", 1)
+}
