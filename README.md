@@ -50,7 +50,7 @@ Both fail with `NameMismatch` if an operator has a name that its description doe
 
 | Option | Default | Meaning |
 |-|-|-|
-| `name_cost` | 1 | What a name costs. Sharing n copies saves n − 1 times their cost, which has to be at least the cost of the names. |
+| `name_cost` | 1 | What a name costs. One that's used n times saves n − 1 times the cost of its value, as that's written in the result. It pays if that's more than 0, and at least this. |
 | `lifts_from_conditions` | true | Harmless work may leave a branch or a loop to be shared. If it's false, a run in which nothing fails never does more work than before. |
 | `prefix` | `"t"` | New names are this and a number. |
 

@@ -33,6 +33,9 @@ pub fn Obstacles.ceiling(self, allowance: Int) -> Int {
   max(top.ceiling, @stack[@stack.partition_point(obstacle => obstacle.unnamed < staying)].place)
 }
 
+// Returns the same if any number may.
+pub fn Obstacles.hard_ceiling(self) -> Int { @stack.last()?.ceiling else 0 }
+
 // Returns how many obstacles would need names if the current node were bound at `place`.
 pub fn Obstacles.names_needed(self, place: Int) -> Int {
   @unnamed_among(@stack.size) - @unnamed_among(@count_up_to(place))

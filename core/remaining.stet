@@ -9,18 +9,26 @@ pub type Remaining {
   by_class: List<Int>,  // Every node, in order of class and then of position.
   ranks: List<Int>,     // Where each node is in `by_class`.
   is_gone: List<Bool>,
-  counts: Totals,  // In the order of `by_class`, 1 for each node that's left.
-  costs: Totals,   // Each node's own cost, if it's left.
-  risks: Totals,   // 1 for each node that's left and isn't harmless by itself.
+  shown: List<Int>,  // How many nodes before each rank aren't hidden. It's empty if none are.
+  counts: Totals,    // In the order of `by_class`, 1 for each node that's left.
+  costs: Totals,     // Each node's own cost, if it's left.
+  risks: Totals,     // 1 for each node that's left and isn't harmless by itself.
 }
 
 // A node and its later copies: how many there are in all, and which is last.
 pub data Copies { count: Int, last: Int }
 
-pub fn Remaining.new(tree: Tree, classes: [Int]) -> Remaining {
+// A hidden node is one that's expected to go, as part of a larger copy. There may be no such list.
+pub fn Remaining.new(tree: Tree, classes: [Int], is_hidden: [Bool] = []) -> Remaining {
   var by_class = List.filled_by(classes.size, at => at), ranks = List.filled(classes.size, 0)
   by_class.sort_by_int(at => classes[at])
   for rank, at in by_class { ranks[at] = rank }
+
+  var shown = List<Int>()
+  if not is_hidden.is_empty() {
+    shown.push(0)
+    for rank, at in by_class { shown.push(shown[rank] + Int(not is_hidden[at])) }
+  }
 
   Remaining {
     tree,
@@ -28,6 +36,7 @@ pub fn Remaining.new(tree: Tree, classes: [Int]) -> Remaining {
     by_class,
     ranks,
     is_gone: List.filled(classes.size, false),
+    shown,
     counts: Totals(List.filled(classes.size, 1)),
     costs: Totals(tree.nodes.map(node => tree.symbols.cost(node.label))),
     risks: Totals(tree.nodes.map(node => Int(tree.symbols.behavior(node.label) != :harmless))),
@@ -45,11 +54,18 @@ pub fn Remaining.may_repeat(self, at: Int) -> Bool {
   @by_class.get(@ranks[at] + 1) is some(next) and @classes[next] == @classes[at]
 }
 
-// Counts a node that's left, and the copies of it that are left between it and `end`.
+// Counts a node that's left, and the copies of it that are left between it and `end`. Hidden ones
+// don't count, unless the first is hidden too, since then they haven't gone as expected.
 pub fn Remaining.copies(self, first: Int, end: Int) -> Copies {
   end_rank = @rank_from(first, end)
   last_rank = @counts.last_nonzero(end_rank) else panic("the first copy is left")
-  Copies { count: @counts.between(@ranks[first], end_rank), last: @by_class[last_rank] }
+  rank = @ranks[first]
+  var count = @counts.between(rank, end_rank)
+  if not @shown.is_empty() and @shown[rank + 1] > @shown[rank] {
+    count = min(count, @shown[end_rank] - @shown[rank])
+  }
+
+  Copies { count, last: @by_class[last_rank] }
 }
 
 // Removes the copies of a node that are left from `start` up to `end`, and returns them.

@@ -3,22 +3,60 @@
 // It goes through the tree in the order of evaluation, so it meets a repeat at its first copy, and
 // before any repeat inside it. That copy becomes the value of the new let. Later copies only have
 // to be in the let's scope, so they may be under conditions of their own.
+//
+// What a name saves isn't known until all the names are in. So the result is reviewed, and if some
+// name doesn't earn its keep, the search starts again with hints from that review.
 import ../subexpr { Options }
 import ./checking { naming_flaw }
+import ./matching { find_origins }
 import ./meaning { find_meanings }
 import ./obstacles { Obstacles }
-import ./remaining { Remaining }
+import ./remaining { Copies, Remaining }
+import ./reviewing { Hint, ban_new_names, review }
 import ./rewriting { Changes, NewLet, rewrite }
 import ./tree { Node, Tree }
+import ./weighing { net_saving }
 
-// Work that can fail goes first, since it drags other work along as it moves. Harmless work is then
-// placed among lets that stay where they are.
 pub fn share(tree: Tree, options: Options) -> Tree {
   claim naming_flaw(tree, result) is none
 
-  named = share_one_kind(share_one_kind(tree, :fallible, options), :harmless, options)
+  named = settle(tree, options)
   if naming_flaw(tree, named) is some(flaw) { panic("a naming failed its check: {flaw}") }
   named
+}
+
+// Nearly every expression settles within three tries. These limits keep the time close to linear if
+// one doesn't: the later tries can only take names away, and after the last there are none.
+const tries_that_add = 6
+const max_tries = 12
+
+// Searches until it has a naming in which every name earns its keep.
+fn settle(tree: Tree, options: Options) -> Tree {
+  var hints = List<Hint>()
+  for count in 1..=max_tries {
+    named = share_both_kinds(tree, options, hints)
+    hints = review(tree, named, options.name_cost, hints) else return named
+    if count >= tries_that_add { ban_new_names(edit hints) }
+  }
+
+  tree
+}
+
+// Work that can fail goes first, since it drags other work along as it moves. Harmless work is then
+// placed among lets that stay where they are.
+fn share_both_kinds(tree: Tree, options: Options, hints: [Hint]) -> Tree {
+  halfway = share_one_kind(tree, :fallible, options, hints)
+  share_one_kind(halfway, :harmless, options, carried_over(hints, tree, halfway))
+}
+
+// Gives each node of `named` the hint for its first copy in `tree`. A new let or variable has no
+// copy there, but is never weighed, so any hint will do for it.
+fn carried_over(hints: [Hint], tree: Tree, named: Tree) -> List<Hint> {
+  filler = hints.first() else return []
+  origins = find_origins(named, tree) catch _ { panic("a naming matches its tree") }
+  var carried = List.filled(named.nodes.size, filler)
+  for at, origin in reverse origins { carried[origin] = hints[at] }
+  carried
 }
 
 type Kind = fallible | harmless
@@ -41,6 +79,7 @@ type Search {
   homes: [Int],
   kind: Kind,
   options: read Options,
+  hints: [Hint],  // For each node, except on the first try.
   remaining: Remaining,
   obstacles: Obstacles = Obstacles.new(),
   path: List<Int> = [],           // The nodes above the current one, from the root down.
@@ -48,10 +87,10 @@ type Search {
   names: Map<Int, Name> = Map(),  // By the node that is the name's value.
 }
 
-fn share_one_kind(tree: Tree, kind: Kind, options: Options) -> Tree {
+fn share_one_kind(tree: Tree, kind: Kind, options: Options, hints: [Hint] = []) -> Tree {
   meanings = find_meanings(tree)
-  remaining = Remaining(tree, meanings.classes)
-  var search = Search { tree, homes: meanings.homes, kind, options, remaining }
+  remaining = Remaining(tree, meanings.classes, hints.map(hint => hint.is_hidden))
+  var search = Search { tree, homes: meanings.homes, kind, options, hints, remaining }
   for at, node in tree.nodes {
     if not search.remaining.has(at) { continue }
     while search.path.last() is some(above) and above != node.parent { search.leave(above) }
@@ -65,7 +104,7 @@ fn share_one_kind(tree: Tree, kind: Kind, options: Options) -> Tree {
 fn Search.consider(edit self, at: Int) {
   if not @remaining.may_repeat(at) { return }
   ceiling = @ceiling(at) else return
-  place = @best_place(at, ceiling) else return
+  place = @chosen_place(at, ceiling) else return
 
   @moves.push(Move { node: at, place })
   @name(at, :around(place), at, place)
@@ -103,48 +142,62 @@ fn Search.ceiling(self, at: Int) -> Int? {
   }
 }
 
+fn Search.chosen_place(self, at: Int, ceiling: Int) -> Int? {
+  hint = @hints.get(at) else return @best_place(at, ceiling)
+  if @kind == :fallible {
+    if hint.written.is_harmless { return none }
+
+    // Work that will be moved aside gets its name at once, so that all of its copies can use it.
+    if hint.role is :makes_way(place) {
+      copies = try @copies_under(at, max(max(ceiling, place), @obstacles.hard_ceiling()))
+      return if copies.last > at { @place_for(copies.last) } else { none }
+    }
+  }
+
+  if hint.record.is_banned { none } else { @best_place(at, ceiling) }
+}
+
 // A higher let reaches more copies, but may overtake more obstacles, which then need names too.
-// This tries allowing 0, 1, 2, 4 and so on of those, and returns the place that gains the most.
+// This tries going as far as the way is paid for, and then paying for 0, 1, 2, 4 and so on of those
+// alone. It returns the place that gains the most.
 fn Search.best_place(self, at: Int, ceiling: Int) -> Int? {
-  var best: Int? = none, best_gain = 0, allowance = 0
+  highest = max(ceiling, @obstacles.hard_ceiling())
+  var best = @offer(at, max(highest, @paid_up_to(at))), allowance = 0
+  if @paid_up_to(at) <= highest { return best?.place }
+
   loop {
     if @offer(at, max(ceiling, @obstacles.ceiling(allowance))) is some(offer) {
-      if offer.gain >= best_gain { (best, best_gain) = (offer.place, offer.gain) }
+      if offer.gain >= (best?.gain else 0) { best = offer }
     }
 
-    if allowance >= @obstacles.names_needed(ceiling) { return best }
+    if allowance >= @obstacles.names_needed(ceiling) { return best?.place }
     allowance = max(1, allowance * 2)
   }
 }
 
+// Returns the highest place that a let for this node can reach without paying for the way itself.
+fn Search.paid_up_to(self, at: Int) -> Int {
+  if @hints.get(at)?.role is some(:pays(place)) and @kind == :fallible { place } else { at }
+}
+
 // Weighs one name for all the copies that a let under this ceiling can reach.
 fn Search.offer(self, at: Int, ceiling: Int) -> Offer? {
+  copies = try @copies_under(at, ceiling)
+  place = @place_for(copies.last)
+  name_count = 1 + if place >= @paid_up_to(at) { 0 } else { @obstacles.names_needed(place) }
+  var cost = @remaining.cost(at)
+  if @hints.get(at) is some(hint) { cost = min(cost, hint.written.cost) }
+  Offer { place, gain: try net_saving(copies.count, cost, name_count, @options.name_cost) }
+}
+
+fn Search.copies_under(self, at: Int, ceiling: Int) -> Copies? {
   // The ceiling needn't be on the path, and may rule out every node that is.
   top = try @path.get(@path.partition_point(above => above < ceiling))
   copies = @remaining.copies(at, @tree.nodes[top].end)
 
   // If all that could fail in them has been named already, they wait for the harmless pass. The
   // last copy decides that, since it may be beyond the names that the first one sees.
-  if @kind == :fallible and not @remaining.can_fail(copies.last) { return none }
-
-  place = @place_for(copies.last)
-  name_count = 1 + @obstacles.names_needed(place)
-  gain = try net_saving(copies.count, @remaining.cost(at), name_count, @options.name_cost)
-  Offer { place, gain }
-}
-
-// Returns what's gained by doing some work once in place of `count` times, at the price of some new
-// names, or none if that isn't worthwhile.
-fn net_saving(count: Int, cost: Int, name_count: Int, name_cost: u32) -> Int? {
-  spec before = count * cost
-  spec after = cost + name_count * name_cost
-
-  claim (result is not none) == (cost < before and after <= before)
-  claim if result is some(gain) { gain == before - after }
-
-  saving = (count - 1) * cost
-  price = name_count * name_cost
-  if saving > 0 and saving >= price { saving - price } else { none }
+  if @kind == :fallible and not @remaining.can_fail(copies.last) { none } else { copies }
 }
 
 // Returns the deepest place for a let that both the current node and a later copy can see.

@@ -8,25 +8,50 @@ import ./matching { find_origins }
 import ./reading { read_expr }
 
 // Returns the first copy of some work that's still done twice or more, though sharing what's left
-// of it would pay for all the names that it could have needed.
-fn missed_repeat(before: Tree, after: Tree, behavior: Behavior, options: Options) -> Int? {
+// of it would pay for all the names that it could have needed. If the search had to try again, it
+// may miss one that has a rival, or that saves less than twice what its names cost.
+fn missed_repeat(
+  before: Tree,
+  after: Tree,
+  behavior: Behavior,
+  options: Options,
+  was_retried: Bool = false,
+) -> Int? {
   origins = find_origins(after, before)
   meanings = find_meanings(before)
   left = List.filled_by(origins.size, at => at).filter(at => origins.find(origins[at]) == at)
   for first in left {
     if before.nodes[first].behavior != behavior { continue }
     copies = left.filter(at => at >= first and meanings.classes[at] == meanings.classes[first])
+    if copies.size > 1 and was_retried and has_rival(before, meanings.classes, first) { continue }
     cost = written_cost(after, origins[first])
     var place = first
     while place > 0 and copies.size > 1 {
       place = before.nodes[place].parent
       name_count = names_needed(before, meanings.homes, first, place, options) else continue
       saving = (copies.count(at => at < before.nodes[place].end) - 1) * cost
-      if saving > 0 and saving >= name_count * options.name_cost { return first }
+      price = name_count * options.name_cost
+      if saving > 0 and saving >= if was_retried { 2 * price } else { price } { return first }
     }
   }
 
   none
+}
+
+// Whether a repeat is inside another, or holds another, where the inner one has further copies. A
+// name for one of those takes away from what the other's name saves.
+fn has_rival(tree: Tree, classes: [Int], first: Int) -> Bool {
+  for outer, node in tree.nodes {
+    count = classes.count(class => class == classes[outer])
+    if count == 1 { continue }
+    for inner in outer + 1..node.end {
+      if classes[outer] != classes[first] and classes[inner] != classes[first] { continue }
+      is_work = written_cost(tree, inner) > 0 or tree.nodes[inner].behavior != :harmless
+      if is_work and classes.count(class => class == classes[inner]) > count { return true }
+    }
+  }
+
+  false
 }
 
 fn written_cost(tree: Tree, top: Int) -> Int {
@@ -56,17 +81,28 @@ fn names_needed(tree: Tree, homes: [Int], first: Int, place: Int, options: Optio
   1 + allowance
 }
 
+fn last_hints(tree: Tree, options: Options) -> List<Hint> {
+  var hints = List<Hint>()
+  for _ in 1..tries_that_add {
+    named = share_both_kinds(tree, options, hints)
+    hints = review(tree, named, options.name_cost, hints) else break
+  }
+
+  hints
+}
+
 test "no repeat is left that would pay for its names" (seed: u16, lifts: Bool) {
   for expr in samples(seed) {
     tree = read_expr(expr, describe).tree
     for name_cost in [0, Options {}.name_cost, 2, 10] {
       options = Options { name_cost, lifts_from_conditions: lifts }
-      named = share(tree, options)
-      expect missed_repeat(tree, named, :can_fail, options) is none
+      (named, hints) = (share(tree, options), last_hints(tree, options))
+      was_retried = not hints.is_empty()
+      expect missed_repeat(tree, named, :can_fail, options, was_retried) is none
 
       // Which copy of harmless work comes first is settled once the other work has moved.
-      halfway = share_one_kind(tree, :fallible, options)
-      expect missed_repeat(if lifts { tree } else { halfway }, named, :harmless, options) is none
+      before = if lifts { tree } else { share_one_kind(tree, :fallible, options, hints) }
+      expect missed_repeat(before, named, :harmless, options, was_retried) is none
     }
   }
 }

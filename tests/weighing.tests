@@ -21,3 +21,60 @@ test "a name goes if they leave it saving nothing, and stays if it still pays" {
   expect named("(+ (+ (heavy (root x)) (heavy (root x))) (root x))")
     == "(let t1 (root x) (+ (let t2 (heavy t1) (+ t2 t2)) t1))"
 }
+
+test "a name goes if a larger repeat takes over its uses" {
+  expect named("(list (+ a b) (heavy (+ a b)) (heavy (+ a b)))", name_cost: 2)
+    == "(let t1 (heavy (+ a b)) (list (+ a b) t1 t1))"
+}
+
+test "when a name goes, one that was inside its value serves all the copies" {
+  part = "(f (list (+ a b) (+ a b) (+ a b) (+ a b)))"
+  expect named("(list {part} {part})", name_cost: 3)
+    == "(let t1 (+ a b) (list (f (list t1 t1 t1 t1)) (f (list t1 t1 t1 t1))))"
+}
+
+test "of a chain of repeats, those stay that pay between the others" {
+  (one, two) = ("(+ (heavy x) 1)", "(+ (+ (heavy x) 1) 2)")
+  expect named("(list (+ {two} 3) (+ {two} 3) {two} {one} (heavy x))", name_cost: 3)
+    == "(let t1 (heavy x) (let t2 (+ t1 1) (list (+ (+ t2 2) 3) (+ (+ t2 2) 3) (+ t2 2) t2 t1)))"
+}
+
+test "the names that made way for a name go with it" {
+  text = "(list (/ c d) (/ (heavy x) y) (/ (heavy x) y) (heavy x))"
+  expect named(text, name_cost: 2)
+    == "(let t1 (/ c d) (let t2 (heavy x) (let t3 (/ t2 y) (list t1 t3 t3 t2))))"
+
+  // The repeated division pays for its own name but not for the way, and then not even for that.
+  expect named(text, name_cost: each(3, 5))
+    == "(let t1 (heavy x) (list (/ c d) (/ t1 y) (/ t1 y) t1))"
+}
+
+test "a name that was bound higher for one that goes comes down again" {
+  ratio = "(/ (heavy y) b)"
+  expect named("(list (list (root x) (root x) {ratio}) {ratio} (heavy y))", name_cost: 5)
+    == "(let t1 (heavy y) (list (let t2 (root x) (list t2 t2 (/ t1 b))) (/ t1 b) t1))"
+}
+
+test "the total is judged as it's written too" {
+  // With a name for the outer repeat as well, six names would cost 24 and be written as saving 18.
+  (way, ratio) = ("(/ 1 d) (/ 2 d) (/ 3 d) (/ 4 d)", "(/ (root x) y)")
+  expect named("(list {way} {ratio} {ratio} {ratio} (root x))", name_cost: 4)
+    == "(let t1 (/ 1 d) (let t2 (/ 2 d) (let t3 (/ 3 d) (let t4 (/ 4 d) (let t5 (root x) "
+      + "(list t1 t2 t3 t4 (/ t5 y) (/ t5 y) (/ t5 y) t5))))))"
+}
+
+test "work makes way for a repeat that holds a copy of it, and what's between them needn't" {
+  expect named("(list (narrow x) (/ c d) (heavy (narrow x)) (heavy (narrow x)))")
+    == "(let t1 (narrow x) (let t2 (heavy t1) (list t1 (/ c d) t2 t2)))"
+}
+
+test "a repeat goes if it leaves a name that it needs neither paying nor making way" {
+  expect named("(list (/ a b) (if c (heavy (/ a b)) (heavy (/ a b))))", name_cost: 4)
+    == "(let t1 (/ a b) (list t1 (let t2 (heavy t1) (if c t2 t2))))"
+  expect named("(list (/ a b) (if c (heavy (/ a b)) (heavy (/ a b))))", name_cost: 5)
+    == "(let t1 (/ a b) (list t1 (if c (heavy t1) (heavy t1))))"
+}
+
+test "my own lets stay, whatever they save" {
+  expect named("(let y (f x) (let z y 1))", name_cost: 3) == "(let y (f x) (let z y 1))"
+}

@@ -1,0 +1,111 @@
+// Judges a finished naming, and tells the search what it should know if it has to try again.
+//
+// The search can only estimate what a name saves, since the names that it makes later may take over
+// parts of the value, or some of the uses.
+import ./names { Name, Written, find_names, measure }
+import ./tree { Tree }
+import ./ways { Toll, find_reaches }
+import ./weighing { Weights, weigh }
+
+// How things stand for a node, supposing that the names that earned their keep stay.
+pub data Hint { written: Written, is_hidden: Bool, role: Role = :nothing, record: Record }
+
+// What a node's name is for, and the highest place that its let needs for that.
+pub type Role = nothing | pays(Int) | makes_way(Int)
+
+// What all the tries so far have shown about a node.
+pub data Record {
+  has_failed: Bool = false,  // It was the value of a name that didn't earn its keep.
+  is_banned: Bool = false,   // It may get a name only to make way.
+}
+
+type Review { tree: read Tree, weights: Weights, tolls: List<Toll>, reaches: List<Int> }
+
+// Returns none if each name pays, or makes way for some that cover its price between them.
+pub fn review(tree: Tree, named: Tree, name_cost: u32, earlier: [Hint]) -> List<Hint>? {
+  if named.symbols.names.size == tree.symbols.names.size { return none }
+
+  var names = find_names(tree, named)
+  has_alias = names.any(name => name.copies.is_empty())
+  names.retain(name => not name.copies.is_empty())
+
+  weights = weigh(tree, names, name_cost, _ => true)
+  tolls = weights.tolls()
+  verdict = Review { tree, reaches: find_reaches(tree, tolls), weights, tolls }
+  if not has_alias and not names.any(name => verdict.has_failed(name)) { return none }
+
+  var records = List.filled_by(tree.nodes.size, at => earlier.get(at)?.record else Record {})
+  verdict.note_failures(names, edit records)
+
+  // A name that didn't pay may do so once the others have gone, so they're all weighed again.
+  names = names.filter_map(name => verdict.what_stays(name, records))
+  left = weigh(tree, names, name_cost, value => verdict.is_paid_for(value))
+  names.retain(name => left.keeps(name))
+
+  written = measure(tree, names)
+  var hints = List.filled_by(tree.nodes.size, at => {
+    Hint { written: written[at], is_hidden: left.is_hidden[at], record: records[at] }
+  })
+
+  for name in names {
+    role: Role = if left.makes_way(name) { :makes_way(name.place) } else { :pays(name.place) }
+    for at in name.copies { hints[at].role = role }
+  }
+
+  hints
+}
+
+// From now on, only the names that have paid may be made again, with those that make way for them.
+pub fn ban_new_names(edit hints: [Hint]) {
+  for edit hint in hints {
+    if hint.role is not :pays(_) { hint.record.is_banned = true }
+  }
+}
+
+fn Review.is_paid_for(self, value: Int) -> Bool {
+  @tolls[value] is :paid(_) and @tolls[value].is_open(@tree, @reaches[value])
+}
+
+fn Review.has_failed(self, name: Name) -> Bool {
+  if @weights.is_hidden[name.value()] { return false }
+  not @weights.keeps(name)
+    or (@weights.makes_way(name) and not @is_paid_for(name.value()))
+    or name.copies.any(at => at >= @tree.nodes[@reach(name)].end)
+}
+
+fn Review.reach(self, name: Name) -> Int { @reaches[@weights.leader(name)] }
+
+// If a name fails twice, hints don't help it. The names whose values use it may be spoiling it, by
+// taking over its uses, so those are banned first. Only if there are none is it banned itself.
+fn Review.note_failures(self, names: [Name], edit records: [Record]) {
+  var failed_again = Set<Int>(), spoiled = Set<Int>()
+  for name in names {
+    if not @has_failed(name) { continue }
+    if records[name.value()].has_failed { failed_again.add(name.value()) }
+    records[name.value()].has_failed = true
+  }
+
+  for name in names {
+    value = name.value()
+    if records[value].is_banned { continue }
+    if @weights.written[value].relies_on is some(inner) and failed_again.has(inner) {
+      spoiled.add(inner)
+      for at in name.copies { records[at].is_banned = true }
+    } else if failed_again.has(value) and not spoiled.has(value) {
+      records[value].is_banned = true  // Its later copies may do better without this one.
+    }
+  }
+}
+
+// Returns the name with just the copies that its way is open to, or none if it can't stay at all.
+fn Review.what_stays(self, name: Name, records: [Record]) -> Name? {
+  (value, leader, reach) = (name.value(), @weights.leader(name), @reach(name))
+  if records[value].is_banned and not @is_paid_for(value) { return none }
+
+  // Without its leader's name it could fail, and then it couldn't leave its condition.
+  has_lost_leader = @tolls[leader] is not :free and not @is_paid_for(leader)
+  if has_lost_leader and @tree.nodes[value].region > name.place { return none }
+
+  copies = name.copies.filter(at => at < @tree.nodes[reach].end)
+  if copies.is_empty() { none } else { Name { place: max(name.place, min(reach, value)), copies } }
+}

@@ -1,0 +1,89 @@
+// Weighs the names of a finished naming as they're written, with the names inside them in place.
+import ./names { Name, Written, measure }
+import ./tree { Tree }
+import ./ways { Gain, Toll, find_reaches, pay_tolls }
+
+// Returns what's gained by doing some work once in place of `count` times, at the price of some new
+// names, or none if that isn't worthwhile.
+pub fn net_saving(count: Int, cost: Int, name_count: Int, name_cost: u32) -> Int? {
+  spec before = count * cost
+  spec after = cost + name_count * name_cost
+
+  claim (result is not none) == (cost < before and after <= before)
+  claim if result is some(gain) { gain == before - after }
+
+  saving = (count - 1) * cost
+  price = name_count * name_cost
+  if saving > 0 and saving >= price { saving - price } else { none }
+}
+
+// Each list but `gains` has an entry for each node.
+pub type Weights {
+  tree: read Tree,
+  pub readonly written: List<Written>,
+  // Whether it's inside a later copy that a name replaces, and so isn't written at all.
+  pub readonly is_hidden: List<Bool>,
+  is_dropped: List<Bool>,  // It's the value of a name that neither pays nor may make way.
+  prices: List<Int?>,      // If it's one that may make way, how far it is from paying for itself.
+  gains: List<Gain> = [],
+}
+
+// This goes from the outside in, since dropping a name gives more uses to the names inside it.
+pub fn weigh(tree: Tree, names: [Name], name_cost: u32, may_make_way: fn(Int) -> Bool) -> Weights {
+  from tree
+
+  var weights = Weights {
+    tree,
+    written: measure(tree, names),
+    is_hidden: List.filled(tree.nodes.size, false),
+    is_dropped: List.filled(tree.nodes.size, false),
+    prices: List.filled(tree.nodes.size, none),
+  }
+
+  for name in names {
+    value = name.value()
+    if weights.is_hidden[value] { continue }
+
+    written = weights.written[value]
+    uses = name.copies.filter(at => not weights.is_hidden[at])
+    if net_saving(uses.size, written.cost, 1, name_cost) is some(gain) {
+      weights.add_gain(name, gain)
+    } else if not written.is_harmless and may_make_way(value) {
+      weights.prices[value] = name_cost - (uses.size - 1) * written.cost
+    } else {
+      weights.is_dropped[value] = true
+      continue
+    }
+
+    for use in uses[1..] {
+      for inner in use + 1..tree.nodes[use].end { weights.is_hidden[inner] = true }
+    }
+  }
+
+  weights
+}
+
+fn Weights.add_gain(edit self, name: Name, amount: Int) {
+  (start, passes_start) = (@leader(name), @passes_leader(name))
+  @gains.push(Gain { start, passes_start, goal: @tree.nodes[name.place].end - 1, amount })
+}
+
+// Returns the value whose way this name needs, or the root if it needs none. A value that's
+// harmless only thanks to another name needs the way of that one.
+pub fn Weights.leader(self, name: Name) -> Int {
+  written = @written[name.value()]
+  if written.is_harmless { written.relies_on else 0 } else { name.value() }
+}
+
+// Whether a name's let runs before its leader's first copy was due, so the leader makes way for it.
+fn Weights.passes_leader(self, name: Name) -> Bool {
+  leader = @leader(name)
+  name.place < leader
+    and @tree.nodes[leader].end <= name.value() < @tree.nodes[@written[leader].holder].end
+}
+
+pub fn Weights.tolls(self) -> List<Toll> { pay_tolls(@tree, @gains, @prices) }
+
+pub fn Weights.keeps(self, name: Name) -> Bool { not @is_dropped[name.value()] }
+
+pub fn Weights.makes_way(self, name: Name) -> Bool { @prices[name.value()] is not none }
