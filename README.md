@@ -76,7 +76,6 @@ That the value, the failure and the effects stay the same is checked on every ca
 - Work that can fail or has effects is never dropped or added. It first runs under the same conditions, loops and handlers, and in the same order.
 - Work with effects is never shared or copied.
 - `inline_names` copies nothing, and moves nothing into a loop.
-- `name_repeats` gives no new name to an effect. This one is checked as each name is bound.
 
 That these add up to the same behavior is only tested: rewrites are made at random with no regard for safety, and those that pass have to agree with the original in a plain interpreter.
 

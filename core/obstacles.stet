@@ -1,4 +1,4 @@
-// Work that can fail has to keep its turn among everything else that can fail or has effects. This
+// Work that can fail or has effects has to keep its turn among all the other work that does. This
 // is a stack of all such work that comes before the current node, in the order that it runs.
 pub type Obstacles { stack: List<Obstacle> }
 

@@ -89,7 +89,8 @@ type Search {
 
 fn share_one_kind(tree: Tree, kind: Kind, options: Options, hints: [Hint] = []) -> Tree {
   meanings = find_meanings(tree)
-  remaining = Remaining(tree, meanings.classes, hints.map(hint => hint.is_hidden))
+  classes = without_effects(tree, meanings.classes)
+  remaining = Remaining(tree, classes, hints.map(hint => hint.is_hidden))
   var search = Search { tree, homes: meanings.homes, kind, options, hints, remaining }
   for at, node in tree.nodes {
     if not search.remaining.has(at) { continue }
@@ -98,7 +99,14 @@ fn share_one_kind(tree: Tree, kind: Kind, options: Options, hints: [Hint] = []) 
     search.path.push(at)
   }
 
-  bind_names(tree, meanings.homes, merge_twins(in_order(tree, search.names), meanings.classes))
+  bind_names(tree, meanings.homes, merge_twins(in_order(tree, search.names), classes))
+}
+
+// Work with effects has no copies, however alike it looks, so each piece gets a class of its own.
+fn without_effects(tree: Tree, classes: [Int]) -> List<Int> {
+  List.filled_by(classes.size, at => {
+    if tree.nodes[at].behavior == :has_effects { -1 - at } else { classes[at] }
+  })
 }
 
 fn Search.consider(edit self, at: Int) {
@@ -223,9 +231,7 @@ fn Search.leave(edit self, at: Int) {
   holds_obstacle = @obstacles.close(at)
   if move is some(named) {
     @obstacles.push(at, named.place, @homes[at])
-  } else if node.behavior == :has_effects {
-    @obstacles.push(at, none, at)  // It stays where it is, so nothing gets past it.
-  } else if holds_obstacle or @tree.symbols.behavior(node.label) == :can_fail {
+  } else if holds_obstacle or @tree.symbols.behavior(node.label) != :harmless {
     @obstacles.push(at, none, @homes[at])
   }
 }
@@ -295,9 +301,5 @@ fn bind_names(tree: Tree, homes: [Int], bindings: [Binding]) -> Tree {
 
 // A let can be moved several times to keep its turn, so its final place is checked again.
 fn may_move(node: Node, home: Int, place: Int) -> Bool {
-  match node.behavior {
-    :harmless => place >= home
-    :can_fail => place >= home and place >= node.region
-    :has_effects => false
-  }
+  place >= home and (node.behavior == :harmless or place >= node.region)
 }

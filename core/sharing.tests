@@ -72,7 +72,7 @@ fn names_needed(tree: Tree, homes: [Int], first: Int, place: Int, options: Optio
     earlier = tree.nodes[at]
     is_earlier_operand = earlier.end <= first < tree.nodes[earlier.parent].end
     if not is_earlier_operand or earlier.behavior == :harmless { continue }
-    if earlier.behavior == :has_effects or homes[at] > place { return none }
+    if homes[at] > place { return none }
     passed += 1
   }
 
@@ -118,7 +118,8 @@ test "a missed repeat would be noticed" {
   expect missed_repeat(tree, tree, :can_fail, Options { name_cost: 2 }) is none
 }
 
-// The last let of a run is left out, since it's the repeat that the others make way for.
+// The last let of a run is left out, since it's the repeat that the others make way for. So are
+// effects, since two that look alike aren't the same work.
 test "no work gets two names side by side" (seed: u16) {
   for expr in samples(seed) {
     for name_cost in [u32(0), 1, 3] {
@@ -128,7 +129,10 @@ test "no work gets two names side by side" (seed: u16) {
       for at in 0..tree.nodes.size {
         if not is_new_let(tree, at) { continue }
         body = tree.nodes[at + 1].end
-        if is_new_let(tree, body) { expect not bound_around[at].has(classes[at + 1]) }
+        if is_new_let(tree, body) and tree.nodes[at + 1].behavior != :has_effects {
+          expect not bound_around[at].has(classes[at + 1])
+        }
+
         bound_around[body] = bound_around[at] + [classes[at + 1]]
       }
     }

@@ -89,10 +89,11 @@ test "work that can fail never leaves its condition, loop or handler" {
   expect named("(+ (if c (root x) 0) (if c (root x) 0))") == "(let t1 (if c (root x) 0) (+ t1 t1))"
 }
 
-test "work that can fail never overtakes an effect" {
-  expect is_left_alone("(list (tick) (root x) (root x))")
+test "work that can fail never overtakes an effect, which is named to keep it ahead" {
+  expect named("(list (tick) (root x) (root x))")
+    == "(let t1 (tick) (let t2 (root x) (list t1 t2 t2)))"
   expect named("(list (tick) (* (root x) (root x)) (root x))")
-    == "(list (tick) (let t1 (root x) (* t1 t1)) (root x))"
+    == "(let t1 (tick) (let t2 (root x) (list t1 (* t2 t2) t2)))"
 }
 
 test "repeats that can fail keep their order, even if one has to be bound higher for that" {
@@ -163,7 +164,8 @@ test "a handler's name and its attempt are both kept apart from what's outside" 
 
 test "an operator with effects guards its conditional operand, and is never overtaken" {
   expect is_left_alone("(+ (log c (root x)) (root x))")
-  expect is_left_alone("(list (log c 1) (root x) (root x))")
+  expect named("(list (log c 1) (root x) (root x))")
+    == "(let t1 (log c 1) (let t2 (root x) (list t1 t2 t2)))"
   expect is_left_alone("(+ (log c 1) (log c 1))")
   expect named("(log (root x) (root x))") == "(let t1 (root x) (log t1 t1))"
 }

@@ -50,7 +50,7 @@ test "each name pays, or makes way for one that does" (seed: u16, cost: NameCost
   }
 }
 
-test "no new name holds an effect, or could be bound any deeper" (seed: u16, lifts: Bool) {
+test "no new name shares an effect, or could be bound any deeper" (seed: u16, lifts: Bool) {
   for expr in samples(seed) {
     options = Options { prefix: new_prefix, lifts_from_conditions: lifts }
     named = name_repeats(expr, describe, options)
@@ -59,7 +59,7 @@ test "no new name holds an effect, or could be bound any deeper" (seed: u16, lif
     for each in subexpressions(named) {
       :let(name, value, body) = each else continue
       if not values.has(name) { continue }
-      expect count_operators(value, :has_effects) == 0
+      if count_operators(value, :has_effects) > 0 { expect count_uses(body, name) == 1 }
       if can_fail(value, values) and starts_with_failing_let(body, values) { continue }
       expect count_uses(body, name) >= 2 and is_needed_here(name, body)
     }
@@ -114,8 +114,8 @@ test "when names are free, no work is left twice that could be shared" (seed: u1
   }
 }
 
-// Whether something keeps the first copy from being bound above both: a condition, an earlier
-// effect, or earlier work that can fail and needs a binder on the way.
+// Whether something keeps the first copy from being bound above both: a condition, or earlier work
+// that isn't harmless and needs a binder on the way.
 fn is_held_back(tree: Tree, homes: [Int], first: Int, later: Int) -> Bool {
   var place = first
   while tree.nodes[place].end <= later { place = tree.nodes[place].parent }
@@ -124,7 +124,7 @@ fn is_held_back(tree: Tree, homes: [Int], first: Int, later: Int) -> Bool {
   for at in place..first {
     node = tree.nodes[at]
     is_earlier_operand = node.end <= first < tree.nodes[node.parent].end
-    is_stuck = node.behavior == :has_effects or (node.behavior == :can_fail and homes[at] > place)
+    is_stuck = node.behavior != :harmless and homes[at] > place
     if is_earlier_operand and is_stuck { return true }
   }
 

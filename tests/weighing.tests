@@ -78,3 +78,32 @@ test "a repeat goes if it leaves a name that it needs neither paying nor making 
 test "my own lets stay, whatever they save" {
   expect named("(let y (f x) (let z y 1))", name_cost: 3) == "(let y (f x) (let z y 1))"
 }
+
+test "effects make way at the same price, and each has a name of its own" {
+  text = "(list (tick) (tick) (root x) (root x))"
+  expect named(text) == "(let t1 (tick) (let t2 (tick) (let t3 (root x) (list t1 t2 t3 t3))))"
+  expect named(text, name_cost: 4) == text
+  expect named("(list (tick) (root x) (tick) (root x) (tick))")
+    == "(let t1 (tick) (let t2 (root x) (list t1 t2 (tick) t2 (tick))))"
+}
+
+test "an effect takes its condition, loop or handler along" {
+  guarded = each("(if c (tick) 0)", "(sum [i] n (print i))", "(rescue (tick) 0)")
+  expect named("(list {guarded} (root x) (root x))")
+    == "(let t1 {guarded} (let t2 (root x) (list t1 t2 t2)))"
+}
+
+test "an effect stays with a binder that it needs" {
+  text = "(+ (let y 1 (+ (print y) (root x))) (root x))"
+  expect named(text) == text
+}
+
+test "an effect gets no name unless a repeat has to pass it" {
+  expect named("(list (tick) (heavy x) (heavy x))") == "(let t1 (heavy x) (list (tick) t1 t1))"
+  expect named("(list (root x) (tick) (root x))") == "(let t1 (root x) (list t1 (tick) t1))"
+  expect named("(list (tick) (+ (root x) (root x)))") == "(list (tick) (let t1 (root x) (+ t1 t1)))"
+
+  // The sum is no longer in the way once the effect has left it.
+  expect named("(list (+ (tick) (root x)) (root y) (root x) (root y))")
+    == "(let t1 (tick) (let t2 (root x) (let t3 (root y) (list (+ t1 t2) t3 t2 t3))))"
+}
