@@ -1,11 +1,5 @@
 # Notes
 
-## Open questions about the spec
-- **May work that isn't repeated get a name?** In `c/d + a/b + a/b`, naming `a/b` alone would make it fail before `c/d` does. We name `c/d` too, ahead of it, if the saving pays for both names. Otherwise few repeats that can fail would ever be shared in a long formula.
-- **May harmless work leave its condition?** The spec only forbids that for work that can fail, so by default it may. That shrinks the expression, but can add work to a run that takes none of those branches. An option turns it off.
-- **Is a repeat "worthwhile" if it only becomes so later?** We weigh each one once. In `list(c/d, a/b, 1 + a/b, root(x), root(x))`, `a/b` can't pay for naming `c/d`. Then `root(x)` pays to move all three ahead of it, and `a/b` is worked out again inside the name for `1 + a/b`, though it has a name by then. That's safe and still a gain. Reusing the name would take another pass.
-- **May several repeats split the cost of making way?** Each has to pay for it alone. With ten unrepeated divisions at the front of a list, a hundred roots that each cost 10 and occur twice are all left as they are. Weighing them together would save 1,000 for 110 names.
-
 ## Rules that must always hold
 1. My rewritten expression gives the same value, or the same failure, with the same effects in the same order.
 2. Work that can fail or has effects is never lifted out of the condition, loop or handler that guards it.
@@ -20,11 +14,10 @@
 - Work that can fail is shared from its first copy onward, and only if that copy is sure to run. So in `(if c then a/b else 0) + a/b` both stay. The same goes for harmless work when `lifts_from_conditions` is off, where a copy that's inside a new name for work that can fail counts from that name's place.
 - Earlier work that can fail or has effects gets a name to make way for a repeat that can fail, even if it isn't repeated itself. If it needs a binder on the way, the repeat doesn't pass it.
 - Names for work that can fail or has effects, or that holds such work, keep their order. So one is bound higher than its uses need if a later one has to be there.
-- Copies that are moved aside to the same place get one name, unless the later one holds the first use of another name there. They're still weighed as a name each.
-- Repeats are weighed one at a time, from the left and from the outside in, on the copies that are left by then. The total is a gain, but not always the best possible one.
-- If some name then doesn't pay, the search starts again, knowing which ones did. Where a repeat is inside another and their names can't both pay, only one gets a name, however much the other would save.
-- The names that make way are paid for by the repeats that pass them, and not by savings elsewhere. A repeat whose value uses such a name counts as passing it, if its let comes before that work was due.
-- To keep the time close to linear, a repeat is tried with up to 0, 1, 2, 4, 8 and so on extra names for earlier work. One that would only pay with a number in between may be missed, but not if it saves twice what its names cost.
+- Copies that are moved aside to the same place get one name, unless the later one holds the first use of another name there.
+- Repeats are weighed from the left and from the outside in, on the copies that are left by then. If some name then doesn't pay, the search starts again, knowing which ones did. The total is a gain, but not always the best possible one.
+- Where one repeat is inside another and their names can't both earn their keep, only one gets a name, however much the other would save.
+- Repeats that pass the same earlier work split the price of its name, out of what's left once each has paid for its own. Savings elsewhere don't count toward it. A repeat whose value uses such a name counts as passing it, if its let comes before that work was due.
 - An `:always` operand that's listed after one of another kind is treated as conditional.
 - `inline_names` never moves a value into an operand that runs `:repeatedly`, however cheap the value is.
 - It inlines a value that can fail or has effects only if its use is sure to be reached, with nothing but harmless work on the way.

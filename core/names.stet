@@ -4,7 +4,11 @@ import ./tree { Tree }
 
 // A let that goes around `place`, and the nodes that its name replaces, in order. The first of
 // those is its value. A let inside another name's value counts once for each copy of that value.
-pub data Name { place: Int, copies: List<Int> }
+pub data Name {
+  place: Int,
+  copies: List<Int>,
+  is_on_credit: Bool = false,  // It went that high in the hope that others would share the way.
+}
 
 pub fn Name.value(self) -> Int { @copies[0] }
 

@@ -9,34 +9,30 @@ pub type Remaining {
   by_class: List<Int>,  // Every node, in order of class and then of position.
   ranks: List<Int>,     // Where each node is in `by_class`.
   is_gone: List<Bool>,
-  shown: List<Int>,  // How many nodes before each rank aren't hidden. It's empty if none are.
-  counts: Totals,    // In the order of `by_class`, 1 for each node that's left.
-  costs: Totals,     // Each node's own cost, if it's left.
-  risks: Totals,     // 1 for each node that's left and isn't harmless by itself.
+  is_hidden: List<Bool>,
+  hidden_counts: Totals,  // Like `counts`, for the hidden nodes alone.
+  counts: Totals,         // In the order of `by_class`, 1 for each node that's left.
+  costs: Totals,          // Each node's own cost, if it's left.
+  risks: Totals,          // 1 for each node that's left and isn't harmless by itself.
 }
 
 // A node and its later copies: how many there are in all, and which is last.
 pub data Copies { count: Int, last: Int }
 
 // A hidden node is one that's expected to go, as part of a larger copy. There may be no such list.
-pub fn Remaining.new(tree: Tree, classes: [Int], is_hidden: [Bool] = []) -> Remaining {
+pub fn Remaining.new(tree: Tree, classes: [Int], take is_hidden: List<Bool> = []) -> Remaining {
   var by_class = List.filled_by(classes.size, at => at), ranks = List.filled(classes.size, 0)
   by_class.sort_by_int(at => classes[at])
   for rank, at in by_class { ranks[at] = rank }
 
-  var shown = List<Int>()
-  if not is_hidden.is_empty() {
-    shown.push(0)
-    for rank, at in by_class { shown.push(shown[rank] + Int(not is_hidden[at])) }
-  }
-
   Remaining {
     tree,
     classes,
-    by_class,
     ranks,
     is_gone: List.filled(classes.size, false),
-    shown,
+    hidden_counts: Totals(List.filled_by(is_hidden.size, rank => Int(is_hidden[by_class[rank]]))),
+    is_hidden,
+    by_class,
     counts: Totals(List.filled(classes.size, 1)),
     costs: Totals(tree.nodes.map(node => tree.symbols.cost(node.label))),
     risks: Totals(tree.nodes.map(node => Int(tree.symbols.behavior(node.label) != :harmless))),
@@ -59,12 +55,8 @@ pub fn Remaining.may_repeat(self, at: Int) -> Bool {
 pub fn Remaining.copies(self, first: Int, end: Int) -> Copies {
   end_rank = @rank_from(first, end)
   last_rank = @counts.last_nonzero(end_rank) else panic("the first copy is left")
-  rank = @ranks[first]
-  var count = @counts.between(rank, end_rank)
-  if not @shown.is_empty() and @shown[rank + 1] > @shown[rank] {
-    count = min(count, @shown[end_rank] - @shown[rank])
-  }
-
+  var count = @counts.between(@ranks[first], end_rank)
+  if @is_hidden.get(first) == false { count -= @hidden_counts.between(@ranks[first], end_rank) }
   Copies { count, last: @by_class[last_rank] }
 }
 
@@ -97,6 +89,7 @@ fn Remaining.remove_subtree(edit self, top: Int) {
 
     @is_gone[at] = true
     @counts.subtract(@ranks[at], 1)
+    if @is_hidden.get(at) == true { @hidden_counts.subtract(@ranks[at], 1) }
     @costs.subtract(at, @tree.symbols.cost(node.label))
     if @tree.symbols.behavior(node.label) != :harmless { @risks.subtract(at, 1) }
     at += 1

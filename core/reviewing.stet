@@ -15,8 +15,9 @@ pub type Role = nothing | pays(Int) | makes_way(Int)
 
 // What all the tries so far have shown about a node.
 pub data Record {
+  credit: Int = 0,  // The highest place that it may reach in the hope that others share the way.
   has_failed: Bool = false,  // It was the value of a name that didn't earn its keep.
-  is_banned: Bool = false,   // It may get a name only to make way.
+  is_banned: Bool = false,  // It may get a name only to make way.
 }
 
 type Review { tree: read Tree, weights: Weights, tolls: List<Toll>, reaches: List<Int> }
@@ -29,13 +30,18 @@ pub fn review(tree: Tree, named: Tree, name_cost: u32, earlier: [Hint]) -> List<
   has_alias = names.any(name => name.copies.is_empty())
   names.retain(name => not name.copies.is_empty())
 
+  for edit name in names {
+    name.is_on_credit = record_at(earlier, name.value()).credit <= name.place
+  }
+
   weights = weigh(tree, names, name_cost, _ => true)
   tolls = weights.tolls()
   verdict = Review { tree, reaches: find_reaches(tree, tolls), weights, tolls }
   if not has_alias and not names.any(name => verdict.has_failed(name)) { return none }
 
-  var records = List.filled_by(tree.nodes.size, at => earlier.get(at)?.record else Record {})
+  var records = List.filled_by(tree.nodes.size, at => record_at(earlier, at))
   verdict.note_failures(names, edit records)
+  verdict.limit_credit(edit records)
 
   // A name that didn't pay may do so once the others have gone, so they're all weighed again.
   names = names.filter_map(name => verdict.what_stays(name, records))
@@ -53,6 +59,13 @@ pub fn review(tree: Tree, named: Tree, name_cost: u32, earlier: [Hint]) -> List<
   }
 
   hints
+}
+
+fn record_at(hints: [Hint], at: Int) -> Record { hints.get(at)?.record else Record {} }
+
+// From now on, only the names that have paid may count on others to share their way.
+pub fn end_credit(edit hints: [Hint]) {
+  for at in 0..hints.size { hints[at].record.credit = at }
 }
 
 // From now on, only the names that have paid may be made again, with those that make way for them.
@@ -75,25 +88,60 @@ fn Review.has_failed(self, name: Name) -> Bool {
 
 fn Review.reach(self, name: Name) -> Int { @reaches[@weights.leader(name)] }
 
-// If a name fails twice, hints don't help it. The names whose values use it may be spoiling it, by
-// taking over its uses, so those are banned first. Only if there are none is it banned itself.
+// Hints are enough for most names that fail. One that fails again takes a ban to settle.
 fn Review.note_failures(self, names: [Name], edit records: [Record]) {
-  var failed_again = Set<Int>(), spoiled = Set<Int>()
+  var users = Map<Int, List<Name>>()  // By the value that they rely on.
   for name in names {
-    if not @has_failed(name) { continue }
-    if records[name.value()].has_failed { failed_again.add(name.value()) }
-    records[name.value()].has_failed = true
+    // Less credit will be enough to stop a name that pays.
+    if @has_failed(name) and not (name.is_on_credit and @weights.pays(name)) {
+      if records[name.value()].has_failed { users[name.value()] = [] }
+      records[name.value()].has_failed = true
+    }
   }
 
   for name in names {
-    value = name.value()
-    if records[value].is_banned { continue }
-    if @weights.written[value].relies_on is some(inner) and failed_again.has(inner) {
-      spoiled.add(inner)
-      for at in name.copies { records[at].is_banned = true }
-    } else if failed_again.has(value) and not spoiled.has(value) {
-      records[value].is_banned = true  // Its later copies may do better without this one.
+    inner = @weights.written[name.value()].relies_on else continue
+    if edit users.get(inner) is some(rivals) and not records[name.value()].is_banned {
+      rivals.push(name)
     }
+  }
+
+  for name in names {
+    if users.get(name.value()) is some(rivals) { @ban_one_side(name, rivals, edit records) }
+  }
+}
+
+// The rivals have this name in their values, so they take over its uses, and it cuts their cost.
+// The side that could save less gives way first.
+fn Review.ban_one_side(self, name: Name, rivals: [Name], edit records: [Record]) {
+  if rivals.is_empty() {
+    records[name.value()].is_banned = true  // Its later copies may do better without this one.
+    return
+  }
+
+  gives_way = not records[name.value()].is_banned
+    and rivals.any(rival => not @leaves_condition(rival) and @most_saved(rival) > @most_saved(name))
+  for at in name.copies { records[at].is_banned = gives_way }
+  if gives_way { return }
+  for rival in rivals {
+    for at in rival.copies { records[at].is_banned = true }
+  }
+}
+
+fn Review.most_saved(self, name: Name) -> Int {
+  (name.copies.size - 1) * @weights.written[name.value()].cost
+}
+
+// Such a name depends on its leader's, without which it could fail.
+fn Review.leaves_condition(self, name: Name) -> Bool {
+  @tree.nodes[name.value()].region > name.place
+}
+
+// A way that no gain had to pass hasn't been refused, and other copies may still pay for it.
+fn Review.limit_credit(self, edit records: [Record]) {
+  tried = @tolls.map(toll => if toll is :unused { Toll.free } else { toll })
+  for at, reach in find_reaches(@tree, tried) {
+    records[at].credit = max(records[at].credit, reach)
   }
 }
 
@@ -102,10 +150,13 @@ fn Review.what_stays(self, name: Name, records: [Record]) -> Name? {
   (value, leader, reach) = (name.value(), @weights.leader(name), @reach(name))
   if records[value].is_banned and not @is_paid_for(value) { return none }
 
-  // Without its leader's name it could fail, and then it couldn't leave its condition.
   has_lost_leader = @tolls[leader] is not :free and not @is_paid_for(leader)
-  if has_lost_leader and @tree.nodes[value].region > name.place { return none }
+  if has_lost_leader and @leaves_condition(name) { return none }
 
   copies = name.copies.filter(at => at < @tree.nodes[reach].end)
-  if copies.is_empty() { none } else { Name { place: max(name.place, min(reach, value)), copies } }
+  if copies.is_empty() {
+    none
+  } else {
+    Name { ..name, place: max(name.place, min(reach, value)), copies }
+  }
 }

@@ -4,15 +4,17 @@
 // before any repeat inside it. That copy becomes the value of the new let. Later copies only have
 // to be in the let's scope, so they may be under conditions of their own.
 //
-// What a name saves isn't known until all the names are in. So the result is reviewed, and if some
-// name doesn't earn its keep, the search starts again with hints from that review.
+// What a name saves isn't known until all the names are in, and nor is which repeats share a way.
+// So at first a repeat only has to pay for its own name, and passes earlier work on credit. The
+// result is reviewed, and if some name doesn't earn its keep, the search starts again with hints
+// from that.
 import ../subexpr { Options }
 import ./checking { naming_flaw }
 import ./matching { find_origins }
 import ./meaning { find_meanings }
 import ./obstacles { Obstacles }
 import ./remaining { Copies, Remaining }
-import ./reviewing { Hint, ban_new_names, review }
+import ./reviewing { Hint, ban_new_names, end_credit, review }
 import ./rewriting { Changes, NewLet, rewrite }
 import ./tree { Node, Tree }
 import ./weighing { net_saving }
@@ -26,7 +28,8 @@ pub fn share(tree: Tree, options: Options) -> Tree {
 }
 
 // Nearly every expression settles within three tries. These limits keep the time close to linear if
-// one doesn't: the later tries can only take names away, and after the last there are none.
+// one doesn't: credit ends, then a try can only take names away, and after the last there are none.
+const tries_on_credit = 4
 const tries_that_add = 6
 const max_tries = 12
 
@@ -36,6 +39,7 @@ fn settle(tree: Tree, options: Options) -> Tree {
   for count in 1..=max_tries {
     named = share_both_kinds(tree, options, hints)
     hints = review(tree, named, options.name_cost, hints) else return named
+    if count >= tries_on_credit { end_credit(edit hints) }
     if count >= tries_that_add { ban_new_names(edit hints) }
   }
 
@@ -185,7 +189,8 @@ fn Search.best_place(self, at: Int, ceiling: Int) -> Int? {
 
 // Returns the highest place that a let for this node can reach without paying for the way itself.
 fn Search.paid_up_to(self, at: Int) -> Int {
-  if @hints.get(at)?.role is some(:pays(place)) and @kind == :fallible { place } else { at }
+  hint = @hints.get(at) else return 0
+  if hint.role is :pays(place) { min(place, hint.record.credit) } else { hint.record.credit }
 }
 
 // Weighs one name for all the copies that a let under this ceiling can reach.

@@ -1,11 +1,14 @@
 // Looks for a repeat that should have been named and wasn't. This relies on the tree, find_meanings
 // and find_origins, which have tests of their own.
 import ../subexpr { Behavior }
-import ../tests/language { describe }
+import ../tests/language { describe, parse, show }
 import ../tests/pairs { read_pair }
 import ../tests/samples { samples }
 import ./matching { find_origins }
+import ./names { measure }
 import ./reading { read_expr }
+import ./reviewing { Record }
+import ./writing { write_expr }
 
 // Returns the first copy of some work that's still done twice or more, though sharing what's left
 // of it would pay for all the names that it could have needed. If the search had to try again, it
@@ -97,7 +100,7 @@ test "no repeat is left that would pay for its names" (seed: u16, lifts: Bool) {
     for name_cost in [0, Options {}.name_cost, 2, 10] {
       options = Options { name_cost, lifts_from_conditions: lifts }
       (named, hints) = (share(tree, options), last_hints(tree, options))
-      was_retried = not hints.is_empty()
+      was_retried = hints.any(hint => hint.record.has_failed)
       expect missed_repeat(tree, named, :can_fail, options, was_retried) is none
 
       // Which copy of harmless work comes first is settled once the other work has moved.
@@ -141,4 +144,32 @@ test "no work gets two names side by side" (seed: u16) {
 
 fn is_new_let(tree: Tree, at: Int) -> Bool {
   tree.nodes[at].label is :let(binder) and tree.symbols.names[binder] is none
+}
+
+// Makes one try, in which each repeat has to pay for its way alone.
+fn named_without_credit(text: Str) -> Text {
+  input = read_expr(parse(text), describe)
+  var hints = measure(input.tree, [])
+    .map(written => { Hint { written, is_hidden: false, record: Record {} } })
+
+  end_credit(edit hints)
+  show(write_expr(share_both_kinds(input.tree, Options {}, hints), input.ops, "t"))
+}
+
+const three_risks = "(/ 1 d) (/ 2 d) (/ 3 d)"
+const three_lets = "(let t1 (/ 1 d) (let t2 (/ 2 d) (let t3 (/ 3 d)"
+
+test "a copy that's moved aside keeps its own name if it holds another name's first use" {
+  part = "(narrow (/ a b))"
+  expect named_without_credit("(list {three_risks} {part} (list {part} (/ a b) (root x)) (root x))")
+    == "{three_lets} (let t4 {part} (let t5 (/ a b) (let t6 (narrow t5) (let t7 (root x) "
+      + "(list t1 t2 t3 t4 (list t6 t5 t7) t7))))))))"
+}
+
+test "so does a repeat that other work has made way for" {
+  moved = "(list {three_risks} (/ a b) (/ c d) (root x) (root x) (root y))"
+  expect named_without_credit("(list {moved} (root y) (rate) (/ a b) (/ a b) (/ a b))")
+    == "{three_lets} (let t4 (/ a b) (let t5 (/ c d) (let t6 (root x) (let t7 (root y) "
+      + "(let t8 (rate) (let t9 (/ a b) "
+      + "(list (list t1 t2 t3 t4 t5 t6 t6 t7) t7 t8 t9 t9 t9))))))))))"
 }

@@ -46,8 +46,8 @@ pub fn weigh(tree: Tree, names: [Name], name_cost: u32, may_make_way: fn(Int) ->
 
     written = weights.written[value]
     uses = name.copies.filter(at => not weights.is_hidden[at])
-    if net_saving(uses.size, written.cost, 1, name_cost) is some(gain) {
-      weights.add_gain(name, gain)
+    if net_saving(uses.size, written.cost, 1, name_cost) is not none {
+      weights.add_gains(name, uses, name_cost)
     } else if not written.is_harmless and may_make_way(value) {
       weights.prices[value] = name_cost - (uses.size - 1) * written.cost
     } else {
@@ -63,9 +63,16 @@ pub fn weigh(tree: Tree, names: [Name], name_cost: u32, may_make_way: fn(Int) ->
   weights
 }
 
-fn Weights.add_gain(edit self, name: Name, amount: Int) {
+// A name that's on credit may yet have to do without its farther copies, so each of those is a gain
+// of its own, once the nearest have paid for the name. Any other name stands or falls where it is.
+fn Weights.add_gains(edit self, name: Name, uses: [Int], name_cost: u32) {
   (start, passes_start) = (@leader(name), @passes_leader(name))
-  @gains.push(Gain { start, passes_start, goal: @tree.nodes[name.place].end - 1, amount })
+  cost = @written[name.value()].cost
+  for count in 2..=uses.size {
+    gain = net_saving(count, cost, 1, name_cost) else continue
+    goal = if name.is_on_credit { uses[count - 1] } else { @tree.nodes[name.place].end - 1 }
+    @gains.push(Gain { start, passes_start, goal, amount: min(gain, cost) })
+  }
 }
 
 // Returns the value whose way this name needs, or the root if it needs none. A value that's
@@ -85,5 +92,7 @@ fn Weights.passes_leader(self, name: Name) -> Bool {
 pub fn Weights.tolls(self) -> List<Toll> { pay_tolls(@tree, @gains, @prices) }
 
 pub fn Weights.keeps(self, name: Name) -> Bool { not @is_dropped[name.value()] }
+
+pub fn Weights.pays(self, name: Name) -> Bool { @keeps(name) and not @makes_way(name) }
 
 pub fn Weights.makes_way(self, name: Name) -> Bool { @prices[name.value()] is not none }

@@ -197,11 +197,13 @@ test "a function's body keeps what can fail, since it may run later or never" {
 test "a repeat is shared even if its part that can fail has a name that only some copies see" {
   expect named("(+ (list (narrow x) (root y) (root y) (heavy (narrow x))) (heavy (narrow x)))")
     == "(let t1 (narrow x) (let t2 (root y) (let t3 (heavy t1) (+ (list t1 t2 t2 t3) t3))))"
+
+  // This division pays for a name that all the copies see.
   expect named(
     "(+ (list (/ c d) (/ e f) (/ a b) (root y) (root y) (heavy (/ a b))) (heavy (/ a b)))"
   )
-    == "(let t1 (/ c d) (let t2 (/ e f) (let t3 (/ a b) (let t4 (root y) (let t5 (heavy t3) "
-      + "(+ (list t1 t2 t3 t4 t4 t5) t5))))))"
+    == "(let t1 (/ c d) (let t2 (/ e f) (let t3 (/ a b) (let t4 (heavy t3) "
+      + "(+ (let t5 (root y) (list t1 t2 t3 t5 t5 t4)) t4)))))"
 }
 
 test "names that have moved together still can't leave the scope that one of them needs" {
@@ -262,17 +264,16 @@ test "a copy that takes another's name takes the lets inside it away too" {
       + "(list t1 t2 t3 t4 t4 t6 t6))))))"
 }
 
-test "a copy keeps its own name if it holds another name's first use" {
+test "a repeat inside work that would be moved aside is shared once the way is paid for" {
   part = "(narrow (/ a b))"
   expect named("(list {three_risks} {part} (list {part} (/ a b) (root x)) (root x))")
-    == "{three_lets} (let t4 {part} (let t5 (/ a b) (let t6 (narrow t5) (let t7 (root x) "
-      + "(list t1 t2 t3 t4 (list t6 t5 t7) t7))))))))"
+    == "{three_lets} (let t4 (/ a b) (let t5 (narrow t4) (let t6 (root x) "
+      + "(list t1 t2 t3 t5 (list t5 t4 t6) t6)))))))"
 }
 
-test "so does a repeat that other work has made way for" {
+test "a repeat keeps one name for all its copies when later ones move it" {
   moved = "(list {three_risks} (/ a b) (/ c d) (root x) (root x) (root y))"
   expect named("(list {moved} (root y) (rate) (/ a b) (/ a b) (/ a b))")
     == "{three_lets} (let t4 (/ a b) (let t5 (/ c d) (let t6 (root x) (let t7 (root y) "
-      + "(let t8 (rate) (let t9 (/ a b) "
-      + "(list (list t1 t2 t3 t4 t5 t6 t6 t7) t7 t8 t9 t9 t9))))))))))"
+      + "(list (list t1 t2 t3 t4 t5 t6 t6 t7) t7 (rate) t4 t4 t4))))))))"
 }

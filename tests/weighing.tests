@@ -1,4 +1,5 @@
 // Examples of which names pay. A division costs 4 here.
+import random
 import ../subexpr { Description, Options, name_repeats }
 import ./language { Op, describe, parse, show }
 
@@ -106,4 +107,90 @@ test "an effect gets no name unless a repeat has to pass it" {
   // The sum is no longer in the way once the effect has left it.
   expect named("(list (+ (tick) (root x)) (root y) (root x) (root y))")
     == "(let t1 (tick) (let t2 (root x) (let t3 (root y) (list (+ t1 t2) t3 t2 t3))))"
+}
+
+test "where a repeat and one inside it can't both have names, the one that saves more does" {
+  (roots, sum) = ("(root (rate)) (root (rate)) (root (rate))", "(+ 1 (/ (rate) 6))")
+  expect named("(list {roots} (rate) {sum} {sum})", name_cost: 5)
+    == "(let t1 (root (rate)) (list t1 t1 t1 (rate) {sum} {sum}))"
+}
+
+fn series(count: Int, part: fn(Int) -> Text) -> Text {
+  List.filled_by(count, i => part(i + 1)).join(" ")
+}
+
+fn divisions(count: Int) -> Text { series(count, n => "(/ a{n} b)") }
+
+fn roots_twice(count: Int) -> Text { series(count, n => "(root x{n}) (root x{n})") }
+
+test "a hundred repeats split the price of ten divisions, which one can't pay alone" {
+  lets =
+    series(110, n => if n <= 10 { "(let t{n} (/ a{n} b)" } else { "(let t{n} (root x{n - 10})" })
+  uses = series(110, n => if n <= 10 { "t{n}" } else { "t{n} t{n}" })
+  expect named("(list {divisions(10)} {roots_twice(100)})")
+    == "{lets} (list {uses}){")".repeat(110)}"
+
+  alone = "(list {divisions(10)} {roots_twice(1)})"
+  expect named(alone) == alone
+}
+
+test "once the way is paid for, a repeat that needs only its own name is shared too" {
+  expect named("(list (/ c d) (/ a b) (+ 1 (/ a b)) (root x) (root x) (root x))", name_cost: 3)
+    == "(let t1 (/ c d) (let t2 (/ a b) (let t3 (root x) (list t1 t2 (+ 1 t2) t3 t3 t3))))"
+}
+
+fn name_count(text: Str, name_cost: u32 = 1) -> Int { named(text, name_cost).count("(let t") }
+
+test "a group stops where the rest of the way is too dear" {
+  far = "{series(30, n => "(/ {n} d)")} (root y) (root y)"
+  expect name_count("(list {divisions(10)} {roots_twice(5)} {far})") == 15
+}
+
+test "repeats with different places split a way that they all pass" {
+  roots = series(3, n => "(root x{n})")
+  expect name_count("(+ (+ (+ (list {divisions(27)} {roots}) (root x1)) (root x2)) (root x3))")
+    == 30
+  expect name_count("(+ (+ (+ (list {divisions(28)} {roots}) (root x1)) (root x2)) (root x3))") == 0
+}
+
+test "a group is found among later copies, if the first ones are out of reach" {
+  first = "(list {series(200, n => "(/ {n} d)")} {series(5, n => "(root x{n})")})"
+  expect name_count("(list {divisions(20)} {first} {roots_twice(5)})") == 26
+}
+
+test "savings elsewhere don't pay for a way" {
+  expect name_count("(list {divisions(10)} {roots_twice(1)} {series(9, _ => "(heavy y)")})") == 1
+}
+
+type Small = u8 where it <= 12
+type Groups = List<Small> where it.size <= 8
+
+// Each of `extra_copies` is a root's. They come in any order, behind divisions and effects.
+test "repeats behind the same work are shared exactly if they cover it" (
+  extra_copies: Groups,
+  divided: Small,
+  ticks: Small,
+  name_cost: Small,
+  seed: u16,
+) {
+  var rng = random.new(seed), way = List<Text>(), roots = List<Text>(), saving = 0, payers = 0
+  for n in 0..divided { way.push("(/ {n} d)") }
+  way.grow_by(ticks, "(tick)")
+  for n, extra in extra_copies {
+    count = 1 + extra % 3
+    if count * 10 < name_cost { continue }
+    roots.grow_by(count + 1, "(root x{n})")
+    saving += count * 10
+    payers += 1
+  }
+
+  rng.shuffle(edit way)
+  rng.shuffle(edit roots)
+  columns = (way + roots).map(part => if rng.chance(0.3) { "(+ 1 {part})" } else { part })
+  has_rivals = roots.any(root => columns.count(column => column == "(+ 1 {root})") > 1)
+  text = "(list {(if has_rivals { way + roots } else { columns }).join(" ")})"
+
+  count = way.size + payers
+  expect name_count(text, name_cost)
+    == if payers > 0 and saving >= count * name_cost { count } else { 0 }
 }
