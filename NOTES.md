@@ -14,7 +14,7 @@
 - Work that can fail is shared from its first copy onward, and only if that copy is sure to run. So in `(if c then a/b else 0) + a/b` both stay. The same goes for harmless work when `lifts_from_conditions` is off, where a copy that's inside a new name for work that can fail counts from that name's place.
 - Earlier work that can fail or has effects gets a name to make way for a repeat that can fail, even if it isn't repeated itself. If it needs a binder on the way, the repeat doesn't pass it.
 - Names for work that can fail or has effects, or that holds such work, keep their order. So one is bound higher than its uses need if a later one has to be there.
-- Copies that are moved aside to the same place get one name, unless the later one holds the first use of another name there.
+- A name that makes way also replaces the later copies of its value, including those inside other work that would be moved aside. A few may be missed where repeats are inside each other.
 - Repeats are weighed from the left and from the outside in, on the copies that are left by then. If some name then doesn't pay, the search starts again, knowing which ones did. The total is a gain, but not always the best possible one.
 - Where one repeat is inside another and their names can't both earn their keep, only one gets a name, however much the other would save.
 - Repeats that pass the same earlier work split the price of its name, out of what's left once each has paid for its own. Savings elsewhere don't count toward it. A repeat whose value uses such a name counts as passing it, if its let comes before that work was due.

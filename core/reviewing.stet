@@ -2,6 +2,7 @@
 //
 // The search can only estimate what a name saves, since the names that it makes later may take over
 // parts of the value, or some of the uses.
+import ./meaning { find_meanings }
 import ./names { Name, Written, find_names, measure }
 import ./tree { Tree }
 import ./ways { Toll, find_reaches }
@@ -22,8 +23,15 @@ pub data Record {
 
 type Review { tree: read Tree, weights: Weights, tolls: List<Toll>, reaches: List<Int> }
 
-// Returns none if each name pays, or makes way for some that cover its price between them.
-pub fn review(tree: Tree, named: Tree, name_cost: u32, earlier: [Hint]) -> List<Hint>? {
+// Returns none if each name pays, or makes way for some that cover its price between them. If it's
+// picky, each name also has to replace all the copies that can see it.
+pub fn review(
+  tree: Tree,
+  named: Tree,
+  name_cost: u32,
+  earlier: [Hint],
+  is_picky: Bool,
+) -> List<Hint>? {
   if named.symbols.names.size == tree.symbols.names.size { return none }
 
   var names = find_names(tree, named)
@@ -37,7 +45,8 @@ pub fn review(tree: Tree, named: Tree, name_cost: u32, earlier: [Hint]) -> List<
   weights = weigh(tree, names, name_cost, _ => true)
   tolls = weights.tolls()
   verdict = Review { tree, reaches: find_reaches(tree, tolls), weights, tolls }
-  if not has_alias and not names.any(name => verdict.has_failed(name)) { return none }
+  is_sound = not has_alias and not names.any(name => verdict.has_failed(name))
+  if is_sound and not (is_picky and verdict.misses_copy(names)) { return none }
 
   var records = List.filled_by(tree.nodes.size, at => record_at(earlier, at))
   verdict.note_failures(names, edit records)
@@ -87,6 +96,28 @@ fn Review.has_failed(self, name: Name) -> Bool {
 }
 
 fn Review.reach(self, name: Name) -> Int { @reaches[@weights.leader(name)] }
+
+// Work gets a name to make way only once the search has passed it, and perhaps some of its copies.
+fn Review.misses_copy(self, names: [Name]) -> Bool {
+  if @tolls.all(toll => toll is :free) { return false }
+
+  var name_at = List<Int?>.filled(@tree.nodes.size, none)
+  for i, name in names {
+    for at in name.copies { name_at[at] = i }
+  }
+
+  var in_scope = Map<Int, Int>()  // The latest name for each class.
+  for at, class in find_meanings(@tree).classes {
+    if @weights.is_hidden[at] or @tree.nodes[at].behavior != :can_fail { continue }
+    if in_scope.get(class) is some(i) and at < @tree.nodes[names[i].place].end {
+      if name_at[at] != i { return true }
+    } else if name_at[at] is some(i) {
+      in_scope[class] = i
+    }
+  }
+
+  false
+}
 
 // Hints are enough for most names that fail. One that fails again takes a ban to settle.
 fn Review.note_failures(self, names: [Name], edit records: [Record]) {

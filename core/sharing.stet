@@ -38,7 +38,8 @@ fn settle(tree: Tree, options: Options) -> Tree {
   var hints = List<Hint>()
   for count in 1..=max_tries {
     named = share_both_kinds(tree, options, hints)
-    hints = review(tree, named, options.name_cost, hints) else return named
+    hints = review(tree, named, options.name_cost, hints, is_picky: count < tries_on_credit)
+      else return named
     if count >= tries_on_credit { end_credit(edit hints) }
     if count >= tries_that_add { ban_new_names(edit hints) }
   }

@@ -86,9 +86,11 @@ fn names_needed(tree: Tree, homes: [Int], first: Int, place: Int, options: Optio
 
 fn last_hints(tree: Tree, options: Options) -> List<Hint> {
   var hints = List<Hint>()
-  for _ in 1..tries_that_add {
+  for count in 1..tries_that_add {
     named = share_both_kinds(tree, options, hints)
-    hints = review(tree, named, options.name_cost, hints) else break
+    hints =
+      review(tree, named, options.name_cost, hints, is_picky: count < tries_on_credit) else break
+    if count >= tries_on_credit { end_credit(edit hints) }
   }
 
   hints

@@ -194,3 +194,11 @@ test "repeats behind the same work are shared exactly if they cover it" (
   expect name_count(text, name_cost)
     == if payers > 0 and saving >= count * name_cost { count } else { 0 }
 }
+
+test "work that's moved aside lends its name to its copies, even if it wouldn't pay alone" {
+  text = "(list (/ c d) (/ a b) (+ 1 (/ a b)) (root x) (root x) (root x))"
+  expect named(text, name_cost: 5)
+    == "(let t1 (/ c d) (let t2 (/ a b) (let t3 (root x) (list t1 t2 (+ 1 t2) t3 t3 t3))))"
+  expect named("(list (narrow x) (/ (narrow x) y) (root x) (root x))")
+    == "(let t1 (narrow x) (let t2 (/ t1 y) (let t3 (root x) (list t1 t2 t3 t3))))"
+}
