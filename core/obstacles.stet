@@ -8,19 +8,27 @@ data Obstacle {
   place: Int,
   // The highest place that a let could reach, taking along this and what's under it as needed.
   ceiling: Int,
-  unnamed: Int,  // How many have no name, of this one and those under it.
+  unnamed: Int,      // How many have no name, of this one and those under it.
+  last_unpaid: Int,  // The place of the last of those whose name isn't paid for yet, or else 0.
 }
 
 pub fn Obstacles.new() -> Obstacles { Obstacles { stack: [] } }
 
 // Adds a subtree that has just ended. `let_place` is where it's bound, if it has a name, and it
 // could move up as far as `ceiling`.
-pub fn Obstacles.push(edit self, node: Int, let_place: Int?, ceiling: Int) {
+pub fn Obstacles.push(
+  edit self,
+  node: Int,
+  let_place: Int?,
+  ceiling: Int,
+  is_paid_for: Bool = true,
+) {
   @stack.push(Obstacle {
     node,
     place: let_place else node,
     ceiling: max(ceiling, @stack.last()?.ceiling else 0),
     unnamed: @unnamed_among(@stack.size) + Int(let_place is none),
+    last_unpaid: if is_paid_for { @paid_ceiling() } else { node },
   })
 }
 
@@ -35,6 +43,9 @@ pub fn Obstacles.ceiling(self, allowance: Int) -> Int {
 
 // Returns the same if any number may.
 pub fn Obstacles.hard_ceiling(self) -> Int { @stack.last()?.ceiling else 0 }
+
+// Returns the same if only those that are paid for may, leaving aside the binders that they need.
+pub fn Obstacles.paid_ceiling(self) -> Int { @stack.last()?.last_unpaid else 0 }
 
 // Returns how many obstacles would need names if the current node were bound at `place`.
 pub fn Obstacles.names_needed(self, place: Int) -> Int {

@@ -72,18 +72,6 @@ pub fn review(
 
 fn record_at(hints: [Hint], at: Int) -> Record { hints.get(at)?.record else Record {} }
 
-// From now on, only the names that have paid may count on others to share their way.
-pub fn end_credit(edit hints: [Hint]) {
-  for at in 0..hints.size { hints[at].record.credit = at }
-}
-
-// From now on, only the names that have paid may be made again, with those that make way for them.
-pub fn ban_new_names(edit hints: [Hint]) {
-  for edit hint in hints {
-    if hint.role is not :pays(_) { hint.record.is_banned = true }
-  }
-}
-
 fn Review.is_paid_for(self, value: Int) -> Bool {
   @tolls[value] is :paid(_) and @tolls[value].is_open(@tree, @reaches[value])
 }

@@ -14,7 +14,7 @@ import ./matching { find_origins }
 import ./meaning { find_meanings }
 import ./obstacles { Obstacles }
 import ./remaining { Copies, Remaining }
-import ./reviewing { Hint, ban_new_names, end_credit, review }
+import ./reviewing { Hint, review }
 import ./rewriting { Changes, NewLet, rewrite }
 import ./tree { Node, Tree }
 import ./weighing { net_saving }
@@ -27,24 +27,42 @@ pub fn share(tree: Tree, options: Options) -> Tree {
   named
 }
 
-// Nearly every expression settles within three tries. These limits keep the time close to linear if
-// one doesn't: credit ends, then a try can only take names away, and after the last there are none.
+// Nearly every expression settles within three tries. But each name that goes can be the undoing of
+// another, so the later tries are ever more cautious, to keep the time close to linear.
 const tries_on_credit = 4
 const tries_that_add = 6
+const tries_in_groups = 8
 const max_tries = 12
 
-// Searches until it has a naming in which every name earns its keep.
+// Searches until it has a naming in which every name earns its keep, as one with no names does.
 fn settle(tree: Tree, options: Options) -> Tree {
   var hints = List<Hint>()
   for count in 1..=max_tries {
     named = share_both_kinds(tree, options, hints)
-    hints = review(tree, named, options.name_cost, hints, is_picky: count < tries_on_credit)
-      else return named
-    if count >= tries_on_credit { end_credit(edit hints) }
-    if count >= tries_that_add { ban_new_names(edit hints) }
+    hints = hints_after(count, tree, named, options, hints) else return named
   }
 
   tree
+}
+
+// Returns the hints for another try, or none if this one's result will do.
+fn hints_after(
+  count: Int,
+  tree: Tree,
+  named: Tree,
+  options: Options,
+  earlier: [Hint],
+) -> List<Hint>? {
+  var hints = try review(tree, named, options.name_cost, earlier, is_picky: count < tries_on_credit)
+  for at in 0..hints.size {
+    edit hint = hints[at]
+    has_paid = hint.role is :pays(_)
+    if count >= tries_on_credit { hint.record.credit = at }
+    if count >= tries_that_add and not has_paid { hint.record.is_banned = true }
+    if count >= tries_in_groups and has_paid { hint.role = :nothing }  // It has to pay alone.
+  }
+
+  hints
 }
 
 // Work that can fail goes first, since it drags other work along as it moves. Harmless work is then
@@ -191,7 +209,10 @@ fn Search.best_place(self, at: Int, ceiling: Int) -> Int? {
 // Returns the highest place that a let for this node can reach without paying for the way itself.
 fn Search.paid_up_to(self, at: Int) -> Int {
   hint = @hints.get(at) else return 0
-  if hint.role is :pays(place) { min(place, hint.record.credit) } else { hint.record.credit }
+  :pays(place) = hint.role else return hint.record.credit
+
+  // It paid for the way as that was last time. Names that have gone since may have left more in it.
+  min(hint.record.credit, max(place, @obstacles.paid_ceiling()))
 }
 
 // Weighs one name for all the copies that a let under this ceiling can reach.
@@ -238,7 +259,8 @@ fn Search.leave(edit self, at: Int) {
   if move is some(named) {
     @obstacles.push(at, named.place, @homes[at])
   } else if holds_obstacle or @tree.symbols.behavior(node.label) != :harmless {
-    @obstacles.push(at, none, @homes[at])
+    is_paid_for = @hints.get(at)?.role is some(:makes_way(_))
+    @obstacles.push(at, none, @homes[at], is_paid_for)
   }
 }
 

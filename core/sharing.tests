@@ -86,11 +86,9 @@ fn names_needed(tree: Tree, homes: [Int], first: Int, place: Int, options: Optio
 
 fn last_hints(tree: Tree, options: Options) -> List<Hint> {
   var hints = List<Hint>()
-  for count in 1..tries_that_add {
+  for count in 1..max_tries {
     named = share_both_kinds(tree, options, hints)
-    hints =
-      review(tree, named, options.name_cost, hints, is_picky: count < tries_on_credit) else break
-    if count >= tries_on_credit { end_credit(edit hints) }
+    hints = hints_after(count, tree, named, options, hints) else break
   }
 
   hints
@@ -151,10 +149,11 @@ fn is_new_let(tree: Tree, at: Int) -> Bool {
 // Makes one try, in which each repeat has to pay for its way alone.
 fn named_without_credit(text: Str) -> Text {
   input = read_expr(parse(text), describe)
-  var hints = measure(input.tree, [])
-    .map(written => { Hint { written, is_hidden: false, record: Record {} } })
+  written = measure(input.tree, [])
+  hints = List.filled_by(written.size, at => {
+    Hint { written: written[at], is_hidden: false, record: Record { credit: at } }
+  })
 
-  end_credit(edit hints)
   show(write_expr(share_both_kinds(input.tree, Options {}, hints), input.ops, "t"))
 }
 

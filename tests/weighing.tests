@@ -202,3 +202,17 @@ test "work that's moved aside lends its name to its copies, even if it wouldn't 
   expect named("(list (narrow x) (/ (narrow x) y) (root x) (root x))")
     == "(let t1 (narrow x) (let t2 (/ t1 y) (let t3 (root x) (list t1 t2 t3 t3))))"
 }
+
+// In these chains each link can pay only while the one before it has a name, and the first can't.
+test "a long chain of repeats that fail in turn doesn't take other groups with it" {
+  links = series(30, n => "(list (root x{n - 1}) (root x{n})")
+  chain = "{links} (root x30){")".repeat(30)}"
+  group = "(list {divisions(4)} {series(4, n => series(3, _ => "(root y{n})"))})"
+  expect name_count("(if c {chain} {group})", name_cost: 10) == 8
+}
+
+test "a long chain of groups that fail in turn doesn't take other repeats with it" {
+  links = series(30, n => "(list (/ {n} d) (root x{n}) (root x{n - 1}) (root y{n}) (root y{n})")
+  chain = "{links} (root x30){")".repeat(30)}"
+  expect name_count("(if c {chain} (list (tick) (root z) (root z) (root z)))", name_cost: 6) == 2
+}
