@@ -1,6 +1,6 @@
 // Runs the package on very deep and very wide expressions. Each has a shape that would overflow the
 // stack, or take quadratic time, if some pass were written in the obvious way.
-import subexpr { Description, Expr, Operand, Timing, inline_names, name_repeats }
+import subexpr { Description, Expr, Operand, Options, Timing, inline_names, name_repeats }
 import tasks
 
 const terms = 100_000
@@ -8,7 +8,7 @@ const terms = 100_000
 // Each case needs about a second and 300 MB at most. Quadratic work would need far more.
 const limits = tasks.Limits { cpu: :total(15s), memory: 1 << 30 }
 
-type Op = number(Int) | add | divide | root | choose | sum | select(Sight, Timing)
+type Op = number(Int) | add | free | divide | root | tick | choose | sum | select(Sight, Timing)
 type Formula = Expr<Op>
 
 // Which of a select's many operands see which of its many names.
@@ -19,10 +19,11 @@ data WrongCount { title: Text, found: Int, expected: Int }
 fn describe(op: Op) -> Description {
   always = Operand { timing: :always }
   match op {
-    :number(_) => Description { behavior: :harmless, cost: 0 }
+    :number(_) | :free => Description { behavior: :harmless, cost: 0 }
     :add => Description { behavior: :harmless }
     :divide => Description { behavior: :can_fail }
     :root => Description { behavior: :can_fail, cost: 10 }
+    :tick => Description { behavior: :has_effects }
     :choose => Description {
       behavior: :harmless,
       operands: [always, Operand { timing: :conditionally }],
@@ -79,12 +80,42 @@ fn expect_lets(title: Str, expected: Int, rewrite: fn() -> Formula fails subexpr
   if found != expected { fail WrongCount { title, found, expected } }
 }
 
-fn expect_named(title: Str, expected: Int, formula: Formula) {
-  expect_lets(title, expected, () => name_repeats(formula, describe))
+fn expect_named(title: Str, expected: Int, formula: Formula, name_cost: u32 = 1) {
+  expect_lets(title, expected, () => name_repeats(formula, describe, Options { name_cost }))
 }
 
 fn expect_inlined(title: Str, expected: Int, formula: Formula) {
   expect_lets(title, expected, () => inline_names(formula, describe))
+}
+
+// These have names that share a way, or that turn out not to pay.
+fn try_weighing() {
+  way = List.filled_by(terms, n => if n % 2 == 0 { term(:divide, n) } else { call(:tick, []) })
+  roots = List.filled_by(terms, n => term(:root, n / 2))
+  expect_named(
+    "a group behind a long way",
+    terms + terms / 2,
+    call(:add, way + roots),
+    name_cost: 3,
+  )
+  expect_named("a group that nearly pays", 0, call(:add, way + roots), name_cost: 4)
+
+  wrapped = List.filled_by(terms, n => call(:free, [term(:root, n / 2)]))
+  expect_named("many names that save nothing", terms / 2, call(:add, wrapped + roots))
+
+  deep = nest((_, inner) => call(:free, [inner]), term(:root, 0))
+  expect_named("a deep value that saves nothing", 1, call(:add, [deep, deep, term(:root, 0)]))
+
+  // Each link pays only while the one before it has names, and the first can't. That takes the most
+  // tries of any shape that we know.
+  var chain = term(:root, -1)
+  for n in 0..terms / 10 {
+    pair = term(:root, terms + n)
+    chain = call(:add, [term(:divide, n), term(:root, n - 1), term(:root, n), pair, pair, chain])
+  }
+
+  beside = call(:add, [term(:root, -2), term(:root, -2)])
+  expect_named("a chain of groups", 1, call(:add, [chain, beside]), name_cost: 6)
 }
 
 fn main() {
@@ -99,6 +130,8 @@ fn main() {
   // The divisions that come first would cost more names than the repeat can save.
   crowded = List.filled_by(2 * terms, n => term(:divide, min(n, terms)))
   expect_named("a repeat that never pays", 0, call(:add, crowded))
+
+  try_weighing()
 
   branches = nest((_, rest) => call(:choose, [:variable("x"), term(:root, 0), rest]))
   expect_named("nested conditions", 0, branches)
