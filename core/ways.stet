@@ -17,8 +17,14 @@ pub type Toll =
   // It's paid if the repeats can reach a place that holds this node.
   | paid(Int)
 
-// `prices` has an amount for each node that has a name only to make way.
-pub fn pay_tolls(tree: Tree, take gains: List<Gain>, prices: [Int?]) -> List<Toll> {
+// `prices` has an amount for each node that has a name only to make way. If no gain passes that
+// node, its name may still save its parent from needing one. The parent then takes on the price.
+pub fn pay_tolls(
+  tree: Tree,
+  take gains: List<Gain>,
+  take prices: List<Int?>,
+  spares_parent: fn(Int) -> Bool,
+) -> List<Toll> {
   gains.sort_by_int(gain => gain.start)
   var tolls = List.filled(tree.nodes.size, Toll.free)
   var purses = List<Purse>()
@@ -31,12 +37,21 @@ pub fn pay_tolls(tree: Tree, take gains: List<Gain>, prices: [Int?]) -> List<Tol
     }
 
     while own.peek() is some(gain) and gain.goal < node.end { own.pop(is_nearer) }
-    if prices[at] is some(price) { tolls[at] = pay(edit passing, price) }
+    if prices[at] is some(price) {
+      tolls[at] = pay(edit passing, price)
+      if tolls[at] is :unused and spares_parent(at) {
+        prices[node.parent] = price + (prices[node.parent] else 0)
+      }
+    }
 
     // The smaller goes into the larger, so that a long chain doesn't take quadratic time.
     if passing.size < own.size { swap(edit passing, edit own) }
     for gain in own.unordered() { passing.push(gain, is_nearer) }
     if not passing.is_empty() { purses.push(Purse { owner: node.parent, gains: passing }) }
+  }
+
+  for at, node in tree.nodes {
+    if tolls[at] is :unused and spares_parent(at) { tolls[at] = tolls[node.parent] }
   }
 
   tolls

@@ -34,7 +34,7 @@ test "the ways that open are those that leave the most, of every choice of gains
     gains.push(Gain { start, passes_start: rng.chance(0.2), goal, amount: rng.below(9) })
   }
 
-  tolls = pay_tolls(tree, gains, prices)
+  tolls = pay_tolls(tree, gains, prices, _ => false)
   reaches = find_reaches(tree, tolls)
   is_open = List.filled_by(size, at => tolls[at].is_open(tree, reaches[at]))
   chosen = gains.filter(gain => passed(tree, gain).all(at => is_open[at]))

@@ -89,7 +89,9 @@ fn Weights.passes_leader(self, name: Name) -> Bool {
     and @tree.nodes[leader].end <= name.value() < @tree.nodes[@written[leader].holder].end
 }
 
-pub fn Weights.tolls(self) -> List<Toll> { pay_tolls(@tree, @gains, @prices) }
+pub fn Weights.tolls(self) -> List<Toll> {
+  pay_tolls(@tree, @gains, @prices, at => @written[at].holder != @tree.nodes[at].parent)
+}
 
 pub fn Weights.keeps(self, name: Name) -> Bool { not @is_dropped[name.value()] }
 

@@ -216,3 +216,8 @@ test "a long chain of groups that fail in turn doesn't take other repeats with i
   chain = "{links} (root x30){")".repeat(30)}"
   expect name_count("(if c {chain} (list (tick) (root z) (root z) (root z)))", name_cost: 6) == 2
 }
+
+test "a name makes way from inside an earlier operand too" {
+  expect named("(list (+ 1 (/ a b)) (root (/ a b)) (root (/ a b)))", name_cost: 5)
+    == "(let t1 (/ a b) (let t2 (root t1) (list (+ 1 t1) t2 t2)))"
+}
