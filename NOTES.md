@@ -16,8 +16,9 @@
 - Names for work that can fail or has effects, or that holds such work, keep their order. So one is bound higher than its uses need if a later one has to be there.
 - A name that makes way also replaces the later copies of its value, including those inside other work that would be moved aside. A few may be missed where repeats are inside each other.
 - Repeats are weighed from the left and from the outside in, on the copies that are left by then. If some name then doesn't pay, the search starts again, knowing which ones did. The total is a gain, but not always the best possible one.
-- Where one repeat is inside another and their names can't both earn their keep, only one gets a name, however much the other would save.
+- Where one repeat is inside another and their names can't both earn their keep, at most one gets a name, however much the other would save.
 - Repeats that pass the same earlier work split the price of its name, out of what's left once each has paid for its own. Savings elsewhere don't count toward it. A repeat whose value uses such a name counts as passing it, if its let comes before that work was due.
+- A repeat may be missed if it barely pays.
 - An `:always` operand that's listed after one of another kind is treated as conditional.
 - `inline_names` never moves a value into an operand that runs `:repeatedly`, however cheap the value is.
 - It inlines a value that can fail or has effects only if its use is sure to be reached, with nothing but harmless work on the way.

@@ -46,13 +46,23 @@ demo/main.stet is a whole program, with an operator that binds a variable and on
 | `name_repeats(expr, describe, options)` | Binds each worthwhile repeat to a fresh name, at the deepest safe point. `options` may be left out. |
 | `inline_names(expr, describe)` | Inlines names that are used once, where that's safe, and removes unused ones that are harmless. |
 
-Both fail with `NameMismatch` if an operator has a name that its description doesn't bind, or lacks one that's bound in an operand that it has. There's no limit on size or depth, and the time is close to linear: about a second for 700,000 nodes, or up to three if many repeats nearly pay. Each use of an operator also takes time for the entries of its description that it uses.
+Both fail with `NameMismatch` if an operator has a name that its description doesn't bind, or lacks one that's bound in an operand that it has. There's no limit on size or depth, and the time is close to linear: about a second for 700,000 nodes. If some names turn out not to pay, `name_repeats` searches again, which usually makes that two to five seconds, and at most twelve times one search. Each use of an operator also takes time for the entries of its description that it uses.
 
 | Option | Default | Meaning |
 |-|-|-|
 | `name_cost` | 1 | What a name costs. One that's used n times saves n − 1 times the cost of its value, as that's written in the result. It pays if that's more than 0, and at least this. |
 | `lifts_from_conditions` | true | Harmless work may leave a branch or a loop to be shared. If it's false, a run in which nothing fails never does more work than before. |
 | `prefix` | `"t"` | New names are this and a number. |
+
+## Which repeats get names
+Every new name pays for itself, or makes way for one that does, and together they cost no more than they save. Work makes way if it can fail or has effects, and has to keep its turn ahead of a repeat that can fail:
+
+    list(random(), c/d, root(x), root(x))   =>   let t1 = random() in let t2 = c/d in let t3 = root(x) in list(t1, t2, t3, t3)
+
+Repeats that are held up by the same work are weighed together. They're shared if each pays for its own name, and what's left over among them covers the names that make way. The choice isn't always the best possible one:
+- A group may be missed if it saves less than twice what its names cost, or if its repeats are held up by different work.
+- Savings count as they're written in the result. So where one repeat is inside another, and the inner one has further copies, a name for one can keep the other's from paying. Then one of them may be missed, whatever it would save, and rarely both.
+- New groups are looked for in the first four searches, so one is missed if its repeats' earlier copies were out of reach that many times over. In an expression that's built so that each name's loss undoes the next, the ninth search gives up groups, and if the twelfth failed you'd get your expression back unchanged. We know of no input that gets that far.
 
 ## Describing your operators
 An `Expr` is a variable, a `let`, or one of your operators with the names that it binds and its operands. A `let` evaluates its value first, and exactly once. Two operators are the same if they're `==`, and they have to work as a Map's keys, so keep a float literal as its bits or its text.
@@ -79,6 +89,8 @@ That the value, the failure and the effects stay the same is checked on every ca
 
 That these add up to the same behavior is only tested: rewrites are made at random with no regard for safety, and those that pass have to agree with the original in a plain interpreter.
 
+`name_repeats` also weighs each result before it's returned, and searches again unless every name pays or is paid for. That weighing is part of the search, and is only tested.
+
 **Proved,** for calls that return:
 - Given an operator's description, each operand gets the timing and the bound names that it lists, except that an `:always` one after another kind counts as conditional. Tying each node to its operator is only tested.
 - In the tree, each node's range holds exactly the nodes below it, and its operands are numbered in rising order. That no number is skipped is only tested.
@@ -91,6 +103,7 @@ That these add up to the same behavior is only tested: rewrites are made at rand
 - A plain interpreter gives the same value, failure and effects before and after each call, and no check fails.
 - Reading ties each variable to the right binder, and writing captures none.
 - On smaller expressions, the same holds for operators whose descriptions are made up at random, and those are refused only when their names don't match.
-- On the smaller expressions, names cost no more than they save, and are as deep as their uses and their order allow. No worthwhile repeat is missed, apart from the cases in NOTES.md, and no name stays that could safely be inlined.
+- Each new name pays or makes way for one that does, and together they cost no more than they save.
+- On the smaller expressions, names are as deep as their uses and their order allow. No worthwhile repeat or group is missed, apart from the cases above and in NOTES.md, and no name stays that could safely be inlined.
 
 A script also runs expressions that are 100,000 levels deep, or that wide, or that bind that many names at once, within limits on time and memory.

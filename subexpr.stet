@@ -64,8 +64,8 @@ NameMismatch<Op> is Shown {
 }
 
 pub data Options {
-  // What one new name costs, in the unit of the operators' costs. A repeat is named if that saves
-  // something, and at least as much as its names cost.
+  // What one new name costs, in the unit of the operators' costs. Each new name saves something,
+  // and at least this much, unless it makes way for names that save enough to cover it too.
   name_cost: u32 = 1,
   // Whether harmless work may be lifted out of a condition or a loop, to be shared with a copy
   // elsewhere. That makes the expression smaller, but a run may do work that it used to skip.

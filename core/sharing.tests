@@ -5,6 +5,7 @@ import ../tests/language { describe, parse, show }
 import ../tests/pairs { read_pair }
 import ../tests/samples { samples }
 import ./matching { find_origins }
+import ./meaning { Meanings }
 import ./names { measure }
 import ./reading { read_expr }
 import ./reviewing { Record }
@@ -173,4 +174,57 @@ test "so does a repeat that other work has made way for" {
     == "{three_lets} (let t4 (/ a b) (let t5 (/ c d) (let t6 (root x) (let t7 (root y) "
       + "(let t8 (rate) (let t9 (/ a b) "
       + "(list (list t1 t2 t3 t4 t5 t6 t6 t7) t7 t8 t9 t9 t9))))))))))"
+}
+
+// Whether the repeats that could be bound at this place, up to some point, would together save
+// twice what their names and their way cost.
+fn has_rich_group(tree: Tree, meanings: Meanings, place: Int, name_cost: Int) -> Bool {
+  inside = List.filled_by(tree.nodes[place].end - place - 1, i => place + 1 + i)
+  var named = Set<Int>(), saved = 0, name_count = 0
+  for first in inside {
+    node = tree.nodes[first]
+    if node.behavior != :can_fail or max(node.region, meanings.homes[first]) > place { continue }
+    left = inside.filter(at => at >= first and not named.has(at))
+    copies = left.filter(at => meanings.classes[at] == meanings.classes[first])
+    saving = (copies.size - 1) * written_cost(tree, first)
+    if named.has(first) or saving == 0 or saving < name_cost { continue }
+
+    way = inside.filter(at => {
+      earlier = tree.nodes[at]
+      is_earlier_operand = earlier.end <= first < tree.nodes[earlier.parent].end
+      is_earlier_operand and earlier.behavior != :harmless and not named.has(at)
+    })
+
+    if way.any(at => meanings.homes[at] > place) { return false }
+    for top in way + copies {
+      for at in top..tree.nodes[top].end { named.add(at) }
+    }
+
+    saved += saving
+    name_count += 1 + way.size
+    if saved >= 2 * name_count * name_cost { return true }
+  }
+
+  false
+}
+
+fn has_any_rich_group(tree: Tree, name_cost: Int) -> Bool {
+  meanings = find_meanings(tree)
+  List.filled_by(tree.nodes.size, at => at).any(at => has_rich_group(tree, meanings, at, name_cost))
+}
+
+test "unless repeats are rivals, no group is left that would save twice its cost" (seed: u16) {
+  for expr in samples(seed) {
+    tree = read_expr(expr, describe).tree
+    classes = find_meanings(tree).classes
+    if List.filled_by(classes.size, at => at).any(at => has_rival(tree, classes, at)) { continue }
+    for name_cost in [u32(1), 2, 3, 5] {
+      expect not has_any_rich_group(share(tree, Options { name_cost }), name_cost)
+    }
+  }
+}
+
+test "a missed group would be noticed" {
+  (tree, _) = read_pair("(list (tick) (tick) (tick) (root x) (root x) (root y) (root y))", "x")
+  expect has_any_rich_group(tree, 2) and not has_any_rich_group(tree, 3)
 }
