@@ -110,6 +110,27 @@ fn term_operand(earlier: [Expr<Op>], n: Int, edit rng: random.Rng) -> Expr<Op> {
   if rng.chance(0.5) { :variable(names[rng.below(names.size)]) } else { :apply(:number(n), [], []) }
 }
 
+// Builds a few columns out of terms that are layers around one piece of cheap work that can fail. So
+// names take over each other's uses and parts, and their lets are in different columns.
+pub fn layered(seed: Int) -> Expr<Op> {
+  var rng = random.new(seed)
+  layers: List<Op> = [:heavy, :heavy, :heavy, :add, :free, :root, :narrow, :rescue]
+  var terms: List<Expr<Op>> = [:apply(:rate, [], [])]
+  for _ in 0..rng.between(2, 4) {
+    (op, inner) = (layers[rng.below(layers.size)], terms[rng.below(terms.size)])
+    terms.push(:apply(op, [], if op is :add | :rescue { [inner, :variable("x")] } else { [inner] }))
+  }
+
+  columns = List.filled_by(rng.between(2, 4), n => {
+    if rng.chance(0.3) { return Expr.apply(Op.narrow, [], [:apply(:number(n), [], [])]) }
+    var parts = List.filled(rng.below(2), terms[if rng.chance(0.7) { 0 } else { 1 }])
+    parts.grow_by(rng.between(1, 3), terms[rng.between(1, terms.size - 1)])
+    :apply(:list, [], parts)
+  })
+
+  :apply(:list, [], columns)
+}
+
 pub fn samples(seed: u16) -> List<Expr<Op>> {
   first = Int(seed) * 20
   List.filled_by(20, i => sample(first + i, 80))

@@ -8,7 +8,7 @@ import ./measuring { count_lets, count_operators, count_uses, is_harmless, parts
 import ./measuring { written_cost }
 import ./paying { names_pay, new_prefix }
 import ./running { run }
-import ./samples { large_samples, samples }
+import ./samples { large_samples, layered, samples }
 
 type NameCost = u32 where it <= 12
 
@@ -46,6 +46,16 @@ test "each name pays, or makes way for one that does" (seed: u16, cost: NameCost
     for name_cost in [u32(1), 3, cost] {
       options = Options { name_cost, lifts_from_conditions: lifts, prefix: new_prefix }
       expect names_pay(read_expr(name_repeats(expr, describe, options), describe).tree, name_cost)
+    }
+  }
+}
+
+test "they do so where repeats are inside each other too" (seed: u16) {
+  for i in 0..100 {
+    expr = layered(Int(seed) * 100 + i)
+    for name_cost in [u32(1), 3, 5, 7, 12] {
+      named = name_repeats(expr, describe, Options { name_cost, prefix: new_prefix })
+      expect names_pay(read_expr(named, describe).tree, name_cost)
     }
   }
 }
