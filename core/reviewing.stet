@@ -43,7 +43,7 @@ pub fn review(
   }
 
   weights = weigh(tree, names, name_cost, _ => true)
-  tolls = weights.tolls()
+  tolls = weights.tolls(names, name_cost)
   verdict = Review { tree, reaches: find_reaches(tree, tolls), weights, tolls }
   is_sound = not has_alias and not names.any(name => verdict.has_failed(name))
   if is_sound and not (is_picky and verdict.misses_copy(names)) { return none }

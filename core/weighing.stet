@@ -17,7 +17,7 @@ pub fn net_saving(count: Int, cost: Int, name_count: Int, name_cost: u32) -> Int
   if saving > 0 and saving >= price { saving - price } else { none }
 }
 
-// Each list but `gains` has an entry for each node.
+// Each list has an entry for each node.
 pub type Weights {
   tree: read Tree,
   pub readonly written: List<Written>,
@@ -25,7 +25,6 @@ pub type Weights {
   pub readonly is_hidden: List<Bool>,
   is_dropped: List<Bool>,  // It's the value of a name that neither pays nor may make way.
   prices: List<Int?>,      // If it's one that may make way, how far it is from paying for itself.
-  gains: List<Gain> = [],
 }
 
 // This goes from the outside in, since dropping a name gives more uses to the names inside it.
@@ -46,13 +45,10 @@ pub fn weigh(tree: Tree, names: [Name], name_cost: u32, may_make_way: fn(Int) ->
 
     written = weights.written[value]
     uses = name.copies.filter(at => not weights.is_hidden[at])
-    if net_saving(uses.size, written.cost, 1, name_cost) is not none {
-      weights.add_gains(name, uses, name_cost)
-    } else if not written.is_harmless and may_make_way(value) {
+    if net_saving(uses.size, written.cost, 1, name_cost) is none {
+      weights.is_dropped[value] = written.is_harmless or not may_make_way(value)
+      if weights.is_dropped[value] { continue }
       weights.prices[value] = name_cost - (uses.size - 1) * written.cost
-    } else {
-      weights.is_dropped[value] = true
-      continue
     }
 
     for use in uses[1..] {
@@ -65,14 +61,22 @@ pub fn weigh(tree: Tree, names: [Name], name_cost: u32, may_make_way: fn(Int) ->
 
 // A name that's on credit may yet have to do without its farther copies, so each of those is a gain
 // of its own, once the nearest have paid for the name. Any other name stands or falls where it is.
-fn Weights.add_gains(edit self, name: Name, uses: [Int], name_cost: u32) {
+fn Weights.gains(self, name: Name, name_cost: u32) -> List<Gain> {
   (start, passes_start) = (@leader(name), @passes_leader(name))
+
+  // Nothing may make way for a leader that doesn't pay, except as far as this name's own let goes.
+  if @prices[start] is not none and start < name.place { return [] }
+
+  uses = name.copies.filter(at => not @is_hidden[at])
   cost = @written[name.value()].cost
+  var gains = List<Gain>()
   for count in 2..=uses.size {
     gain = net_saving(count, cost, 1, name_cost) else continue
     goal = if name.is_on_credit { uses[count - 1] } else { @tree.nodes[name.place].end - 1 }
-    @gains.push(Gain { start, passes_start, goal, amount: min(gain, cost) })
+    gains.push(Gain { start, passes_start, goal, amount: min(gain, cost) })
   }
+
+  gains
 }
 
 // Returns the value whose way this name needs, or the root if it needs none. A value that's
@@ -89,8 +93,9 @@ fn Weights.passes_leader(self, name: Name) -> Bool {
     and @tree.nodes[leader].end <= name.value() < @tree.nodes[@written[leader].holder].end
 }
 
-pub fn Weights.tolls(self) -> List<Toll> {
-  pay_tolls(@tree, @gains, @prices, at => @written[at].holder != @tree.nodes[at].parent)
+pub fn Weights.tolls(self, names: [Name], name_cost: u32) -> List<Toll> {
+  gains = names.flat_map(name => @gains(name, name_cost))
+  pay_tolls(@tree, gains, @prices, at => @written[at].holder != @tree.nodes[at].parent)
 }
 
 pub fn Weights.keeps(self, name: Name) -> Bool { not @is_dropped[name.value()] }

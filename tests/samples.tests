@@ -110,8 +110,8 @@ fn term_operand(earlier: [Expr<Op>], n: Int, edit rng: random.Rng) -> Expr<Op> {
   if rng.chance(0.5) { :variable(names[rng.below(names.size)]) } else { :apply(:number(n), [], []) }
 }
 
-// Builds a few columns out of terms that are layers around one piece of cheap work that can fail. So
-// names take over each other's uses and parts, and their lets are in different columns.
+// Builds a few columns out of terms that are layers around one piece of cheap work that can fail.
+// So names take over each other's uses and parts, and their lets are in different columns.
 pub fn layered(seed: Int) -> Expr<Op> {
   var rng = random.new(seed)
   layers: List<Op> = [:heavy, :heavy, :heavy, :add, :free, :root, :narrow, :rescue]
@@ -122,7 +122,10 @@ pub fn layered(seed: Int) -> Expr<Op> {
   }
 
   columns = List.filled_by(rng.between(2, 4), n => {
-    if rng.chance(0.3) { return Expr.apply(Op.narrow, [], [:apply(:number(n), [], [])]) }
+    if rng.chance(0.3) {
+      return Expr.apply(Op.narrow, [], [:apply(:number(n), [], [])])
+    }
+
     var parts = List.filled(rng.below(2), terms[if rng.chance(0.7) { 0 } else { 1 }])
     parts.grow_by(rng.between(1, 3), terms[rng.between(1, terms.size - 1)])
     :apply(:list, [], parts)

@@ -224,7 +224,10 @@ test "a name makes way from inside an earlier operand too" {
 
 test "nothing makes way for a name that only makes way itself" {
   (first, second) = ("(heavy (rate))", "(heavy (+ 1 (rate)))")
-  expect named("(list (/ c d) (list (rate) {first} {first}) (list {second} {second}))", name_cost: 5)
+  expect named(
+    "(list (/ c d) (list (rate) {first} {first}) (list {second} {second}))",
+    name_cost: 5,
+  )
     == "(list (/ c d) (let t1 (rate) (let t2 (heavy t1) (list t1 t2 t2))) "
       + "(let t3 {second} (list t3 t3)))"
 }
