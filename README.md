@@ -62,7 +62,7 @@ Every new name pays for itself, or makes way for one that does, and together the
 Repeats that are held up by the same work are weighed together. They're shared if each pays for its own name, and what's left over among them covers the names that make way. The choice isn't always the best possible one:
 - A group may be missed if it saves less than twice what its names cost, or if its repeats are held up by different work.
 - Savings count as they're written in the result. So where one repeat is inside another, and the inner one has further copies, a name for one can keep the other's from paying. Then one of them may be missed, whatever it would save, and rarely both.
-- New groups are looked for in the first four searches, so one is missed if its repeats' earlier copies were out of reach that many times over. In an expression that's built so that each name's loss undoes the next, the ninth search gives up groups, and if the twelfth failed you'd get your expression back unchanged. We know of no input that gets that far.
+- New groups are looked for in the first four searches, so one is missed if its repeats' earlier copies were out of reach that many times over. In an expression that's built so that each name's loss undoes the next, the ninth search gives up groups, and if the twelfth failed you'd get your expression back unchanged. We know of no input that needs the twelfth.
 
 ## Describing your operators
 An `Expr` is a variable, a `let`, or one of your operators with the names that it binds and its operands. A `let` evaluates its value first, and exactly once. Two operators are the same if they're `==`, and they have to work as a Map's keys, so keep a float literal as its bits or its text.
