@@ -231,3 +231,11 @@ test "nothing makes way for a name that only makes way itself" {
     == "(list (/ c d) (let t1 (rate) (let t2 (heavy t1) (list t1 t2 t2))) "
       + "(let t3 {second} (list t3 t3)))"
 }
+
+test "a name that turns out harmless doesn't hold up a repeat, though it's tied to a binder" {
+  expect named(
+    "(list (let y 1 (list (list (heavy (rate)) y (heavy (rate))) (root x))) (rate) (root x))"
+  )
+    == "(let t1 (rate) (let t2 (root x) "
+      + "(list (let y 1 (list (let t3 (heavy t1) (list t3 y t3)) t2)) t1 t2)))"
+}
