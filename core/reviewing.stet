@@ -24,7 +24,7 @@ pub data Record {
 type Review { tree: read Tree, weights: Weights, tolls: List<Toll>, reaches: List<Int> }
 
 // Returns none if each name pays, or makes way for some that cover its price between them. If it's
-// picky, each name also has to replace all the copies that can see it.
+// picky, it also asks for another try where that might share more.
 pub fn review(
   tree: Tree,
   named: Tree,
@@ -46,7 +46,9 @@ pub fn review(
   tolls = weights.tolls(names, name_cost)
   verdict = Review { tree, reaches: find_reaches(tree, tolls), weights, tolls }
   is_sound = not has_alias and not names.any(name => verdict.has_failed(name))
-  if is_sound and not (is_picky and verdict.misses_copy(names)) { return none }
+  may_improve =
+    is_sound and is_picky and (verdict.misses_copy(names) or verdict.may_hold_up(names, earlier))
+  if is_sound and not may_improve { return none }
 
   var records = List.filled_by(tree.nodes.size, at => record_at(earlier, at))
   verdict.note_failures(names, edit records)
@@ -107,26 +109,44 @@ fn Review.misses_copy(self, names: [Name]) -> Bool {
   false
 }
 
+// A value may be named as work that can fail, and then lose all such work to other names. If it's
+// in harmless work that needs a binder, the search has let nothing pass that, for no reason.
+fn Review.may_hold_up(self, names: [Name], earlier: [Hint]) -> Bool {
+  values = names.map(name => name.value()).filter(at => {
+    was_known = earlier.get(at)?.written.is_harmless == true
+    @weights.written[at].is_harmless and @tree.nodes[at].behavior != :harmless and not was_known
+  })
+
+  if values.is_empty() { return false }
+
+  var is_tied = List.filled(@tree.nodes.size, false)
+  for at, home in find_meanings(@tree).homes {
+    is_tied[at] = @weights.written[at].is_harmless and (home > 0 or is_tied[@tree.nodes[at].parent])
+  }
+
+  values.any(at => is_tied[at])
+}
+
 // Hints are enough for most names that fail. One that fails again takes a ban to settle.
 fn Review.note_failures(self, names: [Name], edit records: [Record]) {
-  var users = Map<Int, List<Name>>()  // By the value that they rely on.
+  var rivals_of = Map<Int, List<Name>>()  // For each value that has failed again.
   for name in names {
     // Less credit will be enough to stop a name that pays.
     if @has_failed(name) and not (name.is_on_credit and @weights.pays(name)) {
-      if records[name.value()].has_failed { users[name.value()] = [] }
+      if records[name.value()].has_failed { rivals_of[name.value()] = [] }
       records[name.value()].has_failed = true
     }
   }
 
   for name in names {
     inner = @weights.written[name.value()].relies_on else continue
-    if edit users.get(inner) is some(rivals) and not records[name.value()].is_banned {
+    if edit rivals_of.get(inner) is some(rivals) and not records[name.value()].is_banned {
       rivals.push(name)
     }
   }
 
   for name in names {
-    if users.get(name.value()) is some(rivals) { @ban_one_side(name, rivals, edit records) }
+    if rivals_of.get(name.value()) is some(rivals) { @ban_one_side(name, rivals, edit records) }
   }
 }
 
