@@ -5,7 +5,7 @@ import tasks
 
 const terms = 100_000
 
-// Each case needs about a second and 300 MB at most. Quadratic work would need far more.
+// Each case needs a few seconds and 350 MB at most. Quadratic work would need far more.
 const limits = tasks.Limits { cpu: :total(15s), memory: 1 << 30 }
 
 type Op = number(Int) | add | free | divide | root | tick | choose | sum | select(Sight, Timing)
