@@ -5,7 +5,10 @@
 // when and how often each piece of work runs. That's safe if all work that isn't harmless first
 // runs under the same guards and in the same order, and if what runs again has no effects, since it
 // then gives what it gave before.
-import ./matching { Mismatch, find_origins }
+//
+// Where the user's names are reused, a later copy needn't be written as the first one is. It has to
+// be the same once names are read as their values.
+import ./matching { Mismatch, find_origins, pair_up }
 import ./tree { Tree }
 
 pub type Flaw =
@@ -28,10 +31,27 @@ pub fn inlining_flaw(before: Tree, after: Tree) -> Flaw? {
   none
 }
 
+// Returns the same for a naming in which any let's name may replace work that means what it does.
+pub fn reuse_flaw(before: Tree, after: Tree) -> Flaw? {
+  pairing = pair_up(after, before) catch mismatch { return :mismatch(mismatch) }
+  pairing.check_stand_ins(before) catch mismatch { return :mismatch(mismatch) }
+
+  comparison = Comparison {
+    named: after,
+    plain: before,
+    origins: [],
+    first_copies: pairing.first_copies,
+  }
+
+  comparison.check_guards() catch flaw { return flaw }
+  comparison.check_order() catch flaw { return flaw }
+  none
+}
+
 type Comparison {
   named: read Tree,
   plain: read Tree,
-  origins: List<Int>,        // For each plain node, the named one that it's a copy of.
+  origins: List<Int>,        // For each plain node, the named one that it's a copy of, if all are.
   first_copies: List<Int?>,  // For each named node, its first copy among the plain ones.
 }
 

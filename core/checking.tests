@@ -76,3 +76,61 @@ test "inlining may not copy work, or move it into a loop" {
   expect inlining("(sum [i] n (let a i (sum [j] n a)))", "(sum [i] n (sum [j] n i))")
     == :repeated_work
 }
+
+fn reuse(before: Str, after: Str) -> Flaw? {
+  (before_tree, after_tree) = read_pair(before, after)
+  reuse_flaw(before_tree, after_tree)
+}
+
+const different = Flaw.mismatch(:different_work)
+
+test "a name may replace work that's the same once names are read as their values" {
+  lets = "(let r (root x) (let p (heavy r)"
+  expect reuse("{lets} (if c (heavy (root x)) 0)))", "{lets} (if c p 0)))") is none
+  expect reuse("{lets} (heavy (root y))))", "{lets} p))") == different
+  expect reuse("{lets} (root x)))", "{lets} p))") == different
+  expect reuse("{lets} r))", "{lets} x))") == different
+  expect reuse("(let n 1 (+ (heavy n) (heavy 1)))", "(let n 1 (let t (heavy n) (+ t t)))") is none
+}
+
+test "a reused name has to be in scope, and to need the same binders" {
+  expect reuse("(+ (let r (rate) r) (rate))", "(+ (let r (rate) r) r)") == :mismatch(:out_of_scope)
+  expect reuse("(let r (sum [i] n i) (sum [j] n j))", "(let r (sum [i] n i) r)") is none
+
+  outer = "(sum [i] n (let r (heavy i) (sum [j] n"
+  expect reuse("{outer} (heavy i))))", "{outer} r)))") is none
+  expect reuse("{outer} (heavy j))))", "{outer} r)))") == different
+}
+
+test "a name whose value has effects stands only for itself" {
+  expect reuse("(let a (tick) (tick))", "(let a (tick) a)") == different
+  expect reuse("(let a (let b (tick) x) x)", "(let a (let b (tick) x) a)") == different
+  expect reuse("(+ (tick) (tick))", "(let t (tick) (+ t t))") == different
+  expect reuse("(let a (tick) (+ a a))", "(let t (tick) (let a t (+ t t)))") is none
+}
+
+test "a let in a copy may be left out only if its value has been worked out" {
+  expect reuse(
+    "(let p (let d (rate) (heavy d)) (heavy (rate)))",
+    "(let p (let d (rate) (heavy d)) p)",
+  ) is none
+
+  inner = "(let p (heavy x) (heavy (let u (rate) x)))"
+  expect reuse("(let r (rate) {inner})", "(let r (rate) (let p (heavy x) p))") is none
+  expect reuse(inner, "(let p (heavy x) p)") == different
+  expect reuse(
+    "(+ (if c (let r (rate) r) 0) {inner})",
+    "(+ (if c (let r (rate) r) 0) (let p (heavy x) p))",
+  ) == different
+}
+
+test "a let that moves has to keep its guard and its turn" {
+  expect reuse("(+ (let r (rate) r) (rate))", "(let t (rate) (+ (let r t t) t))") is none
+  expect reuse("(+ (if c (let r (rate) r) 0) (rate))", "(let t (rate) (+ (if c (let r t t) 0) t))")
+    == :changed_guard
+  expect reuse(
+    "(list (tick) (let r (rate) r) (rate))",
+    "(let t (rate) (list (tick) (let r t t) t))",
+  ) == :changed_order
+  expect reuse("x", "(let t (rate) x)") == :dropped
+}

@@ -3,6 +3,7 @@
 // of its uses has to give the plain tree, with every variable still tied to the same binder.
 //
 // This checks the passes' results, so it uses nothing that they worked out.
+import ./equating { Terms, find_terms }
 import ./tree { Binder, Label, Tree }
 
 pub type Mismatch = declared_twice | out_of_scope | different_work | different_variable
@@ -38,6 +39,75 @@ pub fn find_origins(named: Tree, plain: Tree) -> List<Int> fails Mismatch {
   }
 
   origins
+}
+
+// A variable that stands in for a node of the plain tree. `source` is the plain node that its value
+// is, if its let is an extra one.
+data StandIn { binder: Binder, source: Int?, replaced: Int }
+
+pub data Pairing { first_copies: List<Int?>, stand_ins: List<StandIn> }
+
+// Matches the trees with each extra let's value written out at its first use alone. Any other
+// variable may stand in for any node, so the trees only match if `check_stand_ins` agrees.
+pub fn pair_up(named: Tree, plain: Tree) -> Pairing fails Mismatch {
+  binder_count = max(named.symbols.names.size, plain.symbols.names.size)
+  in_named = declared_binders(named, binder_count)
+  in_plain = declared_binders(plain, binder_count)
+  check_scopes(named, List.filled_by(binder_count, at => not in_named[at] and not in_plain[at]))
+
+  var values = List<Int?>.filled(binder_count, none)  // Those of the extra lets.
+  var sources = List<Int?>.filled(binder_count, none)
+  var pairing = Pairing { first_copies: List.filled(named.nodes.size, none), stand_ins: [] }
+  var waiting: List<Int> = [0], next = 0
+  while waiting.pop() is some(at) {
+    match named.nodes[at].label {
+      :let(binder) if not in_plain[binder] => {
+        values[binder] = at + 1
+        waiting.push(named.nodes[at + 1].end)
+      }
+      :variable(binder) if values[binder] is some(value) and sources[binder] is none => {
+        sources[binder] = next
+        waiting.push(value)
+      }
+      label if is_same_label(named, label, plain.nodes[next].label) => {
+        pairing.first_copies[at] = next
+        for child in reverse named.children(at) { waiting.push(child) }
+        next += 1
+      }
+      :variable(binder) if in_named[binder] => {
+        pairing.stand_ins.push(StandIn { binder, source: sources[binder], replaced: next })
+        next = plain.nodes[next].end
+      }
+      else => fail Mismatch.different_work
+    }
+  }
+
+  pairing
+}
+
+// An operator's first binder means nothing if it declares none.
+fn is_same_label(tree: Tree, label: Label, other: Label) -> Bool {
+  if (label, other) is (:apply(a, _), :apply(b, _)) and tree.symbols.name_count(label) == 0 {
+    return a == b
+  }
+
+  label == other
+}
+
+// Each has to give what the node that it replaces did, by one way of reading names or the other.
+pub fn Pairing.check_stand_ins(self, plain: Tree) fails Mismatch {
+  var doubtful = @stand_ins
+  for skips_lets in [false, true] {
+    if doubtful.is_empty() { return }
+    terms = find_terms(plain, skips_lets)
+    doubtful.retain(each => each.term(terms) != terms.of_nodes[each.replaced])
+  }
+
+  if not doubtful.is_empty() { fail Mismatch.different_work }
+}
+
+fn StandIn.term(self, terms: Terms) -> Int {
+  if @source is some(source) { terms.of_nodes[source] } else { terms.of_binders[@binder] }
 }
 
 // Two copies of one value declare different binders, so this notes which stand for which.

@@ -177,6 +177,26 @@ pub fn Tree.children(self, at: Int) -> List<Int> {
   children
 }
 
+// Returns every node, each after its operands. So a let's value comes before all uses of its name.
+pub fn Tree.finishing_order(self) -> List<Int> {
+  var order = List<Int>(), open = List<Int>()
+  order.reserve(@nodes.size)
+  for at in 0..@nodes.size {
+    open.push(at)
+    while open.last() is some(last) and @nodes[last].end == at + 1 {
+      order.push(last)
+      _ = open.pop()
+    }
+  }
+
+  order
+}
+
+// Returns the binder of the let whose value this node is, if there is one.
+pub fn Tree.holder(self, at: Int) -> Binder? {
+  if @nodes.get(at - 1)?.label is some(:let(binder)) { binder } else { none }
+}
+
 // Returns the binders that come into scope at this node, which its parent declares. They stay in
 // scope until `scope_end`, which may be several operands later.
 pub fn Tree.binders_entering(self, at: Int) -> List<Binder> {

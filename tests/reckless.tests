@@ -1,7 +1,7 @@
 // Tries the run-time check against the interpreter, on rewrites that are made with no regard for
 // safety. Whatever the check lets through has to behave as the original did.
 import random
-import ../core/checking { inlining_flaw, naming_flaw }
+import ../core/checking { inlining_flaw, naming_flaw, reuse_flaw }
 import ../core/inlining { inline_lets }
 import ../core/reading { read_expr }
 import ../core/rewriting { Changes, NewLet, rewrite }
@@ -9,7 +9,7 @@ import ../core/tree { Tree }
 import ../core/writing { write_expr }
 import ./language { describe }
 import ./running { run }
-import ./samples { flattened, samples, with_needless_names }
+import ./samples { flattened, reports, samples, with_needless_names }
 
 // Binds any node at any point above it, and replaces some nodes that look like it.
 fn name_recklessly(tree: Tree, edit rng: random.Rng) -> Tree {
@@ -73,6 +73,47 @@ test "a naming that passes the check behaves the same" (seed: u16) {
   }
 
   expect passed > 20 and refused > 20
+}
+
+// Puts a let's name in place of any node in that let's body, or now and then outside it.
+fn reuse_recklessly(tree: Tree, edit rng: random.Rng) -> Tree {
+  chosen = rng.choice(find_lets(tree)) else return tree
+  (body, end) = (tree.nodes[chosen + 1].end, tree.nodes[chosen].end)
+  at = if rng.chance(0.2) { rng.below(tree.nodes.size) } else { rng.between(body, end - 1) }
+
+  var changes = Changes {}
+  changes.replacements[at] = :variable(tree.nodes[chosen].label.first_binder())
+  rewrite(tree, changes, tree.symbols)
+}
+
+test "a reuse of names that passes the check behaves the same" (seed: u16) {
+  var rng = random.new(seed), passed = 0, refused = 0
+  for expr in reports(seed) {
+    input = read_expr(expr, describe)
+    var tree = input.tree
+    for step in 0..20 {
+      candidate = if step % 4 == 0 {
+        name_recklessly(tree, edit rng)
+      } else {
+        reuse_recklessly(tree, edit rng)
+      }
+
+      if reuse_flaw(tree, candidate) is not none {
+        refused += 1
+        continue
+      }
+
+      passed += Int(candidate.nodes.size < tree.nodes.size)
+      tree = candidate
+    }
+
+    reused = write_expr(tree, input.ops, "t")
+    for world in 0..4 {
+      expect run(reused, world).outcome == run(expr, world).outcome
+    }
+  }
+
+  expect passed > 0 and refused > 20
 }
 
 test "an inlining that passes the check behaves the same, and does no more work" (seed: u16) {

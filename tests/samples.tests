@@ -2,7 +2,7 @@
 import random
 import ../subexpr { Expr }
 import ./language { Op, describe }
-import ./measuring { count_uses }
+import ./measuring { count_nodes, count_uses }
 
 // There are few names, so binders often hide each other, and two are like the package's own.
 const names: List<Text> = ["x", "y", "t1", "x_1"]
@@ -138,6 +138,61 @@ pub fn samples(seed: u16) -> List<Expr<Op>> {
   first = Int(seed) * 20
   List.filled_by(20, i => sample(first + i, 80))
     + List.filled_by(10, i => formula(first + i, 5 + 2 * i))
+}
+
+// A piece of work, whose operands are earlier terms. The first few terms are just variables.
+data Term { op: Op, bound: List<Text>, operands: List<Int> }
+
+type Generator {
+  rng: random.Rng,
+  terms: List<Term>,
+  let_chance: F64,
+  scope: List<(Text, Int)> = [],
+}
+
+// Builds a few columns out of the same terms, as a generator would that gives each column lets of
+// its own. A term that has a name is sometimes written out all the same.
+pub fn report(seed: Int) -> Expr<Op> {
+  var rng = random.new(seed)
+  chosen = rng.sample(signatures, rng.between(0, 3)) + rng.sample(plain_signatures, 3)
+  var terms = List.filled(3, Term { op: :number(1), bound: [], operands: [] })
+  for _ in 0..rng.between(3, 8) {
+    (op, name_count, arity) = chosen[rng.below(chosen.size)]
+    bound = List.filled_by(name_count, _ => names[rng.below(names.size)])
+    operands = List.filled_by(min(arity, 3), _ => rng.below(terms.size))
+    terms.push(Term { op, bound, operands })
+  }
+
+  var generator = Generator { let_chance: 0.1 + rng.float() * 0.4, terms, rng }
+  columns =
+    List.filled_by(generator.rng.between(2, 5), _ => generator.rng.between(3, terms.size - 1))
+  generator.terms.push(Term { op: :list, bound: [], operands: columns })
+  generator.write(terms.size, 5)
+}
+
+fn Generator.write(edit self, id: Int, depth: Int) -> Expr<Op> {
+  term = @terms[id]
+  if depth > 0 and @rng.chance(@let_chance) {
+    var held = if @rng.chance(0.2) { @rng.below(@terms.size - 1) } else { min(id, @terms.size - 2) }
+    while @rng.chance(0.6) and @rng.choice(@terms[held].operands) is some(part) { held = part }
+    name = if @rng.chance(0.2) { names[@rng.below(names.size)] } else { "v{@rng.below(20)}" }
+    value = @write(held, depth / 2)
+    @scope.push((name, held))
+    body = @write(id, depth - 1)
+    _ = @scope.pop()
+    return :let(name, value, body)
+  }
+
+  if @scope.last_where(entry => entry.1 == id) is some(entry) and @rng.chance(0.8) {
+    return :variable(entry.0)
+  }
+
+  if id < 2 { return :variable(names[id]) }
+  :apply(term.op, term.bound, term.operands.map(operand => @write(operand, depth - 1)))
+}
+
+pub fn reports(seed: u16) -> List<Expr<Op>> {
+  List.filled_by(20, i => report(Int(seed) * 20 + i)).filter(expr => count_nodes(expr) <= 150)
 }
 
 // These have up to about a thousand nodes, which is too many for the slower tests.
