@@ -7,6 +7,7 @@ pub module
 
 import ./core/inlining { inline_lets }
 import ./core/reading { read_expr }
+import ./core/reusing { reuse_and_share }
 import ./core/sharing { share }
 import ./core/writing { write_expr }
 
@@ -72,6 +73,9 @@ pub data Options {
   lifts_from_conditions: Bool = true,
   // New names are this and a number, and differ from every name in the expression.
   prefix: Text = "t",
+  // Whether your own lets serve as names for repeats. Each of your names is then read as its value,
+  // and replaces the copies of that. Its let moves up to reach more of them, and aliases go.
+  reuses_names: Bool = false,
 }
 
 // Binds each worthwhile repeat to a fresh name, at the deepest safe point.
@@ -81,7 +85,13 @@ pub fn name_repeats<Op: Key + Copy + Owned>(
   options: Options = Options {},
 ) -> Expr<Op> fails NameMismatch<Op> {
   input = read_expr(expr, describe)
-  write_expr(share(input.tree, options), input.ops, options.prefix)
+  named = if options.reuses_names {
+    reuse_and_share(input.tree, options)
+  } else {
+    share(input.tree, options)
+  }
+
+  write_expr(named, input.ops, options.prefix)
 }
 
 // Inlines each name that's used once, and removes each unused one whose value is harmless. A name

@@ -18,7 +18,7 @@ pub fn find_origins(named: Tree, plain: Tree) -> List<Int> fails Mismatch {
 
   var values = List<Int?>.filled(binder_count, none)                 // Those of the extra lets.
   var counterparts = List.filled_by(binder_count, binder => binder)  // In the latest copy.
-  var origins = List<Int>(), waiting: List<Int> = [0]
+  var origins = List<Int>(), waiting: List<Int> = [0], followed = List<Binder>()
   origins.reserve(plain.nodes.size)
   for node in plain.nodes {
     var at = waiting.pop() else panic("operators that match have as many operands")
@@ -28,10 +28,16 @@ pub fn find_origins(named: Tree, plain: Tree) -> List<Int> fails Mismatch {
           values[binder] = at + 1
           at = named.nodes[at + 1].end
         }
-        :variable(binder) => at = values[binder] else break
+        :variable(binder) => {
+          at = values[binder] else break
+          followed.push(binder)
+        }
         :let(_) | :apply(_, _) => break
       }
     }
+
+    // A long chain of aliases is only followed once.
+    while followed.pop() is some(binder) { values[binder] = at }
 
     match_labels(named, named.nodes[at].label, node.label, edit counterparts)
     origins.push(at)

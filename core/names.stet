@@ -1,6 +1,6 @@
 // Describes the new names of a result in terms of the tree that it was made from, where they can be
 // taken away one by one to see what the rest would then save.
-import ./tree { Tree }
+import ./tree { Label, Tree }
 
 // A let that goes around `place`, and the nodes that its name replaces, in order. The first of
 // those is its value. A let inside another name's value counts once for each copy of that value.
@@ -17,9 +17,10 @@ pub fn Name.value(self) -> Int { @copies[0] }
 pub fn find_names(tree: Tree, named: Tree) -> List<Name> {
   var names = List<Name>(), waiting: List<Int> = [0]
   var open = List<(Int, Int)?>.filled(named.symbols.names.size, none)  // Its name, and its value.
-  for plain in 0..tree.nodes.size {
-    var at = waiting.pop() else panic("the trees match")
-    loop {
+  var plain = 0
+  while waiting.pop() is some(next) {
+    var at = next
+    while tree.nodes[plain].label is not :variable(_) {
       match named.nodes[at].label {
         :let(binder) if binder >= tree.symbols.names.size => {
           open[binder] = (names.size, at + 1)
@@ -35,11 +36,25 @@ pub fn find_names(tree: Tree, named: Tree) -> List<Name> {
       }
     }
 
-    for child in reverse named.children(at) { waiting.push(child) }
+    // Where names are reused, one copy may have a name for what another writes out.
+    if are_alike(named.nodes[at].label, tree.nodes[plain].label) {
+      for child in reverse named.children(at) { waiting.push(child) }
+      plain += 1
+    } else {
+      plain = tree.nodes[plain].end
+    }
   }
 
   names.sort_by_int(name => name.copies.first().map(at => at - tree.nodes[at].end) else 0)
   names
+}
+
+fn are_alike(label: Label, other: Label) -> Bool {
+  match (label, other) {
+    (:let(_), :let(_)) => true
+    (:apply(a, _), :apply(b, _)) => a == b
+    else => false
+  }
 }
 
 // How a node is written once the names are in, if it isn't replaced by one itself.

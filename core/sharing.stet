@@ -9,13 +9,14 @@
 // result is reviewed, and if some name doesn't earn its keep, the search starts again with hints
 // from that.
 import ../subexpr { Options }
-import ./checking { naming_flaw }
-import ./matching { find_origins }
-import ./meaning { find_meanings }
+import ./checking { naming_flaw, reuse_flaw }
+import ./matching { pair_up }
+import ./meaning { Meanings, find_meanings }
 import ./obstacles { Obstacles }
 import ./remaining { Copies, Remaining }
 import ./reviewing { Hint, review }
 import ./rewriting { Changes, NewLet, rewrite }
+import ./seeing { classes_at_equal_cost }
 import ./tree { Node, Tree }
 import ./weighing { net_saving }
 
@@ -35,7 +36,7 @@ const tries_in_groups = 8
 const max_tries = 12
 
 // Searches until it has a naming in which every name earns its keep, as one with no names does.
-fn settle(tree: Tree, options: Options) -> Tree {
+pub fn settle(tree: Tree, options: Options) -> Tree {
   var hints = List<Hint>()
   for count in 1..=max_tries {
     named = share_both_kinds(tree, options, hints)
@@ -76,10 +77,8 @@ fn share_both_kinds(tree: Tree, options: Options, hints: [Hint]) -> Tree {
 // copy there, but is never weighed, so any hint will do for it.
 fn carried_over(hints: [Hint], tree: Tree, named: Tree) -> List<Hint> {
   filler = hints.first() else return []
-  origins = find_origins(named, tree) catch _ { panic("a naming matches its tree") }
-  var carried = List.filled(named.nodes.size, filler)
-  for at, origin in reverse origins { carried[origin] = hints[at] }
-  carried
+  pairing = pair_up(named, tree) catch _ { panic("a naming matches its tree") }
+  pairing.first_copies.map(first => if first is some(at) { hints[at] } else { filler })
 }
 
 type Kind = fallible | harmless
@@ -111,7 +110,12 @@ type Search {
 }
 
 fn share_one_kind(tree: Tree, kind: Kind, options: Options, hints: [Hint] = []) -> Tree {
-  meanings = find_meanings(tree)
+  var meanings = find_meanings(tree)
+  if options.reuses_names {
+    meanings.classes = classes_at_equal_cost(tree)
+    pin_lets(tree, edit meanings)
+  }
+
   classes = without_effects(tree, meanings.classes)
   remaining = Remaining(tree, classes, hints.map(hint => hint.is_hidden))
   var search = Search { tree, homes: meanings.homes, kind, options, hints, remaining }
@@ -122,7 +126,21 @@ fn share_one_kind(tree: Tree, kind: Kind, options: Options, hints: [Hint] = []) 
     search.path.push(at)
   }
 
-  bind_names(tree, meanings.homes, merge_twins(in_order(tree, search.names), classes))
+  named = bind_names(tree, meanings.homes, merge_twins(in_order(tree, search.names), classes))
+  if options.reuses_names and reuse_flaw(tree, named) is some(flaw) {
+    panic("a naming failed its check: {flaw}")
+  }
+
+  named
+}
+
+// Keeps each let's value where it is, so that no let becomes an alias.
+fn pin_lets(tree: Tree, edit meanings: Meanings) {
+  for at in 0..tree.nodes.size {
+    if tree.holder(at) is none { continue }
+    meanings.classes[at] = -1 - at
+    meanings.homes[at] = at
+  }
 }
 
 // Work with effects has no copies, however alike it looks, so each piece gets a class of its own.
@@ -232,7 +250,8 @@ fn Search.copies_under(self, at: Int, ceiling: Int) -> Copies? {
 
   // If all that could fail in them has been named already, they wait for the harmless pass. The
   // last copy decides that, since it may be beyond the names that the first one sees.
-  if @kind == :fallible and not @remaining.can_fail(copies.last) { none } else { copies }
+  could_fail = @kind == :fallible and @tree.nodes[copies.last].behavior != :harmless
+  if could_fail and not @remaining.can_fail(copies.last) { none } else { copies }
 }
 
 // Returns the deepest place for a let that both the current node and a later copy can see.

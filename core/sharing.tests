@@ -5,7 +5,6 @@ import ../tests/language { describe, parse, show }
 import ../tests/pairs { read_pair }
 import ../tests/samples { samples }
 import ./matching { find_origins }
-import ./meaning { Meanings }
 import ./names { measure }
 import ./reading { read_expr }
 import ./reviewing { Record }

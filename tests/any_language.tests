@@ -150,7 +150,8 @@ test "the value, the failure and the effects stay the same in any language" (see
     expr = any_expr(edit rng)
     options = Options { name_cost: u32(rng.below(4)), lifts_from_conditions: rng.chance(0.5) }
     named = name_repeats(expr, describe, options)
-    for rewritten in [named, inline_names(expr, describe), inline_names(named, describe)] {
+    reused = name_repeats(expr, describe, Options { ..options, reuses_names: true })
+    for rewritten in [named, reused, inline_names(expr, describe), inline_names(named, describe)] {
       for world in u64(0)..4 { expect outcome(rewritten, world) == outcome(expr, world) }
     }
   }

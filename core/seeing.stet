@@ -1,0 +1,110 @@
+// Finds the subtrees that mean the same thing once each let's name is read as its value.
+import ./tree { Tree }
+
+// Two nodes with the same class mean the same thing, if the names that operators bind for one are
+// in scope at the other. Each piece of work with effects has a class of its own.
+pub data Insight {
+  classes: List<Int>,
+  held: List<Int>,  // For each let's binder, the class that its name is read as.
+}
+
+// How the lets inside a piece of work are read.
+pub type Lets =
+  | as_written
+  // Those whose value an outer let holds are left out, as they will be once they're aliases. And a
+  // name whose value is a let is read as that let's body.
+  | left_out
+
+// As in meaning.stet, a variable that an operator binds is known by that operator's height. Here
+// only operators that bind count toward a height, so it's the same whichever work has names.
+type Shape = free(Int) | bound(Int, Int) | effect(Int) | let(List<Int>) | apply(Int, Int, List<Int>)
+
+pub fn see_through(tree: Tree, lets: Lets) -> Insight {
+  order = tree.finishing_order()
+  heights = find_heights(tree, order)
+  owners = find_owners(tree)
+
+  var numbers = Map<Shape, ()>(), classes = List.filled(order.size, 0)
+  var held = List.filled(owners.size, 0)
+  var held_until = Map<Int, Int>()  // The end of the outermost let that holds each class.
+  var needless = Set<Int>()         // The lets that are left out.
+  for at in order {
+    node = tree.nodes[at]
+    parts = tree.children(at).map(child => classes[child])
+    classes[at] = match node.label {
+      _ if node.behavior == :has_effects => numbers.position_or_insert(:effect(at), ())
+      :variable(binder) => match owners[binder] {
+        none => numbers.position_or_insert(:free(binder), ())
+        some(owner) if tree.nodes[owner].label is :apply(_, first) =>
+          numbers.position_or_insert(:bound(heights[owner], binder - first), ())
+        some(_) => held[binder]
+      }
+      :let(_) if needless.has(at) => parts[1]
+      :let(_) => numbers.position_or_insert(:let(parts), ())
+      :apply(operator, _) => numbers.position_or_insert(:apply(operator, heights[at], parts), ())
+    }
+
+    binder = tree.holder(at) else continue
+    held[binder] = classes[at]
+    if lets == :as_written or node.behavior == :has_effects { continue }
+
+    end = tree.nodes[node.parent].end
+    if held_until.get(classes[at]) is some(until) and until >= end { needless.add(node.parent) }
+    held[binder] = classes[innermost_body(tree, at)]
+    for class in [classes[at], held[binder]] {
+      edit until = held_until.get_or_insert(class, end)
+      until = max(until, end)
+    }
+  }
+
+  Insight { classes, held }
+}
+
+fn innermost_body(tree: Tree, top: Int) -> Int {
+  var at = top
+  while tree.nodes[at].label is :let(_) { at = tree.nodes[at + 1].end }
+  at
+}
+
+// Returns the node that declares each binder.
+fn find_owners(tree: Tree) -> List<Int?> {
+  var owners = List<Int?>.filled(tree.symbols.names.size, none)
+  for at, node in tree.nodes {
+    for i in 0..tree.symbols.name_count(node.label) { owners[node.label.first_binder() + i] = at }
+  }
+
+  owners
+}
+
+fn find_heights(tree: Tree, order: [Int]) -> List<Int> {
+  var heights = List.filled(order.size, 0), held = List.filled(tree.symbols.names.size, 0)
+  for at in order {
+    node = tree.nodes[at]
+    if node.label is :variable(binder) { heights[at] = held[binder] }
+    if node.label is :apply(_, _) and tree.symbols.name_count(node.label) > 0 { heights[at] += 1 }
+    if tree.holder(at) is some(binder) { held[binder] = heights[at] }
+    heights[node.parent] = max(heights[node.parent], heights[at])
+  }
+
+  heights
+}
+
+// Returns what each subtree costs as it's written.
+pub fn written_costs(tree: Tree) -> List<Int> {
+  var costs = tree.nodes.map(node => tree.symbols.cost(node.label))
+  for at in reverse 1..costs.size { costs[tree.nodes[at].parent] += costs[at] }
+  costs
+}
+
+// Returns classes for the search. Its copies have to cost the same as they're written, or it would
+// count savings that aren't there. A variable is a copy of nothing.
+pub fn classes_at_equal_cost(tree: Tree) -> List<Int> {
+  costs = written_costs(tree)
+  var numbers = Map<(Int, Int), ()>(), classes = see_through(tree, :as_written).classes
+  for at, node in tree.nodes {
+    key = if node.label is :variable(_) { (-1, at) } else { (classes[at], costs[at]) }
+    classes[at] = numbers.position_or_insert(key, ())
+  }
+
+  classes
+}
