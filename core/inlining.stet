@@ -14,7 +14,7 @@ pub fn inline_lets(tree: Tree) -> Tree {
   inlined
 }
 
-type Uses = unused | once(Int) | many
+pub type Uses = unused | once(Int) | many
 
 // Counts each binder's uses, leaving out those in harmless values that are unused themselves. Going
 // backward reaches a let's body before its value, so such a value can be skipped.
@@ -87,23 +87,28 @@ fn harmless_changes(tree: Tree) -> Changes {
   changes
 }
 
+fn ordered_changes(tree: Tree) -> Changes {
+  var changes = Changes {}
+  for (at, use) in lets_in_turn(tree, count_uses(tree)) { inline_let(tree, at, use, edit changes) }
+  changes
+}
+
 // A value that can fail or has effects can only move to a use that's sure to be reached, with
 // nothing but harmless work on the way. A subtree's *leading* variables are the ones that it reads
 // like that, in order. This works them out from the leaves up, allowing for the lets already
-// inlined.
-fn ordered_changes(tree: Tree) -> Changes {
-  uses = count_uses(tree)
-  var changes = Changes {}
+// inlined. It returns each let that can go, with its use.
+pub fn lets_in_turn(tree: Tree, uses: [Uses]) -> List<(Int, Int)> {
+  var lets = List<(Int, Int)>()
   var finished = List<Deque<Binder>>()  // For the current node's operands, with the first on top.
   for at, node in reverse tree.nodes {
     var leading = Deque<Binder>()
     match node.label {
-      :variable(binder) => if uses[binder] is :once(_) { leading.push_back(binder) }
+      :variable(binder) => if uses[binder] == :once(at) { leading.push_back(binder) }
       :let(binder) if tree.nodes[at + 1].behavior != :harmless => {
         in_value = next(edit finished)
         var in_body = next(edit finished)
         if uses[binder] is :once(use) and cut_at(edit in_body, binder) {
-          inline_let(tree, at, use, edit changes)
+          lets.push((at, use))
           leading = in_body
         }
 
@@ -123,7 +128,7 @@ fn ordered_changes(tree: Tree) -> Changes {
     finished.push(leading)
   }
 
-  changes
+  lets
 }
 
 fn next(edit finished: List<Deque<Binder>>) -> Deque<Binder> {
