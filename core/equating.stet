@@ -10,8 +10,8 @@ pub data Terms { of_nodes: List<Int>, of_binders: List<Int> }
 // enough to tell which of the operators around a variable binds it. An effect is like nothing else.
 type Term = free(Int) | bound(Int, Int) | effect(Int) | let(Int, Int) | apply(Int, Int, List<Int>)
 
-// With `skips_lets`, a let counts as its body wherever it can't fail: in a value that has already
-// been worked out, or if its own value is one that a let around it has worked out.
+// With `skips_lets`, a let counts as its body wherever it can't fail: in the value of one of the
+// user's names, or if its own value is one that a let around it has worked out.
 pub fn find_terms(tree: Tree, skips_lets: Bool) -> Terms {
   order = tree.finishing_order()
   ranks = find_ranks(tree, order)
@@ -47,7 +47,8 @@ pub fn find_terms(tree: Tree, skips_lets: Bool) -> Terms {
     if not skips_lets or node.behavior == :has_effects { continue }
 
     var body = at
-    while tree.nodes[body].label is :let(_) { body = tree.nodes[body + 1].end }
+    is_given = tree.symbols.names[binder] is not none
+    while is_given and tree.nodes[body].label is :let(_) { body = tree.nodes[body + 1].end }
     of_binders[binder] = of_nodes[body]
 
     end = tree.nodes[at - 1].end

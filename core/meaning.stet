@@ -1,5 +1,6 @@
 // Finds the subtrees that mean the same thing: those that differ at most in what they call the
 // variables that they bind themselves, and whose other variables have the same binders.
+import ./moving { Movable }
 import ./tree { Tree }
 
 pub data Meanings {
@@ -26,6 +27,19 @@ pub fn find_meanings(tree: Tree) -> Meanings {
   }
 
   Meanings { classes, homes }
+}
+
+// Returns the homes that the nodes would have if the lets that may move didn't hold them back.
+pub fn find_fixed_homes(tree: Tree, movable: Movable) -> List<Int> {
+  var scopes = find_scopes(tree)
+  for at, node in tree.nodes {
+    :variable(binder) = node.label else continue
+    if movable.has(binder) and tree.nodes[tree.nodes[scopes[at]].parent].label is :let(_) {
+      scopes[at] = 0
+    }
+  }
+
+  find_homes(tree, scopes)
 }
 
 // For each node that's a bound variable, returns the operand in which its binder is in scope. For

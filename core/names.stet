@@ -8,9 +8,14 @@ pub data Name {
   place: Int,
   copies: List<Int>,
   is_on_credit: Bool = false,  // It went that high in the hope that others would share the way.
+  is_free: Bool = false,       // One of the user's lets holds a copy, and will serve in its place.
 }
 
 pub fn Name.value(self) -> Int { @copies[0] }
+
+pub fn Name.price(self, name_cost: u32) -> u32 {
+  if @is_free { 0 } else { name_cost }
+}
 
 // Returns the new names in `named`, with larger values first. It has no copies if its value is
 // just another name.

@@ -11,16 +11,25 @@ pub type Remaining {
   is_gone: List<Bool>,
   is_hidden: List<Bool>,
   hidden_counts: Totals,  // Like `counts`, for the hidden nodes alone.
-  counts: Totals,         // In the order of `by_class`, 1 for each node that's left.
-  costs: Totals,          // Each node's own cost, if it's left.
-  risks: Totals,          // 1 for each node that's left and isn't harmless by itself.
+  is_held: List<Bool>,
+  held_counts: Totals,  // And for the held ones.
+  counts: Totals,       // In the order of `by_class`, 1 for each node that's left.
+  costs: Totals,        // Each node's own cost, if it's left.
+  risks: Totals,        // 1 for each node that's left and isn't harmless by itself.
 }
 
-// A node and its later copies: how many there are in all, and which is last.
-pub data Copies { count: Int, last: Int }
+// A node and its later copies: how many there are in all, which is last, and whether a let that
+// may move holds one of them.
+pub data Copies { count: Int, last: Int, is_held: Bool = false }
 
-// A hidden node is one that's expected to go, as part of a larger copy. There may be no such list.
-pub fn Remaining.new(tree: Tree, classes: [Int], take is_hidden: List<Bool> = []) -> Remaining {
+// A hidden node is one that's expected to go, as part of a larger copy. A held one is the value of
+// a let that may move. Either list may be empty.
+pub fn Remaining.new(
+  tree: Tree,
+  classes: [Int],
+  take is_hidden: List<Bool> = [],
+  take is_held: List<Bool> = [],
+) -> Remaining {
   var by_class = List.filled_by(classes.size, at => at), ranks = List.filled(classes.size, 0)
   by_class.sort_by_int(at => classes[at])
   for rank, at in by_class { ranks[at] = rank }
@@ -32,6 +41,8 @@ pub fn Remaining.new(tree: Tree, classes: [Int], take is_hidden: List<Bool> = []
     is_gone: List.filled(classes.size, false),
     hidden_counts: Totals(List.filled_by(is_hidden.size, rank => Int(is_hidden[by_class[rank]]))),
     is_hidden,
+    held_counts: Totals(List.filled_by(is_held.size, rank => Int(is_held[by_class[rank]]))),
+    is_held,
     by_class,
     counts: Totals(List.filled(classes.size, 1)),
     costs: Totals(tree.nodes.map(node => tree.symbols.cost(node.label))),
@@ -57,7 +68,8 @@ pub fn Remaining.copies(self, first: Int, end: Int) -> Copies {
   last_rank = @counts.last_nonzero(end_rank) else panic("the first copy is left")
   var count = @counts.between(@ranks[first], end_rank)
   if @is_hidden.get(first) == false { count -= @hidden_counts.between(@ranks[first], end_rank) }
-  Copies { count, last: @by_class[last_rank] }
+  is_held = not @is_held.is_empty() and @held_counts.between(@ranks[first], end_rank) > 0
+  Copies { count, last: @by_class[last_rank], is_held }
 }
 
 // Removes the copies of a node that are left from `start` up to `end`, and returns them.
@@ -90,6 +102,7 @@ fn Remaining.remove_subtree(edit self, top: Int) {
     @is_gone[at] = true
     @counts.subtract(@ranks[at], 1)
     if @is_hidden.get(at) == true { @hidden_counts.subtract(@ranks[at], 1) }
+    if @is_held.get(at) == true { @held_counts.subtract(@ranks[at], 1) }
     @costs.subtract(at, @tree.symbols.cost(node.label))
     if @tree.symbols.behavior(node.label) != :harmless { @risks.subtract(at, 1) }
     at += 1

@@ -1,25 +1,108 @@
 // Names repeats with the user's own names where it can, and with new ones only after that.
+//
+// A let that moves has a wider scope, and leaves the work around it written differently. That can
+// bring more repeats to light, and change what a new name saves. So this goes in rounds, and the
+// new names that it keeps are those of a search in which no let moved.
 import ../subexpr { Options }
 import ./aliases { find_aliases, remove_aliases }
 import ./checking { reuse_flaw }
+import ./moving { Movable }
 import ./rewriting { Changes, rewrite }
-import ./seeing { Lets, see_through, written_costs }
-import ./sharing { settle }
+import ./seeing { Reading, see_through, written_costs }
+import ./sharing { Plan, settle }
 import ./tree { Binder, Tree }
+import ./unnaming { without_new_names }
 
-pub fn reuse_and_share(tree: Tree, options: Options) -> Tree { settle(tidied(tree), options) }
+// A round follows a chain of lets for one link at least. There are only so many, to keep the time
+// close to linear, but a small expression can have as many as add up to this many nodes.
+const min_rounds = 8
+const spare_nodes = 200_000
+
+// After those, lets may move in this many more rounds, but only along with new names.
+const extra_rounds = 2
+
+pub fn reuse_and_share(original: Tree, options: Options) -> Tree {
+  rounds = max(min_rounds, spare_nodes / original.nodes.size)
+  var turns = find_turns(original), round = 0
+  var tree = tidied(original, edit turns)
+  loop {
+    round += 1
+    all = Movable { end: tree.symbols.names.size }
+    if round <= rounds {
+      moved = settle(tree, options, Plan { movable: all, only_moves: true })
+      if has_alias(moved) {
+        tree = tidied(moved, edit turns)
+        continue
+      }
+    }
+
+    named = settle(
+      tree,
+      options,
+      if round <= rounds + extra_rounds { Plan { movable: all } } else { Plan {} },
+    )
+    if named.symbols.names.size == all.end { return named }
+
+    // A new let can make some work just like what one of the user's names holds.
+    is_unsettled = has_alias(named) or has_idle_name(named, all.end)
+    next = if is_unsettled { named } else { with_copies_replaced(named) else return named }
+    tree = tidied(next, edit turns)
+  }
+}
+
+fn has_alias(tree: Tree) -> Bool {
+  tree.nodes.any(node => {
+    node.slot == 0 and node.label is :variable(_) and tree.nodes[node.parent].label is :let(_)
+  })
+}
+
+// Whether a name that was kept from an earlier round, to make way, now has nothing that could fail.
+fn has_idle_name(tree: Tree, first_new: Binder) -> Bool {
+  for at, node in tree.nodes {
+    binder = tree.holder(at) else continue
+    is_kept = binder < first_new and tree.symbols.names[binder] is none
+    if is_kept and node.behavior == :harmless { return true }
+  }
+
+  false
+}
 
 // Returns a tree with no aliases, in which no work is done in the scope of a name that holds it.
-fn tidied(take tree: Tree) -> Tree {
+fn tidied(take tree: Tree, edit turns: Turns) -> Tree {
   loop {
-    tree = without_aliases(tree)
+    tree = without_new_names(without_aliases(tree, edit turns))
     tree = with_copies_replaced(tree) else return tree
   }
 }
 
-fn without_aliases(take tree: Tree) -> Tree {
+// For each let that has one of the user's names, when that name got its value in the original.
+type Turns = Map<Binder, Int>
+
+fn find_turns(tree: Tree) -> Turns {
+  var turns = Turns()
+  for turn, at in tree.finishing_order() {
+    if tree.holder(at) is some(binder) { turns[binder] = turn }
+  }
+
+  turns
+}
+
+// A let that takes over from others is spelled as the first of them all was.
+fn without_aliases(take tree: Tree, edit turns: Turns) -> Tree {
   aliases = find_aliases(tree)
-  if aliases.is_empty() { tree } else { remove_aliases(tree, aliases, tree.symbols) }
+  if aliases.is_empty() { return tree }
+
+  var symbols = copy tree.symbols
+  for alias, target in aliases {
+    if symbols.names[alias] is none { continue }
+    turn = turns.get(alias) else Int.max_value()
+    if symbols.names[target] is none or (turns.get(target) is some(other) and turn < other) {
+      symbols.names[target] = symbols.names[alias]
+      turns[target] = turn
+    }
+  }
+
+  remove_aliases(tree, aliases, symbols)
 }
 
 // Returns none if no copy is left. Reading lets as they're written finds the largest copies.
@@ -31,10 +114,10 @@ fn with_copies_replaced(tree: Tree) -> Tree? {
 }
 
 // Puts the user's names in place of the copies of their values, from the outside in.
-fn replace_copies(tree: Tree, lets: Lets) -> Tree? {
+fn replace_copies(tree: Tree, reading: Reading) -> Tree? {
   claim if result is some(after) { reuse_flaw(tree, after) is none }
 
-  insight = see_through(tree, lets)
+  insight = see_through(tree, reading)
   costs = written_costs(tree)
   var holders = Map<Int, Holder>(), changes = Changes {}, at = 0
   while at < tree.nodes.size {
@@ -47,7 +130,7 @@ fn replace_copies(tree: Tree, lets: Lets) -> Tree? {
     }
 
     // A let that's left out has the class of its body, but it's the body that's the copy.
-    is_work = costs[at] > 0 and (lets == :as_written or node.label is not :let(_))
+    is_work = costs[at] > 0 and (reading == :as_written or node.label is not :let(_))
     if is_work and holders.get(insight.classes[at]) is some(holder) and at < holder.end {
       changes.replacements[at] = :variable(holder.binder)
       at = node.end

@@ -31,6 +31,7 @@ pub fn review(
   name_cost: u32,
   earlier: [Hint],
   is_picky: Bool,
+  reuses_names: Bool = false,
 ) -> List<Hint>? {
   if named.symbols.names.size == tree.symbols.names.size { return none }
 
@@ -40,6 +41,7 @@ pub fn review(
 
   for edit name in names {
     name.is_on_credit = record_at(earlier, name.value()).credit <= name.place
+    name.is_free = reuses_names and name.copies.any(at => tree.holder(at) is not none)
   }
 
   weights = weigh(tree, names, name_cost, _ => true)

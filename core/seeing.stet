@@ -9,17 +9,17 @@ pub data Insight {
 }
 
 // How the lets inside a piece of work are read.
-pub type Lets =
+pub type Reading =
   | as_written
   // Those whose value an outer let holds are left out, as they will be once they're aliases. And a
-  // name whose value is a let is read as that let's body.
+  // name of the user's whose value is a let is read as that let's body.
   | left_out
 
 // As in meaning.stet, a variable that an operator binds is known by that operator's height. Here
 // only operators that bind count toward a height, so it's the same whichever work has names.
 type Shape = free(Int) | bound(Int, Int) | effect(Int) | let(List<Int>) | apply(Int, Int, List<Int>)
 
-pub fn see_through(tree: Tree, lets: Lets) -> Insight {
+pub fn see_through(tree: Tree, reading: Reading) -> Insight {
   order = tree.finishing_order()
   heights = find_heights(tree, order)
   owners = find_owners(tree)
@@ -46,11 +46,11 @@ pub fn see_through(tree: Tree, lets: Lets) -> Insight {
 
     binder = tree.holder(at) else continue
     held[binder] = classes[at]
-    if lets == :as_written or node.behavior == :has_effects { continue }
+    if reading == :as_written or node.behavior == :has_effects { continue }
 
     end = tree.nodes[node.parent].end
     if held_until.get(classes[at]) is some(until) and until >= end { needless.add(node.parent) }
-    held[binder] = classes[innermost_body(tree, at)]
+    if tree.symbols.names[binder] is not none { held[binder] = classes[innermost_body(tree, at)] }
     for class in [classes[at], held[binder]] {
       edit until = held_until.get_or_insert(class, end)
       until = max(until, end)

@@ -11,7 +11,8 @@
 import ../subexpr { Options }
 import ./checking { naming_flaw, reuse_flaw }
 import ./matching { pair_up }
-import ./meaning { Meanings, find_meanings }
+import ./meaning { Meanings, find_fixed_homes, find_meanings }
+import ./moving { Lets, Movable }
 import ./obstacles { Obstacles }
 import ./remaining { Copies, Remaining }
 import ./reviewing { Hint, review }
@@ -28,6 +29,12 @@ pub fn share(tree: Tree, options: Options) -> Tree {
   named
 }
 
+// What a search may do with the lets that are already in its tree.
+pub data Plan {
+  movable: Movable = Movable {},
+  only_moves: Bool = false,  // Other work gets a name only to make way for those lets.
+}
+
 // Nearly every expression settles within three tries. But each name that goes can be the undoing of
 // another, so the later tries are ever more cautious, to keep the time close to linear.
 const tries_on_credit = 4
@@ -36,10 +43,10 @@ const tries_in_groups = 8
 const max_tries = 12
 
 // Searches until it has a naming in which every name earns its keep, as one with no names does.
-pub fn settle(tree: Tree, options: Options) -> Tree {
+pub fn settle(tree: Tree, options: Options, plan: Plan = Plan {}) -> Tree {
   var hints = List<Hint>()
   for count in 1..=max_tries {
-    named = share_both_kinds(tree, options, hints)
+    named = share_both_kinds(tree, options, hints, plan)
     hints = hints_after(count, tree, named, options, hints) else return named
   }
 
@@ -54,7 +61,8 @@ fn hints_after(
   options: Options,
   earlier: [Hint],
 ) -> List<Hint>? {
-  var hints = try review(tree, named, options.name_cost, earlier, is_picky: count < tries_on_credit)
+  is_picky = count < tries_on_credit
+  var hints = try review(tree, named, options.name_cost, earlier, is_picky, options.reuses_names)
   for at in 0..hints.size {
     edit hint = hints[at]
     has_paid = hint.role is :pays(_)
@@ -68,9 +76,9 @@ fn hints_after(
 
 // Work that can fail goes first, since it drags other work along as it moves. Harmless work is then
 // placed among lets that stay where they are.
-fn share_both_kinds(tree: Tree, options: Options, hints: [Hint]) -> Tree {
-  halfway = share_one_kind(tree, :fallible, options, hints)
-  share_one_kind(halfway, :harmless, options, carried_over(hints, tree, halfway))
+fn share_both_kinds(tree: Tree, options: Options, hints: [Hint], plan: Plan = Plan {}) -> Tree {
+  halfway = share_one_kind(tree, :fallible, options, hints, plan)
+  share_one_kind(halfway, :harmless, options, carried_over(hints, tree, halfway), plan)
 }
 
 // Gives each node of `named` the hint for its first copy in `tree`. A new let or variable has no
@@ -98,9 +106,11 @@ data Offer { place: Int, gain: Int }
 
 type Search {
   tree: read Tree,
-  homes: [Int],
+  homes: List<Int>,  // Those of nodes still to come leave out the lets that may move.
   kind: Kind,
   options: read Options,
+  plan: Plan,
+  lets: Lets?,    // It's none if no let is read as its value or may move.
   hints: [Hint],  // For each node, except on the first try.
   remaining: Remaining,
   obstacles: Obstacles = Obstacles.new(),
@@ -109,24 +119,28 @@ type Search {
   names: Map<Int, Name> = Map(),  // By the node that is the name's value.
 }
 
-fn share_one_kind(tree: Tree, kind: Kind, options: Options, hints: [Hint] = []) -> Tree {
-  var meanings = find_meanings(tree)
-  if options.reuses_names {
-    meanings.classes = classes_at_equal_cost(tree)
-    pin_lets(tree, edit meanings)
-  }
-
+fn share_one_kind(
+  tree: Tree,
+  kind: Kind,
+  options: Options,
+  hints: [Hint] = [],
+  plan: Plan = Plan {},
+) -> Tree {
+  has_lets = options.reuses_names or plan.movable != Movable {}
+  lets = if has_lets { Lets(tree, plan.movable) } else { none }
+  meanings = meanings_for(tree, options, plan.movable)
   classes = without_effects(tree, meanings.classes)
-  remaining = Remaining(tree, classes, hints.map(hint => hint.is_hidden))
-  var search = Search { tree, homes: meanings.homes, kind, options, hints, remaining }
+  is_held = lets.map(each => List.filled_by(classes.size, at => each.holds(at))) else []
+  remaining = Remaining(tree, classes, hints.map(hint => hint.is_hidden), is_held)
+  var search = Search { tree, homes: meanings.homes, kind, options, plan, lets, hints, remaining }
   for at, node in tree.nodes {
     if not search.remaining.has(at) { continue }
     while search.path.last() is some(above) and above != node.parent { search.leave(above) }
-    search.consider(at)
-    search.path.push(at)
+    search.enter(at)
   }
 
-  named = bind_names(tree, meanings.homes, merge_twins(in_order(tree, search.names), classes))
+  named =
+    bind_names(tree, search.homes, search.lets, merge_twins(in_order(tree, search.names), classes))
   if options.reuses_names and reuse_flaw(tree, named) is some(flaw) {
     panic("a naming failed its check: {flaw}")
   }
@@ -134,13 +148,18 @@ fn share_one_kind(tree: Tree, kind: Kind, options: Options, hints: [Hint] = []) 
   named
 }
 
-// Keeps each let's value where it is, so that no let becomes an alias.
-fn pin_lets(tree: Tree, edit meanings: Meanings) {
-  for at in 0..tree.nodes.size {
-    if tree.holder(at) is none { continue }
-    meanings.classes[at] = -1 - at
-    meanings.homes[at] = at
+fn meanings_for(tree: Tree, options: Options, movable: Movable) -> Meanings {
+  if not options.reuses_names { return find_meanings(tree) }
+
+  var classes = classes_at_equal_cost(tree), homes = find_fixed_homes(tree, movable)
+  if movable == Movable {} {
+    // Each let's value has to stay where it is, or that let would become an alias.
+    for at in 0..tree.nodes.size {
+      if tree.holder(at) is not none { (classes[at], homes[at]) = (-1 - at, at) }
+    }
   }
+
+  Meanings { classes, homes }
 }
 
 // Work with effects has no copies, however alike it looks, so each piece gets a class of its own.
@@ -148,6 +167,12 @@ fn without_effects(tree: Tree, classes: [Int]) -> List<Int> {
   List.filled_by(classes.size, at => {
     if tree.nodes[at].behavior == :has_effects { -1 - at } else { classes[at] }
   })
+}
+
+fn Search.enter(edit self, at: Int) {
+  if edit @lets is some(lets) { @homes[at] = max(@homes[at], lets.enter(at)) }
+  @consider(at)
+  @path.push(at)
 }
 
 fn Search.consider(edit self, at: Int) {
@@ -170,7 +195,14 @@ fn Search.consider(edit self, at: Int) {
 fn Search.name(edit self, node: Int, place: Place, current: Int, scope: Int) {
   edit name = @names.get_or_insert(node, Name { place })
   name.place = place
-  name.other_copies.append(@remaining.remove_copies(node, current + 1, @tree.nodes[scope].end))
+  copies = @remaining.remove_copies(node, current + 1, @tree.nodes[scope].end)
+  name.other_copies.extend(copies)
+
+  // A name for work that can fail is an obstacle, so it's taken along by whatever goes higher.
+  edit lets = @lets else return
+  for at in [node] + copies {
+    lets.note_name(at, if @kind == :fallible { 0 } else { scope })
+  }
 }
 
 // Returns a lower limit on the place of a let for this node, or none if it can't have one now.
@@ -237,7 +269,10 @@ fn Search.paid_up_to(self, at: Int) -> Int {
 fn Search.offer(self, at: Int, ceiling: Int) -> Offer? {
   copies = try @copies_under(at, ceiling)
   place = @place_for(copies.last)
-  name_count = 1 + if place >= @paid_up_to(at) { 0 } else { @obstacles.names_needed(place) }
+  if @plan.only_moves and not copies.is_held { return none }
+
+  name_count = Int(not copies.is_held)
+    + if place >= @paid_up_to(at) { 0 } else { @obstacles.names_needed(place) }
   var cost = @remaining.cost(at)
   if @hints.get(at) is some(hint) { cost = min(cost, hint.written.cost) }
   Offer { place, gain: try net_saving(copies.count, cost, name_count, @options.name_cost) }
@@ -329,7 +364,7 @@ fn merge_twins(take bindings: List<Binding>, classes: [Int]) -> List<Binding> {
   kept
 }
 
-fn bind_names(tree: Tree, homes: [Int], bindings: [Binding]) -> Tree {
+fn bind_names(tree: Tree, homes: [Int], lets: Lets?, bindings: [Binding]) -> Tree {
   var symbols = tree.symbols, changes = Changes {}
   for binding in bindings {
     (value, place) = (binding.value, binding.place)
@@ -339,8 +374,11 @@ fn bind_names(tree: Tree, homes: [Int], bindings: [Binding]) -> Tree {
 
     binder = symbols.declare(none)
     changes.lets.get_or_insert(place, []).push(NewLet { binder, value })
-    changes.replacements[value] = :variable(binder)
-    for at in binding.copies { changes.replacements[at] = :variable(binder) }
+    for at in [value] + binding.copies {
+      changes.replacements[at] = :variable(binder)
+      moving = lets else continue
+      for use in moving.uses_of(at) { changes.replacements[use] = :variable(binder) }
+    }
   }
 
   rewrite(tree, changes, symbols)

@@ -45,10 +45,10 @@ pub fn weigh(tree: Tree, names: [Name], name_cost: u32, may_make_way: fn(Int) ->
 
     written = weights.written[value]
     uses = name.copies.filter(at => not weights.is_hidden[at])
-    if net_saving(uses.size, written.cost, 1, name_cost) is none {
+    if net_saving(uses.size, written.cost, 1, name.price(name_cost)) is none {
       weights.is_dropped[value] = written.is_harmless or not may_make_way(value)
       if weights.is_dropped[value] { continue }
-      weights.prices[value] = name_cost - (uses.size - 1) * written.cost
+      weights.prices[value] = name.price(name_cost) - (uses.size - 1) * written.cost
     }
 
     for use in uses[1..] {
@@ -71,7 +71,7 @@ fn Weights.gains(self, name: Name, name_cost: u32) -> List<Gain> {
   cost = @written[name.value()].cost
   var gains = List<Gain>()
   for count in 2..=uses.size {
-    gain = net_saving(count, cost, 1, name_cost) else continue
+    gain = net_saving(count, cost, 1, name.price(name_cost)) else continue
     goal = if name.is_on_credit { uses[count - 1] } else { @tree.nodes[name.place].end - 1 }
     gains.push(Gain { start, passes_start, goal, amount: min(gain, cost) })
   }

@@ -10,13 +10,48 @@ pub const new_prefix = "new"
 // first copy of that value.
 data NewName { at: Int, binder: Binder, ready: Int, due: Int, saving: Int, is_harmless: Bool }
 
-// Whether each new name pays or makes way for one that does, and together they pay too.
-pub fn names_pay(result: Tree, name_cost: Int) -> Bool {
+// Whether each new name pays or makes way for one that does, and together they pay too. The copies
+// that one of the user's lets has removed don't show in the result, so with `reuses_names` it's
+// enough for a name that such a let has passed it.
+pub fn names_pay(result: Tree, name_cost: Int, reuses_names: Bool = false) -> Bool {
   names = new_names(result)
   payers = names.filter(name => name.saving > 0 and name.saving >= name_cost)
   others = names.filter(name => not payers.has(name))
-  names.sum(name => name.saving) >= names.size * name_cost
-    and others.all(name => payers.any(payer => makes_way(result, name, payer, others)))
+  owing = others.filter(name => not (reuses_names and is_passed_by_let(result, name, names)))
+  (payers + owing).sum(name => name.saving - name_cost) >= 0
+    and owing.all(name => payers.any(payer => makes_way(result, name, payer, others)))
+}
+
+// Whether one of the user's lets runs before the name's work was due, and would hold work that
+// isn't harmless if the new names were written out.
+fn is_passed_by_let(tree: Tree, name: NewName, names: [NewName]) -> Bool {
+  if name.is_harmless { return false }
+  due = latest_due(tree, name)
+  for at in name.ready..due {
+    :let(binder) = tree.nodes[at].label else continue
+    is_mine = not names.any(other => other.binder == binder)
+    if is_mine and tree.nodes[at + 1].end <= due and holds_risk(tree, at + 1, names) { return true }
+  }
+
+  false
+}
+
+fn holds_risk(tree: Tree, top: Int, names: [NewName]) -> Bool {
+  tree.nodes[top].behavior != :harmless or tree.nodes[top..tree.nodes[top].end].any(node => {
+    names.any(name => node.label == :variable(name.binder) and holds_risk(tree, name.at + 1, names))
+  })
+}
+
+// A let that has moved may have taken a later use of the name ahead of the first. So this returns
+// the first use that's in no let's value, or else the last of all.
+fn latest_due(tree: Tree, name: NewName) -> Int {
+  var at = name.ready
+  while at < tree.nodes[name.at].end {
+    if tree.nodes[at].label == :variable(name.binder) { return at }
+    at = if tree.nodes[at].label is :let(_) { tree.nodes[at + 1].end } else { at + 1 }
+  }
+
+  tree.nodes.find_last_where(node => node.label == :variable(name.binder)) else name.due
 }
 
 // The payer runs before the name's work was due, and could fail if only the payers had names.
@@ -76,4 +111,15 @@ test "a name that doesn't pay would be noticed" {
   expect not pays("(let new1 (/ a b) (list new1 (let new2 (root x) (+ new2 new2))))", 1)
   expect not pays("(let new1 (/ a b) (let new2 (heavy x) (list new1 new2 new2)))", 1)
   expect not pays("(let new1 (+ a b) (let new2 (root x) (list new1 new2 new2)))", 1)
+}
+
+test "so would one that makes way for none of my lets" {
+  for (body, is_passed) in [
+    ("(let r (root x) (list new1 r))", true),
+    ("(list new1 (let r (root x) r))", false),
+    ("(let r (heavy x) (list new1 r))", false),
+  ] {
+    tree = read_expr(parse("(let new1 (/ a b) {body})"), describe).tree
+    expect names_pay(tree, 1, reuses_names: true) == is_passed
+  }
 }

@@ -84,3 +84,90 @@ test "lookalikes with different binders are no copies" {
   expect reused("(let r (sum [j] n j) (+ (sum [i] n (+ i r)) (sum [k] n (+ k (sum [j] n j)))))")
     == "(let r (sum [j] n j) (let t1 (sum [i] n (+ i r)) (+ t1 t1)))"
 }
+
+test "columns share my lets, and the first of each is kept" {
+  (first, second) =
+    ("(let d (root x) (let p (heavy d) (+ p d)))", "(let e (root x) (let q (heavy e) (+ q 1)))")
+  expect reused("(list {first} {second})", name_cost: each(1, 100))
+    == "(let d (root x) (let p (heavy d) (list (+ p d) (+ p 1))))"
+  expect reused(
+    "(list (let w (* a b) (let p (heavy w) p)) (let q (heavy (* a b)) q) (heavy (* a b)))"
+  ) == "(let w (* a b) (let p (heavy w) (list p p p)))"
+}
+
+test "my let moves up to an earlier copy, and is renamed only if it would capture" {
+  expect reused("(+ (heavy x) (let r (heavy x) (+ r r)))") == "(let r (heavy x) (+ r (+ r r)))"
+  expect reused("(+ (let r (heavy x) (+ r 1)) (+ r (heavy x)))")
+    == "(let r_1 (heavy x) (+ (+ r_1 1) (+ r r_1)))"
+}
+
+test "it goes no higher than its copies need, and only if that saves something" {
+  expect reused("(list y (+ (let r (heavy x) r) (heavy x)))")
+    == "(list y (let r (heavy x) (+ r r)))"
+  expect is_left_alone("(list (let n 1 n) 1 (let g (f x) g) (f x))", name_cost: each(0, 1))
+}
+
+test "it has the limits of a new name" {
+  expect is_left_alone("(list (if c (let r (/ a b) (+ r r)) 0) (/ a b))")
+  expect is_left_alone("(list (rescue (let r (/ a b) r) 0) (sum [i] n (let s (/ a b) s)) (/ a b))")
+  expect is_left_alone("(+ (sum [i] n (let r (heavy i) r)) (sum [i] m (heavy i)))")
+
+  guarded = "(list (if c (let r (heavy x) r) 0) (heavy x))"
+  expect reused(guarded) == "(let r (heavy x) (list (if c r 0) r))"
+  expect reused(guarded, lifts_from_conditions: false) == guarded
+}
+
+test "once it has moved, it serves the copies that it couldn't have moved for" {
+  text = "(list (if c (+ (heavy x) (heavy x)) 0) (let r (heavy x) r) (heavy x))"
+  expect reused(text, lifts_from_conditions: false)
+    == "(let r (heavy x) (list (if c (+ r r) 0) r r))"
+}
+
+test "new names are chosen once my lets have moved" {
+  expect reused("(list (let d (root x) (heavy d)) (let e (root x) (heavy e)))")
+    == "(let d (root x) (let t1 (heavy d) (list t1 t1)))"
+  expect reused("(list (root (let d (root x) (+ d 1))) (root (+ (root x) 1)))")
+    == "(let d (root x) (let t1 (root (+ d 1)) (list t1 t1)))"
+}
+
+// Each let builds on the one before, and they take turns at being able to fail.
+fn chain(name: Str, length: Int, body: Str) -> Text {
+  lets = List.filled_by(length, n => {
+    last = if n == 0 { "x" } else { "{name}{n}" }
+    "(let {name}{n + 1} ({if n % 2 == 0 { "+" } else { "/" }} {last} {last}) "
+  })
+
+  "{lets.join("")}{body}{")".repeat(length)}"
+}
+
+test "a long chain of lets is shared between columns" {
+  n = each(6, 7, 30)
+  expect reused("(list {chain("a", n, "a{n}")} {chain("b", n, "(heavy b{n})")})")
+    == chain("a", n, "(list a{n} (heavy a{n}))")
+}
+
+test "new names make way for my let, if the copies that it removes pay for them" {
+  text = "(list (/ c d) (let r (root x) (+ r 1)) (root x))"
+  expect reused(text, name_cost: 10) == "(let t1 (/ c d) (let r (root x) (list t1 (+ r 1) r)))"
+  expect is_left_alone(text, name_cost: 11)
+}
+
+test "a name that made way goes again if a later move leaves it nothing to do" {
+  later = "(list (/ c d) (let q (root (* a b)) q) (root (* a b)))"
+  expect reused("(list (let w (* a b) (let p (root w) p)) {later})")
+    == "(let w (* a b) (let p (root w) (list p (list (/ c d) p p))))"
+  expect reused("(list (+ 1 (/ c d)) (let r (root x) r) (root x) (/ c d))")
+    == "(let t1 (/ c d) (let r (root x) (list (+ 1 t1) r r t1)))"
+}
+
+test "work doesn't leave the scope of a name that stands for part of it" {
+  outer = "(* y (+ 1 y))"
+  expect reused("(list (let n 1 (list (+ n y) {outer} (+ 1 y))) {outer})", name_cost: 2)
+    == "(list (let n 1 (let t1 (+ n y) (list t1 (* y t1) t1))) {outer})"
+}
+
+test "a new name isn't read as the body of its value, which could leave it unused" {
+  way = "(let u (root z) 1)"
+  expect reused("(list (let p (list 1 1 x) (list 1 {way} (let q (root p) x))) (root (list 1 1 x)))")
+    == "(let p (list 1 1 x) (let t1 {way} (let q (root p) (list (list 1 t1 x) q))))"
+}

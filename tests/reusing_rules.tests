@@ -91,6 +91,6 @@ test "new names pay beside my own" (seed: u16, name_cost: NameCost, lifts: Bool)
     new_count = subexpressions(named).count(is_new_let)
     expect written_cost(named) + new_count * name_cost <= written_cost(expr)
     expect count_lets(named) - new_count <= count_lets(expr)
-    expect names_pay(read_expr(named, describe).tree, name_cost)
+    expect names_pay(read_expr(named, describe).tree, name_cost, reuses_names: true)
   }
 }
