@@ -116,6 +116,7 @@ type Search {
   obstacles: Obstacles = Obstacles.new(),
   path: List<Int> = [],           // The nodes above the current one, from the root down.
   moves: List<Move> = [],         // Those of them that have names.
+  last_held: Int = 0,             // The latest obstacle that's the value of a let that may move.
   names: Map<Int, Name> = Map(),  // By the node that is the name's value.
 }
 
@@ -308,14 +309,33 @@ fn Search.leave(edit self, at: Int) {
   move = if @moves.last()?.node == at { @moves.pop() } else { none }
   if @kind == :harmless { return }
 
-  node = @tree.nodes[at]
-  holds_obstacle = @obstacles.close(at)
+  is_held = @lets?.holds(at) == true
+  is_risky = @tree.symbols.behavior(@tree.nodes[at].label) != :harmless
+  if move is none and not is_held and not is_risky and @makes_way_by_lets(at) { return }
+
+  is_obstacle = @obstacles.close(at) or is_risky
   if move is some(named) {
     @obstacles.push(at, named.place, @homes[at])
-  } else if holds_obstacle or @tree.symbols.behavior(node.label) != :harmless {
+  } else if is_obstacle and is_held and edit @lets is some(lets) {
+    // It has a name already, and that goes along with whatever passes it.
+    @obstacles.push(at, at, @homes[at])
+    lets.note_name(at, 0)
+  } else if is_obstacle {
     is_paid_for = @hints.get(at)?.role is some(:makes_way(_))
     @obstacles.push(at, none, @homes[at], is_paid_for)
   }
+
+  if is_held and (is_obstacle or move is not none) { @last_held = at }
+}
+
+// Whether the user's lets hold the obstacles in a subtree, and could leave it. It then needs no
+// name.
+fn Search.makes_way_by_lets(self, at: Int) -> Bool {
+  @options.reuses_names
+    and @last_held > at
+    and @tree.nodes[at].region != at
+    and @obstacles.names_needed(at - 1) == 0
+    and @obstacles.hard_ceiling() <= at
 }
 
 // Lets at one place go in the order that their values used to finish, which also puts each after

@@ -167,7 +167,50 @@ test "work doesn't leave the scope of a name that stands for part of it" {
 }
 
 test "a new name isn't read as the body of its value, which could leave it unused" {
-  way = "(let u (root z) 1)"
+  way = "(let n 2 (let u (root n) 1))"
   expect reused("(list (let p (list 1 1 x) (list 1 {way} (let q (root p) x))) (root (list 1 1 x)))")
     == "(let p (list 1 1 x) (let t1 {way} (let q (root p) (list (list 1 t1 x) q))))"
+}
+
+test "my lets make way for free, and keep their turns" {
+  text = "(list (/ c d) (let a (tick) (let r (root x) (+ a r))) (root x))"
+  expect reused(text, name_cost: each(1, 10))
+    == "(let t1 (/ c d) (let a (tick) (let r (root x) (list t1 (+ a r) r))))"
+  expect is_left_alone(text, name_cost: 11)
+  expect reused("(list (let a (tick) (let r (root x) (+ a r))) (root x))", name_cost: 100)
+    == "(let a (tick) (let r (root x) (list (+ a r) r)))"
+}
+
+test "they make way for a new name too, but only if that pays" {
+  text = "(list (let a (tick) (+ a (root x))) (root x))"
+  expect reused(text, name_cost: 10) == "(let a (tick) (let t1 (root x) (list (+ a t1) t1)))"
+  expect is_left_alone(text, name_cost: 11)
+}
+
+test "work that uses a let which makes way can make way too" {
+  expect reused("(list (let a (tick) (let b (/ a y) (+ (/ b z) (root x)))) (root x))")
+    == "(let a (tick) (let b (/ a y) (let t1 (/ b z) (let t2 (root x) (list (+ t1 t2) t2)))))"
+}
+
+test "an earlier operand needs no name if my lets hold all that's in the way" {
+  roots = "(root x) (root x)"
+  expect reused("(list (+ 1 (let a (tick) (let b (/ a y) (+ a b)))) {roots})", name_cost: 10)
+    == "(let a (tick) (let b (/ a y) (let t1 (root x) (list (+ 1 (+ a b)) t1 t1))))"
+
+  whole =
+    each("(let a (tick) (/ a y))", "(if c (let a (tick) a) 0)", "(let n 1 (let a (print n) a))")
+  expect reused("(list {whole} {roots})") == "(let t1 {whole} (let t2 (root x) (list t1 t2 t2)))"
+}
+
+test "a let stays if it needn't make way, or can't" {
+  expect reused("(list (let a (heavy (root x)) (+ a (root y))) (root x) (root y))")
+    == "(let t1 (root x) (let t2 (root y) (list (let a (heavy t1) (+ a t2)) t1 t2)))"
+  expect is_left_alone("(list (pair [i j] x (let a (print i) (let r (root x) r))) (root x))")
+}
+
+test "my let and a new name split the price of a way" {
+  text = "(list (/ c d) (let r (/ a b) r) (/ a b) (root x) (root x))"
+  expect reused(text, name_cost: 7)
+    == "(let t1 (/ c d) (let r (/ a b) (let t2 (root x) (list t1 r r t2 t2))))"
+  expect is_left_alone(text, name_cost: 8)
 }
