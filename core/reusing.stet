@@ -21,26 +21,37 @@ const spare_nodes = 200_000
 // After those, lets may move in this many more rounds, but only along with new names.
 const extra_rounds = 2
 
-pub fn reuse_and_share(original: Tree, options: Options) -> Tree {
+pub fn reuse_and_share(tree: Tree, options: Options) -> Tree {
+  named = in_rounds(tree, options, may_keep_names: true)
+
+  // A name that has made way for a let can't be taken back, and very rarely a later round finds
+  // that its use was in a copy. Then this starts again, with no new name making way for a let.
+  if has_unused_new_name(named) { in_rounds(tree, options, may_keep_names: false) } else { named }
+}
+
+fn in_rounds(original: Tree, options: Options, may_keep_names: Bool) -> Tree {
   rounds = max(min_rounds, spare_nodes / original.nodes.size)
+  for_moves = if may_keep_names {
+    options
+  } else {
+    Options { ..options, name_cost: u32.max_value() }
+  }
+
   var turns = find_turns(original), round = 0
   var tree = tidied(original, edit turns)
   loop {
     round += 1
     all = Movable { end: tree.symbols.names.size }
     if round <= rounds {
-      moved = settle(tree, options, Plan { movable: all, only_moves: true })
+      moved = settle(tree, for_moves, Plan { movable: all, only_moves: true })
       if has_alias(moved) {
         tree = tidied(moved, edit turns)
         continue
       }
     }
 
-    named = settle(
-      tree,
-      options,
-      if round <= rounds + extra_rounds { Plan { movable: all } } else { Plan {} },
-    )
+    may_move = may_keep_names and round <= rounds + extra_rounds
+    named = settle(tree, options, if may_move { Plan { movable: all } } else { Plan {} })
     if named.symbols.names.size == all.end { return named }
 
     // A new let can make some work just like what one of the user's names holds.
@@ -48,6 +59,19 @@ pub fn reuse_and_share(original: Tree, options: Options) -> Tree {
     next = if is_unsettled { named } else { with_copies_replaced(named) else return named }
     tree = tidied(next, edit turns)
   }
+}
+
+fn has_unused_new_name(tree: Tree) -> Bool {
+  var is_unused = List.filled(tree.symbols.names.size, false)
+  for node in tree.nodes {
+    match node.label {
+      :let(binder) => is_unused[binder] = tree.symbols.names[binder] is none
+      :variable(binder) => is_unused[binder] = false
+      :apply(_, _) => {}
+    }
+  }
+
+  is_unused.has(true)
 }
 
 fn has_alias(tree: Tree) -> Bool {

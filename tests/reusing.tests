@@ -214,3 +214,10 @@ test "my let and a new name split the price of a way" {
     == "(let t1 (/ c d) (let r (/ a b) (let t2 (root x) (list t1 r r t2 t2))))"
   expect is_left_alone(text, name_cost: 8)
 }
+
+test "no name is left to make way from inside a copy that goes" {
+  (plain, mixed) = ("(narrow (list v v v))", "(narrow (list y v v))")
+  held = "(let p (list (narrow (list y y v)) x {plain}) v)"
+  columns = "{held} (list {plain} x (let q {mixed} q)) (let l (list v v v) z) {mixed}"
+  expect not reused("(let v (let u (list y y) y) (list {columns}))").contains("t1")
+}
