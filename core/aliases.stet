@@ -33,10 +33,8 @@ pub fn remove_aliases(tree: Tree, aliases: Map<Binder, Binder>, take symbols: Sy
     match node.label {
       :variable(binder) if aliases.get(binder) is some(target) =>
         changes.replacements[at] = :variable(target)
-      :let(binder) if aliases.has(binder) => {
+      :let(binder) if aliases.has(binder) =>
         changes.replacements[at] = :node(tree.nodes[at + 1].end)
-        symbols.retire(binder)
-      }
       else => {}
     }
   }

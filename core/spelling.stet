@@ -26,7 +26,14 @@ pub fn spell_binders(tree: Tree, prefix: Str) -> List<Text> {
     if node.label is :let(binder) and names[binder] is none { names[binder] = supply.fresh(prefix) }
   }
 
-  names.map(name => name else panic("a binder that the package made belongs to a let"))
+  // The rest are those whose lets have gone again, so their names are never written.
+  for binder in 0..names.size {
+    invariant are_distinct(tree.symbols.names, names, supply.taken)
+
+    if names[binder] is none { names[binder] = supply.fresh(prefix) }
+  }
+
+  names.map(name => name else panic("every binder has been given a name"))
 }
 
 // Whether every name so far is taken, and each new one is unlike all the others.

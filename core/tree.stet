@@ -267,8 +267,3 @@ pub fn Symbols.declare(edit self, take name: Text?) -> Binder {
   @names.push(name)
   @names.size - 1
 }
-
-// Notes that a binder's let has gone, so that it needs no fresh name.
-pub fn Symbols.retire(edit self, binder: Binder) {
-  if @names[binder] is none { @names[binder] = "" }
-}

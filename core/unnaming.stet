@@ -46,11 +46,9 @@ fn first_uses(tree: Tree) -> List<Uses> {
 fn written_out(tree: Tree, lets: [Int]) -> Tree {
   claim naming_flaw(result, tree) is none
 
-  var symbols = copy tree.symbols, changes = Changes {}, values = Map<Binder, Int>()
+  var changes = Changes {}, values = Map<Binder, Int>()
   for at in lets {
-    binder = tree.nodes[at].label.first_binder()
-    values[binder] = at + 1
-    symbols.retire(binder)
+    values[tree.nodes[at].label.first_binder()] = at + 1
     changes.replacements[at] = :node(tree.nodes[at + 1].end)
   }
 
@@ -60,7 +58,7 @@ fn written_out(tree: Tree, lets: [Int]) -> Tree {
     }
   }
 
-  plain = with_distinct_binders(rewrite(tree, changes, symbols))
+  plain = with_distinct_binders(rewrite(tree, changes, tree.symbols))
   if naming_flaw(plain, tree) is some(flaw) { panic("an unnaming failed its check: {flaw}") }
   plain
 }

@@ -221,3 +221,9 @@ test "no name is left to make way from inside a copy that goes" {
   columns = "{held} (list {plain} x (let q {mixed} q)) (let l (list v v v) z) {mixed}"
   expect not reused("(let v (let u (list y y) y) (list {columns}))").contains("t1")
 }
+
+test "a new name may be inside a copy that goes" {
+  text = "(list (let r (/ x x) (list r (f x) r)) (let p (list (/ x x) (f x) (/ x x)) x))"
+  options = Options { lifts_from_conditions: false, reuses_names: true }
+  expect name_repeats(parse(text), describe, options) succeeds
+}
