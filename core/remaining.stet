@@ -62,13 +62,17 @@ pub fn Remaining.may_repeat(self, at: Int) -> Bool {
 }
 
 // Counts a node that's left, and the copies of it that are left between it and `end`. Hidden ones
-// don't count, unless the first is hidden too, since then they haven't gone as expected.
+// don't count, unless the first is hidden too, since then they haven't gone as expected, or a let
+// holds one of the copies.
 pub fn Remaining.copies(self, first: Int, end: Int) -> Copies {
   end_rank = @rank_from(first, end)
   last_rank = @counts.last_nonzero(end_rank) else panic("the first copy is left")
   var count = @counts.between(@ranks[first], end_rank)
-  if @is_hidden.get(first) == false { count -= @hidden_counts.between(@ranks[first], end_rank) }
   is_held = not @is_held.is_empty() and @held_counts.between(@ranks[first], end_rank) > 0
+  if @is_hidden.get(first) == false and not is_held {
+    count -= @hidden_counts.between(@ranks[first], end_rank)
+  }
+
   Copies { count, last: @by_class[last_rank], is_held }
 }
 

@@ -8,9 +8,12 @@ pub data Insight {
   held: List<Int>,  // For each let's binder, the class that its name is read as.
 }
 
-// How the lets inside a piece of work are read.
+// How lets and their names are read.
 pub type Reading =
   | as_written
+  // The same, except that the package's own names stand only for themselves. Otherwise a search
+  // could take the uses of a name that it had just made, and give them to another.
+  | for_search
   // Those whose value an outer let holds are left out, as they will be once they're aliases. And a
   // name of the user's whose value is a let is read as that let's body.
   | left_out
@@ -45,8 +48,14 @@ pub fn see_through(tree: Tree, reading: Reading) -> Insight {
     }
 
     binder = tree.holder(at) else continue
-    held[binder] = classes[at]
-    if reading == :as_written or node.behavior == :has_effects { continue }
+    is_opaque = reading == :for_search and tree.symbols.names[binder] is none
+    held[binder] = if is_opaque {
+      numbers.position_or_insert(:free(binder), ())
+    } else {
+      classes[at]
+    }
+
+    if reading != :left_out or node.behavior == :has_effects { continue }
 
     end = tree.nodes[node.parent].end
     if held_until.get(classes[at]) is some(until) and until >= end { needless.add(node.parent) }
@@ -100,7 +109,7 @@ pub fn written_costs(tree: Tree) -> List<Int> {
 // count savings that aren't there. A variable is a copy of nothing.
 pub fn classes_at_equal_cost(tree: Tree) -> List<Int> {
   costs = written_costs(tree)
-  var numbers = Map<(Int, Int), ()>(), classes = see_through(tree, :as_written).classes
+  var numbers = Map<(Int, Int), ()>(), classes = see_through(tree, :for_search).classes
   for at, node in tree.nodes {
     key = if node.label is :variable(_) { (-1, at) } else { (classes[at], costs[at]) }
     classes[at] = numbers.position_or_insert(key, ())

@@ -44,7 +44,7 @@ pub fn weigh(tree: Tree, names: [Name], name_cost: u32, may_make_way: fn(Int) ->
     if weights.is_hidden[value] { continue }
 
     written = weights.written[value]
-    uses = name.copies.filter(at => not weights.is_hidden[at])
+    uses = weights.counted_copies(name)
     if net_saving(uses.size, written.cost, 1, name.price(name_cost)) is none {
       weights.is_dropped[value] = written.is_harmless or not may_make_way(value)
       if weights.is_dropped[value] { continue }
@@ -52,11 +52,19 @@ pub fn weigh(tree: Tree, names: [Name], name_cost: u32, may_make_way: fn(Int) ->
     }
 
     for use in uses[1..] {
+      if weights.is_hidden[use] { continue }
       for inner in use + 1..tree.nodes[use].end { weights.is_hidden[inner] = true }
     }
   }
 
   weights
+}
+
+// A new name is judged by its uses in the result. One of the user's lets is judged by the copies
+// that it removes, even those that a larger repeat takes over, which may be a repeat only thanks to
+// it.
+fn Weights.counted_copies(self, name: Name) -> List<Int> {
+  name.copies.filter(at => name.is_free or not @is_hidden[at])
 }
 
 // A name that's on credit may yet have to do without its farther copies, so each of those is a gain
@@ -67,7 +75,7 @@ fn Weights.gains(self, name: Name, name_cost: u32) -> List<Gain> {
   // Nothing may make way for a leader that doesn't pay, except as far as this name's own let goes.
   if @prices[start] is not none and start < name.place { return [] }
 
-  uses = name.copies.filter(at => not @is_hidden[at])
+  uses = @counted_copies(name)
   cost = @written[name.value()].cost
   var gains = List<Gain>()
   for count in 2..=uses.size {

@@ -227,3 +227,17 @@ test "a new name may be inside a copy that goes" {
   options = Options { lifts_from_conditions: false, reuses_names: true }
   expect name_repeats(parse(text), describe, options) succeeds
 }
+
+test "my let moves for a copy inside a larger one, which it makes a repeat" {
+  expect reused(
+    "(list (let d (root x) (heavy d)) (let p (heavy (root x)) p))",
+    name_cost: each(1, 100),
+  ) == "(let d (root x) (let p (heavy d) (list p p)))"
+}
+
+test "two lets of mine that move in one search are merged afterward" {
+  (first, sum) = ("(let p (root (heavy x)) y)", "(+ (heavy y) (root (heavy x)))")
+  last = "(let h (heavy x) (let s (+ (heavy y) (root h)) (let q (root h) q)))"
+  expect reused("(list {first} {sum} {last})", name_cost: 5)
+    == "(let h (heavy x) (let p (root h) (let s (+ (heavy y) p) (list y s p))))"
+}
