@@ -5,7 +5,8 @@
 import ./maxima { Maxima }
 import ./tree { Binder, Tree }
 
-// The binders from `first` up to `end`, whose lets may move.
+// The binders from `first` up to `end`, whose lets may move. Where names are read as their
+// values, the lets before `first` have to stay just as they are.
 pub data Movable { first: Binder = 0, end: Binder = 0 }
 
 pub fn Movable.has(self, binder: Binder) -> Bool { @first <= binder < @end }

@@ -1,10 +1,11 @@
 // Describes the new names of a result in terms of the tree that it was made from, where they can be
 // taken away one by one to see what the rest would then save.
-import ./tree { Label, Tree }
+import ./tree { Binder, Label, Tree }
 
 // A let that goes around `place`, and the nodes that its name replaces, in order. The first of
 // those is its value. A let inside another name's value counts once for each copy of that value.
 pub data Name {
+  binder: Binder,
   place: Int,
   copies: List<Int>,
   is_on_credit: Bool = false,  // It went that high in the hope that others would share the way.
@@ -29,7 +30,7 @@ pub fn find_names(tree: Tree, named: Tree) -> List<Name> {
       match named.nodes[at].label {
         :let(binder) if binder >= tree.symbols.names.size => {
           open[binder] = (names.size, at + 1)
-          names.push(Name { place: plain, copies: [] })
+          names.push(Name { binder, place: plain, copies: [] })
           at = named.nodes[at + 1].end
         }
         :variable(binder) => {

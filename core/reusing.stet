@@ -43,7 +43,7 @@ fn in_rounds(original: Tree, options: Options, may_keep_names: Bool) -> Tree {
     round += 1
     all = Movable { end: tree.symbols.names.size }
     if round <= rounds {
-      moved = settle(tree, for_moves, Plan { movable: all, only_moves: true })
+      moved = settle(tree, for_moves, Plan { movable: all, goal: :moves })
       if has_alias(moved) {
         tree = tidied(moved, edit turns)
         continue
@@ -51,7 +51,8 @@ fn in_rounds(original: Tree, options: Options, may_keep_names: Bool) -> Tree {
     }
 
     may_move = may_keep_names and round <= rounds + extra_rounds
-    named = settle(tree, options, if may_move { Plan { movable: all } } else { Plan {} })
+    movable = if may_move { all } else { Movable { ..all, first: all.end } }
+    named = settle(tree, options, Plan { movable })
     if named.symbols.names.size == all.end { return named }
 
     // A new let can make some work just like what one of the user's names holds.

@@ -4,7 +4,7 @@
 // parts of the value, or some of the uses.
 import ./meaning { find_meanings }
 import ./names { Name, Written, find_names, measure }
-import ./tree { Tree }
+import ./tree { Binder, Tree }
 import ./ways { Toll, find_reaches }
 import ./weighing { Weights, weigh }
 
@@ -39,14 +39,7 @@ pub fn review(
   has_alias = names.any(name => name.copies.is_empty())
   names.retain(name => not name.copies.is_empty())
 
-  for edit name in names {
-    name.is_on_credit = record_at(earlier, name.value()).credit <= name.place
-    name.is_free = reuses_names and name.copies.any(at => tree.holder(at) is not none)
-  }
-
-  weights = weigh(tree, names, name_cost, _ => true)
-  tolls = weights.tolls(names, name_cost)
-  verdict = Review { tree, reaches: find_reaches(tree, tolls), weights, tolls }
+  verdict = judge(tree, edit names, name_cost, earlier, reuses_names)
   is_sound = not has_alias and not names.any(name => verdict.has_failed(name))
   may_improve =
     is_sound and is_picky and (verdict.misses_copy(names) or verdict.may_hold_up(names, earlier))
@@ -72,6 +65,39 @@ pub fn review(
   }
 
   hints
+}
+
+// Returns the new names that don't earn their keep, in a naming that has no aliases among them.
+pub fn failed_names(
+  tree: Tree,
+  named: Tree,
+  name_cost: u32,
+  earlier: [Hint],
+  reuses_names: Bool,
+) -> Set<Binder> {
+  var names = find_names(tree, named)
+  names.retain(name => not name.copies.is_empty())
+  verdict = judge(tree, edit names, name_cost, earlier, reuses_names)
+  Set.of(names.filter(name => verdict.has_failed(name)).map(name => name.binder))
+}
+
+fn judge(
+  tree: Tree,
+  edit names: [Name],
+  name_cost: u32,
+  earlier: [Hint],
+  reuses_names: Bool,
+) -> Review {
+  from tree
+
+  for edit name in names {
+    name.is_on_credit = record_at(earlier, name.value()).credit <= name.place
+    name.is_free = reuses_names and name.copies.any(at => tree.holder(at) is not none)
+  }
+
+  weights = weigh(tree, names, name_cost, _ => true)
+  tolls = weights.tolls(names, name_cost)
+  Review { tree, reaches: find_reaches(tree, tolls), weights, tolls }
 }
 
 fn record_at(hints: [Hint], at: Int) -> Record { hints.get(at)?.record else Record {} }

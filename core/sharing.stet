@@ -18,7 +18,8 @@ import ./remaining { Copies, Remaining }
 import ./reviewing { Hint, review }
 import ./rewriting { Changes, NewLet, rewrite }
 import ./seeing { classes_at_equal_cost }
-import ./tree { Node, Tree }
+import ./topping_up { top_up }
+import ./tree { Binder, Node, Tree }
 import ./weighing { net_saving }
 
 pub fn share(tree: Tree, options: Options) -> Tree {
@@ -29,11 +30,16 @@ pub fn share(tree: Tree, options: Options) -> Tree {
   named
 }
 
-// What a search may do with the lets that are already in its tree.
-pub data Plan {
-  movable: Movable = Movable {},
-  only_moves: Bool = false,  // Other work gets a name only to make way for those lets.
-}
+// Which of the lets that are already in its tree a search may move, and what it's looking for.
+pub data Plan { movable: Movable = Movable {}, goal: Goal = :repeats }
+
+pub type Goal =
+  | repeats
+  // Only those that one of the lets holds. Other work gets a name only to make way for them.
+  | moves
+  // Only those that save twice what their names and their way cost. It has a further ceiling for
+  // each node, and says whether to stop at the first.
+  | rich_repeats(List<Int>, Bool)
 
 // Nearly every expression settles within three tries. But each name that goes can be the undoing of
 // another, so the later tries are ever more cautious, to keep the time close to linear.
@@ -47,10 +53,11 @@ pub fn settle(tree: Tree, options: Options, plan: Plan = Plan {}) -> Tree {
   var hints = List<Hint>()
   for count in 1..=max_tries {
     named = share_both_kinds(tree, options, hints, plan)
-    hints = hints_after(count, tree, named, options, hints) else return named
+    hints = hints_after(count, tree, named, options, hints)
+      else return top_up(tree, named, options, plan, hints)
   }
 
-  tree
+  top_up(tree, tree, options, plan, hints)
 }
 
 // Returns the hints for another try, or none if this one's result will do.
@@ -89,7 +96,7 @@ fn carried_over(hints: [Hint], tree: Tree, named: Tree) -> List<Hint> {
   pairing.first_copies.map(first => if first is some(at) { hints[at] } else { filler })
 }
 
-type Kind = fallible | harmless
+pub type Kind = fallible | harmless
 
 // A let goes around a node, or wherever the let for a later node goes.
 type Place = around(Int) | ahead_of(Int)
@@ -102,6 +109,11 @@ data Move { node: Int, place: Int }
 // A let whose place is settled, and the other nodes that its name replaces.
 data Binding { value: Int, place: Int, copies: List<Int> }
 
+// A repeat that got a name for its own sake, and the place that it was given then.
+pub data Repeat { value: Int, place: Int, binder: Binder }
+
+pub data Found { named: Tree, repeats: List<Repeat> }
+
 data Offer { place: Int, gain: Int }
 
 type Search {
@@ -109,7 +121,7 @@ type Search {
   homes: List<Int>,  // Those of nodes still to come leave out the lets that may move.
   kind: Kind,
   options: read Options,
-  plan: Plan,
+  plan: read Plan,
   lets: Lets?,    // It's none if no let is read as its value or may move.
   hints: [Hint],  // For each node, except on the first try.
   remaining: Remaining,
@@ -117,6 +129,7 @@ type Search {
   path: List<Int> = [],           // The nodes above the current one, from the root down.
   moves: List<Move> = [],         // Those of them that have names.
   last_held: Int = 0,             // The latest obstacle that's the value of a let that may move.
+  repeats: List<Move> = [],       // All the nodes that got names for their own sake.
   names: Map<Int, Name> = Map(),  // By the node that is the name's value.
 }
 
@@ -127,6 +140,11 @@ fn share_one_kind(
   hints: [Hint] = [],
   plan: Plan = Plan {},
 ) -> Tree {
+  var found = search_for(tree, kind, options, hints, plan)
+  take found.named
+}
+
+pub fn search_for(tree: Tree, kind: Kind, options: Options, hints: [Hint], plan: Plan) -> Found {
   has_lets = options.reuses_names or plan.movable != Movable {}
   lets = if has_lets { Lets(tree, plan.movable) } else { none }
   meanings = meanings_for(tree, options, plan.movable)
@@ -140,23 +158,35 @@ fn share_one_kind(
     search.enter(at)
   }
 
-  named =
-    bind_names(tree, search.homes, search.lets, merge_twins(in_order(tree, search.names), classes))
+  bindings = merge_twins(in_order(tree, search.names), classes)
+  named = bind_names(tree, search.homes, search.lets, bindings)
   if options.reuses_names and reuse_flaw(tree, named) is some(flaw) {
     panic("a naming failed its check: {flaw}")
   }
 
-  named
+  var binders = Map<Int, Binder>()
+  for i, binding in bindings { binders[binding.value] = tree.symbols.names.size + i }
+  repeats = search.repeats.filter_map(move => {
+    Repeat { value: move.node, place: move.place, binder: try binders.get(move.node) }
+  })
+
+  Found { named, repeats }
 }
 
 fn meanings_for(tree: Tree, options: Options, movable: Movable) -> Meanings {
-  if not options.reuses_names { return find_meanings(tree) }
+  if not options.reuses_names {
+    meanings = find_meanings(tree)
+    if movable == Movable {} { return meanings }
+    return Meanings { ..meanings, homes: find_fixed_homes(tree, movable) }
+  }
 
+  // The value of a let that has to stay can't be named or replaced, or it would be left an alias.
+  // That goes for the lets of the pass before too, though only a harmless copy could replace those.
   var classes = classes_at_equal_cost(tree), homes = find_fixed_homes(tree, movable)
-  if movable == Movable {} {
-    // Each let's value has to stay where it is, or that let would become an alias.
-    for at in 0..tree.nodes.size {
-      if tree.holder(at) is not none { (classes[at], homes[at]) = (-1 - at, at) }
+  for at in 0..tree.nodes.size {
+    binder = tree.holder(at) else continue
+    if binder < movable.first or (binder >= movable.end and tree.nodes[at].behavior != :harmless) {
+      (classes[at], homes[at]) = (-1 - at, at)
     }
   }
 
@@ -178,9 +208,14 @@ fn Search.enter(edit self, at: Int) {
 
 fn Search.consider(edit self, at: Int) {
   if not @remaining.may_repeat(at) { return }
-  ceiling = @ceiling(at) else return
-  place = @chosen_place(at, ceiling) else return
+  var ceiling = @ceiling(at) else return
+  if @plan.goal is :rich_repeats(ceilings, stops_at_first) {
+    if stops_at_first and not @repeats.is_empty() { return }
+    ceiling = max(ceiling, ceilings[at])
+  }
 
+  place = @chosen_place(at, ceiling) else return
+  @repeats.push(Move { node: at, place })
   @moves.push(Move { node: at, place })
   @name(at, :around(place), at, place)
 
@@ -259,6 +294,7 @@ fn Search.best_place(self, at: Int, ceiling: Int) -> Int? {
 
 // Returns the highest place that a let for this node can reach without paying for the way itself.
 fn Search.paid_up_to(self, at: Int) -> Int {
+  if @plan.goal is :rich_repeats(_, _) { return at }
   hint = @hints.get(at) else return 0
   :pays(place) = hint.role else return hint.record.credit
 
@@ -270,12 +306,17 @@ fn Search.paid_up_to(self, at: Int) -> Int {
 fn Search.offer(self, at: Int, ceiling: Int) -> Offer? {
   copies = try @copies_under(at, ceiling)
   place = @place_for(copies.last)
-  if @plan.only_moves and not copies.is_held { return none }
+  if @plan.goal is :moves and not copies.is_held { return none }
 
   name_count = Int(not copies.is_held)
     + if place >= @paid_up_to(at) { 0 } else { @obstacles.names_needed(place) }
   var cost = @remaining.cost(at)
   if @hints.get(at) is some(hint) { cost = min(cost, hint.written.cost) }
+
+  // Moving one of the user's lets is free, but a new name that moves counts as what it cost.
+  priced_count = name_count + Int(copies.is_held and not @options.reuses_names)
+  is_rich = (copies.count - 1) * cost >= 2 * priced_count * @options.name_cost
+  if @plan.goal is :rich_repeats(_, _) and not is_rich { return none }
   Offer { place, gain: try net_saving(copies.count, cost, name_count, @options.name_cost) }
 }
 

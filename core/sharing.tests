@@ -12,7 +12,8 @@ import ./writing { write_expr }
 
 // Returns the first copy of some work that's still done twice or more, though sharing what's left
 // of it would pay for all the names that it could have needed. If the search had to try again, it
-// may miss one that has a rival, or that saves less than twice what its names cost.
+// may miss one that saves less than twice what its names cost. One that has a rival is left to
+// tests/rich_repeats.tests, which excuses it only if naming it would leave a name unpaid.
 fn missed_repeat(
   before: Tree,
   after: Tree,

@@ -17,23 +17,35 @@ pub fn names_pay(result: Tree, name_cost: Int, reuses_names: Bool = false) -> Bo
   names = new_names(result)
   payers = names.filter(name => name.saving > 0 and name.saving >= name_cost)
   others = names.filter(name => not payers.has(name))
-  owing = others.filter(name => not (reuses_names and is_passed_by_let(result, name, names)))
+  passed = if reuses_names { passed_by_lets(result, names) } else { [] }
+  owing = others.filter(name => not passed.has(name))
   (payers + owing).sum(name => name.saving - name_cost) >= 0
     and owing.all(name => payers.any(payer => makes_way(result, name, payer, others)))
 }
 
-// Whether one of the user's lets runs before the name's work was due, and would hold work that
-// isn't harmless if the new names were written out.
-fn is_passed_by_let(tree: Tree, name: NewName, names: [NewName]) -> Bool {
-  if name.is_harmless { return false }
-  due = latest_due(tree, name)
-  for at in name.ready..due {
-    :let(binder) = tree.nodes[at].label else continue
-    is_mine = not names.any(other => other.binder == binder)
-    if is_mine and tree.nodes[at + 1].end <= due and holds_risk(tree, at + 1, names) { return true }
+// Whether each new name pays for itself, so that none is there only to make way.
+pub fn names_pay_alone(result: Tree, name_cost: Int) -> Bool {
+  new_names(result).all(name => name.saving > 0 and name.saving >= name_cost)
+}
+
+// Returns the names whose work was due after one of the user's lets that would hold work that isn't
+// harmless, if the new names were written out. That includes those ahead of such a name.
+fn passed_by_lets(tree: Tree, names: [NewName]) -> List<NewName> {
+  var passed = List<NewName>()
+  for name in reverse names {
+    if name.is_harmless { continue }
+    due = latest_due(tree, name)
+    for at in name.ready..due {
+      if tree.nodes[at].label is not :let(_) or due < tree.nodes[at + 1].end { continue }
+      is_mine = not names.any(other => other.at == at)
+      if passed.any(other => other.at == at) or (is_mine and holds_risk(tree, at + 1, names)) {
+        passed.push(name)
+        break
+      }
+    }
   }
 
-  false
+  passed
 }
 
 fn holds_risk(tree: Tree, top: Int, names: [NewName]) -> Bool {

@@ -115,6 +115,26 @@ test "where a repeat and one inside it can't both have names, the one that saves
     == "(let t1 (root (rate)) (list t1 t1 t1 (rate) {sum} {sum}))"
 }
 
+test "a repeat that saves twice its cost gets a name, if its rival's is still paid for" {
+  (ratio, checked) = ("(/ (/ a b) c)", "(narrow (/ (/ a b) c) (/ a b))")
+  text = "(list (tick) (tick) (tick) {checked} {checked} {ratio})"
+  options = Options { name_cost: 3, reuses_names: each(false, true) }
+  expect show(name_repeats(parse(text), with_checking, options))
+    == "(let t1 (tick) (let t2 (tick) (let t3 (tick) (let t4 (/ a b) (let t5 (/ t4 c) "
+      + "(list t1 t2 t3 (narrow t5 t4) (narrow t5 t4) t5))))))"
+}
+
+test "a copy that came first under a condition still stays, if the search has to try again" {
+  wrapped = "(f (heavy y))"
+  text = "(list (if c (heavy y) 0) {wrapped} {wrapped} (heavy y))"
+  expect show(name_repeats(parse(text), describe, Options { lifts_from_conditions: false }))
+    == "(let t1 (heavy y) (list (if c (heavy y) 0) (f t1) (f t1) t1))"
+}
+
+fn with_checking(op: Op) -> Description {
+  if op == :narrow { Description { ..describe(op), cost: 1 } } else { with_dear_division(op) }
+}
+
 fn series(count: Int, part: fn(Int) -> Text) -> Text {
   List.filled_by(count, i => part(i + 1)).join(" ")
 }
