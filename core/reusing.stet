@@ -15,11 +15,8 @@ import ./unnaming { without_new_names }
 
 // A round follows a chain of lets for one link at least. There are only so many, to keep the time
 // close to linear, but a small expression can have as many as add up to this many nodes.
-const min_rounds = 8
+const min_rounds = 6
 const spare_nodes = 200_000
-
-// After those, lets may move in this many more rounds, but only along with new names.
-const extra_rounds = 2
 
 pub fn reuse_and_share(tree: Tree, options: Options) -> Tree {
   named = in_rounds(tree, options, may_keep_names: true)
@@ -50,7 +47,8 @@ fn in_rounds(original: Tree, options: Options, may_keep_names: Bool) -> Tree {
       }
     }
 
-    may_move = may_keep_names and round <= rounds + extra_rounds
+    // After those rounds, lets get one more chance to move, along with the new names.
+    may_move = may_keep_names and round <= rounds + 1
     movable = if may_move { all } else { Movable { ..all, first: all.end } }
     named = settle(tree, options, Plan { movable })
     if named.symbols.names.size == all.end { return named }

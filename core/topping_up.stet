@@ -8,6 +8,7 @@ import ./aliases { find_aliases, remove_aliases }
 import ./meaning { find_meanings }
 import ./moving { Movable }
 import ./reviewing { Hint, failed_names }
+import ./seeing { written_costs }
 import ./sharing { Kind, Plan, search_for }
 import ./tree { Binder, Tree }
 
@@ -35,6 +36,7 @@ pub fn top_up(
 ) -> Tree {
   // Only a name that has failed makes a search pass over a repeat that pays.
   if plan.goal is not :repeats or not hints.any(hint => hint.record.has_failed) { return named }
+  if not options.reuses_names and not has_rivals(original) { return named }
 
   first_movable = if options.reuses_names {
     plan.movable.first
@@ -51,6 +53,24 @@ pub fn top_up(
   }
 
   take top_up.named
+}
+
+// Whether some repeat holds work that has further copies.
+fn has_rivals(tree: Tree) -> Bool {
+  classes = find_meanings(tree).classes
+  costs = written_costs(tree)
+  var counts = List.filled(classes.size, 0)
+  for class in classes { counts[class] += 1 }
+
+  var fewest = List.filled(classes.size, classes.size)  // Of the copies of any repeat around each.
+  for at, node in tree.nodes {
+    count = counts[classes[at]]
+    is_work = costs[at] > 0 or node.behavior != :harmless
+    if is_work and count > fewest[node.parent] { return true }
+    fewest[at] = if count > 1 { min(count, fewest[node.parent]) } else { fewest[node.parent] }
+  }
+
+  false
 }
 
 fn TopUp.add_all(edit self) {

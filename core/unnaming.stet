@@ -58,7 +58,7 @@ fn written_out(tree: Tree, lets: [Int]) -> Tree {
     }
   }
 
-  plain = with_distinct_binders(rewrite(tree, changes, tree.symbols))
+  plain = with_distinct_binders(rewrite(tree, changes, copy tree.symbols))
   if naming_flaw(plain, tree) is some(flaw) { panic("an unnaming failed its check: {flaw}") }
   plain
 }

@@ -5,10 +5,21 @@ import tasks
 
 const terms = 100_000
 
-// Each case needs a few seconds and 350 MB at most. Quadratic work would need far more.
+// Each case needs a few seconds and 500 MB at most. Quadratic work would need far more.
 const limits = tasks.Limits { cpu: :total(15s), memory: 1 << 30 }
 
-type Op = number(Int) | add | free | divide | root | tick | choose | sum | select(Sight, Timing)
+type Op =
+  | number(Int)
+  | add
+  | free
+  | divide
+  | ratio
+  | root
+  | tick
+  | choose
+  | sum
+  | select(Sight, Timing)
+
 type Formula = Expr<Op>
 
 // Which of a select's many operands see which of its many names.
@@ -22,6 +33,7 @@ fn describe(op: Op) -> Description {
     :number(_) | :free => Description { behavior: :harmless, cost: 0 }
     :add => Description { behavior: :harmless }
     :divide => Description { behavior: :can_fail }
+    :ratio => Description { behavior: :can_fail, cost: 4 }
     :root => Description { behavior: :can_fail, cost: 10 }
     :tick => Description { behavior: :has_effects }
     :choose => Description {
@@ -84,6 +96,11 @@ fn expect_named(title: Str, expected: Int, formula: Formula, name_cost: u32 = 1)
   expect_lets(title, expected, () => name_repeats(formula, describe, Options { name_cost }))
 }
 
+fn expect_reused(title: Str, expected: Int, formula: Formula) {
+  options = Options { reuses_names: true }
+  expect_lets(title, expected, () => name_repeats(formula, describe, options))
+}
+
 fn expect_inlined(title: Str, expected: Int, formula: Formula) {
   expect_lets(title, expected, () => inline_names(formula, describe))
 }
@@ -106,6 +123,21 @@ fn try_weighing() {
   deep = nest((_, inner) => call(:free, [inner]), term(:root, 0))
   expect_named("a deep value that saves nothing", 1, call(:add, [deep, deep, term(:root, 0)]))
 
+  // In each branch, the search has to choose between rivals, and misses the repeat in the middle.
+  rivals = List.filled_by(terms / 20, n => {
+    (inner, tick) = (term(:ratio, n), call(:tick, []))
+    middle = call(:ratio, [inner, :variable("y")])
+    outer = call(:divide, [middle, inner])
+    call(:add, [tick, tick, tick, outer, outer, middle])
+  })
+
+  expect_named(
+    "many rivals",
+    5 * rivals.size,
+    call(:choose, [Formula.variable("x")] + rivals),
+    name_cost: 3,
+  )
+
   // Each link pays only while the one before it has names, and the first can't. That takes the most
   // tries of any shape that we know.
   var chain = term(:root, -1)
@@ -116,6 +148,69 @@ fn try_weighing() {
 
   beside = call(:add, [term(:root, -2), term(:root, -2)])
   expect_named("a chain of groups", 1, call(:add, [chain, beside]), name_cost: 6)
+}
+
+// Each let's value is `op` of the one before, twice. Written out, the last would be far too large.
+fn chain(stem: Str, op: fn(Int) -> Op, length: Int, take body: Formula) -> Formula {
+  for n in reverse 0..length {
+    last = Formula.variable(if n == 0 { "x" } else { "{stem}{n}" })
+    body = :let("{stem}{n + 1}", call(op(n), [last, last]), body)
+  }
+
+  body
+}
+
+fn column(stem: Str, op: fn(Int) -> Op, length: Int = terms) -> Formula {
+  chain(stem, op, length, :variable("{stem}{length}"))
+}
+
+fn alternating(n: Int) -> Op {
+  if n % 2 == 0 { :add } else { :divide }
+}
+
+fn try_reusing() {
+  expect_reused("a chain of lets", terms, column("a", alternating))
+  expect_reused("a chain that costs nothing", terms, column("a", _ => :free))
+
+  inner = column("b", alternating)
+  expect_reused("a chain in another's scope", terms, chain("a", alternating, terms, inner))
+
+  // Each of these lets has the one before in its value.
+  nested = nest((n, value) => {
+    name = Formula.variable("b{n}")
+    :let("b{n}", value, call(:add, [name, name]))
+  })
+
+  expect_reused("nested lets in a chain's scope", terms, chain("a", _ => :add, terms, nested))
+
+  aliases = call(:add, List.filled(terms, Formula.variable("a")))
+  expect_reused(
+    "a chain of aliases",
+    0,
+    nest((_, body) => :let("a", :variable("a"), body), aliases),
+  )
+
+  for op in [Op.add, :divide] {
+    both = call(:add, [column("a", _ => op, terms / 2), column("b", _ => op, terms / 2)])
+    expect_reused("a chain in two columns, {op}", terms / 2, both)
+  }
+
+  columns = List.filled_by(terms / 6, _ => column("a", alternating, 6))
+  expect_reused("many columns of six lets", 6, call(:add, columns))
+
+  // This one uses up all the rounds.
+  both = call(:add, [
+    column("a", alternating, terms / 5),
+    chain("b", alternating, terms / 5, :variable("x")),
+  ])
+  expect_reused("a chain that's too long to share", 2 * terms / 5 - 13, both)
+
+  way = List.filled_by(terms / 2, n => Formula.let("a", term(:divide, n), :variable("a")))
+  expect_reused(
+    "many lets that make way",
+    terms / 2 + 1,
+    call(:add, way + [term(:root, 0), term(:root, 0)]),
+  )
 }
 
 fn main() {
@@ -132,6 +227,7 @@ fn main() {
   expect_named("a repeat that never pays", 0, call(:add, crowded))
 
   try_weighing()
+  try_reusing()
 
   branches = nest((_, rest) => call(:choose, [:variable("x"), term(:root, 0), rest]))
   expect_named("nested conditions", 0, branches)
