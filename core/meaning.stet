@@ -13,7 +13,7 @@ pub data Meanings {
 // A subtree, with each bound variable reduced to where its binder is: the height of the node that
 // declares it, and its position among that node's names. Unlike a depth, a height doesn't depend on
 // what surrounds the subtree, so each subtree's shape is worked out only once.
-type Shape = free(Int) | bound(Int, Int) | let(List<Int>) | apply(Int, List<Int>)
+type Shape = free(Int) | bound(Int, Int) | let(Bool, List<Int>) | apply(Int, List<Int>)
 
 pub fn find_meanings(tree: Tree) -> Meanings {
   scopes = find_scopes(tree)
@@ -96,7 +96,9 @@ fn find_shapes(tree: Tree, scopes: [Int]) -> List<Int> {
         owner = tree.nodes[scopes[at]].parent
         :bound(heights[owner], binder - tree.nodes[owner].label.first_binder())
       }
-      :let(_) => :let(tree.children(at).map(child => shapes[child]))
+      // A new let is unlike one of the user's, since it goes when new names are written out.
+      :let(binder) =>
+        :let(tree.symbols.names[binder] is none, tree.children(at).map(child => shapes[child]))
       :apply(operator, _) => :apply(operator, tree.children(at).map(child => shapes[child]))
     }
 

@@ -55,19 +55,17 @@ pub fn top_up(
   take top_up.named
 }
 
-// Whether some repeat holds work that has further copies.
+// Whether some repeat has other work inside it, which is then a repeat too.
 fn has_rivals(tree: Tree) -> Bool {
   classes = find_meanings(tree).classes
   costs = written_costs(tree)
   var counts = List.filled(classes.size, 0)
   for class in classes { counts[class] += 1 }
 
-  var fewest = List.filled(classes.size, classes.size)  // Of the copies of any repeat around each.
+  var is_repeated = List.filled(classes.size, false)  // Whether it's a repeat, or is inside one.
   for at, node in tree.nodes {
-    count = counts[classes[at]]
-    is_work = costs[at] > 0 or node.behavior != :harmless
-    if is_work and count > fewest[node.parent] { return true }
-    fewest[at] = if count > 1 { min(count, fewest[node.parent]) } else { fewest[node.parent] }
+    if is_repeated[node.parent] and (costs[at] > 0 or node.behavior != :harmless) { return true }
+    is_repeated[at] = is_repeated[node.parent] or counts[classes[at]] > 1
   }
 
   false

@@ -162,8 +162,11 @@ test "each name pays or makes way in any language" (seed: u32) {
   for _ in 0..20 {
     name_cost = pick([u32(0), 1, 2, 4, 12, 40], edit rng)
     options = Options { name_cost, lifts_from_conditions: rng.chance(0.5), prefix: new_prefix }
-    named = name_repeats(any_expr(edit rng), describe, options)
-    expect names_pay(read_expr(named, describe).tree, name_cost)
+    expr = any_expr(edit rng)
+    for reuses_names in [false, true] {
+      named = name_repeats(expr, describe, Options { ..options, reuses_names })
+      expect names_pay(read_expr(named, describe).tree, name_cost, reuses_names)
+    }
   }
 }
 

@@ -1,6 +1,7 @@
 // Examples of `reuses_names`. A division costs 4 here, and `tick` stands for a random number.
 import ../subexpr { Description, Options, name_repeats }
 import ./language { Op, describe, parse, show }
+import ./measuring { written_cost }
 
 fn with_dear_division(op: Op) -> Description {
   if op == :divide { Description { ..describe(op), cost: 4 } } else { describe(op) }
@@ -240,4 +241,18 @@ test "two lets of mine that move in one search are merged afterward" {
   last = "(let h (heavy x) (let s (+ (heavy y) (root h)) (let q (root h) q)))"
   expect reused("(list {first} {sum} {last})", name_cost: 5)
     == "(let h (heavy x) (let p (root h) (let s (+ (heavy y) p) (list y s p))))"
+}
+
+test "a report with lets in each column ends no dearer than it would with no lets" {
+  var with_lets = List<Text>(), without = List<Text>()
+  for n in 1..=6 {
+    lets = "(let v (root (* s t)) (let d (/ (+ (heavy p) {n % 2}) v) (let w (heavy (+ d v))"
+    with_lets.push("{lets} (+ (* w {n}) (/ d v)))))")
+    v = "(root (* s t))"
+    d = "(/ (+ (heavy p) {n % 2}) {v})"
+    without.push("(+ (* (heavy (+ {d} {v})) {n}) (/ {d} {v}))")
+  }
+
+  plain = name_repeats(parse("(list {without.join(" ")})"), with_dear_division)
+  expect written_cost(parse(reused("(list {with_lets.join(" ")})"))) == written_cost(plain)
 }

@@ -131,6 +131,20 @@ test "a copy that came first under a condition still stays, if the search has to
     == "(let t1 (heavy y) (list (if c (heavy y) 0) (f t1) (f t1) t1))"
 }
 
+test "work isn't taken for a copy because a new let has made it look like mine" {
+  risk = "(switch [i j] x y y)"
+  mine = "(switch [y y] {risk} (let v {risk} (list v v v)) {risk})"
+  plain = "(switch [y y] {risk} (list {risk} {risk} {risk}) {risk})"
+  expect named("(list (let u {risk} u) {mine} (list {plain} (let w {risk} w)))") succeeds
+}
+
+test "a repeat that saves twice its cost gets a name, though the one around it can't" {
+  ratio = "(/ (heavy 2) (narrow 0))"
+  text = "(list (let y z (list (list (root z) (rate) y) {ratio})) (list (rate) (rate) (list {ratio} (rate))))"
+  expect show(name_repeats(parse(text), describe, Options { name_cost: 5 }))
+    .starts_with("(let t1 (heavy 2) ")
+}
+
 fn with_checking(op: Op) -> Description {
   if op == :narrow { Description { ..describe(op), cost: 1 } } else { with_dear_division(op) }
 }
