@@ -21,9 +21,9 @@ const spare_nodes = 200_000
 pub fn reuse_and_share(tree: Tree, options: Options) -> Tree {
   named = in_rounds(tree, options, may_keep_names: true)
 
-  // A name that has made way for a let can't be taken back, and very rarely a later round finds
-  // that its use was in a copy. Then this starts again, with no new name making way for a let.
-  if has_unused_new_name(named) { in_rounds(tree, options, may_keep_names: false) } else { named }
+  // A name that has made way for a let can't always be taken back, and very rarely a later round
+  // leaves it with no purpose. Then this starts again, with no new name making way for a let.
+  if has_useless_name(named) { in_rounds(tree, options, may_keep_names: false) } else { named }
 }
 
 fn in_rounds(original: Tree, options: Options, may_keep_names: Bool) -> Tree {
@@ -35,7 +35,7 @@ fn in_rounds(original: Tree, options: Options, may_keep_names: Bool) -> Tree {
   }
 
   var turns = find_turns(original), round = 0
-  var tree = tidied(original, edit turns)
+  var tree = tidied(original, edit turns), spare: Tree? = none
   loop {
     round += 1
     all = Movable { end: tree.symbols.names.size }
@@ -51,26 +51,55 @@ fn in_rounds(original: Tree, options: Options, may_keep_names: Bool) -> Tree {
     may_move = may_keep_names and round <= rounds + 1
     movable = if may_move { all } else { Movable { ..all, first: all.end } }
     named = settle(tree, options, Plan { movable })
-    if named.symbols.names.size == all.end { return named }
+    if named.symbols.names.size == all.end { return cheaper(named, spare, options) }
 
-    // A new let can make some work just like what one of the user's names holds.
-    is_unsettled = has_alias(named) or has_idle_name(named, all.end)
-    next = if is_unsettled { named } else { with_copies_replaced(named) else return named }
-    tree = tidied(next, edit turns)
+    // Even a new let can make some work just like what one of the user's names holds.
+    has_moved = has_alias(named)
+    is_valid = not has_harmless_way(named, all.end)
+    tree = without_aliases(named, edit turns)
+    if is_valid and with_copies_replaced(tree) is some(replaced) {
+      if not has_moved { tree = replaced }
+    } else if is_valid {
+      best = cheaper(tree, spare, options)
+      if not has_moved { return best }
+      spare = best
+    }
+
+    tree = tidied(tree, edit turns)
   }
 }
 
-fn has_unused_new_name(tree: Tree) -> Bool {
-  var is_unused = List.filled(tree.symbols.names.size, false)
-  for node in tree.nodes {
-    match node.label {
-      :let(binder) => is_unused[binder] = tree.symbols.names[binder] is none
-      :variable(binder) => is_unused[binder] = false
-      :apply(_, _) => {}
+// The names that made way for a let are free in later rounds, so a repeat that paid for them could
+// spend the same savings again. The result of the round in which it paid is kept, in case it does.
+fn cheaper(take tree: Tree, take earlier: Tree?, options: Options) -> Tree {
+  other = earlier else return tree
+  if total_cost(other, options) < total_cost(tree, options) { other } else { tree }
+}
+
+// Whether some new name neither saves anything nor has another let pass it on the way to its use.
+fn has_useless_name(tree: Tree) -> Bool {
+  var is_useless = List.filled(tree.symbols.names.size, false)
+  var is_used = List.filled(is_useless.size, false), latest: Binder? = none
+  for at in tree.finishing_order() {
+    if tree.nodes[at].label is :variable(binder) {
+      if is_used[binder] or latest != binder { is_useless[binder] = false }
+      is_used[binder] = true
     }
+
+    binder = tree.holder(at) else continue
+    is_useless[binder] = tree.symbols.names[binder] is none
+    latest = binder
   }
 
-  is_unused.has(true)
+  is_useless.has(true)
+}
+
+// Returns what a tree costs as it's written, along with its new names.
+fn total_cost(tree: Tree, options: Options) -> Int {
+  tree.nodes.sum(node => match node.label {
+    :let(binder) if tree.symbols.names[binder] is none => Int(options.name_cost)
+    label => tree.symbols.cost(label)
+  })
 }
 
 fn has_alias(tree: Tree) -> Bool {
@@ -80,7 +109,7 @@ fn has_alias(tree: Tree) -> Bool {
 }
 
 // Whether a name that was kept from an earlier round, to make way, now has nothing that could fail.
-fn has_idle_name(tree: Tree, first_new: Binder) -> Bool {
+fn has_harmless_way(tree: Tree, first_new: Binder) -> Bool {
   for at, node in tree.nodes {
     binder = tree.holder(at) else continue
     is_kept = binder < first_new and tree.symbols.names[binder] is none

@@ -1,7 +1,9 @@
 // Examples of `reuses_names`. A division costs 4 here, and `tick` stands for a random number.
+import ../core/reading { read_expr }
 import ../subexpr { Description, Options, name_repeats }
 import ./language { Op, describe, parse, show }
 import ./measuring { written_cost }
+import ./paying { names_pay, new_prefix }
 
 fn with_dear_division(op: Op) -> Description {
   if op == :divide { Description { ..describe(op), cost: 4 } } else { describe(op) }
@@ -241,6 +243,21 @@ test "two lets of mine that move in one search are merged afterward" {
   last = "(let h (heavy x) (let s (+ (heavy y) (root h)) (let q (root h) q)))"
   expect reused("(list {first} {sum} {last})", name_cost: 5)
     == "(let h (heavy x) (let p (root h) (let s (+ (heavy y) p) (list y s p))))"
+}
+
+test "no name is left to make way once nothing passes it" {
+  product = "(* (narrow x) (heavy (narrow x)))"
+  first = "(* (let a (let b (narrow x) b) a) (heavy (narrow x)))"
+  options = Options { name_cost: 5, prefix: new_prefix, reuses_names: true }
+  named = name_repeats(parse("(list {first} {product} (let p {product} x))"), describe, options)
+  expect names_pay(read_expr(named, describe).tree, 5, reuses_names: true)
+}
+
+test "a repeat doesn't spend its savings twice, on the ways before and after my let" {
+  first = "(+ (print x) (let p (+ (print y) (rate)) (rate)))"
+  text = "(list {first} (* (rate) (rate)) (let q (+ y (rate)) (rate)))"
+  named = reused(text, name_cost: 4)
+  expect written_cost(parse(named)) + 4 * named.count("(let t") <= written_cost(parse(text))
 }
 
 test "a report with lets in each column ends no dearer than it would with no lets" {
