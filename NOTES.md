@@ -1,5 +1,8 @@
 # Notes
 
+## Open questions
+- With `reuses_names`, a new name for work that an earlier round had to move aside is free in later rounds. So the names together never cost more than they save, but very rarely one repeat's savings are counted toward two ways. Is that close enough to rule 5?
+
 ## Rules that must always hold
 1. My rewritten expression gives the same value, or the same failure, with the same effects in the same order.
 2. Work that can fail or has effects is never lifted out of the condition, loop or handler that guards it.
@@ -29,5 +32,6 @@
 With `reuses_names`:
 - A let inside a piece of work is part of that work, so `heavy(let u = 1 in x)` is no copy of `heavy(x)`. But a name whose value is a let also holds that let's body.
 - My lets move before any new name is chosen, so two columns that are alike keep one set of my names.
+- A let that has moved also serves the copies that it couldn't have moved for, such as an earlier one under a condition. If another of my lets held that copy, the first one's spelling is kept.
 - An earlier operand makes way for free if all that can fail or has effects in it is in my lets. Otherwise it gets one new name as a whole, with my lets inside it.
 - A let whose value is harmless never has to make way, so it moves only if that saves something. Until then, work that uses its name stays under it.

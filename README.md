@@ -46,13 +46,14 @@ demo/main.stet is a whole program, with an operator that binds a variable and on
 | `name_repeats(expr, describe, options)` | Binds each worthwhile repeat to a fresh name, at the deepest safe point. `options` may be left out. |
 | `inline_names(expr, describe)` | Inlines names that are used once, where that's safe, and removes unused ones that are harmless. |
 
-Both fail with `NameMismatch` if an operator has a name that its description doesn't bind, or lacks one that's bound in an operand that it has. There's no limit on size or depth, and the time is close to linear: about a second for 700,000 nodes. If some names turn out not to pay, `name_repeats` searches again, which usually makes that two to five seconds, and at most twelve times one search. Each use of an operator also takes time for the entries of its description that it uses.
+Both fail with `NameMismatch` if an operator has a name that its description doesn't bind, or lacks one that's bound in an operand that it has. There's no limit on size or depth, and the time is close to linear: about a second for 700,000 nodes. If some names turn out not to pay, `name_repeats` searches again, which usually makes that two to five seconds. It searches at most twelve times, and if repeats are inside each other it may try up to sixteen times more to add those that it missed. An expression of up to 200,000 nodes may get further tries, which take no longer in all than one for that many nodes. Each use of an operator also takes time for the entries of its description that it uses.
 
 | Option | Default | Meaning |
 |-|-|-|
 | `name_cost` | 1 | What a name costs. One that's used n times saves n − 1 times the cost of its value, as that's written in the result. It pays if that's more than 0, and at least this. |
 | `lifts_from_conditions` | true | Harmless work may leave a branch or a loop to be shared. If it's false, a run in which nothing fails never does more work than before. |
 | `prefix` | `"t"` | New names are this and a number. |
+| `reuses_names` | false | Your own lets serve as names for repeats, as "Reusing your names" says below. |
 
 ## Which repeats get names
 Every new name pays for itself, or makes way for one that does, and together they cost no more than they save. Work makes way if it can fail or has effects, and has to keep its turn ahead of a repeat that can fail:
@@ -61,8 +62,28 @@ Every new name pays for itself, or makes way for one that does, and together the
 
 Repeats that are held up by the same work are weighed together. They're shared if each pays for its own name, and what's left over among them covers the names that make way. The choice isn't always the best possible one:
 - A group may be missed if it saves less than twice what its names cost, or if its repeats are held up by different work.
-- Savings count as they're written in the result. So where one repeat is inside another, and the inner one has further copies, a name for one can keep the other's from paying. Then one of them may be missed, whatever it would save, and rarely both.
-- New groups are looked for in the first four searches, so one is missed if its repeats' earlier copies were out of reach that many times over. In an expression that's built so that each name's loss undoes the next, the ninth search gives up groups, and if the twelfth failed you'd get your expression back unchanged. We know of no input that needs the twelfth.
+- Savings count as they're written in the result. So where one repeat is inside another, and the inner one has further copies, a name for one can keep the other's from paying. Then one of them may be missed, and rarely both. But one that would save twice what its names cost is missed only if naming it would leave another name unpaid. In an expression with very many such repeats, the tries can run out first.
+- New groups are looked for in the first four searches, so one is missed if its repeats' earlier copies were out of reach that many times over. In an expression that's built so that each name's loss undoes the next, the ninth search gives up groups, and if the twelfth failed you'd get few names or none. Without `reuses_names`, we know of no input that needs the twelfth.
+
+## Reusing your names
+If your expressions come with lets of their own, pass `Options { reuses_names: true }`:
+
+    list(let d = root(x) in let p = heavy(d) in p + d,
+         let e = root(x) in let q = heavy(e) in q + 1)
+    =>   let d = root(x) in let p = heavy(d) in list(p + d, p + 1)
+
+- **A name means its value,** so `heavy(d)` and `heavy(root(x))` are repeats. A name whose value has effects stands only for itself, as does one that an operator binds.
+- **In the body of your let, a copy of its value becomes its name,** under any condition, loop or handler, and whatever `name_cost` is. The largest copy goes first, and one that costs nothing as it's written stays.
+- **Your let moves up to reach other copies,** within the same limits as a new name. That's free, so it only has to save something. If several of your lets hold the copies, the first is kept.
+- **Your let makes way for free.** New names that make way for it are paid for by the copies that it removes.
+- **A let whose value is a bare variable goes.** Your other lets stay, unless they're inside a copy that goes.
+- **Your names keep their spelling,** unless one would capture a variable. Then `r` becomes `r_1`.
+
+The time stays close to linear: about two seconds for 100,000 lets that each use the one before twice. Lets move in rounds, each of which takes about as long again, or a little more. The limits are:
+- Between separate columns, a chain of lets that are each built on the one before is followed for six rounds, and each round takes one link at least. A smaller expression gets more: 200,000 divided by its number of nodes. If one chain has to wait for another, they share those rounds.
+- A repeat outside a name's scope may be missed if that name's let can't move, or saves nothing by moving. So in `list(let n = 1 in heavy(n), heavy(1))` both stay. A repeat may also be missed if it would have to pass work that uses such a name.
+- Very rarely, a repeat or a move is missed where it's inside another, or where one of your names holds work that can fail but costs nothing.
+- About once in a million random expressions, a later round leaves a name that made way with no purpose. The naming then starts again, and no new name makes way for one of your lets, nor any of those for a new name.
 
 ## Describing your operators
 An `Expr` is a variable, a `let`, or one of your operators with the names that it binds and its operands. A `let` evaluates its value first, and exactly once. Two operators are the same if they're `==`, and they have to work as a Map's keys, so keep a float literal as its bits or its text.
@@ -85,6 +106,7 @@ That the value, the failure and the effects stay the same is checked on every ca
 - Writing out the names that were added or removed makes the two the same, with every variable in scope and tied to the same binder. So each replaced copy is inside its let, and means what the let's value does.
 - Work that can fail or has effects is never dropped or added. It first runs under the same conditions, loops and handlers, and in the same order.
 - Work with effects is never shared or copied.
+- With `reuses_names`, each step is checked in this way. A name may then also replace work that's the same once names are read as their values, if it's in scope there and the work has no effects. The check works that out for itself.
 - `inline_names` copies nothing, and moves nothing into a loop.
 
 That these add up to the same behavior is only tested: rewrites are made at random with no regard for safety, and those that pass have to agree with the original in a plain interpreter.
@@ -104,6 +126,8 @@ That these add up to the same behavior is only tested: rewrites are made at rand
 - Reading ties each variable to the right binder, and writing captures none.
 - On smaller expressions, the same holds for operators whose descriptions are made up at random, and those are refused only when their names don't match.
 - Each new name pays or makes way for one that does, and together they cost no more than they save.
-- On the smaller expressions, names are as deep as their uses and their order allow. No worthwhile repeat or group is missed, apart from the cases above and in NOTES.md, and no name stays that could safely be inlined.
+- With `reuses_names`, on the smaller expressions: no work is done again in the scope of a name of yours that holds it, no alias is left, and no let stops short of a copy that it could reach for half of what that saves. The result and its new names never cost more than the original. Which spelling is kept, and the exact price of a way for your let, are tested only on examples.
+- On the smaller expressions, each repeat that's left and would save twice its cost is given a name, to see that another would then go unpaid. Where repeats share a way, the package's own weighing is the judge of that.
+- On the smaller expressions and without `reuses_names`, names are as deep as their uses and their order allow. No worthwhile repeat or group is missed, apart from the cases above and in NOTES.md, and no name stays that could safely be inlined.
 
-A script also runs expressions that are 100,000 levels deep, or that wide, or that bind that many names at once, within limits on time and memory.
+A script also runs expressions that are 100,000 levels deep, or that wide, or that bind that many names at once or in a chain, within limits on time and memory.
