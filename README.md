@@ -130,4 +130,4 @@ That these add up to the same behavior is only tested: rewrites are made at rand
 - On the smaller expressions, each repeat that's left and would save twice its cost is given a name, to see that another would then go unpaid. Where repeats share a way, the package's own weighing is the judge of that.
 - On the smaller expressions and without `reuses_names`, names are as deep as their uses and their order allow. No worthwhile repeat or group is missed, apart from the cases above and in NOTES.md, and no name stays that could safely be inlined.
 
-A script also runs expressions that are 100,000 levels deep, or that wide, or that bind that many names at once or in a chain, within limits on time and memory.
+Two scripts also run expressions that are 100,000 levels deep, or that wide, or that bind that many names at once or in a chain, within limits on time and memory.

@@ -3,12 +3,12 @@
 import subexpr { Description, Expr, Operand, Options, Timing, inline_names, name_repeats }
 import tasks
 
-const terms = 100_000
+pub const terms = 100_000
 
 // Each case needs a few seconds and 500 MB at most. Quadratic work would need far more.
 const limits = tasks.Limits { cpu: :total(15s), memory: 1 << 30 }
 
-type Op =
+pub type Op =
   | number(Int)
   | add
   | free
@@ -20,14 +20,14 @@ type Op =
   | sum
   | select(Sight, Timing)
 
-type Formula = Expr<Op>
+pub type Formula = Expr<Op>
 
 // Which of a select's many operands see which of its many names.
-type Sight = every_operand | all_but_first | only_first | one_name_each
+pub type Sight = every_operand | all_but_first | only_first | one_name_each
 
-data WrongCount { title: Text, found: Int, expected: Int }
+pub data WrongCount { title: Text, found: Int, expected: Int }
 
-fn describe(op: Op) -> Description {
+pub fn describe(op: Op) -> Description {
   always = Operand { timing: :always }
   match op {
     :number(_) | :free => Description { behavior: :harmless, cost: 0 }
@@ -58,12 +58,15 @@ fn seeing(sight: Sight, timing: Timing) -> List<Operand> {
   }
 }
 
-fn call(op: Op, take operands: List<Formula>) -> Formula { :apply(op, [], operands) }
+pub fn call(op: Op, take operands: List<Formula>) -> Formula { :apply(op, [], operands) }
 
 // Work that's like no other, unless it has the same number.
-fn term(op: Op, n: Int) -> Formula { call(op, [:variable("x"), call(:number(n), [])]) }
+pub fn term(op: Op, n: Int) -> Formula { call(op, [:variable("x"), call(:number(n), [])]) }
 
-fn nest(step: fn(Int, take Formula) -> Formula, take inner: Formula = :variable("x")) -> Formula {
+pub fn nest(
+  step: fn(Int, take Formula) -> Formula,
+  take inner: Formula = :variable("x"),
+) -> Formula {
   for n in 0..terms { inner = step(n, inner) }
   inner
 }
@@ -85,7 +88,11 @@ fn count_lets(formula: Formula) -> Int {
   count
 }
 
-fn expect_lets(title: Str, expected: Int, rewrite: fn() -> Formula fails subexpr.NameMismatch<Op>) {
+pub fn expect_lets(
+  title: Str,
+  expected: Int,
+  rewrite: fn() -> Formula fails subexpr.NameMismatch<Op>,
+) {
   start = Clock.monotonic()
   found = tasks.isolated(limits: limits, () => count_lets(rewrite()))
   Console.print("{title}: {found} lets in {Clock.monotonic() - start}")
@@ -94,11 +101,6 @@ fn expect_lets(title: Str, expected: Int, rewrite: fn() -> Formula fails subexpr
 
 fn expect_named(title: Str, expected: Int, formula: Formula, name_cost: u32 = 1) {
   expect_lets(title, expected, () => name_repeats(formula, describe, Options { name_cost }))
-}
-
-fn expect_reused(title: Str, expected: Int, formula: Formula) {
-  options = Options { reuses_names: true }
-  expect_lets(title, expected, () => name_repeats(formula, describe, options))
 }
 
 fn expect_inlined(title: Str, expected: Int, formula: Formula) {
@@ -150,69 +152,6 @@ fn try_weighing() {
   expect_named("a chain of groups", 1, call(:add, [chain, beside]), name_cost: 6)
 }
 
-// Each let's value is `op` of the one before, twice. Written out, the last would be far too large.
-fn chain(stem: Str, op: fn(Int) -> Op, length: Int, take body: Formula) -> Formula {
-  for n in reverse 0..length {
-    last = Formula.variable(if n == 0 { "x" } else { "{stem}{n}" })
-    body = :let("{stem}{n + 1}", call(op(n), [last, last]), body)
-  }
-
-  body
-}
-
-fn column(stem: Str, op: fn(Int) -> Op, length: Int = terms) -> Formula {
-  chain(stem, op, length, :variable("{stem}{length}"))
-}
-
-fn alternating(n: Int) -> Op {
-  if n % 2 == 0 { :add } else { :divide }
-}
-
-fn try_reusing() {
-  expect_reused("a chain of lets", terms, column("a", alternating))
-  expect_reused("a chain that costs nothing", terms, column("a", _ => :free))
-
-  inner = column("b", alternating)
-  expect_reused("a chain in another's scope", terms, chain("a", alternating, terms, inner))
-
-  // Each of these lets has the one before in its value.
-  nested = nest((n, value) => {
-    name = Formula.variable("b{n}")
-    :let("b{n}", value, call(:add, [name, name]))
-  })
-
-  expect_reused("nested lets in a chain's scope", terms, chain("a", _ => :add, terms, nested))
-
-  aliases = call(:add, List.filled(terms, Formula.variable("a")))
-  expect_reused(
-    "a chain of aliases",
-    0,
-    nest((_, body) => :let("a", :variable("a"), body), aliases),
-  )
-
-  for op in [Op.add, :divide] {
-    both = call(:add, [column("a", _ => op, terms / 2), column("b", _ => op, terms / 2)])
-    expect_reused("a chain in two columns, {op}", terms / 2, both)
-  }
-
-  columns = List.filled_by(terms / 6, _ => column("a", alternating, 6))
-  expect_reused("many columns of six lets", 6, call(:add, columns))
-
-  // This one uses up all the rounds.
-  both = call(:add, [
-    column("a", alternating, terms / 5),
-    chain("b", alternating, terms / 5, :variable("x")),
-  ])
-  expect_reused("a chain that's too long to share", 2 * terms / 5 - 13, both)
-
-  way = List.filled_by(terms / 2, n => Formula.let("a", term(:divide, n), :variable("a")))
-  expect_reused(
-    "many lets that make way",
-    terms / 2 + 1,
-    call(:add, way + [term(:root, 0), term(:root, 0)]),
-  )
-}
-
 fn main() {
   // Each repeat is bound above the last, and takes all the earlier ones along. The first and
   // last roots aren't repeated, and the first needs a name to stay ahead.
@@ -227,7 +166,6 @@ fn main() {
   expect_named("a repeat that never pays", 0, call(:add, crowded))
 
   try_weighing()
-  try_reusing()
 
   branches = nest((_, rest) => call(:choose, [:variable("x"), term(:root, 0), rest]))
   expect_named("nested conditions", 0, branches)
