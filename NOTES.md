@@ -1,16 +1,17 @@
 # Notes
 
 ## Open questions
-- With `reuses_names`, a new name for work that an earlier round had to move aside is free in later rounds. So the names together never cost more than they save, but very rarely one repeat's savings are counted toward two ways. Is that close enough to rule 5?
+- A value can cost nothing and still fail or have effects, as a checked conversion might. Writing it out at every use could lose or move its failure, or repeat its effect, so it doesn't count as trivial (rules 1, 3 and 6). That also leaves `let a = narrow(x) in a + a`, where the failure would stay the same, and only rule 6 is in the way. Should that one be inlined too?
 
 ## Rules that must always hold
 1. My rewritten expression gives the same value, or the same failure, with the same effects in the same order.
 2. Work that can fail or has effects is never lifted out of the condition, loop or handler that guards it.
 3. Work with effects is never shared, and never dropped. It gets a new name only if a repeat has to pass it, and that name is used exactly once.
 4. Every variable still means what it meant: lookalikes with different binders stay separate, and no name captures another.
-5. Every new name pays for itself or makes way for one that does, together they cost no more than they save, and each stands at the deepest safe point. That's judged on the result: a name that's used n times there saves n − 1 times the cost of its value as written there, and pays if that's more than 0 and at least the name cost. A new name that makes way for one of my lets is paid for by the copies that the let removes.
-6. Inlining never turns work that ran once into work that runs many times.
+5. Every new name pays for itself or makes way for one that does, together they cost no more than they save, and each stands at the deepest safe point. That's judged on the result: a name that's used n times there saves n − 1 times the cost of its value as written there, and pays if that's more than 0 and at least the name cost. A new name that makes way for one of my lets is paid for by the copies that the let removes. With `reuses_names`, one repeat's savings may very rarely count toward two ways, so long as the new names together never cost more than they save.
+6. Inlining never turns work that ran once into work that runs many times. A trivial value doesn't count as work. That's one that is harmless, costs nothing in all, has at most three nodes once the trivial names in it are written out, and holds no let and no operator that binds a name.
 7. With `reuses_names`, work that one of my names holds is never done again in that name's scope, unless it has effects or costs nothing.
+8. After inlining, no name is left for a literal or a bare variable. A literal is an operator with no operands or names that's described as harmless, with cost 0.
 
 ## Other rules that a user would notice
 - Expressions that differ only in the names of their own bound variables are repeats. No algebra is tried, so `a + b` and `b + a` aren't.
@@ -24,7 +25,8 @@
 - Repeats that pass the same earlier work split the price of its name, out of what's left once each has paid for its own. Savings elsewhere don't count toward it. A repeat whose value uses such a name counts as passing it, if its let comes before that work was due.
 - A repeat may be missed if it barely pays.
 - An `:always` operand that's listed after one of another kind is treated as conditional.
-- `inline_names` never moves a value into an operand that runs `:repeatedly`, however cheap the value is.
+- `inline_names` writes a trivial value out at every use, even under a condition or a handler, or in a loop or a function. No other value moves into an operand that runs `:repeatedly`.
+- Unused harmless lets go first, so `let a = (let u = heavy(x) in 1) in a + a` gives `1 + 1`. Trivial names go next, and the rest are judged on the uses that are left. So `let h = heavy(x) in let p = neg(h) in p + p` keeps `h`, and not `p`.
 - It inlines a value that can fail or has effects only if its use is sure to be reached, with nothing but harmless work on the way.
 - If a binder would capture an inlined variable, it's renamed, as `x` to `x_1`.
 - Harmless work may change places with a failure, so a run that fails may do more or less of it than before.
