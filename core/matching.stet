@@ -16,35 +16,36 @@ pub fn find_origins(named: Tree, plain: Tree) -> List<Int> fails Mismatch {
   is_free = List.filled_by(binder_count, binder => not in_named[binder] and not in_plain[binder])
   check_scopes(named, is_free)
 
-  var values = List<Int?>.filled(binder_count, none)                 // Those of the extra lets.
+  targets = find_targets(named, in_plain)
   var counterparts = List.filled_by(binder_count, binder => binder)  // In the latest copy.
-  var origins = List<Int>(), waiting: List<Int> = [0], followed = List<Binder>()
+  var origins = List<Int>(), waiting: List<Int> = [0]
   origins.reserve(plain.nodes.size)
   for node in plain.nodes {
-    var at = waiting.pop() else panic("operators that match have as many operands")
-    loop {
-      match named.nodes[at].label {
-        :let(binder) if not in_plain[binder] => {
-          values[binder] = at + 1
-          at = named.nodes[at + 1].end
-        }
-        :variable(binder) => {
-          at = values[binder] else break
-          followed.push(binder)
-        }
-        :let(_) | :apply(_, _) => break
-      }
-    }
-
-    // A long chain of aliases is only followed once.
-    while followed.pop() is some(binder) { values[binder] = at }
-
+    at = targets[waiting.pop() else panic("operators that match have as many operands")]
     match_labels(named, named.nodes[at].label, node.label, edit counterparts)
     origins.push(at)
     for child in reverse named.children(at) { waiting.push(child) }
   }
 
   origins
+}
+
+// Returns the node that takes each one's place once the extra lets are written out. So a long chain
+// of lets or aliases is only followed once, however many copies are made of what holds it.
+fn find_targets(named: Tree, in_plain: [Bool]) -> List<Int> {
+  var targets = List.filled(named.nodes.size, 0)
+  var values = List<Int?>.filled(in_plain.size, none)  // Those of the extra lets.
+  for at in named.finishing_order() {
+    targets[at] = match named.nodes[at].label {
+      :variable(binder) => values[binder] else at
+      :let(binder) if not in_plain[binder] => targets[named.nodes[at + 1].end]
+      :let(_) | :apply(_, _) => at
+    }
+
+    if named.holder(at) is some(binder) and not in_plain[binder] { values[binder] = targets[at] }
+  }
+
+  targets
 }
 
 // A variable that stands in for a node of the plain tree. `source` is the plain node that its value

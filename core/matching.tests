@@ -12,6 +12,10 @@ test "each use of an extra let stands for a copy of its value" {
   expect origins("(let a x (let t a t))", "(let a x a)") == [0, 1, 3]
 }
 
+test "extra lets inside a value are written out in each copy" {
+  expect origins("(let t (f (let u x (let v u v))) (+ t t))", "(+ (f x) (f x))") == [7, 1, 3, 1, 3]
+}
+
 test "copies may declare binders of their own" {
   expect origins("(let t (sum [i] n i) (+ t t))", "(+ (sum [i] n i) (sum [j] n j))") succeeds
   expect origins("(let t (let a x a) (+ t t))", "(+ (let a x a) (let b x b))") succeeds
