@@ -8,10 +8,17 @@ import ./tree { Binder, Tree }
 pub fn inline_lets(tree: Tree) -> Tree {
   claim inlining_flaw(tree, result) is none
 
-  tidied = rewrite(tree, harmless_changes(tree), tree.symbols)
-  inlined = rewrite(tidied, ordered_changes(tidied), tidied.symbols)
+  var inlined = tree
+  run_pass(edit inlined, unused_changes)
+  run_pass(edit inlined, harmless_changes)
+  run_pass(edit inlined, ordered_changes)
   if inlining_flaw(tree, inlined) is some(flaw) { panic("an inlining failed its check: {flaw}") }
   inlined
+}
+
+fn run_pass(edit tree: Tree, decide: fn(Tree) -> Changes) {
+  changes = decide(tree)
+  if not changes.replacements.is_empty() { tree = rewrite(tree, changes, tree.symbols) }
 }
 
 pub type Uses = unused | once(Int) | many
@@ -66,7 +73,24 @@ spec fn is_harmless_change(tree: Tree, at: Int, change: Replacement) -> Bool {
     and tree.nodes.get(other - 1)?.loop_body == tree.nodes.get(at)?.loop_body
 }
 
-// A harmless value can be dropped, or moved anywhere that won't run it more often.
+// A harmless value can be dropped.
+fn unused_changes(tree: Tree) -> Changes {
+  claim result.lets.is_empty()
+  claim every at, change in result.replacements { is_harmless_change(tree, at, change) }
+
+  uses = count_uses(tree)
+  var changes = Changes {}
+  for at, node in tree.nodes {
+    :let(binder) = node.label else continue
+    if uses[binder] is :unused and tree.nodes[at + 1].behavior == :harmless {
+      remove_let(tree, at, edit changes)
+    }
+  }
+
+  changes
+}
+
+// It can also be moved anywhere that won't run it more often.
 fn harmless_changes(tree: Tree) -> Changes {
   claim result.lets.is_empty()
   claim every at, change in result.replacements { is_harmless_change(tree, at, change) }
@@ -75,12 +99,9 @@ fn harmless_changes(tree: Tree) -> Changes {
   var changes = Changes {}
   for at, node in tree.nodes {
     :let(binder) = node.label else continue
-    if tree.nodes[at + 1].behavior != :harmless { continue }
-    match uses[binder] {
-      :unused => remove_let(tree, at, edit changes)
-      :once(use) if tree.nodes[use].loop_body == node.loop_body =>
-        inline_let(tree, at, use, edit changes)
-      :once(_) | :many => {}
+    :once(use) = uses[binder] else continue
+    if tree.nodes[at + 1].behavior == :harmless and tree.nodes[use].loop_body == node.loop_body {
+      inline_let(tree, at, use, edit changes)
     }
   }
 
