@@ -96,6 +96,9 @@ pub fn name_repeats<Op: Key + Copy + Owned>(
 
 // Inlines each name that's used once, and removes each unused one whose value is harmless. A name
 // stays if its value would run more often, or would fail or have its effects at another time.
+//
+// But a trivial value is written out at every use. That's one that is harmless, costs nothing, has
+// at most three nodes and binds no name, such as a literal or a variable.
 pub fn inline_names<Op: Key + Copy + Owned>(
   expr: Expr<Op>,
   describe: fn(Op) -> Description,

@@ -25,7 +25,7 @@ pub fn naming_flaw(before: Tree, after: Tree) -> Flaw? {
   none
 }
 
-// Returns the same for an inlining, which mustn't run anything more often either.
+// Returns the same for an inlining, which mustn't run anything more often unless it's trivial.
 pub fn inlining_flaw(before: Tree, after: Tree) -> Flaw? {
   compare(before, after).check_repetition() catch flaw { return flaw }
   none
@@ -104,8 +104,17 @@ fn Comparison.check_later_copies(self) fails Flaw {
 fn Comparison.check_repetition(self) fails Flaw {
   for at, node in @plain.nodes {
     is_in_same_loop = @is_same_operand(@named.nodes[@origins[at]].loop_body, node.loop_body)
-    if not (@is_first_copy(at) and is_in_same_loop) { fail :repeated_work }
+    if @is_first_copy(at) and is_in_same_loop { continue }
+    if not is_trivial(@plain, at) { fail :repeated_work }
   }
+}
+
+// This judges a value as it stands in the result. Every part of a trivial value is trivial too.
+fn is_trivial(tree: Tree, at: Int) -> Bool {
+  nodes = tree.nodes[at..tree.nodes[at].end]
+  nodes.size <= 3 and tree.nodes[at].behavior == :harmless and nodes.all(node => {
+    tree.symbols.cost(node.label) == 0 and tree.symbols.name_count(node.label) == 0
+  })
 }
 
 fn Comparison.first_copy(self, at: Int) -> Int fails Flaw { @first_copies[at] else fail :dropped }

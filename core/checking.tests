@@ -73,7 +73,30 @@ test "inlining may not copy work, or move it into a loop" {
   expect inlining("(let a (heavy x) (+ a a))", "(+ (heavy x) (heavy x))") == :repeated_work
   expect inlining("(let a (heavy x) (sum [i] a i))", "(sum [i] (heavy x) i)") is none
   expect inlining("(let a (heavy x) (sum [i] n a))", "(sum [i] n (heavy x))") == :repeated_work
-  expect inlining("(sum [i] n (let a i (sum [j] n a)))", "(sum [i] n (sum [j] n i))")
+  expect inlining(
+    "(sum [i] n (let a (heavy i) (sum [j] n a)))",
+    "(sum [i] n (sum [j] n (heavy i)))",
+  ) == :repeated_work
+}
+
+test "it may do both with a trivial value" {
+  value = each("1", "x", "(f x 1)", "(f (f x))")
+  expect inlining("(let a {value} (+ a a))", "(+ {value} {value})") is none
+  expect inlining("(let a {value} (sum [i] n a))", "(sum [i] n {value})") is none
+  expect inlining("(sum [i] n (let a i (sum [j] n a)))", "(sum [i] n (sum [j] n i))") is none
+}
+
+test "a value that's only nearly trivial may not be copied" {
+  value = each("(f x y z)", "(f (f (f x)))", "(f (+ x))", "(narrow x)", "(f (narrow x))")
+  expect inlining("(let a {value} (+ a a))", "(+ {value} {value})") == :repeated_work
+  expect inlining("(let a {value} (sum [i] n a))", "(sum [i] n {value})") is not none
+}
+
+test "nor may one that holds a let, or grows as its names are written out" {
+  expect inlining("(let a (let b x b) (+ a a))", "(+ (let b x b) (let c x c))") == :repeated_work
+  expect inlining("(let a (f x) (let b (f a y) (+ b b)))", "(+ (f (f x) y) (f (f x) y))")
+    == :repeated_work
+  expect inlining("(let h (heavy x) (let a (f h) (+ a a)))", "(+ (f (heavy x)) (f (heavy x)))")
     == :repeated_work
 }
 

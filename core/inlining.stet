@@ -2,14 +2,16 @@
 import ./checking { inlining_flaw }
 import ./rewriting { Changes, Replacement, rewrite }
 import ./tree { Binder, Tree }
+import ./trivial { trivial_changes }
 
 // Harmless values go first, since moving or dropping one changes where and how often the other
-// names are used.
+// names are used. Dropping one can also leave a value trivial, which no later pass can do.
 pub fn inline_lets(tree: Tree) -> Tree {
   claim inlining_flaw(tree, result) is none
 
   var inlined = tree
   run_pass(edit inlined, unused_changes)
+  run_pass(edit inlined, trivial_changes)
   run_pass(edit inlined, harmless_changes)
   run_pass(edit inlined, ordered_changes)
   if inlining_flaw(tree, inlined) is some(flaw) { panic("an inlining failed its check: {flaw}") }

@@ -79,9 +79,11 @@ test "two names that are spelled alike are both renamed if they would capture" {
   expect inlined("(let a (heavy e) (handle [e] 1 (+ a e)))") == "(handle [e_1] 1 (+ (heavy e) e_1))"
 }
 
-test "nothing is moved into a function's body, though the function itself may move" {
+test "no work is moved into a function's body, though the function itself may move" {
   expect is_left_alone("(let a (heavy x) (lambda [i] a))")
   expect is_left_alone("(let a (tick) (lambda [i] a))")
   expect inlined("(let f (lambda [i] (print (+ i x))) (let x 1 (call f (+ x x))))")
-    == "(let x_1 1 (call (lambda [i] (print (+ i x))) (+ x_1 x_1)))"
+    == "(call (lambda [i] (print (+ i x))) (+ 1 1))"
+  expect inlined("(let f (lambda [i] (print (+ i x))) (let x (heavy 1) (call f (+ x x))))")
+    == "(let x_1 (heavy 1) (call (lambda [i] (print (+ i x))) (+ x_1 x_1)))"
 }
