@@ -170,6 +170,32 @@ test "each name pays or makes way in any language" (seed: u32) {
   }
 }
 
+fn has_trivial_name(expr: Expr<Op>) -> Bool {
+  match expr {
+    :variable(_) => false
+    :let(_, value, body) =>
+      trivial_size(value) is some(1..=3) or has_trivial_name(value) or has_trivial_name(body)
+    :apply(_, _, operands) => operands.any(has_trivial_name)
+  }
+}
+
+// Counts the nodes, if they're all harmless, cost nothing and bind no name.
+fn trivial_size(expr: Expr<Op>) -> Int? {
+  if expr is :variable(_) { return 1 }
+  :apply(op, [], operands) = expr else return none
+  if op.description.behavior != :harmless or op.description.cost > 0 { return none }
+  var size = 1
+  for operand in operands { size += try trivial_size(operand) }
+  size
+}
+
+test "no name is left for a trivial value in any language" (seed: u32) {
+  var rng = random.new(seed)
+  for _ in 0..20 {
+    expect not has_trivial_name(inline_names(any_expr(edit rng), describe))
+  }
+}
+
 fn applied(op: Op, name_count: Int, arity: Int) -> Expr<Op> {
   :apply(op, List.filled_by(name_count, i => "n{i}"), List.filled(arity, Expr<Op>.variable("x")))
 }

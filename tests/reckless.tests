@@ -9,7 +9,7 @@ import ../core/tree { Tree }
 import ../core/writing { write_expr }
 import ./language { describe }
 import ./running { run }
-import ./samples { flattened, reports, samples, with_needless_names }
+import ./samples { flattened, reports, samples, small_values, with_needless_names }
 
 // Binds any node at any point above it, and replaces some nodes that look like it.
 fn name_recklessly(tree: Tree, edit rng: random.Rng) -> Tree {
@@ -118,7 +118,7 @@ test "a reuse of names that passes the check behaves the same" (seed: u16) {
 
 test "an inlining that passes the check behaves the same, and does no more work" (seed: u16) {
   var rng = random.new(seed), passed = 0, refused = 0
-  for expr in samples(seed).map(each => with_needless_names(each, edit rng)) {
+  for expr in samples(seed).map(each => with_needless_names(each, edit rng)) + small_values(seed) {
     input = read_expr(expr, describe)
     var tree = input.tree
     for _ in 0..15 {

@@ -246,3 +246,42 @@ fn name_operands(expr: Expr<Op>, edit lets: List<(Text, Expr<Op>)>) -> Expr<Op> 
 
   :apply(op, bound, parts)
 }
+
+// Builds an expression whose lets often have values that are trivial, or nearly so. No two of its
+// binders are spelled alike.
+fn with_small_values(seed: Int) -> Expr<Op> {
+  var rng = random.new(seed)
+  small_part("v", ["x", "y"], 7, edit rng)
+}
+
+// `path` tells this part from every other, and so gives its binders their names.
+fn small_part(path: Str, scope: List<Text>, depth: Int, edit rng: random.Rng) -> Expr<Op> {
+  if depth <= 0 {
+    if rng.chance(0.2) { return :apply(:number(rng.below(3)), [], []) }
+    return :variable(scope[scope.size - 1 - rng.below(min(scope.size, 4))])
+  }
+
+  if rng.chance(0.5) {
+    value = small_part("{path}v", scope, rng.below(min(depth, 4)), edit rng)
+    return :let(path, value, small_part("{path}b", scope + [path], depth - 1, edit rng))
+  }
+
+  (op, name_count, arity) = if rng.chance(0.6) {
+    (Op.free, 0, rng.between(1, 3))
+  } else {
+    signatures[rng.below(signatures.size)]
+  }
+
+  bound = List.filled_by(name_count, i => "{path}_{i}")
+  listed = describe(op).operands
+  operands = List.filled_by(arity, slot => {
+    binds = (listed.get(slot) else listed.last())?.binds else []
+    small_part("{path}{slot}", scope + binds.map(i => bound[i]), depth - 2, edit rng)
+  })
+
+  :apply(op, bound, operands)
+}
+
+pub fn small_values(seed: u16) -> List<Expr<Op>> {
+  List.filled_by(20, i => with_small_values(Int(seed) * 20 + i))
+}
