@@ -20,7 +20,7 @@ pub fn inline_lets(tree: Tree) -> Tree {
 
 fn run_pass(edit tree: Tree, decide: fn(Tree) -> Changes) {
   changes = decide(tree)
-  if not changes.replacements.is_empty() { tree = rewrite(tree, changes, tree.symbols) }
+  if not changes.replacements.is_empty() { tree = rewrite(tree, changes, copy tree.symbols) }
 }
 
 pub type Uses = unused | once(Int) | many

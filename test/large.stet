@@ -103,7 +103,7 @@ fn expect_named(title: Str, expected: Int, formula: Formula, name_cost: u32 = 1)
   expect_lets(title, expected, () => name_repeats(formula, describe, Options { name_cost }))
 }
 
-fn expect_inlined(title: Str, expected: Int, formula: Formula) {
+pub fn expect_inlined(title: Str, expected: Int, formula: Formula) {
   expect_lets(title, expected, () => inline_names(formula, describe))
 }
 

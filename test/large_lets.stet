@@ -17,7 +17,7 @@ fn chain(stem: Str, op: fn(Int) -> Op, length: Int, take body: Formula) -> Formu
   body
 }
 
-fn column(stem: Str, op: fn(Int) -> Op, length: Int = terms) -> Formula {
+pub fn column(stem: Str, op: fn(Int) -> Op, length: Int = terms) -> Formula {
   chain(stem, op, length, :variable("{stem}{length}"))
 }
 
