@@ -44,7 +44,7 @@ demo/main.stet is a whole program, with an operator that binds a variable and on
 | Call | What it does |
 |-|-|
 | `name_repeats(expr, describe, options)` | Binds each worthwhile repeat to a fresh name, at the deepest safe point. `options` may be left out. |
-| `inline_names(expr, describe)` | Inlines names that are used once, where that's safe, and removes unused ones that are harmless. |
+| `inline_names(expr, describe)` | Inlines names that are used once, where that's safe, and those whose values are trivial. Removes unused ones that are harmless. |
 
 Both fail with `NameMismatch` if an operator has a name that its description doesn't bind, or lacks one that's bound in an operand that it has. There's no limit on size or depth, and the time is close to linear: about a second for 700,000 nodes. If some names turn out not to pay, `name_repeats` searches again, which usually makes that two to five seconds. It searches at most twelve times, and if repeats are inside each other it may try up to sixteen times more to add those that it missed. An expression of up to 200,000 nodes may get further tries, which take no longer in all than one for that many nodes. Each use of an operator also takes time for the entries of its description that it uses.
 
@@ -81,9 +81,25 @@ If your expressions come with lets of their own, pass `Options { reuses_names: t
 
 The time stays close to linear: about two seconds for 100,000 lets that each use the one before twice. Lets move in rounds, each of which takes about as long again, or a little more. The limits are:
 - Between separate columns, a chain of lets that are each built on the one before is followed for six rounds, and each round takes one link at least. A smaller expression gets more: 200,000 divided by its number of nodes. If one chain has to wait for another, they share those rounds.
-- A repeat outside a name's scope may be missed if that name's let can't move, or saves nothing by moving. So in `list(let n = 1 in heavy(n), heavy(1))` both stay. A repeat may also be missed if it would have to pass work that uses such a name.
+- A repeat outside a name's scope may be missed if that name's let can't move, or saves nothing by moving. So in `list(let n = 1 in heavy(n), heavy(1))` both stay, unless you call `inline_names` first. A repeat may also be missed if it would have to pass work that uses such a name.
 - Very rarely, a repeat or a move is missed where it's inside another, or where one of your names holds work that can fail but costs nothing.
 - About once in a million random expressions, a later round leaves a name that made way with no purpose. The naming then starts again, and no new name makes way for one of your lets, nor any of those for a new name.
+
+## Inlining trivial names
+`inline_names` writes a trivial value out at every use, even under a condition or a handler, or in a loop or a function. So columns that each name their constants can share their work, if you inline first:
+
+    list(let n = 12 in heavy(r/n) + n, let n = 12 in heavy(r/n) * n)
+    inline_names   =>   list(heavy(r/12) + 12, heavy(r/12) * 12)
+    name_repeats   =>   let t1 = heavy(r/12) in list(t1 + 12, t1 * 12)
+
+A value is trivial if it's harmless, costs nothing in all, has at most three nodes, and holds no let and no operator that binds a name. Each variable and each operator is one node. So a bare variable is trivial, and so are `12` and `neg(1)` if you give them `cost: 0`. A value that can fail or has effects never is, whatever it costs.
+
+The nodes are counted once the trivial names in the value are written out, so a chain of them can't blow up:
+
+    let a = neg(1) in let b = neg(a) in let c = neg(b) in list(a, b, c, c)
+    =>   let c = neg(neg(neg(1))) in list(neg(1), neg(neg(1)), c, c)
+
+Other names are judged on the uses that are left.
 
 ## Describing your operators
 An `Expr` is a variable, a `let`, or one of your operators with the names that it binds and its operands. A `let` evaluates its value first, and exactly once. Two operators are the same if they're `==`, and they have to work as a Map's keys, so keep a float literal as its bits or its text.
@@ -107,7 +123,7 @@ That the value, the failure and the effects stay the same is checked on every ca
 - Work that can fail or has effects is never dropped or added. It first runs under the same conditions, loops and handlers, and in the same order.
 - Work with effects is never shared or copied.
 - With `reuses_names`, each step is checked in this way. A name may then also replace work that's the same once names are read as their values, if it's in scope there and the work has no effects. The check works that out for itself.
-- `inline_names` copies nothing, and moves nothing into a loop.
+- Whatever `inline_names` copies, or moves into a loop, is trivial as it stands in the result. The check works that out for itself.
 
 That these add up to the same behavior is only tested: rewrites are made at random with no regard for safety, and those that pass have to agree with the original in a plain interpreter.
 
@@ -117,7 +133,7 @@ That these add up to the same behavior is only tested: rewrites are made at rand
 - Given an operator's description, each operand gets the timing and the bound names that it lists, except that an `:always` one after another kind counts as conditional. Tying each node to its operator is only tested.
 - In the tree, each node's range holds exactly the nodes below it, and its operands are numbered in rising order. That no number is skipped is only tested.
 - Each node knows the innermost condition and loop around it, and counts as able to fail, or as having effects, if its operator or any node below it does.
-- The inlining of harmless values picks only harmless ones, and puts each only at its own variable, in the same loop. Counting the uses, and inlining other values, are checked and tested.
+- The steps that remove unused names, and inline harmless ones that are used once, pick only harmless values. They put each only at its own variable, in the same loop. Counting the uses, and inlining trivial values and those that aren't harmless, are checked and tested.
 - Given a number of copies, their cost and a number of names, sharing is judged worthwhile exactly when it saves work and the names cost no more than it saves. Counting those is only tested.
 - A name that the package makes up differs from every name in the tree, and from every other that it makes up. Finding which of your binders need one, to avoid a capture, is only tested.
 
@@ -125,9 +141,10 @@ That these add up to the same behavior is only tested: rewrites are made at rand
 - A plain interpreter gives the same value, failure and effects before and after each call, and no check fails.
 - Reading ties each variable to the right binder, and writing captures none.
 - On smaller expressions, the same holds for operators whose descriptions are made up at random, and those are refused only when their names don't match.
+- On the smaller expressions, inlining leaves no name for a literal, a bare variable or any other trivial value. Its answer is the same as if a plain model had written those out first.
 - Each new name pays or makes way for one that does, and together they cost no more than they save.
 - With `reuses_names`, on the smaller expressions: no work is done again in the scope of a name of yours that holds it, no alias is left, and no let stops short of a copy that it could reach for half of what that saves. The result and its new names never cost more than the original. Which spelling is kept, and the exact price of a way for your let, are tested only on examples.
 - On the smaller expressions, each repeat that's left and would save twice its cost is given a name, to see that another would then go unpaid. Where repeats share a way, the package's own weighing is the judge of that.
 - On the smaller expressions and without `reuses_names`, names are as deep as their uses and their order allow. No worthwhile repeat or group is missed, apart from the cases above and in NOTES.md, and no name stays that could safely be inlined.
 
-Two scripts also run expressions that are 100,000 levels deep, or that wide, or that bind that many names at once or in a chain, within limits on time and memory.
+Three scripts also run expressions that are 100,000 levels deep, or that wide, or that bind that many names at once or in a chain, within limits on time and memory.

@@ -37,6 +37,8 @@ test "a trivial value costs nothing in all" {
 test "it has at most three nodes, once its trivial names are written out" {
   expect inlined("(let a 1 (let b (f a) (let c (f b) (let d (f c) (list a b c d d)))))")
     == "(let d (f (f (f 1))) (list 1 (f 1) (f (f 1)) d d))"
+  expect inlined("(let a (f 1) (let b (f a) (let c (f b) (list a b c c))))")
+    == "(let c (f (f (f 1))) (list (f 1) (f (f 1)) c c))"
   expect inlined("(let a (f 1) (let b (f a x) (+ b b)))") == "(let b (f (f 1) x) (+ b b))"
   expect is_left_alone("(let a (f x y z) (+ a a))")
 }
