@@ -129,13 +129,15 @@ That these add up to the same behavior is only tested: rewrites are made at rand
 
 `name_repeats` also weighs each result before it's returned, and searches again unless every name pays or is paid for. That weighing is part of the search, and is only tested.
 
-**Proved,** for calls that return:
-- Given an operator's description, each operand gets the timing and the bound names that it lists, except that an `:always` one after another kind counts as conditional. Tying each node to its operator is only tested.
-- In the tree, each node's range holds exactly the nodes below it, and its operands are numbered in rising order. That no number is skipped is only tested.
-- Each node knows the innermost condition and loop around it, and counts as able to fail, or as having effects, if its operator or any node below it does.
-- The steps that remove unused names, and inline harmless ones that are used once, pick only harmless values. They put each only at its own variable, in the same loop. Counting the uses, and inlining trivial values and those that aren't harmless, are checked and tested.
-- Given a number of copies, their cost and a number of names, sharing is judged worthwhile exactly when it saves work and the names cost no more than it saves. Counting those is only tested.
-- A name that the package makes up differs from every name in the tree, and from every other that it makes up. Finding which of your binders need one, to avoid a capture, is only tested.
+**Proved,** for calls that return. These are about single steps inside the package. None says that a repeat is found, that a needless name goes, or that the names in your result pay.
+- **Your descriptions are read as you wrote them.** Each operand gets the timing and the bound names that you list, except that an `:always` one after another kind counts as conditional.
+- **The tree keeps track of what's inside what,** and of the innermost condition and loop around each piece of work.
+- **No failure or effect is overlooked in the tree.** Work counts as able to fail, or as having effects, if any operator in it does.
+- **Two of inlining's steps touch only harmless values:** the one that removes unused names, and the one that inlines harmless names that are used once. They choose to put a value only where its own name stood, in the same loop. Counting the uses, making those changes, and inlining trivial values and those that aren't harmless, are checked and tested.
+- **The sum for one repeat is right.** Given its number of copies, their cost and a number of names, it's judged worthwhile exactly when it saves work and the names cost no more than it saves. Counting those, splitting the price of names that make way, and choosing among repeats are only tested.
+- **A made-up name is like no other:** none in the tree, and no other that the package makes up. That your own names are respelled when they would capture a variable, and only then, is only tested.
+
+That the tree has your operators, operands and names in the right places is only tested.
 
 **Only tested,** on random expressions of up to about a thousand nodes, with every kind of operator in the table above:
 - A plain interpreter gives the same value, failure and effects before and after each call, and no check fails.
