@@ -66,3 +66,58 @@ README.md or NOTES.md allows each of these. I tried them, and a user could mind.
 - Up to 1,500 unrelated columns named together, against each one named alone. The total cost was never more than 1% worse.
 - About 40 large shapes by hand and thousands of generated chains, for how the time grows. Expressions that are 1,500,000 levels deep work with `inline_names`, and with `reuses_names` off.
 - An empty prefix, prefixes that collide with the user's names, non-ASCII names, operators with no operands, and wrong descriptions.
+
+## 2027-01-07, second review, at e71270f
+I found two more bugs, both in which repeats get names. Neither changes a value, a failure or an effect. I found none in `inline_names`. The code hasn't changed since the review above, so its three bugs are still open.
+
+The operators are as above. Also, `random()` costs 1 and has effects, `check` costs 1 and can fail, and `*` and `if` cost 1 and are harmless. A result's cost includes its new names.
+
+### Bug 4: one small formula keeps unrelated columns from sharing their work
+**Input:** `list(A, B)`, with `name_cost: 2` and the other options at their defaults. The two columns have no work in common.
+
+    A = list(random(), random(), random(), root(x), root(y), root(z), root(x), root(y), root(z))
+    B = list(list(a + b, heavy(a + b), heavy(a + b)),
+             print(list(a + b, heavy(a + b), heavy(a + b))), root(c), root(c))
+
+**Right answer:** A gets the six names that it gets without B: three for the roots, and three that make way. They cost 12 and save 30. README.md lets a group be missed if it "saves less than twice what its names cost", and this one saves more. Its other exception is for "an expression that's built so that each name's loss undoes the next", of which it says that "we know of no input that needs the twelfth" search. B is an ordinary formula of 30 nodes, with no such chain.
+
+**What it did:** A got no names at all, and works out each root twice. It's the same with B first. One B also does this to every such column of a large report, with `reuses_names` on or off. Here there are 1,000 columns `if q then A else 0`, each with its own x, y and z:
+
+| Input | Cost before | Cost after | Names | Time |
+|-|-|-|-|-|
+| The 1,000 columns | 65,001 | 47,001 | 6,000 | 0.03 s |
+| The same, and one B | 65,071 | 65,034 | 4, all in B | 0.3 s |
+
+Single repeats that save less than twice their cost are lost too, such as 1,000 columns that each have work of cost 3 twice. Twelve random reports of 300 columns came out 1% to 10% dearer with one B added. B does no harm at a name cost of 1, 3, 4 or 5, and I found no such formula for the default options.
+
+### Bug 5: with `reuses_names`, the new names together cost more than they save
+**Input,** with `reuses_names: true` and the other options at their defaults:
+
+    list(random(),
+         list(random(), random(),
+              let a = list(random(), random(), check(x)) in list(a, let b = check(x) + 1 in b + check(x)),
+              check(x) + 1),
+         check(x))
+
+**Right answer:** a result that costs no more than the input's 17, as it does with the option off. Rule 5 in NOTES.md lets savings count toward two ways only "so long as the new names together never cost more than they save", which is the owner's own condition in TICKET.md. README.md says that "the result and its new names never cost more than the original".
+
+**What it did:** it made six names, which cost 6. They save 4 on `check(x)`, and b saves 1, so the result costs 18.
+
+    let t1 = random() in let t2 = random() in let t3 = random() in let t4 = random() in let t5 = random() in
+    let t6 = check(x) in let a = list(t4, t5, t6) in
+    list(t1, let b = t6 + 1 in list(t2, t3, list(a, b + t6), b), t6)
+
+The loss can be larger. With `root` for `check`, `name_cost: 10`, and only one `random()` on the second line, the cost goes from 61 to 70. A nested case of 85 nodes went from 133 to 192, at a name cost of 8. It's rare: plain random expressions never showed it, and it took a search that made them harder step by step.
+
+### For the owner to decide
+**Turning `reuses_names` on can lose a large repeat that's shared with it off.** README.md allows this, under "A repeat outside a name's scope may be missed". But it doesn't say that the option can make a result worse, and in both of these the option itself puts the name in the repeat's way. Should it ever give a dearer result than leaving it off?
+- `list(list(print(a + b), root(x), let s = a + b in s * s), root(x))` costs 26. It comes to 18 with the option off, and 25 with it on, where s moves up to save 1 and `root(x)` is then worked out twice.
+- `list(heavy(if c then a/b else 0), let r = a/b in heavy(if c then a/b else 0) + r)` costs 36. It comes to 22 with the option off, and 32 with it on, where `heavy` is worked out twice.
+
+### What I tried
+- Over ten million calls, most on expressions that were changed step by step to need ever more searches, rounds or tries, or to do worse under one option than another. I counted those in a scratch copy, and saw each bug above again in the package as it's committed. My own interpreter found no changed value, failure or effect, and no call panicked or hung. The operators included handlers, loops, and ones that bind names in operands that always run.
+- On those, that a run in which nothing fails does no more work than before, after inlining or with `lifts_from_conditions` off. It never did more.
+- Formulas written out in full from a known set of shared steps, of up to 80,000 nodes, at seven name costs. None took much over half a second, or cost more than 1.7 times what the result for another name cost would have.
+- Naming a result again. What a second call found, in the cases that I read, were misses that README.md or NOTES.md allows.
+- Expressions that are 1,000,000 levels deep with `reuses_names` on. They work, and the time is close to linear.
+- Many rounds together with many rivals, to multiply the limits on each. The worst took 4 s for 2,720 nodes, against 0.01 s with the option off. I don't count that as a bug.
