@@ -1,6 +1,7 @@
 // Runs the package on very deep and very wide expressions. Each has a shape that would overflow the
 // stack, or take quadratic time, if some pass were written in the obvious way.
-import subexpr { Description, Expr, Operand, Options, Timing, inline_names, name_repeats }
+import subexpr { Description, Expr, NameMismatch, Operand, Options, Timing }
+import subexpr { inline_names, name_repeats }
 import tasks
 
 pub const terms = 100_000
@@ -11,6 +12,7 @@ const limits = tasks.Limits { cpu: :total(15s), memory: 1 << 30 }
 pub type Op =
   | number(Int)
   | add
+  | heavy
   | free
   | divide
   | ratio
@@ -32,6 +34,7 @@ pub fn describe(op: Op) -> Description {
   match op {
     :number(_) | :free => Description { behavior: :harmless, cost: 0 }
     :add => Description { behavior: :harmless }
+    :heavy => Description { behavior: :harmless, cost: 10 }
     :divide => Description { behavior: :can_fail }
     :ratio => Description { behavior: :can_fail, cost: 4 }
     :root => Description { behavior: :can_fail, cost: 10 }
@@ -71,13 +74,14 @@ pub fn nest(
   inner
 }
 
-fn count_lets(formula: Formula) -> Int {
-  var count = 0, waiting: List<read Formula> = [formula]
+// Adds up an amount for each node.
+pub fn total(formula: Formula, amount: fn(Formula) -> Int) -> Int {
+  var sum = 0, waiting: List<read Formula> = [formula]
   while waiting.pop() is some(next) {
+    sum += amount(next)
     match next {
       :variable(_) => {}
       :let(_, value, body) => {
-        count += 1
         waiting.push(value)
         waiting.push(body)
       }
@@ -85,18 +89,24 @@ fn count_lets(formula: Formula) -> Int {
     }
   }
 
-  count
+  sum
 }
 
-pub fn expect_lets(
-  title: Str,
-  expected: Int,
-  rewrite: fn() -> Formula fails subexpr.NameMismatch<Op>,
-) {
+pub fn count_lets(formula: Formula) -> Int { total(formula, each => Int(each is :let(_, _, _))) }
+
+pub fn within_limits(title: Str, rewrite: fn() -> Formula fails NameMismatch<Op>) -> Formula {
   start = Clock.monotonic()
-  found = tasks.isolated(limits: limits, () => count_lets(rewrite()))
-  Console.print("{title}: {found} lets in {Clock.monotonic() - start}")
+  result = tasks.isolated(limits: limits, () => rewrite())
+  Console.print("{title}: {count_lets(result)} lets in {Clock.monotonic() - start}")
+  result
+}
+
+pub fn expect_count(title: Str, expected: Int, found: Int) {
   if found != expected { fail WrongCount { title, found, expected } }
+}
+
+pub fn expect_lets(title: Str, expected: Int, rewrite: fn() -> Formula fails NameMismatch<Op>) {
+  expect_count(title, expected, count_lets(within_limits(title, rewrite)))
 }
 
 fn expect_named(title: Str, expected: Int, formula: Formula, name_cost: u32 = 1) {
