@@ -34,15 +34,16 @@ fn in_rounds(original: Tree, options: Options, may_keep_names: Bool) -> Tree {
     Options { ..options, name_cost: u32.max_value() }
   }
 
+  room = 2 * original.nodes.size
   var turns = find_turns(original), round = 0
-  var tree = tidied(original, edit turns), spare: Tree? = none
+  var tree = tidied(original, edit turns, room), spare: Tree? = none
   loop {
     round += 1
     all = Movable { end: tree.symbols.names.size }
     if round <= rounds {
       moved = settle(tree, for_moves, Plan { movable: all, goal: :moves })
       if has_alias(moved) {
-        tree = tidied(moved, edit turns)
+        tree = tidied(moved, edit turns, room)
         continue
       }
     }
@@ -65,7 +66,7 @@ fn in_rounds(original: Tree, options: Options, may_keep_names: Bool) -> Tree {
       spare = best
     }
 
-    tree = tidied(tree, edit turns)
+    tree = tidied(tree, edit turns, room)
   }
 }
 
@@ -120,9 +121,9 @@ fn has_harmless_way(tree: Tree, first_new: Binder) -> Bool {
 }
 
 // Returns a tree with no aliases, in which no work is done in the scope of a name that holds it.
-fn tidied(take tree: Tree, edit turns: Turns) -> Tree {
+fn tidied(take tree: Tree, edit turns: Turns, room: Int) -> Tree {
   loop {
-    tree = without_new_names(without_aliases(tree, edit turns))
+    tree = without_new_names(without_aliases(tree, edit turns), room)
     tree = with_copies_replaced(tree) else return tree
   }
 }

@@ -1,18 +1,20 @@
 // Takes the package's own names out of a result again, so that they can be chosen afresh. Only
 // those stay whose work has to keep its turn ahead of one of the user's lets.
-import ./checking { naming_flaw }
+import ./checking { naming_flaw, reuse_flaw }
 import ./inlining { Uses, lets_in_turn }
 import ./rewriting { Changes, rewrite }
+import ./seeing { see_through }
 import ./tree { Binder, Label, Tree }
 
-// Harmless values go first, since they may hold the first use of another name.
-pub fn without_new_names(take tree: Tree) -> Tree {
+// Harmless values go first, since they may hold the first use of another name. `room` is how many
+// nodes the result can have before it has to be written more briefly.
+pub fn without_new_names(take tree: Tree, room: Int) -> Tree {
   harmless = new_lets(tree).filter(at => tree.nodes[at + 1].behavior == :harmless)
-  if not harmless.is_empty() { tree = written_out(tree, harmless) }
+  if not harmless.is_empty() { tree = written_out(tree, harmless, room) }
   if new_lets(tree).is_empty() { return tree }
 
   in_turn = lets_in_turn(tree, first_uses(tree)).map(((at, _)) => at)
-  if in_turn.is_empty() { tree } else { written_out(tree, in_turn) }
+  if in_turn.is_empty() { tree } else { written_out(tree, in_turn, room) }
 }
 
 fn new_lets(tree: Tree) -> List<Int> {
@@ -43,13 +45,39 @@ fn first_uses(tree: Tree) -> List<Uses> {
   uses
 }
 
-fn written_out(tree: Tree, lets: [Int]) -> Tree {
+// A value may spell out a large table that the copies which it replaced knew by name. Writing that
+// at every use would multiply the two.
+fn written_out(tree: Tree, lets: [Int], room: Int) -> Tree {
+  values = Map.of(lets, at => (tree.nodes[at].label.first_binder(), at + 1))
+  if fits_in_full(tree, values, room) { in_full(tree, values) } else { in_brief(tree, values) }
+}
+
+// The node that's the value of each name that's to be written out.
+type Values = Map<Binder, Int>
+
+fn fits_in_full(tree: Tree, values: Values, room: Int) -> Bool {
+  var sizes = List.filled(tree.nodes.size, 0)
+  for at in tree.finishing_order() {
+    node = tree.nodes[at]
+    sizes[at] = match node.label {
+      :variable(binder) if values.get(binder) is some(value) => sizes[value]
+      :let(binder) if values.has(binder) => sizes[tree.nodes[at + 1].end]
+      else => sizes[at] + 1
+    }
+
+    if sizes[at] > room { return false }
+    if at > 0 { sizes[node.parent] += sizes[at] }
+  }
+
+  true
+}
+
+fn in_full(tree: Tree, values: Values) -> Tree {
   claim naming_flaw(result, tree) is none
 
-  var changes = Changes {}, values = Map<Binder, Int>()
-  for at in lets {
-    values[tree.nodes[at].label.first_binder()] = at + 1
-    changes.replacements[at] = :node(tree.nodes[at + 1].end)
+  var changes = Changes {}
+  for _, value in values {
+    changes.replacements[value - 1] = :node(tree.nodes[value].end)
   }
 
   for at, node in tree.nodes {
@@ -60,6 +88,60 @@ fn written_out(tree: Tree, lets: [Int]) -> Tree {
 
   plain = with_distinct_binders(rewrite(tree, changes, copy tree.symbols))
   if naming_flaw(plain, tree) is some(flaw) { panic("an unnaming failed its check: {flaw}") }
+  plain
+}
+
+// A visit says whether the node has been written once already.
+type Step = visit(Int, Bool) | open(Binder) | close(Binder)
+
+// Writes each value in full at its first use. At the others, it puts the user's names in place of
+// the parts that those hold, so each is no larger than the copy that was there to begin with.
+fn in_brief(tree: Tree, values: Values) -> Tree {
+  claim reuse_flaw(result, tree) is none
+
+  insight = see_through(tree, :as_written)
+  var holders = Map<Int, Binder>()  // The outermost of the user's lets in scope, for each class.
+  var written = Set<Binder>(), labels = List<Label>(), steps: List<Step> = [:visit(0, false)]
+  while steps.pop() is some(step) {
+    match step {
+      :open(binder) => if tree.symbols.names[binder] is not none {
+        _ = holders.get_or_insert(insight.held[binder], binder)
+      }
+      :close(binder) => if holders.get(insight.held[binder]) == binder {
+        _ = holders.swap_remove(insight.held[binder])
+      }
+      :visit(at, is_again) => {
+        node = tree.nodes[at]
+
+        // A let's whole value stays, or it would be left an alias.
+        may_shrink = is_again and node.end > at + 1 and labels.last() is not some(:let(_))
+        match node.label {
+          _ if may_shrink and holders.get(insight.classes[at]) is some(holder) =>
+            labels.push(:variable(holder))
+          :variable(binder) if values.get(binder) is some(value) => {
+            steps.push(:visit(value, written.has(binder)))
+            written.add(binder)
+          }
+          :let(binder) => {
+            body = Step.visit(tree.nodes[at + 1].end, is_again)
+            if values.has(binder) {
+              steps.push(body)
+            } else {
+              labels.push(node.label)
+              steps.append([:close(binder), body, :open(binder), :visit(at + 1, is_again)])
+            }
+          }
+          :variable(_) | :apply(_, _) => {
+            labels.push(node.label)
+            for child in reverse tree.children(at) { steps.push(:visit(child, is_again)) }
+          }
+        }
+      }
+    }
+  }
+
+  plain = with_distinct_binders(Tree(labels, tree.symbols))
+  if reuse_flaw(plain, tree) is some(flaw) { panic("an unnaming failed its check: {flaw}") }
   plain
 }
 

@@ -2,13 +2,14 @@ import ../subexpr { Options }
 import ../tests/language { describe, parse, show }
 import ../tests/measuring { count_nodes }
 import ../tests/running { run }
-import ../tests/samples { samples }
+import ../tests/samples { reports, samples }
 import ./reading { read_expr }
+import ./reusing { reuse_and_share }
 import ./sharing { share }
 import ./writing { write_expr }
 
 // The lets whose names start with t count as the package's own.
-fn unnamed(text: Str) -> Text {
+fn unnamed(text: Str, room: Int = 100) -> Text {
   input = read_expr(parse(text), describe)
   var symbols = input.tree.symbols
   for node in input.tree.nodes {
@@ -17,7 +18,7 @@ fn unnamed(text: Str) -> Text {
   }
 
   tree = Tree(input.tree.nodes.map(node => node.label), symbols)
-  show(write_expr(without_new_names(tree), input.ops, "t"))
+  show(write_expr(without_new_names(tree, room), input.ops, "t"))
 }
 
 test "new names are written out, and mine stay" {
@@ -41,11 +42,34 @@ test "a name stays if its first use is under a guard" {
   expect unnamed("(let t1 (rate) (let t2 (root t1) (list (if c t1 0) t2 t2)))") == text
 }
 
+test "later copies use my names, if there's no room to write them in full" {
+  (entries, first) = ("(f 1 2 3)", "(heavy (f 1 2 3))")
+  text = "(let t1 {first} (list t1 (let k {entries} (list t1 t1)) t1))"
+  expect unnamed(text, room: 27)
+    == "(list {first} (let k {entries} (list {first} {first})) {first})"
+  expect unnamed(text, room: 26)
+    == "(list {first} (let k {entries} (list (heavy k) (heavy k))) {first})"
+}
+
+test "that leaves no alias" {
+  expect unnamed("(let k (f 1) (let t1 (heavy (let u (f 1) (+ u (f 1)))) (+ t1 t1)))", room: 0)
+    == "(let k (f 1) (+ (heavy (let u (f 1) (+ u (f 1)))) (heavy (let u (f 1) (+ u k)))))"
+}
+
+test "and it changes no value, failure or effect" (seed: u16) {
+  for expr in reports(seed) + samples(seed) {
+    input = read_expr(expr, describe)
+    named = reuse_and_share(input.tree, Options { reuses_names: true })
+    brief = write_expr(without_new_names(named, room: 0), input.ops, "t")
+    for world in 0..4 { expect run(brief, world).outcome == run(expr, world).outcome }
+  }
+}
+
 test "any naming can be undone, if none of my lets has moved" (seed: u16, lifts: Bool) {
   for expr in samples(seed) {
     input = read_expr(expr, describe)
     named = share(input.tree, Options { lifts_from_conditions: lifts })
-    plain = write_expr(without_new_names(named), input.ops, "t")
+    plain = write_expr(without_new_names(named, 2 * count_nodes(expr)), input.ops, "t")
     expect count_nodes(plain) == count_nodes(expr)
     expect run(plain, 0) == run(expr, 0)
   }
