@@ -253,6 +253,12 @@ test "no name is left to make way once nothing passes it" {
   expect names_pay(read_expr(named, describe).tree, 5, reuses_names: true)
 }
 
+test "nothing makes way for my let if a new name leaves its value harmless" {
+  op = each("print", "root")
+  expect reused("(list ({op} (/ a b)) (let p (heavy (/ a b)) (+ p 1)) (heavy (/ a b)))")
+    == "(let t1 (/ a b) (let p (heavy t1) (list ({op} t1) (+ p 1) p)))"
+}
+
 test "a repeat doesn't spend its savings twice, on the ways before and after my let" {
   first = "(+ (print x) (let p (+ (print y) (rate)) (rate)))"
   text = "(list {first} (* (rate) (rate)) (let q (+ y (rate)) (rate)))"
