@@ -1,5 +1,7 @@
 // Judges the names in a result of name_repeats, from nothing but how that result is written.
+import ../core/checking { naming_flaw }
 import ../core/reading { read_expr }
+import ../core/rewriting { Changes, rewrite }
 import ../core/tree { Binder, Tree }
 import ./language { describe, parse }
 
@@ -26,6 +28,34 @@ pub fn names_pay(result: Tree, name_cost: Int, reuses_names: Bool = false) -> Bo
 // Whether each new name pays for itself, so that none is there only to make way.
 pub fn names_pay_alone(result: Tree, name_cost: Int) -> Bool {
   new_names(result).all(name => name.saving > 0 and name.saving >= name_cost)
+}
+
+// Whether some new name doesn't pay, and its work would keep its turn if it were written out. That
+// leaves aside one whose first copy has been passed by a new name which holds a later copy.
+pub fn has_idle_name(result: Tree, name_cost: Int) -> Bool {
+  names = new_names(result)
+  names.any(name => {
+    if name.saving > 0 and name.saving >= name_cost { return false }
+    if name.is_harmless { return true }
+
+    uses = List
+      .filled_by(result.nodes.size, at => at)
+      .filter(at => { result.nodes[at].label == :variable(name.binder) })
+
+    first = uses.first() else return true
+    if uses.size > 1 and names.any(other => other.at < first < other.ready) { return false }
+
+    // The later uses become free variables, since they only give what the first one gave.
+    var changes = Changes {}, symbols = result.symbols
+    for use in uses[1..] {
+      changes.replacements[use] = :variable(symbols.declare("later"))
+    }
+
+    once = rewrite(result, changes, symbols)
+    changes.replacements[name.at] = :node(name.ready)
+    changes.replacements[first] = :node(name.at + 1)
+    naming_flaw(rewrite(result, changes, symbols), once) is none
+  })
 }
 
 // Returns the names whose work was due after one of the user's lets that would hold work that isn't
@@ -133,5 +163,19 @@ test "so would one that makes way for none of my lets" {
   ] {
     tree = read_expr(parse("(let new1 (/ a b) {body})"), describe).tree
     expect names_pay(tree, 1, reuses_names: true) == is_passed
+  }
+}
+
+test "so would one whose work needn't keep its turn" {
+  for (body, is_idle) in [
+    ("(let r (root x) (list new1 r))", false),
+    ("(list (root x) new1)", false),
+    ("(if c new1 0)", false),
+    ("(let r (heavy x) (list new1 r))", true),
+    ("(let r (heavy new1) (list new1 r))", true),
+    ("(let new2 (heavy new1) (list new1 new2 new2))", false),
+  ] {
+    tree = read_expr(parse("(let new1 (narrow y) {body})"), describe).tree
+    expect has_idle_name(tree, 1) == is_idle
   }
 }

@@ -5,9 +5,9 @@ import ../core/tree { Binder, Tree }
 import ../subexpr { Expr, Options, name_repeats }
 import ./language { Op, describe, parse }
 import ./measuring { count_lets, count_operators, subexpressions, written_cost }
-import ./paying { names_pay, new_prefix }
+import ./paying { has_idle_name, names_pay, new_prefix }
 import ./running { run }
-import ./samples { large_samples, reports, samples }
+import ./samples { large_samples, layered_reports, reports, samples }
 
 type NameCost = u32 where it <= 12
 
@@ -159,5 +159,21 @@ test "new names pay beside my own" (seed: u16, name_cost: NameCost, lifts: Bool)
     expect written_cost(named) + new_count * name_cost <= written_cost(expr)
     expect count_lets(named) - new_count <= count_lets(expr)
     expect names_pay(read_expr(named, describe).tree, name_cost, reuses_names: true)
+  }
+}
+
+test "a new name pays, or its work has to keep its turn" (seed: u16, cost: NameCost, lifts: Bool) {
+  for expr in layered_reports(seed) + reports(seed) {
+    for reuses_names in [false, true] {
+      options = Options {
+        name_cost: cost,
+        lifts_from_conditions: lifts,
+        prefix: new_prefix,
+        reuses_names,
+      }
+
+      named = read_expr(name_repeats(expr, describe, options), describe).tree
+      expect not has_idle_name(named, cost)
+    }
   }
 }

@@ -134,6 +134,45 @@ pub fn layered(seed: Int) -> Expr<Op> {
   :apply(:list, [], columns)
 }
 
+// Builds columns out of layers around a little work that can fail, with effects among them and
+// lets for some of the layers. So a let has to pass other work, and new names then cut into both.
+pub fn layered_with_lets(seed: Int) -> Expr<Op> {
+  var rng = random.new(seed)
+  layers: List<Op> = [:heavy, :heavy, :add, :free, :root, :narrow]
+  risks: List<Op> = [:root, :divide, :narrow]
+  var terms = List.filled_by(rng.between(1, 2), n => {
+    Expr.apply(risks[rng.below(risks.size)], [], [:apply(:number(n), [], [])])
+  })
+
+  for _ in 0..rng.between(1, 3) {
+    terms.push(:apply(layers[rng.below(layers.size)], [], [terms[rng.below(terms.size)]]))
+  }
+
+  :apply(:list, [], List.filled_by(rng.between(3, 6), _ => layered_column(terms, 2, edit rng)))
+}
+
+fn layered_column(terms: [Expr<Op>], depth: Int, edit rng: random.Rng) -> Expr<Op> {
+  term = terms[rng.below(terms.size)]
+  match rng.below(if depth == 0 { 4 } else { 8 }) {
+    0 | 1 => term
+    2 => :apply(:print, [], [term])
+    3 => :apply(:tick, [], [])
+    4 => {
+      parts = List.filled_by(rng.between(2, 4), _ => layered_column(terms, depth - 1, edit rng))
+      :apply(:list, [], parts)
+    }
+    else => {
+      value = if rng.chance(0.7) { term } else { layered_column(terms, depth - 1, edit rng) }
+      body = layered_column(terms, depth - 1, edit rng)
+      :let("v{depth}", value, :apply(:add, [], [:variable("v{depth}"), body]))
+    }
+  }
+}
+
+pub fn layered_reports(seed: u16) -> List<Expr<Op>> {
+  List.filled_by(40, i => layered_with_lets(Int(seed) * 40 + i))
+}
+
 pub fn samples(seed: u16) -> List<Expr<Op>> {
   first = Int(seed) * 20
   List.filled_by(20, i => sample(first + i, 80))
