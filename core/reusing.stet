@@ -11,7 +11,7 @@ import ./rewriting { Changes, rewrite }
 import ./seeing { Reading, see_through, written_costs }
 import ./sharing { Plan, settle }
 import ./tree { Binder, Tree }
-import ./unnaming { without_new_names }
+import ./unnaming { without_idle_names, without_new_names }
 
 // A round follows a chain of lets for one link at least. There are only so many, to keep the time
 // close to linear, but a small expression can have as many as add up to this many nodes.
@@ -52,13 +52,16 @@ fn in_rounds(original: Tree, options: Options, may_keep_names: Bool) -> Tree {
     may_move = may_keep_names and round <= rounds + 1
     movable = if may_move { all } else { Movable { ..all, first: all.end } }
     named = settle(tree, options, Plan { movable })
-    if named.symbols.names.size == all.end { return cheaper(named, spare, options) }
-
-    // Even a new let can make some work just like what one of the user's names holds.
+    has_added = named.symbols.names.size > all.end
     has_moved = has_alias(named)
-    is_valid = not has_harmless_way(named, all.end)
+    is_valid = not has_added or not has_harmless_way(named, all.end)
     tree = without_aliases(named, edit turns)
-    if is_valid and with_copies_replaced(tree) is some(replaced) {
+
+    // The search has weighed its own names, but not those that were kept to make way. And even a
+    // new let can make some work just like what one of the user's names holds.
+    if without_idle_names(tree, options.name_cost, room) is some(trimmed) {
+      tree = trimmed
+    } else if is_valid and has_added and with_copies_replaced(tree) is some(replaced) {
       if not has_moved { tree = replaced }
     } else if is_valid {
       best = cheaper(tree, spare, options)

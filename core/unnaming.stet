@@ -3,8 +3,9 @@
 import ./checking { naming_flaw, reuse_flaw }
 import ./inlining { Uses, lets_in_turn }
 import ./rewriting { Changes, rewrite }
-import ./seeing { see_through }
+import ./seeing { see_through, written_costs }
 import ./tree { Binder, Label, Tree }
+import ./weighing { net_saving }
 
 // Harmless values go first, since they may hold the first use of another name. `room` is how many
 // nodes the result can have before it has to be written more briefly.
@@ -15,6 +16,45 @@ pub fn without_new_names(take tree: Tree, room: Int) -> Tree {
 
   in_turn = lets_in_turn(tree, first_uses(tree)).map(((at, _)) => at)
   if in_turn.is_empty() { tree } else { written_out(tree, in_turn, room) }
+}
+
+// Writes out just the new names that neither pay nor have to keep their turn, or returns none if
+// there aren't any.
+pub fn without_idle_names(tree: Tree, name_cost: u32, room: Int) -> Tree? {
+  var counts = List.filled(tree.symbols.names.size, 0)
+  for node in tree.nodes {
+    if node.label is :variable(binder) { counts[binder] += 1 }
+  }
+
+  costs = written_costs(tree)
+  unpaid = new_lets(tree).filter(at => {
+    net_saving(counts[tree.nodes[at].label.first_binder()], costs[at + 1], 1, name_cost) is none
+  })
+
+  if unpaid.is_empty() { return none }
+  var idle = unpaid.filter(at => tree.nodes[at + 1].behavior == :harmless)
+  if idle.is_empty() {
+    idle = lets_in_turn(tree, leading_uses(tree, unpaid, counts)).map(((at, _)) => at)
+  }
+
+  if idle.is_empty() { none } else { written_out(tree, idle, room) }
+}
+
+// Finds the first use of each of these lets' names, as the tree is written. But a name has to stay
+// if it has several and that one is in a later new name's value, which it has then made way for.
+fn leading_uses(tree: Tree, lets: [Int], counts: [Int]) -> List<Uses> {
+  var unseen = Map.of(lets, at => (tree.nodes[at].label.first_binder(), at))
+  var uses = List.filled(counts.size, Uses.many)
+  var owners = List.filled(tree.nodes.size, 0)  // The innermost new name's value around each node.
+  for at, node in tree.nodes {
+    is_new_value = tree.holder(at) is some(binder) and tree.symbols.names[binder] is none
+    owners[at] = if is_new_value { at } else { owners[node.parent] }
+    :variable(binder) = node.label else continue
+    let_at = unseen.swap_remove(binder) else continue
+    if counts[binder] == 1 or owners[at] <= let_at { uses[binder] = :once(at) }
+  }
+
+  uses
 }
 
 fn new_lets(tree: Tree) -> List<Int> {
@@ -140,7 +180,7 @@ fn in_brief(tree: Tree, values: Values) -> Tree {
     }
   }
 
-  plain = with_distinct_binders(Tree(labels, tree.symbols))
+  plain = with_distinct_binders(Tree(labels, copy tree.symbols))
   if reuse_flaw(plain, tree) is some(flaw) { panic("an unnaming failed its check: {flaw}") }
   plain
 }

@@ -43,7 +43,9 @@ pub fn has_idle_name(result: Tree, name_cost: Int) -> Bool {
       .filter(at => { result.nodes[at].label == :variable(name.binder) })
 
     first = uses.first() else return true
-    if uses.size > 1 and names.any(other => other.at < first < other.ready) { return false }
+    if uses.size > 1 and names.any(other => name.at < other.at < first < other.ready) {
+      return false
+    }
 
     // The later uses become free variables, since they only give what the first one gave.
     var changes = Changes {}, symbols = result.symbols
