@@ -266,6 +266,17 @@ test "a repeat doesn't spend its savings twice, on the ways before and after my 
   expect written_cost(parse(named)) + 4 * named.count("(let t") <= written_cost(parse(text))
 }
 
+test "nor does it spend them again once the names that made way have moved" {
+  // With the tests' usual costs, (/ x) is work that can fail and costs 1.
+  (work, ticks, name_cost) =
+    each(("(/ x)", "(tick) (tick)", u32(1)), ("(root x)", "(tick)", u32(10)))
+  held = "(let a (list (tick) (tick) {work}) (list a (let b (+ {work} 1) (+ b {work}))))"
+  expr = parse("(list (tick) (list {ticks} {held} (+ {work} 1)) {work})")
+  named = name_repeats(expr, describe, Options { name_cost, reuses_names: true })
+  expect written_cost(expr) == if name_cost == 1 { 17 } else { 61 }
+  expect written_cost(named) + name_cost * show(named).count("(let t") <= written_cost(expr)
+}
+
 test "a report with lets in each column ends no dearer than it would with no lets" {
   var with_lets = List<Text>(), without = List<Text>()
   for n in 1..=6 {
