@@ -48,6 +48,17 @@ pub fn reuse_flaw(before: Tree, after: Tree) -> Flaw? {
   none
 }
 
+// Whether a naming costs more than what it was made from, counting the price of its new names.
+pub fn costs_more(before: Tree, after: Tree, name_cost: u32) -> Bool {
+  full_price(after, name_cost) > full_price(before, name_cost)
+}
+
+fn full_price(tree: Tree, name_cost: u32) -> Int {
+  new_count =
+    tree.nodes.count(node => node.label is :let(binder) and tree.symbols.names[binder] is none)
+  tree.nodes.sum(node => tree.symbols.cost(node.label)) + new_count * name_cost
+}
+
 type Comparison {
   named: read Tree,
   plain: read Tree,

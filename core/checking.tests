@@ -1,4 +1,8 @@
+import ../subexpr { Options }
+import ../tests/language { describe, parse }
 import ../tests/pairs { read_pair }
+import ./reading { read_expr }
+import ./sharing { share }
 
 fn naming(before: Str, after: Str) -> Flaw? {
   (before_tree, after_tree) = read_pair(before, after)
@@ -156,4 +160,11 @@ test "a let that moves has to keep its guard and its turn" {
     "(let t (rate) (list (tick) (let r t t) t))",
   ) == :changed_order
   expect reuse("x", "(let t (rate) x)") == :dropped
+}
+
+test "a naming costs more if its new names cost more than they save" {
+  tree = read_expr(parse("(let mine 1 (+ (heavy x) (heavy x)))"), describe).tree
+  named = share(tree, Options {})
+  expect not costs_more(tree, named, 10) and costs_more(tree, named, 11)
+  expect not costs_more(tree, tree, 11)
 }

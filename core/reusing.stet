@@ -5,7 +5,7 @@
 // new names that it keeps are those of a search in which no let moved.
 import ../subexpr { Options }
 import ./aliases { find_aliases, remove_aliases }
-import ./checking { reuse_flaw }
+import ./checking { costs_more, reuse_flaw }
 import ./moving { Movable }
 import ./rewriting { Changes, rewrite }
 import ./seeing { Reading, see_through, written_costs }
@@ -19,6 +19,8 @@ const min_rounds = 6
 const spare_nodes = 200_000
 
 pub fn reuse_and_share(tree: Tree, options: Options) -> Tree {
+  claim not costs_more(tree, result, options.name_cost)
+
   named = in_rounds(tree, options, may_keep_names: true)
 
   // A name that has made way for a let can't always be taken back, and very rarely a later round

@@ -9,7 +9,7 @@
 // result is reviewed, and if some name doesn't earn its keep, the search starts again with hints
 // from that.
 import ../subexpr { Options }
-import ./checking { naming_flaw, reuse_flaw }
+import ./checking { costs_more, naming_flaw, reuse_flaw }
 import ./matching { pair_up }
 import ./meaning { Meanings, find_fixed_homes, find_meanings }
 import ./moving { Lets, Movable }
@@ -24,6 +24,7 @@ import ./weighing { net_saving }
 
 pub fn share(tree: Tree, options: Options) -> Tree {
   claim naming_flaw(tree, result) is none
+  claim not costs_more(tree, result, options.name_cost)
 
   named = settle(tree, options)
   if naming_flaw(tree, named) is some(flaw) { panic("a naming failed its check: {flaw}") }

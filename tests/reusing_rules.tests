@@ -153,7 +153,7 @@ test "no let is left short of a copy that it could reach" (seed: u16, cost: Name
 }
 
 test "new names pay beside my own" (seed: u16, name_cost: NameCost, lifts: Bool) {
-  for expr in reports(seed) + samples(seed) {
+  for expr in reports(seed) + layered_reports(seed) + samples(seed) {
     named = reused(expr, name_cost, lifts)
     new_count = subexpressions(named).count(is_new_let)
     expect written_cost(named) + new_count * name_cost <= written_cost(expr)
