@@ -21,24 +21,37 @@ const spare_nodes = 200_000
 pub fn reuse_and_share(tree: Tree, options: Options) -> Tree {
   claim not costs_more(tree, result, options.name_cost)
 
-  named = in_rounds(tree, options, may_keep_names: true)
+  size = tree.nodes.size
+  var turns = find_turns(tree)
+  plain = tidied(tree, edit turns, 2 * size)
+  var named = in_rounds(plain, turns, size, options, may_keep_names: true)
 
-  // A name that has made way for a let can't always be taken back, and very rarely a later round
-  // leaves it with no purpose. Then this starts again, with no new name making way for a let.
-  if has_useless_name(named) { in_rounds(tree, options, may_keep_names: false) } else { named }
+  // A name that has made way for a let can't always be taken back. Very rarely a later round leaves
+  // it with no purpose, or spends the savings that paid for it. Then this starts again, with no new
+  // name making way for a let, so that one search weighs them all.
+  if has_useless_name(named) or total_cost(named, options) > total_cost(plain, options) {
+    named = in_rounds(plain, turns, size, options, may_keep_names: false)
+  }
+
+  if costs_more(tree, named, options.name_cost) { panic("a naming costs more than it saves") }
+  named
 }
 
-fn in_rounds(original: Tree, options: Options, may_keep_names: Bool) -> Tree {
-  rounds = max(min_rounds, spare_nodes / original.nodes.size)
+fn in_rounds(
+  take tree: Tree,
+  take turns: Turns,
+  size: Int,
+  options: Options,
+  may_keep_names: Bool,
+) -> Tree {
+  (rounds, room) = (max(min_rounds, spare_nodes / size), 2 * size)
   for_moves = if may_keep_names {
     options
   } else {
     Options { ..options, name_cost: u32.max_value() }
   }
 
-  room = 2 * original.nodes.size
-  var turns = find_turns(original), round = 0
-  var tree = tidied(original, edit turns, room), spare: Tree? = none
+  var round = 0, spare: Tree? = none
   loop {
     round += 1
     all = Movable { end: tree.symbols.names.size }
@@ -56,8 +69,8 @@ fn in_rounds(original: Tree, options: Options, may_keep_names: Bool) -> Tree {
     named = settle(tree, options, Plan { movable })
     has_added = named.symbols.names.size > all.end
     has_moved = has_alias(named)
-    is_valid = not has_added or not has_harmless_way(named, all.end)
     tree = without_aliases(named, edit turns)
+    is_valid = not has_added or not has_harmless_way(tree, all.end)
 
     // The search has weighed its own names, but not those that were kept to make way. And even a
     // new let can make some work just like what one of the user's names holds.

@@ -28,6 +28,7 @@ pub fn share(tree: Tree, options: Options) -> Tree {
 
   named = settle(tree, options)
   if naming_flaw(tree, named) is some(flaw) { panic("a naming failed its check: {flaw}") }
+  if costs_more(tree, named, options.name_cost) { panic("a naming costs more than it saves") }
   named
 }
 
