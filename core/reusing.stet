@@ -24,7 +24,7 @@ pub fn reuse_and_share(tree: Tree, options: Options) -> Tree {
   size = tree.nodes.size
   var turns = find_turns(tree)
   plain = tidied(tree, edit turns, 2 * size)
-  var named = in_rounds(plain, turns, size, options, may_keep_names: true)
+  var named = in_rounds(plain, copy turns, size, options, may_keep_names: true)
 
   // A name that has made way for a let can't always be taken back. Very rarely a later round leaves
   // it with no purpose, or spends the savings that paid for it. Then this starts again, with no new

@@ -20,6 +20,7 @@ pub type Op =
   | tick
   | choose
   | sum
+  | sum_over
   | select(Sight, Timing)
 
 pub type Formula = Expr<Op>
@@ -46,6 +47,10 @@ pub fn describe(op: Op) -> Description {
     :sum => Description {
       behavior: :harmless,
       operands: [Operand { timing: :repeatedly, binds: [0] }],
+    }
+    :sum_over => Description {
+      behavior: :harmless,
+      operands: [always, Operand { timing: :repeatedly, binds: [0] }],
     }
     :select(sight, timing) => Description { behavior: :harmless, operands: seeing(sight, timing) }
   }

@@ -32,4 +32,58 @@ fn try_table(size: Int) {
   expect_count(title, 27, cost(named))
 }
 
-fn main() { try_table(20_000) }
+// The name of a schedule's nth step. Every schedule starts from x.
+pub fn step(stem: Str, n: Int) -> Formula {
+  :variable(if n == 0 { "x" } else { "{stem}{n}" })
+}
+
+pub fn with_lets(take lets: List<(Text, Formula)>, take body: Formula) -> Formula {
+  while lets.pop() is some((name, value)) { body = :let(name, value, body) }
+  body
+}
+
+data NotShared { title: Text }
+
+// The schedules a and b work out the same thing, so the result has to end in a's last step, twice.
+fn expect_merged(title: Str, length: Int, step_cost: Int, take lets: List<(Text, Formula)>) {
+  (last_a, last_b) = (step("a", length), step("b", length))
+  named = reused(title, with_lets(lets, call(:add, [last_a, last_b])))
+  expect_count(title, step_cost * length + 1, cost(named))
+  endings = total(named, each => Int(each is :apply(:add, _, parts) and parts == [last_a, last_a]))
+  if endings != 1 { fail NotShared { title } }
+}
+
+// The second schedule gives part of each step a name.
+fn try_named_parts(length: Int) {
+  var lets = List<(Text, Formula)>()
+  for stem in ["a", "b"] {
+    for n in 0..length {
+      root = call(:root, [step(stem, n)])
+      part = if stem == "a" { root } else { Formula.let("v", root, :variable("v")) }
+      lets.push(
+        ("{stem}{n + 1}", call(:add, [part, call(:ratio, [step(stem, n), :variable("y")])]))
+      )
+    }
+  }
+
+  expect_merged("{length} steps with named parts", length, 15, lets)
+}
+
+// The schedules take turns, and each step of the first has an unused let.
+fn try_unused_sums(length: Int) {
+  var lets = List<(Text, Formula)>()
+  for n in 0..length {
+    last = step("a", n)
+    sum = Formula.apply(:sum_over, ["i"], [last, last])
+    lets.push(("a{n + 1}", :let("u", sum, call(:root, [last]))))
+    lets.push(("b{n + 1}", call(:root, [step("b", n)])))
+  }
+
+  expect_merged("{length} steps with unused sums", length, 11, lets)
+}
+
+fn main() {
+  try_table(20_000)
+  for length in [800, 10_000] { try_named_parts(length) }
+  for length in [2000, 10_000] { try_unused_sums(length) }
+}
