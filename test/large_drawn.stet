@@ -2,7 +2,7 @@
 // large.stet. Every one is large enough that quadratic time or memory would pass those limits.
 import random { Rng }
 import ./large { Formula, Op, call, term, total }
-import ./large_reports { constants, cost, reused }
+import ./large_reports { constants, cost, reused, step, with_lets }
 
 data Grown { title: Text, before: Int, after: Int }
 
@@ -56,9 +56,65 @@ fn report_with_table(edit rng: Rng) -> Formula {
   }
 }
 
+// Work that has a binder, and that a step may name without using it.
+fn aside(last: Formula) -> Formula {
+  :apply(:sum_over, ["j"], [last, call(:root, [:variable("j")])])
+}
+
+// How a schedule has one part of each step. With `hidden`, it has an unused let for other work.
+type Dressing = plain | named | hidden
+
+fn dressed(dressing: Dressing, take part: Formula, last: Formula) -> Formula {
+  match dressing {
+    :plain => part
+    :named => :let("v", part, :variable("v"))
+    :hidden => :let("u", aside(last), part)
+  }
+}
+
+// What a schedule does with the step before: to it, to the layers around it, and to the whole.
+data Style { inner: Dressing = :plain, middle: Dressing = :plain, outer: Dressing = :plain }
+
+fn step_value(layers: [Layer], style: Style, last: Formula) -> Formula {
+  root = call(:root, [dressed(style.inner, last, last)])
+  part = dressed(style.middle, wrapped(layers, root), last)
+  dressed(style.outer, call(:add, [part, call(:ratio, [last, :variable("y")])]), last)
+}
+
+fn draw_dressing(edit rng: Rng) -> Dressing { Dressing.all[rng.below(Dressing.all.size)] }
+
+fn draw_style(edit rng: Rng) -> Style {
+  Style {
+    inner: draw_dressing(edit rng),
+    middle: draw_dressing(edit rng),
+    outer: draw_dressing(edit rng),
+  }
+}
+
+// Two schedules have the same steps, in different styles. The second is in the first one's scope,
+// and either follows it or takes turns with it.
+fn report_with_schedules(edit rng: Rng) -> Formula {
+  length = 2000
+  layers = draw_layers(edit rng)
+  style_a = Style { outer: draw_dressing(edit rng) }
+  style_b = draw_style(edit rng)
+  (takes_turns, holds_aside) = (rng.chance(0.5), rng.chance(0.7))
+
+  var lets = List<(Text, Formula)>(), later = List<(Text, Formula)>()
+  for n in 0..length {
+    if holds_aside { lets.push(("h{n}", aside(step("a", n)))) }
+    lets.push(("a{n + 1}", step_value(layers, style_a, step("a", n))))
+    edit of_b = if takes_turns { lets } else { later }
+    of_b.push(("b{n + 1}", step_value(layers, style_b, step("b", n))))
+  }
+
+  with_lets(lets + later, call(:add, [step("a", length), step("b", length)]))
+}
+
 fn main() {
   for seed in 0..20 {
     var rng = random.new(seed)
     expect_lean("table {seed}", report_with_table(edit rng))
+    expect_lean("schedules {seed}", report_with_schedules(edit rng))
   }
 }
