@@ -151,6 +151,38 @@ test "a let in a copy may be left out only if its value has been worked out" {
   ) == different
 }
 
+test "any earlier work counts for that, if it's sure to have run and means the same" {
+  for (earlier, is_known) in [
+    ("(+ 1 (root y))", true),
+    ("(if (root y) 1 2)", true),
+    ("(if c (root y) 2)", false),
+    ("(rescue (root y) 2)", false),
+    ("(root z)", false),
+  ] {
+    start = "(+ {earlier} (let p (heavy x)"
+    expect reuse("{start} (heavy (let u (root y) x))))", "{start} p))")
+      == if is_known { none } else { different }
+  }
+
+  start = "(+ (pair [a b] y (root a)) (pair [c d] z (let p (heavy x)"
+  expect reuse("{start} (heavy (let u (root c) x)))))", "{start} p)))") == different
+
+  // A value doesn't count as earlier than itself.
+  expect reuse("(let p (heavy x) (heavy (let u (let h 1 (root y)) x)))", "(let p (heavy x) p)")
+    == different
+}
+
+test "a let in a name's value may be left out only if it was sure to run" {
+  for (value, later, is_same) in [
+    ("(heavy (let u (rate) x))", "(heavy x)", true),
+    ("(rescue (let u (rate) x) 0)", "(rescue x 0)", false),
+    ("(rescue (let u (heavy y) x) 0)", "(rescue x 0)", true),
+  ] {
+    expect reuse("(let p {value} {later})", "(let p {value} p)")
+      == if is_same { none } else { different }
+  }
+}
+
 test "a let that moves has to keep its guard and its turn" {
   expect reuse("(+ (let r (rate) r) (rate))", "(let t (rate) (+ (let r t t) t))") is none
   expect reuse("(+ (if c (let r (rate) r) 0) (rate))", "(let t (rate) (+ (if c (let r t t) 0) t))")

@@ -14,19 +14,8 @@ type Term = free(Int) | bound(Int, Int) | effect(Int) | let(Int, Int) | apply(In
 // user's names, or if its own value is one that a let around it has worked out.
 pub fn find_terms(tree: Tree, skips_lets: Bool) -> Terms {
   order = tree.finishing_order()
-  ranks = find_ranks(tree, order)
-  var numbers = Map<Term, ()>()
-  var of_binders = List.filled_by(tree.symbols.names.size, binder => {
-    numbers.position_or_insert(:free(binder), ())
-  })
-
-  for at, node in tree.nodes {
-    :apply(_, first) = node.label else continue
-    for i in 0..tree.symbols.name_count(node.label) {
-      of_binders[first + i] = numbers.position_or_insert(:bound(ranks[at], i), ())
-    }
-  }
-
+  ranks = find_ranks(tree, order, counts_lets: true)
+  var numbers = Map<Term, ()>(), of_binders = number_binders(tree, ranks, edit numbers)
   var of_nodes = List.filled(order.size, 0), is_skipped = List.filled(order.size, false)
 
   // For each term that a let has worked out, where that let ends.
@@ -61,18 +50,108 @@ pub fn find_terms(tree: Tree, skips_lets: Bool) -> Terms {
   Terms { of_nodes, of_binders }
 }
 
-fn find_ranks(tree: Tree, order: [Int]) -> List<Int> {
+// The same, where a let counts as its body if its value is harmless or has been worked out by any
+// earlier node. A name counts as what its value comes to without the lets that were sure to run.
+pub fn find_terms_past_lets(tree: Tree) -> Terms {
+  order = tree.finishing_order()
+  ranks = find_ranks(tree, order, counts_lets: false)
+  var numbers = Map<Term, ()>(), of_binders = number_binders(tree, ranks, edit numbers)
+  var of_nodes = List.filled(order.size, 0), once_done = List.filled(order.size, 0)
+  var is_skipped = List.filled(order.size, false)
+
+  // The terms that have given values by now, each with the first node that did. Those that were
+  // worked out in an operand that stands apart are forgotten at its end.
+  var done = Map<Int, Int>(), latest_last = List<Int>()
+  for at in order {
+    node = tree.nodes[at]
+    children = tree.children(at)
+    (of_nodes[at], once_done[at]) = match node.label {
+      _ if node.behavior == :has_effects => {
+        term = numbers.position_or_insert(:effect(at), ())
+        (term, term)
+      }
+      :variable(binder) => (of_binders[binder], of_binders[binder])
+      :let(_) if is_skipped[at] => (of_nodes[children[1]], once_done[children[1]])
+      :let(_) => {
+        term = Term.let(of_nodes[children[0]], of_nodes[children[1]])
+        (numbers.position_or_insert(term, ()), once_done[children[1]])
+      }
+      :apply(operator, _) => {
+        rank = if tree.symbols.name_count(node.label) == 0 { 0 } else { ranks[at] }
+        parts = children.map(child => of_nodes[child])
+        done_parts = children.map(child => {
+          if stands_apart(tree, child) { of_nodes[child] } else { once_done[child] }
+        })
+
+        whole = numbers.position_or_insert(:apply(operator, rank, parts), ())
+        (whole, numbers.position_or_insert(:apply(operator, rank, done_parts), ()))
+      }
+    }
+
+    if tree.holder(at) is some(binder) {
+      of_binders[binder] = once_done[at]
+      is_skipped[at - 1] = node.behavior == :harmless or (done.get(of_nodes[at]) else at) < at
+    }
+
+    for term in [of_nodes[at], once_done[at]] {
+      if done.has(term) { continue }
+      done[term] = at
+      latest_last.push(term)
+    }
+
+    if at == 0 or not stands_apart(tree, at) { continue }
+    while latest_last.last() is some(term) and done[term] >= at {
+      _ = done.swap_remove(term)
+      _ = latest_last.pop()
+    }
+  }
+
+  Terms { of_nodes, of_binders }
+}
+
+// Whether an operand may not run, or sees names that its operator binds.
+fn stands_apart(tree: Tree, at: Int) -> Bool {
+  node = tree.nodes[at]
+  label = tree.nodes[node.parent].label
+  node.region == at
+    or (label is :apply(_, _) and not tree.symbols.operand(label, node.slot).binds.is_empty())
+}
+
+// Each let's binder gets its own term later.
+fn number_binders(tree: Tree, ranks: [Int], edit numbers: Map<Term, ()>) -> List<Int> {
+  var of_binders = List.filled_by(tree.symbols.names.size, binder => {
+    numbers.position_or_insert(:free(binder), ())
+  })
+
+  for at, node in tree.nodes {
+    :apply(_, first) = node.label else continue
+    for i in 0..tree.symbols.name_count(node.label) {
+      of_binders[first + i] = numbers.position_or_insert(:bound(ranks[at], i), ())
+    }
+  }
+
+  of_binders
+}
+
+// `counts_lets` says whether the lets in a name's value add to the rank of that name.
+fn find_ranks(tree: Tree, order: [Int], counts_lets: Bool) -> List<Int> {
   var ranks = List.filled(order.size, 0), of_binders = List.filled(tree.symbols.names.size, 0)
+  var of_names = List.filled(order.size, 0)  // The rank that a name for each node would have.
   for at in order {
     node = tree.nodes[at]
     match node.label {
-      :variable(binder) => ranks[at] = of_binders[binder]
-      :apply(_, _) => if tree.symbols.name_count(node.label) > 0 { ranks[at] += 1 }
+      :variable(binder) => (ranks[at], of_names[at]) = (of_binders[binder], of_binders[binder])
+      :apply(_, _) => if tree.symbols.name_count(node.label) > 0 {
+        (ranks[at], of_names[at]) = (ranks[at] + 1, of_names[at] + 1)
+      }
       :let(_) => {}
     }
 
-    if tree.holder(at) is some(binder) { of_binders[binder] = ranks[at] }
+    if tree.holder(at) is some(binder) { of_binders[binder] = of_names[at] }
     ranks[node.parent] = max(ranks[node.parent], ranks[at])
+    if counts_lets or tree.holder(at) is none {
+      of_names[node.parent] = max(of_names[node.parent], of_names[at])
+    }
   }
 
   ranks

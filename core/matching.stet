@@ -3,7 +3,7 @@
 // of its uses has to give the plain tree, with every variable still tied to the same binder.
 //
 // This checks the passes' results, so it uses nothing that they worked out.
-import ./equating { Terms, find_terms }
+import ./equating { Terms, find_terms, find_terms_past_lets }
 import ./tree { Binder, Label, Tree }
 
 pub type Mismatch = declared_twice | out_of_scope | different_work | different_variable
@@ -101,7 +101,7 @@ fn is_same_label(tree: Tree, label: Label, other: Label) -> Bool {
   label == other
 }
 
-// Each has to give what the node that it replaces did, by one way of reading names or the other.
+// Each has to give what the node that it replaces did, by some way of reading lets.
 pub fn Pairing.check_stand_ins(self, plain: Tree) fails Mismatch {
   var doubtful = @stand_ins
   for skips_lets in [false, true] {
@@ -110,7 +110,11 @@ pub fn Pairing.check_stand_ins(self, plain: Tree) fails Mismatch {
     doubtful.retain(each => each.term(terms) != terms.of_nodes[each.replaced])
   }
 
-  if not doubtful.is_empty() { fail Mismatch.different_work }
+  if doubtful.is_empty() { return }
+  terms = find_terms_past_lets(plain)
+  if doubtful.any(each => each.term(terms) != terms.of_nodes[each.replaced]) {
+    fail Mismatch.different_work
+  }
 }
 
 fn StandIn.term(self, terms: Terms) -> Int {

@@ -185,7 +185,7 @@ fn with_copies_replaced(tree: Tree) -> Tree? {
 }
 
 // Puts the user's names in place of the copies of their values, from the outside in.
-fn replace_copies(tree: Tree, reading: Reading) -> Tree? {
+pub fn replace_copies(tree: Tree, reading: Reading) -> Tree? {
   claim if result is some(after) { reuse_flaw(tree, after) is none }
 
   insight = see_through(tree, reading)

@@ -1,4 +1,5 @@
 // Finds the subtrees that mean the same thing once each let's name is read as its value.
+import ./knowing { see_past_lets }
 import ./tree { Tree }
 
 // Two nodes with the same class mean the same thing, if the names that operators bind for one are
@@ -17,12 +18,21 @@ pub type Reading =
   // Those whose value an outer let holds are left out, as they will be once they're aliases. And a
   // name of the user's whose value is a let is read as that let's body.
   | left_out
+  // All are left out that can't fail, as knowing.stet has it.
+  | past_lets
 
 // As in meaning.stet, a variable that an operator binds is known by that operator's height. Here
 // only operators that bind count toward a height, so it's the same whichever work has names.
-type Shape = free(Int) | bound(Int, Int) | effect(Int) | let(List<Int>) | apply(Int, Int, List<Int>)
+pub type Shape =
+  | free(Int)
+  | bound(Int, Int)
+  | effect(Int)
+  | let(List<Int>)
+  | apply(Int, Int, List<Int>)
 
 pub fn see_through(tree: Tree, reading: Reading) -> Insight {
+  if reading == :past_lets { return see_past_lets(tree) }
+
   order = tree.finishing_order()
   heights = find_heights(tree, order)
   owners = find_owners(tree)
@@ -76,7 +86,7 @@ fn innermost_body(tree: Tree, top: Int) -> Int {
 }
 
 // Returns the node that declares each binder.
-fn find_owners(tree: Tree) -> List<Int?> {
+pub fn find_owners(tree: Tree) -> List<Int?> {
   var owners = List<Int?>.filled(tree.symbols.names.size, none)
   for at, node in tree.nodes {
     for i in 0..tree.symbols.name_count(node.label) { owners[node.label.first_binder() + i] = at }
