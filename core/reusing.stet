@@ -18,65 +18,74 @@ import ./unnaming { without_idle_names, without_new_names }
 const min_rounds = 6
 const spare_nodes = 200_000
 
-pub fn reuse_and_share(tree: Tree, options: Options) -> Tree {
+// Once those are used up, no chain gets more than this many further rounds, or passes in each.
+const last_tries = 4
+
+// What's carried from one round to the next, besides the tree.
+type Course {
+  options: read Options,
+  rounds: Int,
+  room: Int,  // How large the tree may grow when new names are written out.
+  turns: Turns,
+  // How many more times copies may be replaced again, before lets are read past to save time.
+  spare_passes: Int,
+}
+
+// Tests may give a lower `limit` on the rounds, to try with a small tree what a large one gets.
+pub fn reuse_and_share(tree: Tree, options: Options, limit: Int? = none) -> Tree {
   claim not costs_more(tree, result, options.name_cost)
 
-  size = tree.nodes.size
-  var turns = find_turns(tree)
-  plain = tidied(tree, edit turns, 2 * size)
-  var named = in_rounds(plain, copy turns, size, options, may_keep_names: true)
+  rounds = limit else max(min_rounds, spare_nodes / tree.nodes.size)
+  room = 2 * tree.nodes.size
+  var course = Course { options, rounds, room, turns: find_turns(tree), spare_passes: rounds }
+  plain = course.tidied(tree)
+  var named = (copy course).in_rounds(plain, may_keep_names: true)
 
   // A name that has made way for a let can't always be taken back. Very rarely a later round leaves
   // it with no purpose, or spends the savings that paid for it. Then this starts again, with no new
   // name making way for a let, so that one search weighs them all.
   if has_useless_name(named) or total_cost(named, options) > total_cost(plain, options) {
-    named = in_rounds(plain, turns, size, options, may_keep_names: false)
+    named = course.in_rounds(plain, may_keep_names: false)
   }
 
   if costs_more(tree, named, options.name_cost) { panic("a naming costs more than it saves") }
   named
 }
 
-fn in_rounds(
-  take tree: Tree,
-  take turns: Turns,
-  size: Int,
-  options: Options,
-  may_keep_names: Bool,
-) -> Tree {
-  (rounds, room) = (max(min_rounds, spare_nodes / size), 2 * size)
+fn Course.in_rounds(take self, take tree: Tree, may_keep_names: Bool) -> Tree {
+  options = @options
   for_moves = if may_keep_names {
     options
   } else {
     Options { ..options, name_cost: u32.max_value() }
   }
 
-  var round = 0, spare: Tree? = none
-  loop {
-    round += 1
+  var spare: Tree? = none
+  for round in 1..@rounds + 1 + last_tries {
     all = Movable { end: tree.symbols.names.size }
-    if round <= rounds {
+    if round <= @rounds {
       moved = settle(tree, for_moves, Plan { movable: all, goal: :moves })
       if has_alias(moved) {
-        tree = tidied(moved, edit turns, room)
+        tree = @tidied(moved)
         continue
       }
     }
 
     // After those rounds, lets get one more chance to move, along with the new names.
-    may_move = may_keep_names and round <= rounds + 1
-    movable = if may_move { all } else { Movable { ..all, first: all.end } }
-    named = settle(tree, options, Plan { movable })
+    may_move = may_keep_names and round <= @rounds + 1
+    named = settle(tree, options, Plan { movable: if may_move { all } else { none_movable(tree) } })
     has_added = named.symbols.names.size > all.end
     has_moved = has_alias(named)
-    tree = without_aliases(named, edit turns)
+    tree = without_aliases(named, edit @turns)
     is_valid = not has_added or not has_harmless_way(tree, all.end)
 
     // The search has weighed its own names, but not those that were kept to make way. And even a
     // new let can make some work just like what one of the user's names holds.
-    if without_idle_names(tree, options.name_cost, room) is some(trimmed) {
+    if without_idle_names(tree, options.name_cost, @room) is some(trimmed) {
       tree = trimmed
-    } else if is_valid and has_added and with_copies_replaced(tree) is some(replaced) {
+    } else if is_valid
+        and (has_added or has_moved)
+        and with_copies_replaced(tree) is some(replaced) {
       if not has_moved { tree = replaced }
     } else if is_valid {
       best = cheaper(tree, spare, options)
@@ -84,8 +93,27 @@ fn in_rounds(
       spare = best
     }
 
-    tree = tidied(tree, edit turns, room)
+    if round > @rounds + 1 { @spare_passes = 0 }
+    tree = @tidied(tree)
   }
+
+  named = settle(tree, options, Plan { movable: none_movable(tree) })
+  cheaper(@finished(named), spare, options)
+}
+
+fn none_movable(tree: Tree) -> Movable {
+  Movable { first: tree.symbols.names.size, end: tree.symbols.names.size }
+}
+
+// Ends a naming that has run out of rounds. It keeps the names that it has, and leaves any aliases,
+// since removing one could bring the next link of a chain to light.
+fn Course.finished(self, take tree: Tree) -> Tree {
+  for _ in 0..last_tries {
+    tree = replace_copies(tree, :as_written) else tree
+    tree = without_idle_names(tree, @options.name_cost, @room) else break
+  }
+
+  tree
 }
 
 // The names that made way for a let are free in later rounds, so a repeat that paid for them could
@@ -138,12 +166,25 @@ fn has_harmless_way(tree: Tree, first_new: Binder) -> Bool {
   false
 }
 
-// Returns a tree with no aliases, in which no work is done in the scope of a name that holds it.
-fn tidied(take tree: Tree, edit turns: Turns, room: Int) -> Tree {
-  loop {
-    tree = without_new_names(without_aliases(tree, edit turns), room)
-    tree = with_copies_replaced(tree) else return tree
+// Returns a tree in which no work is done in the scope of a name that holds it. It has no aliases,
+// unless it has a long chain in which each one that goes leaves another.
+fn Course.tidied(edit self, take tree: Tree) -> Tree {
+  var hurried_passes = 0, is_again = false
+  while hurried_passes < last_tries {
+    tree = without_new_names(without_aliases(tree, edit @turns), @room)
+    is_hurried = @spare_passes == 0
+    var replaced = with_copies_replaced(tree)
+    if is_hurried {
+      replaced = replace_copies(replaced else tree, :past_lets) else replaced
+    }
+
+    tree = replaced else return tree
+
+    if is_hurried { hurried_passes += 1 } else if is_again { @spare_passes -= 1 }
+    is_again = true
   }
+
+  replace_copies(tree, :as_written) else tree
 }
 
 // For each let that has one of the user's names, when that name got its value in the original.

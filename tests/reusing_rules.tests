@@ -1,7 +1,9 @@
 // Tries the rules for `reuses_names` on random expressions.
 import ../core/meaning { find_meanings }
 import ../core/reading { read_expr }
+import ../core/reusing { reuse_and_share }
 import ../core/tree { Binder, Tree }
+import ../core/writing { write_expr }
 import ../subexpr { Expr, Options, name_repeats }
 import ./language { Op, describe, parse }
 import ./measuring { count_lets, count_operators, subexpressions, written_cost }
@@ -175,5 +177,42 @@ test "a new name pays, or its work has to keep its turn" (seed: u16, cost: NameC
       named = read_expr(name_repeats(expr, describe, options), describe).tree
       expect not has_idle_name(named, cost)
     }
+  }
+}
+
+// Names an expression with as few rounds as a large one has for its size, and tries every rule.
+fn hurried(expr: Expr<Op>, rounds: Int, name_cost: u32) -> Expr<Op> {
+  input = read_expr(expr, describe)
+  tree = reuse_and_share(input.tree, Options { name_cost, reuses_names: true }, rounds)
+  named = write_expr(tree, input.ops, new_prefix)
+  for world in 0..4 { expect run(named, world).outcome == run(expr, world).outcome }
+  expect not redoes_held_work(named)
+  expect not has_idle_name(read_expr(named, describe).tree, name_cost)
+  new_count = subexpressions(named).count(is_new_let)
+  expect written_cost(named) + new_count * name_cost <= written_cost(expr)
+  named
+}
+
+test "the rules hold when the rounds run out" (seed: u16, name_cost: NameCost) {
+  for expr in reports(seed) + layered_reports(seed) { _ = hurried(expr, seed % 2, name_cost) }
+}
+
+// Each step of b is like a's once its unused let has become an alias and gone. That let has one
+// binder in it and another around it, so each pass gets only one step further.
+fn stubborn_chain(length: Int) -> Expr<Op> {
+  lets = List.filled_by(length, n => {
+    (a, b) = ("a{n}", if n == 0 { "a0" } else { "b{n}" })
+    "(let a{n + 1} (sum [i] {a} y) (let b{n + 1} (sum [i] {b} (let u (sum [j] {b} y) y)) "
+  })
+
+  parse("{lets.join("")}(+ a{length} b{length}){"))".repeat(length)}")
+}
+
+test "they hold for a chain that's too long to follow, which keeps an alias" {
+  length = each(12..26)
+  named = hurried(stubborn_chain(length), 0, 1)
+  if length == 12 { expect count_lets(named) == length }
+  if length == 25 {
+    expect subexpressions(named).any(each => each is :let(_, :variable(_), _))
   }
 }
