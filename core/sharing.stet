@@ -20,6 +20,7 @@ import ./rewriting { Changes, NewLet, rewrite }
 import ./seeing { classes_at_equal_cost }
 import ./topping_up { top_up }
 import ./tree { Binder, Node, Tree }
+import ./troubles { troubled_copies }
 import ./weighing { net_saving }
 
 pub fn share(tree: Tree, options: Options) -> Tree {
@@ -44,11 +45,13 @@ pub type Goal =
   | rich_repeats(List<Int>, Bool)
 
 // Nearly every expression settles within three tries. But each name that goes can be the undoing of
-// another, so the later tries are ever more cautious, to keep the time close to linear.
+// another, so the later tries are ever more cautious, to keep the time close to linear. The last
+// two steps lose names that had paid, so they leave alone what has nothing to do with the trouble.
 const tries_on_credit = 4
 const tries_that_add = 6
 const tries_in_groups = 8
-const max_tries = 12
+const tries_before_giving_up = 12
+const max_tries = 16
 
 // Searches until it has a naming in which every name earns its keep, as one with no names does.
 pub fn settle(tree: Tree, options: Options, plan: Plan = Plan {}) -> Tree {
@@ -72,12 +75,30 @@ fn hints_after(
 ) -> List<Hint>? {
   is_picky = count < tries_on_credit
   var hints = try review(tree, named, options.name_cost, earlier, is_picky, options.reuses_names)
+  troubled = if count >= tries_in_groups {
+    troubled_copies(tree, named, options, earlier)
+  } else {
+    Set()
+  }
+
+  if count >= tries_before_giving_up { return giving_up_on(troubled, copy earlier) }
+
   for at in 0..hints.size {
     edit hint = hints[at]
     has_paid = hint.role is :pays(_)
     if count >= tries_on_credit { hint.record.credit = at }
     if count >= tries_that_add and not has_paid { hint.record.is_banned = true }
-    if count >= tries_in_groups and has_paid { hint.role = :nothing }  // It has to pay alone.
+    if has_paid and troubled.has(at) { hint.role = :nothing }  // It has to pay alone.
+  }
+
+  hints
+}
+
+// The other nodes keep their hints, so that they get the same names again.
+fn giving_up_on(nodes: Set<Int>, take hints: List<Hint>) -> List<Hint> {
+  for at in nodes {
+    hints[at].role = :nothing
+    hints[at].record.is_banned = true
   }
 
   hints
