@@ -253,6 +253,13 @@ test "no name is left to make way once nothing passes it" {
   expect names_pay(read_expr(named, describe).tree, 5, reuses_names: true)
 }
 
+test "no name is left behind when the copy that used it goes" {
+  column = "(let n 1 (* (/ n) (heavy (let m 1 (/ m)))))"
+  other = "(let n 1 (* (/ n) (heavy (let q (let m 1 (/ m)) q))))"
+  expect reused("(list (let p {column} p) {column} {other})")
+    == "(let p (let n 1 (let t1 (/ n) (* t1 (heavy (let m 1 t1))))) (list p p (let n 1 p)))"
+}
+
 test "nothing makes way for my let if a new name leaves its value harmless" {
   op = each("print", "root")
   expect reused("(list ({op} (/ a b)) (let p (heavy (/ a b)) (+ p 1)) (heavy (/ a b)))")
