@@ -8,6 +8,7 @@
 //
 // Where the user's names are reused, a later copy needn't be written as the first one is. It has to
 // be the same once names are read as their values.
+import ./equating { find_terms_past_lets }
 import ./matching { Mismatch, find_origins, pair_up }
 import ./tree { Tree }
 
@@ -46,6 +47,18 @@ pub fn reuse_flaw(before: Tree, after: Tree) -> Flaw? {
   comparison.check_guards() catch flaw { return flaw }
   comparison.check_order() catch flaw { return flaw }
   none
+}
+
+// Whether each operator that `eased` takes for harmless, and `tree` doesn't, is one that can't fail
+// there, since its work has given a value already.
+pub fn is_fairly_eased(tree: Tree, eased: Tree) -> Bool {
+  is_done = find_terms_past_lets(tree).is_done
+  for at, node in tree.nodes {
+    is_same = tree.symbols.behavior(node.label) == eased.symbols.behavior(eased.nodes[at].label)
+    if not is_same and not is_done[at] { return false }
+  }
+
+  true
 }
 
 // Whether a naming costs more than what it was made from, counting the price of its new names.

@@ -4,7 +4,11 @@ import ./tree { Tree }
 
 // Suppose that a node has given a value, and that the operators' names which it needs are in scope
 // at another with the same number. Then that one gives the same value, and doesn't fail.
-pub data Terms { of_nodes: List<Int>, of_binders: List<Int> }
+pub data Terms {
+  of_nodes: List<Int>,
+  of_binders: List<Int>,
+  is_done: List<Bool> = [],  // Whether each node's term has given a value by then, if that's asked.
+}
 
 // An operator that binds names has a rank above that of any such operator inside it, so a rank is
 // enough to tell which of the operators around a variable binds it. An effect is like nothing else.
@@ -57,7 +61,7 @@ pub fn find_terms_past_lets(tree: Tree) -> Terms {
   ranks = find_ranks(tree, order, counts_lets: false)
   var numbers = Map<Term, ()>(), of_binders = number_binders(tree, ranks, edit numbers)
   var of_nodes = List.filled(order.size, 0), once_done = List.filled(order.size, 0)
-  var is_skipped = List.filled(order.size, false)
+  var is_skipped = List.filled(order.size, false), is_done = List.filled(order.size, false)
 
   // The terms that have given values by now, each with the first node that did. Those that were
   // worked out in an operand that stands apart are forgotten at its end.
@@ -88,9 +92,10 @@ pub fn find_terms_past_lets(tree: Tree) -> Terms {
       }
     }
 
+    is_done[at] = (done.get(of_nodes[at]) else at) < at
     if tree.holder(at) is some(binder) {
       of_binders[binder] = once_done[at]
-      is_skipped[at - 1] = node.behavior == :harmless or (done.get(of_nodes[at]) else at) < at
+      is_skipped[at - 1] = node.behavior == :harmless or is_done[at]
     }
 
     for term in [of_nodes[at], once_done[at]] {
@@ -106,7 +111,7 @@ pub fn find_terms_past_lets(tree: Tree) -> Terms {
     }
   }
 
-  Terms { of_nodes, of_binders }
+  Terms { of_nodes, of_binders, is_done }
 }
 
 // Whether an operand may not run, or sees names that its operator binds.

@@ -19,6 +19,7 @@ pub fn see_past_lets(tree: Tree) -> Insight {
   var results = List.filled(order.size, 0)  // Each node's class, given that it hasn't failed.
   var held = List.filled(owners.size, 0), is_left_out = List.filled(order.size, false)
   var known = Map<Int, Known>()  // By class.
+  var is_known = List.filled(order.size, false)
   for at in order {
     node = tree.nodes[at]
     children = tree.children(at)
@@ -49,10 +50,10 @@ pub fn see_past_lets(tree: Tree) -> Insight {
       else => classes[at]
     }
 
+    is_known[at] = known.get(classes[at]) is some(earlier) and earlier.node < at < earlier.end
     if tree.holder(at) is some(binder) {
       held[binder] = results[at]
-      is_left_out[node.parent] = node.behavior == :harmless
-        or (known.get(classes[at]) is some(earlier) and earlier.node < at < earlier.end)
+      is_left_out[node.parent] = node.behavior == :harmless or is_known[at]
     }
 
     latest = Known { node: at, end: sure_ends[at] }
@@ -62,7 +63,7 @@ pub fn see_past_lets(tree: Tree) -> Insight {
     }
   }
 
-  Insight { classes, held }
+  Insight { classes, held, is_known }
 }
 
 // Whether an operand runs whenever its parent does, and needs none of an operator's names.

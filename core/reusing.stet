@@ -10,6 +10,7 @@ import ./moving { Movable }
 import ./rewriting { Changes, rewrite }
 import ./seeing { Reading, see_through, written_costs }
 import ./sharing { Plan, settle }
+import ./stranding { stranded_lets, without_stranded_names }
 import ./tree { Binder, Tree }
 import ./unnaming { without_idle_names, without_new_names }
 
@@ -44,7 +45,8 @@ pub fn reuse_and_share(tree: Tree, options: Options, limit: Int? = none) -> Tree
   // A name that has made way for a let can't always be taken back. Very rarely a later round leaves
   // it with no purpose, or spends the savings that paid for it. Then this starts again, with no new
   // name making way for a let, so that one search weighs them all.
-  if has_useless_name(named) or total_cost(named, options) > total_cost(plain, options) {
+  is_dearer = total_cost(named, options) > total_cost(plain, options)
+  if is_dearer or not stranded_lets(named).is_empty() {
     named = course.in_rounds(plain, may_keep_names: false)
   }
 
@@ -81,7 +83,7 @@ fn Course.in_rounds(take self, take tree: Tree, may_keep_names: Bool) -> Tree {
 
     // The search has weighed its own names, but not those that were kept to make way. And even a
     // new let can make some work just like what one of the user's names holds.
-    if without_idle_names(tree, options.name_cost, @room) is some(trimmed) {
+    if @trimmed(tree) is some(trimmed) {
       tree = trimmed
     } else if is_valid
         and (has_added or has_moved)
@@ -101,6 +103,11 @@ fn Course.in_rounds(take self, take tree: Tree, may_keep_names: Bool) -> Tree {
   cheaper(@finished(named), spare, options)
 }
 
+// Returns the tree without some of the new names that serve no purpose, if it can lose any.
+fn Course.trimmed(self, tree: Tree) -> Tree? {
+  without_idle_names(tree, @options.name_cost, @room) else without_stranded_names(tree, @room)
+}
+
 fn none_movable(tree: Tree) -> Movable {
   Movable { first: tree.symbols.names.size, end: tree.symbols.names.size }
 }
@@ -110,7 +117,7 @@ fn none_movable(tree: Tree) -> Movable {
 fn Course.finished(self, take tree: Tree) -> Tree {
   for _ in 0..last_tries {
     tree = replace_copies(tree, :as_written) else tree
-    tree = without_idle_names(tree, @options.name_cost, @room) else break
+    tree = @trimmed(tree) else break
   }
 
   tree
@@ -121,24 +128,6 @@ fn Course.finished(self, take tree: Tree) -> Tree {
 fn cheaper(take tree: Tree, take earlier: Tree?, options: Options) -> Tree {
   other = earlier else return tree
   if total_cost(other, options) < total_cost(tree, options) { other } else { tree }
-}
-
-// Whether some new name neither saves anything nor has another let pass it on the way to its use.
-fn has_useless_name(tree: Tree) -> Bool {
-  var is_useless = List.filled(tree.symbols.names.size, false)
-  var is_used = List.filled(is_useless.size, false), latest: Binder? = none
-  for at in tree.finishing_order() {
-    if tree.nodes[at].label is :variable(binder) {
-      if is_used[binder] or latest != binder { is_useless[binder] = false }
-      is_used[binder] = true
-    }
-
-    binder = tree.holder(at) else continue
-    is_useless[binder] = tree.symbols.names[binder] is none
-    latest = binder
-  }
-
-  is_useless.has(true)
 }
 
 // Returns what a tree costs as it's written, along with its new names.

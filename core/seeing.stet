@@ -7,6 +7,8 @@ import ./tree { Tree }
 pub data Insight {
   classes: List<Int>,
   held: List<Int>,  // For each let's binder, the class that its name is read as.
+  // With `:past_lets`, whether each node is sure to have been worked out already.
+  is_known: List<Bool> = [],
 }
 
 // How lets and their names are read.

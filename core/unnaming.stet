@@ -21,28 +21,38 @@ pub fn without_new_names(take tree: Tree, room: Int) -> Tree {
 // Writes out just the new names that neither pay nor have to keep their turn, or returns none if
 // there aren't any.
 pub fn without_idle_names(tree: Tree, name_cost: u32, room: Int) -> Tree? {
-  var counts = List.filled(tree.symbols.names.size, 0)
-  for node in tree.nodes {
-    if node.label is :variable(binder) { counts[binder] += 1 }
-  }
-
-  costs = written_costs(tree)
+  (counts, costs) = (count_uses(tree), written_costs(tree))
   unpaid = new_lets(tree).filter(at => {
     net_saving(counts[tree.nodes[at].label.first_binder()], costs[at + 1], 1, name_cost) is none
   })
 
-  if unpaid.is_empty() { return none }
-  var idle = unpaid.filter(at => tree.nodes[at + 1].behavior == :harmless)
+  without_lets(tree, unpaid, room)
+}
+
+// Writes out some of these lets, if there are any whose work needn't keep its turn.
+pub fn without_lets(tree: Tree, lets: [Int], room: Int) -> Tree? {
+  if lets.is_empty() { return none }
+  var idle = lets.filter(at => tree.nodes[at + 1].behavior == :harmless)
   if idle.is_empty() {
-    idle = lets_in_turn(tree, leading_uses(tree, unpaid, counts)).map(((at, _)) => at)
+    idle = lets_in_turn(tree, leading_uses(tree, lets)).map(((at, _)) => at)
   }
 
   if idle.is_empty() { none } else { written_out(tree, idle, room) }
 }
 
+fn count_uses(tree: Tree) -> List<Int> {
+  var counts = List.filled(tree.symbols.names.size, 0)
+  for node in tree.nodes {
+    if node.label is :variable(binder) { counts[binder] += 1 }
+  }
+
+  counts
+}
+
 // Finds the first use of each of these lets' names, as the tree is written. But a name has to stay
 // if it has several and that one is in a later new name's value, which it has then made way for.
-fn leading_uses(tree: Tree, lets: [Int], counts: [Int]) -> List<Uses> {
+fn leading_uses(tree: Tree, lets: [Int]) -> List<Uses> {
+  counts = count_uses(tree)
   var unseen = Map.of(lets, at => (tree.nodes[at].label.first_binder(), at))
   var uses = List.filled(counts.size, Uses.many)
   var owners = List.filled(tree.nodes.size, 0)  // The innermost new name's value around each node.
