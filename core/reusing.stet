@@ -65,7 +65,7 @@ fn Course.in_rounds(take self, take tree: Tree, may_keep_names: Bool) -> Tree {
   var spare: Tree? = none
   for round in 1..@rounds + 1 + last_tries {
     all = Movable { end: tree.symbols.names.size }
-    if round <= @rounds {
+    if round <= @rounds and has_let(tree) {
       moved = settle(tree, for_moves, Plan { movable: all, goal: :moves })
       if has_alias(moved) {
         tree = @tidied(moved)
@@ -137,6 +137,8 @@ fn total_cost(tree: Tree, options: Options) -> Int {
     label => tree.symbols.cost(label)
   })
 }
+
+fn has_let(tree: Tree) -> Bool { tree.nodes.any(node => node.label is :let(_)) }
 
 fn has_alias(tree: Tree) -> Bool {
   tree.nodes.any(node => {
@@ -217,6 +219,12 @@ fn with_copies_replaced(tree: Tree) -> Tree? {
 // Puts the user's names in place of the copies of their values, from the outside in.
 pub fn replace_copies(tree: Tree, reading: Reading) -> Tree? {
   claim if result is some(after) { reuse_flaw(tree, after) is none }
+
+  if not tree.nodes.any(
+    node => node.label is :let(binder) and tree.symbols.names[binder] is not none
+  ) {
+    return none
+  }
 
   insight = see_through(tree, reading)
   costs = written_costs(tree)

@@ -123,8 +123,11 @@ pub fn classes_at_equal_cost(tree: Tree) -> List<Int> {
   costs = written_costs(tree)
   var numbers = Map<(Int, Int), ()>(), classes = see_through(tree, :for_search).classes
   for at, node in tree.nodes {
-    key = if node.label is :variable(_) { (-1, at) } else { (classes[at], costs[at]) }
-    classes[at] = numbers.position_or_insert(key, ())
+    classes[at] = if node.label is :variable(_) {
+      -1 - at
+    } else {
+      numbers.position_or_insert((classes[at], costs[at]), ())
+    }
   }
 
   classes

@@ -182,6 +182,8 @@ pub fn search_for(tree: Tree, kind: Kind, options: Options, hints: [Hint], plan:
   }
 
   bindings = merge_twins(in_order(tree, search.names), classes)
+  if bindings.is_empty() { return Found { named: tree, repeats: [] } }
+
   named = bind_names(tree, search.homes, search.lets, bindings)
   if options.reuses_names and reuse_flaw(tree, named) is some(flaw) {
     panic("a naming failed its check: {flaw}")
