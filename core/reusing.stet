@@ -44,10 +44,11 @@ pub fn reuse_and_share(tree: Tree, options: Options, limit: Int? = none) -> Tree
 
   // A name that has made way for a let can't always be taken back. Very rarely a later round leaves
   // it with no purpose, or spends the savings that paid for it. Then this starts again, with no new
-  // name making way for a let, so that one search weighs them all.
+  // name making way for a let. That may not help if costs are near the largest, so having no new
+  // names is weighed too.
   is_dearer = total_cost(named, options) > total_cost(plain, options)
   if is_dearer or not stranded_lets(named).is_empty() {
-    named = course.in_rounds(plain, may_keep_names: false)
+    named = cheaper(course.in_rounds(plain, may_keep_names: false), plain, options)
   }
 
   if costs_more(tree, named, options.name_cost) { panic("a naming costs more than it saves") }
@@ -76,18 +77,16 @@ fn Course.in_rounds(take self, take tree: Tree, may_keep_names: Bool) -> Tree {
     // After those rounds, lets get one more chance to move, along with the new names.
     may_move = may_keep_names and round <= @rounds + 1
     named = settle(tree, options, Plan { movable: if may_move { all } else { none_movable(tree) } })
-    has_added = named.symbols.names.size > all.end
     has_moved = has_alias(named)
+    has_changed = has_moved or named.symbols.names.size > all.end
     tree = without_aliases(named, edit @turns)
-    is_valid = not has_added or not has_harmless_way(tree, all.end)
+    is_valid = not has_changed or not has_harmless_way(tree, all.end)
 
     // The search has weighed its own names, but not those that were kept to make way. And even a
     // new let can make some work just like what one of the user's names holds.
     if @trimmed(tree) is some(trimmed) {
       tree = trimmed
-    } else if is_valid
-        and (has_added or has_moved)
-        and with_copies_replaced(tree) is some(replaced) {
+    } else if is_valid and has_changed and with_copies_replaced(tree) is some(replaced) {
       if not has_moved { tree = replaced }
     } else if is_valid {
       best = cheaper(tree, spare, options)
@@ -249,7 +248,7 @@ pub fn replace_copies(tree: Tree, reading: Reading) -> Tree? {
   }
 
   if changes.replacements.is_empty() { return none }
-  after = rewrite(tree, changes, tree.symbols)
+  after = rewrite(tree, changes, copy tree.symbols)
   if reuse_flaw(tree, after) is some(flaw) { panic("reusing names failed its check: {flaw}") }
   after
 }
