@@ -94,7 +94,7 @@ fn Course.in_rounds(take self, take tree: Tree, may_keep_names: Bool) -> Tree {
       spare = best
     }
 
-    if round > @rounds + 1 { @spare_passes = 0 }
+    if round > @rounds { @spare_passes = 0 }
     tree = @tidied(tree)
   }
 
@@ -237,8 +237,10 @@ pub fn replace_copies(tree: Tree, reading: Reading) -> Tree? {
       if outermost.end <= at { outermost = holder }
     }
 
-    // A let that's left out has the class of its body, but it's the body that's the copy.
-    is_work = costs[at] > 0 and (reading == :as_written or node.label is not :let(_))
+    // A let that's left out has the class of its body, but it's the body that's the copy. A step
+    // of a chain goes whole, though, or its lets would do their work again.
+    is_whole = reading == :as_written or (reading == :past_lets and tree.holder(at) is not none)
+    is_work = costs[at] > 0 and (is_whole or node.label is not :let(_))
     if is_work and holders.get(insight.classes[at]) is some(holder) and at < holder.end {
       changes.replacements[at] = :variable(holder.binder)
       at = node.end

@@ -216,3 +216,19 @@ test "they hold for a chain that's too long to follow, which keeps an alias" {
     expect subexpressions(named).any(each => each is :let(_, :variable(_), _))
   }
 }
+
+test "a chain in the scope of a like chain is merged whole, wherever their lets are" {
+  styles = [
+    "(+ (root P) (/ P y))",
+    "(+ (let v (root P) v) (/ P y))",
+    "(let w (/ P y) (+ (root P) w))",
+  ]
+  (for_a, for_b) = each((0, 1), (1, 0), (0, 2), (1, 2))
+  lets = List.filled_by(6, n => {
+    value_b = styles[for_b].replace("P", if n == 0 { "a0" } else { "b{n}" })
+    "(let a{n + 1} {styles[for_a].replace("P", "a{n}")} (let b{n + 1} {value_b} "
+  })
+
+  named = hurried(parse("{lets.join("")}(+ a6 b6){"))".repeat(6)}"), 1, 1)
+  expect written_cost(named) == 6 * 12 + 1
+}
