@@ -46,7 +46,7 @@ demo/main.stet is a whole program, with an operator that binds a variable and on
 | `name_repeats(expr, describe, options)` | Binds each worthwhile repeat to a fresh name, at the deepest safe point. `options` may be left out. |
 | `inline_names(expr, describe)` | Inlines names that are used once, where that's safe, and those whose values are trivial. Removes unused ones that are harmless. |
 
-Both fail with `NameMismatch` if an operator has a name that its description doesn't bind, or lacks one that's bound in an operand that it has. There's no limit on size or depth, and the time is close to linear: about a second for 700,000 nodes. If some names turn out not to pay, `name_repeats` searches again, which usually makes that two to five seconds. It searches at most twelve times, and if repeats are inside each other it may try up to sixteen times more to add those that it missed. An expression of up to 200,000 nodes may get further tries, which take no longer in all than one for that many nodes. Each use of an operator also takes time for the entries of its description that it uses.
+Both fail with `NameMismatch` if an operator has a name that its description doesn't bind, or lacks one that's bound in an operand that it has. There's no limit on size or depth, and the time is close to linear: about a second for 700,000 nodes. If some names turn out not to pay, `name_repeats` searches again, which usually makes that two to five seconds. It searches at most sixteen times, and if repeats are inside each other it may try up to sixteen times more to add those that it missed. An expression of up to 200,000 nodes may get further tries, which take no longer in all than one for that many nodes. Each use of an operator also takes time for the entries of its description that it uses.
 
 | Option | Default | Meaning |
 |-|-|-|
@@ -63,7 +63,8 @@ Every new name pays for itself, or makes way for one that does, and together the
 Repeats that are held up by the same work are weighed together. They're shared if each pays for its own name, and what's left over among them covers the names that make way. The choice isn't always the best possible one:
 - A group may be missed if it saves less than twice what its names cost, or if its repeats are held up by different work.
 - Savings count as they're written in the result. So where one repeat is inside another, and the inner one has further copies, a name for one can keep the other's from paying. Then one of them may be missed, and rarely both. But one that would save twice what its names cost is missed only if naming it would leave another name unpaid. In an expression with very many such repeats, the tries can run out first.
-- New groups are looked for in the first four searches, so one is missed if its repeats' earlier copies were out of reach that many times over. In an expression that's built so that each name's loss undoes the next, the ninth search gives up groups, and if the twelfth failed you'd get few names or none. Without `reuses_names`, we know of no input that needs the twelfth.
+- New groups are looked for in the first four searches, so one is missed if its repeats' earlier copies were out of reach that many times over.
+- A few formulas never settle, such as one in which each name's loss undoes the next. The ninth search gives up the groups in such a formula, and the thirteenth all of its names, though those that save twice their cost are then tried again. That reaches only the names that fail, and those that are tied to one by being inside a repeat or sharing a way. Other columns keep theirs. If the sixteenth search failed too you'd get few names or none, but we know of no input that needs more than thirteen.
 
 ## Reusing your names
 If your expressions come with lets of their own, pass `Options { reuses_names: true }`:
@@ -79,11 +80,17 @@ If your expressions come with lets of their own, pass `Options { reuses_names: t
 - **A let whose value is a bare variable goes.** Your other lets stay, unless they're inside a copy that goes.
 - **Your names keep their spelling,** unless one would capture a variable. Then `r` becomes `r_1`.
 
+**The option can give a dearer result than leaving it off,** since one of your names can get in the way of a repeat. Here `root(x)` costs 10, and is shared with the option off. With it on, `s` moves up to save 1, and `root(x)` can't pass the work that uses it. So the cost goes from 26 to 25, where it would have gone to 18. If that matters, try both.
+
+    list(list(print(a + b), root(x), let s = a + b in s * s), root(x))
+    =>   list(let s = a + b in list(print(s), root(x), s * s), root(x))
+
 The time stays close to linear: about two seconds for 100,000 lets that each use the one before twice. Lets move in rounds, each of which takes about as long again, or a little more. The limits are:
-- Between separate columns, a chain of lets that are each built on the one before is followed for six rounds, and each round takes one link at least. A smaller expression gets more: 200,000 divided by its number of nodes. If one chain has to wait for another, they share those rounds.
+- If its lets have to move, as they do between separate columns, a chain of lets that are each built on the one before is followed for six rounds, and each round takes one link at least. A smaller expression gets more: 200,000 divided by its number of nodes. If one chain has to wait for another, they share those rounds.
+- A chain in the scope of a like chain is merged whole, at any length, if they differ only in lets that can't fail there. The exception is a chain in which each step is a copy only once an alias has gone from the step before, as when it has an unused let for a loop inside another loop. That's followed for a few steps in each round, and an alias may be left where it stops.
 - A repeat outside a name's scope may be missed if that name's let can't move, or saves nothing by moving. So in `list(let n = 1 in heavy(n), heavy(1))` both stay, unless you call `inline_names` first. A repeat may also be missed if it would have to pass work that uses such a name.
 - Very rarely, a repeat or a move is missed where it's inside another, or where one of your names holds work that can fail but costs nothing.
-- About once in a million random expressions, a later round leaves a name that made way with no purpose. The naming then starts again, and no new name makes way for one of your lets, nor any of those for a new name.
+- Very rarely, the rounds end with new names that cost more in all than they save, or with one that has no purpose and can't be taken back. The naming then starts again, and no new name makes way for one of your lets, nor any of those for a new name.
 
 ## Inlining trivial names
 `inline_names` writes a trivial value out at every use, even under a condition or a handler, or in a loop or a function. So columns that each name their constants can share their work, if you inline first:
@@ -113,7 +120,7 @@ An `Expr` is a variable, a `let`, or one of your operators with the names that i
 | `try … catch` | Even the first operand runs `:conditionally`, since its failure is caught |
 | A loop, a lambda or an aggregate | Its body runs `:repeatedly`, and `binds` the operator's names by position |
 
-The package has to trust the description. Each operand has to be an expression that a variable could stand for, so give a `CASE` its conditions and results directly, with no node for a `WHEN`. If an operand depends on something that its operator sets up, such as the current row, make that a name which the operator binds.
+The package has to trust the description. Each operand has to be an expression that a variable could stand for, so give a `CASE` its conditions and results directly, with no node for a `WHEN`. If an operand depends on something that its operator sets up, such as the current row, make that a name which the operator binds. Such a name may be respelled to avoid a capture, as `row` to `row_1`, so read it from the result and don't rely on its spelling.
 
 ## What's proved, checked and tested
 That the value, the failure and the effects stay the same is checked on every call, and not proved. Your expression is read into a tree, rewritten, checked and written back, so reading and writing lie outside that check.
@@ -122,12 +129,13 @@ That the value, the failure and the effects stay the same is checked on every ca
 - Writing out the names that were added or removed makes the two the same, with every variable in scope and tied to the same binder. So each replaced copy is inside its let, and means what the let's value does.
 - Work that can fail or has effects is never dropped or added. It first runs under the same conditions, loops and handlers, and in the same order.
 - Work with effects is never shared or copied.
-- With `reuses_names`, each step is checked in this way. A name may then also replace work that's the same once names are read as their values, if it's in scope there and the work has no effects. The check works that out for itself.
+- With `reuses_names`, each step is checked in this way. A name may then also replace work that's the same once names are read as their values, if it's in scope there and the work has no effects. So may a name for work that differs only in lets that can't fail there. And a name with no purpose may be written out past work that has been done before, which can't fail again. The check works those out for itself.
+- The result of `name_repeats` and its new names cost no more than the original.
 - Whatever `inline_names` copies, or moves into a loop, is trivial as it stands in the result. The check works that out for itself.
 
 That these add up to the same behavior is only tested: rewrites are made at random with no regard for safety, and those that pass have to agree with the original in a plain interpreter.
 
-`name_repeats` also weighs each result before it's returned, and searches again unless every name pays or is paid for. That weighing is part of the search, and is only tested.
+`name_repeats` also weighs each result before it's returned, and searches again unless every name pays or is paid for. That weighing of each name is part of the search, and is only tested.
 
 **Proved,** for calls that return. These are about single steps inside the package. None says that a repeat is found, that a needless name goes, or that the names in your result pay.
 - **Your descriptions are read as you wrote them.** Each operand gets the timing and the bound names that you list, except that an `:always` one after another kind counts as conditional.
@@ -144,9 +152,10 @@ That the tree has your operators, operands and names in the right places is only
 - Reading ties each variable to the right binder, and writing captures none.
 - On smaller expressions, the same holds for operators whose descriptions are made up at random, and those are refused only when their names don't match.
 - On the smaller expressions, inlining leaves no name for a literal, a bare variable or any other trivial value. Its answer is the same as if a plain model had written those out first.
-- Each new name pays or makes way for one that does, and together they cost no more than they save.
-- With `reuses_names`, on the smaller expressions: no work is done again in the scope of a name of yours that holds it, no alias is left, and no let stops short of a copy that it could reach for half of what that saves. The result and its new names never cost more than the original. Which spelling is kept, and the exact price of a way for your let, are tested only on examples.
+- Each new name pays or makes way for one that does, and together they cost no more than they save. On the smaller expressions, none that doesn't pay could be written out and keep its turn, apart from the case in NOTES.md.
+- Columns that only just pay for their names cost the same beside each of five formulas that are hard to name.
+- With `reuses_names`, on the smaller expressions: no work is done again in the scope of a name of yours that holds it, no alias is left, and no let stops short of a copy that it could reach for half of what that saves. Apart from the aliases and the moves, that also holds if the rounds are cut short. Which spelling is kept, and the exact price of a way for your let, are tested only on examples.
 - On the smaller expressions, each repeat that's left and would save twice its cost is given a name, to see that another would then go unpaid. Where repeats share a way, the package's own weighing is the judge of that.
 - On the smaller expressions and without `reuses_names`, names are as deep as their uses and their order allow. No worthwhile repeat or group is missed, apart from the cases above and in NOTES.md, and no name stays that could safely be inlined.
 
-Three scripts also run expressions that are 100,000 levels deep, or that wide, or that bind that many names at once or in a chain, within limits on time and memory.
+Three scripts also run expressions that are 100,000 levels deep, or that wide, or that bind that many names at once or in a chain, within limits on time and memory. Two more run reports with large tables and long schedules, some of whose shapes are drawn at random. Time and memory are only tested in that way.
