@@ -42,15 +42,19 @@ pub fn with_lets(take lets: List<(Text, Formula)>, take body: Formula) -> Formul
   body
 }
 
-data NotShared { title: Text }
+pub data NotShared { title: Text }
 
 // The schedules a and b work out the same thing, so the result has to end in a's last step, twice.
-fn expect_merged(title: Str, length: Int, step_cost: Int, take lets: List<(Text, Formula)>) {
-  (last_a, last_b) = (step("a", length), step("b", length))
-  named = reused(title, with_lets(lets, call(:add, [last_a, last_b])))
-  expect_count(title, step_cost * length + 1, cost(named))
-  endings = total(named, each => Int(each is :apply(:add, _, parts) and parts == [last_a, last_a]))
+pub fn expect_ending(title: Str, named: Formula, length: Int) {
+  last = step("a", length)
+  endings = total(named, each => Int(each is :apply(:add, _, parts) and parts == [last, last]))
   if endings != 1 { fail NotShared { title } }
+}
+
+fn expect_merged(title: Str, length: Int, step_cost: Int, take lets: List<(Text, Formula)>) {
+  named = reused(title, with_lets(lets, call(:add, [step("a", length), step("b", length)])))
+  expect_count(title, step_cost * length + 1, cost(named))
+  expect_ending(title, named, length)
 }
 
 // The second schedule gives part of each step a name.

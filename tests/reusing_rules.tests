@@ -208,13 +208,11 @@ fn stubborn_chain(length: Int) -> Expr<Op> {
   parse("{lets.join("")}(+ a{length} b{length}){"))".repeat(length)}")
 }
 
-test "they hold for a chain that's too long to follow, which keeps an alias" {
+test "such a chain is merged whole at any length, and keeps no alias" {
   length = each(12..26)
-  named = hurried(stubborn_chain(length), 0, 1)
-  if length == 12 { expect count_lets(named) == length }
-  if length == 25 {
-    expect subexpressions(named).any(each => each is :let(_, :variable(_), _))
-  }
+  lets = List.filled_by(length, n => "(let a{n + 1} (sum [i] a{n} y) ")
+  expect hurried(stubborn_chain(length), 0, 1)
+    == parse("{lets.join("")}(+ a{length} a{length}){")".repeat(length)}")
 }
 
 test "a chain in the scope of a like chain is merged whole, wherever their lets are" {
