@@ -72,6 +72,13 @@ fn full_price(tree: Tree, name_cost: u32) -> Int {
   tree.nodes.sum(node => tree.symbols.cost(node.label)) + new_count * name_cost
 }
 
+// Whether some let has a bare variable for its value.
+pub fn leaves_alias(after: Tree) -> Bool {
+  after.nodes.any(node => {
+    node.label is :variable(_) and node.slot == 0 and after.nodes[node.parent].label is :let(_)
+  })
+}
+
 type Comparison {
   named: read Tree,
   plain: read Tree,

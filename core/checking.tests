@@ -200,3 +200,14 @@ test "a naming costs more if its new names cost more than they save" {
   expect not costs_more(tree, named, 10) and costs_more(tree, named, 11)
   expect not costs_more(tree, tree, 11)
 }
+
+test "an alias is noticed wherever it is" {
+  for (text, is_alias) in [
+    ("(let a x a)", true),
+    ("(heavy (let p (let a x 1) p))", true),
+    ("(let a (f x) a)", false),
+    ("x", false),
+  ] {
+    expect leaves_alias(read_expr(parse(text), describe).tree) == is_alias
+  }
+}

@@ -5,7 +5,7 @@
 // new names that it keeps are those of a search in which no let moved.
 import ../subexpr { Options }
 import ./aliases { find_aliases, remove_aliases }
-import ./checking { costs_more, reuse_flaw }
+import ./checking { costs_more, leaves_alias, reuse_flaw }
 import ./moving { Movable }
 import ./rewriting { Changes, rewrite }
 import ./seeing { Reading, see_through, written_costs }
@@ -35,6 +35,7 @@ type Course {
 // Tests may give a lower `limit` on the rounds, to try with a small tree what a large one gets.
 pub fn reuse_and_share(tree: Tree, options: Options, limit: Int? = none) -> Tree {
   claim not costs_more(tree, result, options.name_cost)
+  claim not leaves_alias(result)
 
   rounds = limit else max(min_rounds, spare_nodes / tree.nodes.size)
   room = 2 * tree.nodes.size

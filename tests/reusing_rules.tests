@@ -5,8 +5,9 @@ import ../core/reusing { reuse_and_share }
 import ../core/tree { Binder, Tree }
 import ../core/writing { write_expr }
 import ../subexpr { Expr, Options, name_repeats }
+import ./chains { like_chains }
 import ./language { Op, describe, parse }
-import ./measuring { count_lets, count_operators, subexpressions, written_cost }
+import ./measuring { count_lets, count_operators, subexpressions, total, written_cost }
 import ./paying { has_idle_name, names_pay, new_prefix }
 import ./running { run }
 import ./samples { large_samples, layered_reports, reports, samples }
@@ -69,6 +70,10 @@ fn redoes_held_work(expr: Expr<Op>) -> Bool {
 
 fn is_new_let(expr: Expr<Op>) -> Bool { expr is :let(name, _, _) and name.starts_with(new_prefix) }
 
+fn has_alias(expr: Expr<Op>) -> Bool {
+  total(expr, each => Int(each is :let(_, :variable(_), _))) > 0
+}
+
 test "work that's done again would be noticed" {
   expect redoes_held_work(parse("(let r (root x) (let p (heavy r) (if c (root x) p)))"))
   expect redoes_held_work(parse("(let n 1 (let p (sum [i] n i) (sum [j] 1 j)))"))
@@ -84,7 +89,7 @@ test "no work is done again in its name's scope, and no alias is left" (
   for expr in reports(seed) {
     named = reused(expr, name_cost, lifts)
     expect not redoes_held_work(named)
-    expect not subexpressions(named).any(each => each is :let(_, :variable(_), _))
+    expect not has_alias(named)
   }
 }
 
@@ -186,7 +191,7 @@ fn hurried(expr: Expr<Op>, rounds: Int, name_cost: u32) -> Expr<Op> {
   tree = reuse_and_share(input.tree, Options { name_cost, reuses_names: true }, rounds)
   named = write_expr(tree, input.ops, new_prefix)
   for world in 0..4 { expect run(named, world).outcome == run(expr, world).outcome }
-  expect not redoes_held_work(named)
+  expect not redoes_held_work(named) and not has_alias(named)
   expect not has_idle_name(read_expr(named, describe).tree, name_cost)
   new_count = subexpressions(named).count(is_new_let)
   expect written_cost(named) + new_count * name_cost <= written_cost(expr)
@@ -213,6 +218,16 @@ test "such a chain is merged whole at any length, and keeps no alias" {
   lets = List.filled_by(length, n => "(let a{n + 1} (sum [i] a{n} y) ")
   expect hurried(stubborn_chain(length), 0, 1)
     == parse("{lets.join("")}(+ a{length} a{length}){")".repeat(length)}")
+}
+
+test "so is a chain of any shape whose own lets all become aliases" (seed: u16) {
+  expr = like_chains(seed, 24)
+  input = read_expr(expr, describe)
+  tree = reuse_and_share(input.tree, Options { reuses_names: true }, 0)
+  named = write_expr(tree, input.ops, new_prefix)
+  expect not has_alias(named)
+  expect total(named, each => Int(each is :let(name, _, _) and name.starts_with("b"))) == 0
+  expect run(named, 0).outcome == run(expr, 0).outcome
 }
 
 test "a chain in the scope of a like chain is merged whole, wherever their lets are" {
