@@ -10,6 +10,7 @@
 // be the same once names are read as their values.
 import ./equating { find_terms_past_lets }
 import ./matching { Mismatch, find_origins, pair_up }
+import ./retracing { Steps }
 import ./tree { Tree }
 
 pub type Flaw =
@@ -33,9 +34,10 @@ pub fn inlining_flaw(before: Tree, after: Tree) -> Flaw? {
 }
 
 // Returns the same for a naming in which any let's name may replace work that means what it does.
-pub fn reuse_flaw(before: Tree, after: Tree) -> Flaw? {
+// A cascade has to come with its `steps`.
+pub fn reuse_flaw(before: Tree, after: Tree, steps: Steps = Steps()) -> Flaw? {
   pairing = pair_up(after, before) catch mismatch { return :mismatch(mismatch) }
-  pairing.check_stand_ins(before) catch mismatch { return :mismatch(mismatch) }
+  pairing.check_stand_ins(before, steps) catch mismatch { return :mismatch(mismatch) }
 
   comparison = Comparison {
     named: after,

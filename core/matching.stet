@@ -2,8 +2,9 @@
 // lets, whose binders the `plain` one doesn't declare. Writing out each extra let's value at each
 // of its uses has to give the plain tree, with every variable still tied to the same binder.
 //
-// This checks the passes' results, so it uses nothing that they worked out.
+// This checks the passes' results, so it trusts nothing that they worked out.
 import ./equating { Terms, find_terms, find_terms_past_lets }
+import ./retracing { Steps, are_sound }
 import ./tree { Binder, Label, Tree }
 
 pub type Mismatch = declared_twice | out_of_scope | different_work | different_variable
@@ -101,9 +102,15 @@ fn is_same_label(tree: Tree, label: Label, other: Label) -> Bool {
   label == other
 }
 
-// Each has to give what the node that it replaces did, by some way of reading lets.
-pub fn Pairing.check_stand_ins(self, plain: Tree) fails Mismatch {
+// Each has to give what the node that it replaces did, by some way of reading lets, or else be one
+// of these steps.
+pub fn Pairing.check_stand_ins(self, plain: Tree, steps: Steps) fails Mismatch {
   var doubtful = @stand_ins
+  if not steps.is_empty() {
+    if not are_sound(plain, steps) { fail Mismatch.different_work }
+    doubtful.retain(each => steps.get(each.replaced) != each.binder)
+  }
+
   for skips_lets in [false, true] {
     if doubtful.is_empty() { return }
     terms = find_terms(plain, skips_lets)
