@@ -43,6 +43,8 @@ pub fn Numbering.number(edit self, head: Head, take parts: List<Int> = []) -> In
 // holes are filled one by one, with those that need the innermost names last. So the operators
 // around it each go through just the pieces that are their own, however deeply they're nested.
 pub fn Numbering.bind(edit self, owner: Int, work: Int) -> Int {
+  if @homes.value_at(work) != owner { return work }
+
   var places = Map<Int, ()>(), outline = List<Piece>(), holes = List<Int>()
   places[work] = ()
   while outline.size < places.size {

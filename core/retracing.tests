@@ -1,5 +1,4 @@
 import random
-import ../subexpr { Expr }
 import ../tests/language { Op, describe, parse }
 import ../tests/running { run }
 import ../tests/samples { reports }

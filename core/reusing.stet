@@ -5,6 +5,7 @@
 // new names that it keeps are those of a search in which no let moved.
 import ../subexpr { Options }
 import ./aliases { find_aliases, remove_aliases }
+import ./cascading { find_cascade, with_steps }
 import ./checking { costs_more, leaves_alias, reuse_flaw }
 import ./moving { Movable }
 import ./rewriting { Changes, rewrite }
@@ -53,6 +54,7 @@ pub fn reuse_and_share(tree: Tree, options: Options, limit: Int? = none) -> Tree
   }
 
   if costs_more(tree, named, options.name_cost) { panic("a naming costs more than it saves") }
+  if leaves_alias(named) { panic("a naming leaves an alias") }
   named
 }
 
@@ -112,15 +114,14 @@ fn none_movable(tree: Tree) -> Movable {
   Movable { first: tree.symbols.names.size, end: tree.symbols.names.size }
 }
 
-// Ends a naming that has run out of rounds. It keeps the names that it has, and leaves any aliases,
-// since removing one could bring the next link of a chain to light.
-fn Course.finished(self, take tree: Tree) -> Tree {
+// Ends a naming that has run out of rounds. It keeps the names that it has.
+fn Course.finished(edit self, take tree: Tree) -> Tree {
   for _ in 0..last_tries {
-    tree = replace_copies(tree, :as_written) else tree
-    tree = @trimmed(tree) else break
+    tree = @cascaded(tree)
+    tree = @trimmed(tree) else return tree
   }
 
-  tree
+  @cascaded(tree)
 }
 
 // The names that made way for a let are free in later rounds, so a repeat that paid for them could
@@ -157,8 +158,7 @@ fn has_harmless_way(tree: Tree, first_new: Binder) -> Bool {
   false
 }
 
-// Returns a tree in which no work is done in the scope of a name that holds it. It has no aliases,
-// unless it has a long chain in which each one that goes leaves another.
+// Returns a tree with no aliases, in which no work is done in the scope of a name that holds it.
 fn Course.tidied(edit self, take tree: Tree) -> Tree {
   var hurried_passes = 0, is_again = false
   while hurried_passes < last_tries {
@@ -175,7 +175,17 @@ fn Course.tidied(edit self, take tree: Tree) -> Tree {
     is_again = true
   }
 
-  replace_copies(tree, :as_written) else tree
+  @cascaded(tree)
+}
+
+// Returns the same at once, for a chain of any length in which each alias that goes leaves another.
+// It reads past no other lets, and leaves the new names as they are.
+fn Course.cascaded(edit self, take tree: Tree) -> Tree {
+  tree = without_aliases(tree, edit @turns)
+  after = with_steps(tree, find_cascade(tree)) else return tree
+
+  // If a new name became one of the user's now, it could hold copies that the cascade has passed.
+  without_aliases(after, edit @turns, spells_new_names: false)
 }
 
 // For each let that has one of the user's names, when that name got its value in the original.
@@ -191,13 +201,14 @@ fn find_turns(tree: Tree) -> Turns {
 }
 
 // A let that takes over from others is spelled as the first of them all was.
-fn without_aliases(take tree: Tree, edit turns: Turns) -> Tree {
+fn without_aliases(take tree: Tree, edit turns: Turns, spells_new_names: Bool = true) -> Tree {
   aliases = find_aliases(tree)
   if aliases.is_empty() { return tree }
 
   var symbols = copy tree.symbols
   for alias, target in aliases {
     if symbols.names[alias] is none { continue }
+    if symbols.names[target] is none and not spells_new_names { continue }
     turn = turns.get(alias) else Int.max_value()
     if symbols.names[target] is none or (turns.get(target) is some(other) and turn < other) {
       symbols.names[target] = symbols.names[alias]

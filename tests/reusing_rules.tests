@@ -1,4 +1,6 @@
 // Tries the rules for `reuses_names` on random expressions.
+import ../core/aliases { find_aliases, remove_aliases }
+import ../core/cascading { find_cascade, with_steps }
 import ../core/meaning { find_meanings }
 import ../core/reading { read_expr }
 import ../core/reusing { reuse_and_share }
@@ -91,6 +93,30 @@ test "no work is done again in its name's scope, and no alias is left" (
     expect not redoes_held_work(named)
     expect not has_alias(named)
   }
+}
+
+fn after_cascade(expr: Expr<Op>) -> Expr<Op> {
+  input = read_expr(expr, describe)
+  tree = with_steps(input.tree, find_cascade(input.tree)) else input.tree
+  write_expr(remove_aliases(tree, find_aliases(tree), tree.symbols), input.ops, new_prefix)
+}
+
+// That's what keeps the time close to linear.
+test "one cascade is enough for that, and changes no value, failure or effect" (seed: u16) {
+  for expr in reports(seed) + layered_reports(seed) + [like_chains(seed, 1)] {
+    once = after_cascade(expr)
+    expect not redoes_held_work(once) and not has_alias(once)
+    expect after_cascade(once) == once
+    for world in 0..4 { expect run(once, world).outcome == run(expr, world).outcome }
+  }
+}
+
+test "it takes the largest copy, though a name holds part of that" {
+  start = "(let h (if c (let a (root x) a) 0) (let d (root x)"
+  expect after_cascade(parse("{start} (if c (let e (root x) e) 0)))")) == parse("{start} h))")
+
+  first = "(let p (let v (root x) (heavy v))"
+  expect after_cascade(parse("{first} (let w (root x) (heavy w)))")) == parse("{first} p)")
 }
 
 // Whether a let of the user's could still reach a copy, for half of what that would save. Where
