@@ -61,6 +61,12 @@ test "a name whose value is a let holds that let's body" {
     == "(let p (let n 1 (heavy n)) (+ p p))"
 }
 
+test "a copy of such a value goes whole, though its body is seen to be a copy first" {
+  start = "(let r (root x) (let h (let w (root y) (heavy r))"
+  expect reused("{start} (if c (let v (root y) (heavy (let e (root x) e))) 0)))")
+    == "{start} (if c h 0)))"
+}
+
 test "a name whose value has effects stands only for itself" {
   expect reused("(let a (tick) (let b a (list (heavy a) (heavy b) (tick))))")
     == "(let a (tick) (let t1 (heavy a) (list t1 t1 (tick))))"

@@ -246,14 +246,22 @@ test "such a chain is merged whole at any length, and keeps no alias" {
     == parse("{lets.join("")}(+ a{length} a{length}){")".repeat(length)}")
 }
 
-test "so is a chain of any shape whose own lets all become aliases" (seed: u16) {
+fn expect_merged(seed: u16, rounds: Int) {
   expr = like_chains(seed, 24)
   input = read_expr(expr, describe)
-  tree = reuse_and_share(input.tree, Options { reuses_names: true }, 0)
+  tree = reuse_and_share(input.tree, Options { reuses_names: true }, rounds)
   named = write_expr(tree, input.ops, new_prefix)
   expect not has_alias(named)
   expect total(named, each => Int(each is :let(name, _, _) and name.starts_with("b"))) == 0
   expect run(named, 0).outcome == run(expr, 0).outcome
+}
+
+test "so is a chain of any shape whose own lets all become aliases" (seed: u16, has_round: Bool) {
+  expect_merged(seed, Int(has_round))
+}
+
+test "that includes lets for a name whose value is a let, where the body is a copy first" {
+  expect_merged(each(178, 1459), 1)
 }
 
 test "a chain in the scope of a like chain is merged whole, wherever their lets are" {
