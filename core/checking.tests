@@ -151,6 +151,12 @@ test "a let in a copy may be left out only if its value has been worked out" {
   ) == different
 }
 
+test "a name may replace its whole value, where the names in that are read as their bodies" {
+  start = "(let p (let w (rate) (heavy x)) (if c"
+  expect reuse("{start} (let v (rate) p) 0))", "{start} p 0))") is none
+  expect reuse("{start} (let v (root y) p) 0))", "{start} p 0))") == different
+}
+
 test "any earlier work counts for that, if it's sure to have run and means the same" {
   for (earlier, is_known) in [
     ("(+ 1 (root y))", true),

@@ -1,12 +1,13 @@
 // Tells the check which work is the same once each let's name is read as its value. The passes have
 // their own way to find that out, and the two are kept apart so that one slip can't fool both.
-import ./tree { Tree }
+import ./tree { Binder, Tree }
 
 // Suppose that a node has given a value, and that the operators' names which it needs are in scope
 // at another with the same number. Then that one gives the same value, and doesn't fail.
 pub data Terms {
   of_nodes: List<Int>,
   of_binders: List<Int>,
+  of_whole_values: Map<Binder, Int> = Map(),  // For each name that's read as its value's body.
   is_done: List<Bool> = [],  // Whether each node's term has given a value by then, if that's asked.
 }
 
@@ -24,6 +25,7 @@ pub fn find_terms(tree: Tree, skips_lets: Bool) -> Terms {
 
   // For each term that a let has worked out, where that let ends.
   var known_until = Map<Int, Int>()
+  var of_whole_values = Map<Binder, Int>()
   for at in order {
     node = tree.nodes[at]
     parts = tree.children(at).map(child => of_nodes[child])
@@ -43,6 +45,7 @@ pub fn find_terms(tree: Tree, skips_lets: Bool) -> Terms {
     is_given = tree.symbols.names[binder] is not none
     while is_given and tree.nodes[body].label is :let(_) { body = tree.nodes[body + 1].end }
     of_binders[binder] = of_nodes[body]
+    if body != at { of_whole_values[binder] = of_nodes[at] }
 
     end = tree.nodes[at - 1].end
     is_skipped[at - 1] = (known_until.get(of_nodes[at]) else 0) >= end
@@ -51,7 +54,7 @@ pub fn find_terms(tree: Tree, skips_lets: Bool) -> Terms {
     }
   }
 
-  Terms { of_nodes, of_binders }
+  Terms { of_nodes, of_binders, of_whole_values }
 }
 
 // The same, where a let counts as its body if its value is harmless or has been worked out by any

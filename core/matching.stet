@@ -114,7 +114,10 @@ pub fn Pairing.check_stand_ins(self, plain: Tree, steps: Steps) fails Mismatch {
   for skips_lets in [false, true] {
     if doubtful.is_empty() { return }
     terms = find_terms(plain, skips_lets)
-    doubtful.retain(each => each.term(terms) != terms.of_nodes[each.replaced])
+    doubtful.retain(each => {
+      term = terms.of_nodes[each.replaced]
+      each.term(terms) != term and terms.of_whole_values.get(each.binder) != term
+    })
   }
 
   if doubtful.is_empty() { return }

@@ -245,15 +245,16 @@ pub fn replace_copies(tree: Tree, reading: Reading) -> Tree? {
     parent = tree.nodes[node.parent]
     if node.slot == 1 and parent.label is :let(binder) and tree.symbols.names[binder] is not none {
       holder = Holder { binder, end: parent.end }
-      edit outermost = holders.get_or_insert(insight.held[binder], holder)
-      if outermost.end <= at { outermost = holder }
+      note_holder(edit holders, insight.held[binder], holder, at)
+      if reading == :left_out and tree.nodes[node.parent + 1].label is :let(_) {
+        note_holder(edit holders, insight.classes[node.parent + 1], holder, at)
+      }
     }
 
-    // A let that's left out has the class of its body, but it's the body that's the copy. A step
-    // of a chain goes whole, though, or its lets would do their work again.
-    is_whole = reading == :as_written or (reading == :past_lets and tree.holder(at) is not none)
-    is_work = costs[at] > 0 and (is_whole or node.label is not :let(_))
-    if is_work and holders.get(insight.classes[at]) is some(holder) and at < holder.end {
+    if costs[at] > 0
+        and holders.get(insight.classes[at]) is some(holder)
+        and at < holder.end
+        and (node.label is not :let(_) or goes_whole(tree, at, reading, insight.classes, costs)) {
       changes.replacements[at] = :variable(holder.binder)
       at = node.end
     } else {
@@ -267,5 +268,32 @@ pub fn replace_copies(tree: Tree, reading: Reading) -> Tree? {
   after
 }
 
+// A let that's left out has the class of its body, but it's the body that's the copy. A step of a
+// chain goes whole, though, and so does a let that isn't left out, if it would do its work again.
+fn goes_whole(tree: Tree, at: Int, reading: Reading, classes: [Int], costs: [Int]) -> Bool {
+  match reading {
+    :as_written | :for_search => true
+    :left_out => classes[at] != classes[tree.nodes[at + 1].end] and names_work(tree, at, costs)
+    :past_lets => tree.holder(at) is not none
+  }
+}
+
+// Whether this row of lets has one of the user's whose value costs something.
+fn names_work(tree: Tree, top: Int, costs: [Int]) -> Bool {
+  var at = top
+  while tree.nodes[at].label is :let(binder) {
+    if costs[at + 1] > 0 and tree.symbols.names[binder] is not none { return true }
+    at = tree.nodes[at + 1].end
+  }
+
+  false
+}
+
 // A let, and where its scope ends.
 data Holder { binder: Binder, end: Int }
+
+// Of the lets that are in scope at this node, the outermost is the one that counts.
+fn note_holder(edit holders: Map<Int, Holder>, class: Int, holder: Holder, at: Int) {
+  edit outermost = holders.get_or_insert(class, holder)
+  if outermost.end <= at { outermost = holder }
+}
