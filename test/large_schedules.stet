@@ -78,6 +78,35 @@ fn try_triples(length: Int) {
   if reused(title, lookalikes) != lookalikes { fail Changed { title } }
 }
 
+// Loops inside loops, with all of their names used in the innermost. `inside` wraps that body.
+fn nested_loops(depth: Int, over: Formula, inside: fn(take Formula) -> Formula) -> Formula {
+  var body = inside(call(:add, List.filled_by(depth, n => Formula.variable("i{n}"))))
+  for n in 0..depth { body = sum("i{n}", over, body) }
+  body
+}
+
+// The alias is at the bottom of each b, so every loop around it changes when it goes.
+fn try_deep_steps(length: Int, depth: Int) {
+  var lets = Lets()
+  for n in 0..length {
+    (a, b) = (step("a", n), step("b", n))
+    lets.push(("h{n + 1}", sum("j", a, call(:root, [:variable("j")]))))
+    lets.push(("a{n + 1}", nested_loops(depth, a, body => body)))
+    unused = sum("j", b, call(:root, [:variable("j")]))
+    lets.push(("b{n + 1}", nested_loops(depth, b, body => :let("u", unused, body))))
+  }
+
+  title = "{length} steps of {depth} loops"
+  expect_merged(title, schedules(lets, length), length, (12 + depth) * length + 1, 2 * length)
+}
+
+// Every loop in this column has to be numbered, when the schedules beside it use up the passes.
+fn try_beside_deep_column(depth: Int) {
+  deep = nested_loops(depth, :variable("z"), body => body)
+  report = call(:add, [deep, schedules(pairs_of_steps(60), 60)])
+  expect_merged("60 pairs beside {depth} loops", report, 60, depth + 63, 60)
+}
+
 fn main() {
   for length in [400, 10_000] {
     try_pairs(length)
@@ -85,4 +114,6 @@ fn main() {
   }
 
   try_beside_wide_column()
+  try_deep_steps(200, 200)
+  try_beside_deep_column(50_000)
 }
