@@ -61,6 +61,11 @@ test "a name whose value is a let holds that let's body" {
     == "(let p (let n 1 (heavy n)) (+ p p))"
 }
 
+test "it holds that body with the names in it written out, too" {
+  start = "(let p (let w (let n 1 n) (heavy w))"
+  expect reused("{start} (heavy (let m 1 m)))") == "{start} p)"
+}
+
 test "a copy of such a value goes whole, though its body is seen to be a copy first" {
   start = "(let r (root x) (let h (let w (root y) (heavy r))"
   expect reused("{start} (if c (let v (root y) (heavy (let e (root x) e))) 0)))")

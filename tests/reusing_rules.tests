@@ -62,8 +62,17 @@ fn redoes_held_work(expr: Expr<Op>) -> Bool {
   parts = subexpressions(expr)
   for at, part in parts {
     if part is not :let(_, _, _) or is_new_let(part) { continue }
+    var body = at + 1
+    while parts[body] is :let(_, _, _) { body = tree.nodes[body + 1].end }
+
+    held: List<Text> = if tree.nodes[at + 1].behavior == :has_effects {
+      []
+    } else {
+      [texts[at + 1], texts[body]]
+    }
+
     for inner in tree.nodes[at + 1].end..tree.nodes[at].end {
-      if texts[inner] == texts[at + 1] and written_cost(parts[inner]) > 0 { return true }
+      if held.has(texts[inner]) and written_cost(parts[inner]) > 0 { return true }
     }
   }
 
@@ -79,6 +88,7 @@ fn has_alias(expr: Expr<Op>) -> Bool {
 test "work that's done again would be noticed" {
   expect redoes_held_work(parse("(let r (root x) (let p (heavy r) (if c (root x) p)))"))
   expect redoes_held_work(parse("(let n 1 (let p (sum [i] n i) (sum [j] 1 j)))"))
+  expect redoes_held_work(parse("(let p (let n 1 (heavy n)) (heavy 1))"))
   expect not redoes_held_work(parse("(let r (root x) (sum [x] n (root x)))"))
   expect not redoes_held_work(parse("(let a (tick) (let n 1 (+ (tick) 1)))"))
 }
@@ -109,6 +119,11 @@ test "one cascade is enough for that, and changes no value, failure or effect" (
     expect after_cascade(once) == once
     for world in 0..4 { expect run(once, world).outcome == run(expr, world).outcome }
   }
+}
+
+test "it finds the body of a name's value, however the names in that are written" {
+  (start, later) = ("(let p (let w (let n 1 n) (heavy w))", each("(let m 1 m)", "1"))
+  expect after_cascade(parse("{start} (heavy {later}))")) == parse("{start} p)")
 }
 
 test "it takes the largest copy, though a name holds part of that" {
