@@ -15,12 +15,12 @@ data Forms {
   now: Int,  // As it's written now, so that a large copy isn't lost by the changes inside it.
   then: Int,  // As it will be written.
   bare: Int,  // The same, with each of the user's names read as the innermost body of its value.
-  body: Int,  // That number for its own innermost body, which is itself unless it's a let.
+  body: (Int, Int),  // Those two for its own innermost body, which is itself unless it's a let.
   is_variable: Bool = false,  // Whether it will be one.
 }
 
 fn Forms.new(number: Int) -> Forms {
-  Forms { now: number, then: number, bare: number, body: number }
+  Forms { now: number, then: number, bare: number, body: (number, number) }
 }
 
 // A let, and the nodes in its scope.
@@ -63,12 +63,12 @@ pub fn find_cascade(tree: Tree) -> Steps {
     forms[at] = own
     binder = tree.holder(at) else continue
     is_users = tree.symbols.names[binder] is not none
-    bare = if is_users { own.body } else { own.bare }
-    names[binder] = Forms { now: own.then, then: own.then, bare, body: bare }
+    bare = if is_users { own.body.1 } else { own.bare }
+    names[binder] = Forms { now: own.then, then: own.then, bare, body: (own.then, bare) }
     if not is_users { continue }
 
     holder = Holder { binder, start: node.end, end: tree.nodes[node.parent].end }
-    for number in [own.now, own.then, own.bare, own.body] {
+    for number in [own.now, own.then, own.bare, own.body.0, own.body.1] {
       edit outermost = holders.get_or_insert(number, holder)
       if outermost.end <= node.end { outermost = holder }
     }
@@ -81,7 +81,7 @@ fn combined(head: Head, at: Int, parts: [Forms], edit numbering: Numbering) -> F
   now = numbering.bind(at, numbering.number(head, parts.map(part => part.now)))
   then = numbering.bind(at, numbering.number(head, parts.map(part => part.then)))
   bare = numbering.bind(at, numbering.number(head, parts.map(part => part.bare)))
-  Forms { now, then, bare, body: bare }
+  Forms { now, then, bare, body: (then, bare) }
 }
 
 fn holder_of(holders: Map<Int, Holder>, forms: Forms, at: Int) -> Binder? {

@@ -7,7 +7,8 @@ import ./tree { Binder, Tree }
 pub data Terms {
   of_nodes: List<Int>,
   of_binders: List<Int>,
-  of_whole_values: Map<Binder, Int> = Map(),  // For each name that's read as its value's body.
+  // A name whose value is a let is read as that let or as its body. This has the other of the two.
+  also_held: Map<Binder, Int> = Map(),
   is_done: List<Bool> = [],  // Whether each node's term has given a value by then, if that's asked.
 }
 
@@ -25,7 +26,7 @@ pub fn find_terms(tree: Tree, skips_lets: Bool) -> Terms {
 
   // For each term that a let has worked out, where that let ends.
   var known_until = Map<Int, Int>()
-  var of_whole_values = Map<Binder, Int>()
+  var also_held = Map<Binder, Int>()
   for at in order {
     node = tree.nodes[at]
     parts = tree.children(at).map(child => of_nodes[child])
@@ -39,13 +40,18 @@ pub fn find_terms(tree: Tree, skips_lets: Bool) -> Terms {
 
     binder = tree.holder(at) else continue
     of_binders[binder] = of_nodes[at]
-    if not skips_lets or node.behavior == :has_effects { continue }
+    if node.behavior == :has_effects { continue }
 
     var body = at
     is_given = tree.symbols.names[binder] is not none
     while is_given and tree.nodes[body].label is :let(_) { body = tree.nodes[body + 1].end }
+    if body != at {
+      also_held[binder] = of_nodes[if skips_lets { at } else { body }]
+    }
+
+    if not skips_lets { continue }
+
     of_binders[binder] = of_nodes[body]
-    if body != at { of_whole_values[binder] = of_nodes[at] }
 
     end = tree.nodes[at - 1].end
     is_skipped[at - 1] = (known_until.get(of_nodes[at]) else 0) >= end
@@ -54,7 +60,7 @@ pub fn find_terms(tree: Tree, skips_lets: Bool) -> Terms {
     }
   }
 
-  Terms { of_nodes, of_binders, of_whole_values }
+  Terms { of_nodes, of_binders, also_held }
 }
 
 // The same, where a let counts as its body if its value is harmless or has been worked out by any

@@ -116,7 +116,7 @@ pub fn Pairing.check_stand_ins(self, plain: Tree, steps: Steps) fails Mismatch {
     terms = find_terms(plain, skips_lets)
     doubtful.retain(each => {
       term = terms.of_nodes[each.replaced]
-      each.term(terms) != term and terms.of_whole_values.get(each.binder) != term
+      each.term(terms) != term and terms.also_held.get(each.binder) != term
     })
   }
 

@@ -12,12 +12,13 @@ data Views {
   untouched: Int,  // With no step taken inside it.
   stepped: Int,    // With the steps taken, and without the aliases that they leave.
   past_lets: Int,  // The same, with each of the user's names as the innermost body of its value.
-  outcome: Int,    // That without the lets around it, which is only right if it hasn't failed.
+  // Those two without the lets around them, which are only right if it hasn't failed.
+  outcomes: [Int; 2],
   is_name: Bool = false,
 }
 
 fn all_alike(term: Int, is_name: Bool) -> Views {
-  Views { untouched: term, stepped: term, past_lets: term, outcome: term, is_name }
+  Views { untouched: term, stepped: term, past_lets: term, outcomes: [term, term], is_name }
 }
 
 // Whether each name is in scope at its node, and has been given what that node would give.
@@ -44,7 +45,7 @@ pub fn are_sound(tree: Tree, steps: Steps) -> Bool {
         ..parts[1],
         untouched: terms.add(:let, parts.map(part => part.untouched)),
       }
-      :let(_) => Views { ..terms.combine(:let, at, parts), outcome: parts[1].outcome }
+      :let(_) => Views { ..terms.combine(:let, at, parts), outcomes: parts[1].outcomes }
       :apply(operator, _) => terms.combine(:apply(operator), at, parts)
     }
 
@@ -53,7 +54,7 @@ pub fn are_sound(tree: Tree, steps: Steps) -> Bool {
       if not (tree.nodes[value].end <= at < tree.nodes[value - 1].end) { return false }
 
       (held, work) = (views[value], views[at])
-      known = [held.untouched, held.stepped, held.past_lets, held.outcome]
+      known = [held.untouched, held.stepped, held.past_lets, held.outcomes[0], held.outcomes[1]]
       if not known.any(term => [work.untouched, work.stepped, work.past_lets].has(term)) {
         return false
       }
@@ -63,11 +64,12 @@ pub fn are_sound(tree: Tree, steps: Steps) -> Bool {
 
     binder = tree.holder(at) else continue
     values[binder] = at
-    term = if tree.symbols.names[binder] is none { views[at].past_lets } else { views[at].outcome }
+    given = views[at]
+    past_lets = if tree.symbols.names[binder] is none { given.past_lets } else { given.outcomes[1] }
     of_binders[binder] = Views {
-      ..all_alike(views[at].stepped, true),
-      past_lets: term,
-      outcome: term,
+      ..all_alike(given.stepped, true),
+      past_lets,
+      outcomes: [given.stepped, past_lets],
     }
   }
 
@@ -105,7 +107,7 @@ fn Terms.combine(edit self, sign: Sign, at: Int, parts: [Views]) -> Views {
   untouched = @closed(@add(sign, parts.map(part => part.untouched)), at)
   stepped = @closed(@add(sign, parts.map(part => part.stepped)), at)
   past_lets = @closed(@add(sign, parts.map(part => part.past_lets)), at)
-  Views { untouched, stepped, past_lets, outcome: past_lets }
+  Views { untouched, stepped, past_lets, outcomes: [stepped, past_lets] }
 }
 
 // Returns a term for the same work that doesn't mention this scope, which has to be its innermost.

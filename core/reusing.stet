@@ -9,7 +9,7 @@ import ./cascading { find_cascade, with_steps }
 import ./checking { costs_more, leaves_alias, reuse_flaw }
 import ./moving { Movable }
 import ./rewriting { Changes, rewrite }
-import ./seeing { Reading, see_through, written_costs }
+import ./seeing { Reading, innermost_body, see_through, written_costs }
 import ./sharing { Plan, settle }
 import ./stranding { stranded_lets, without_stranded_names }
 import ./tree { Binder, Tree }
@@ -246,8 +246,13 @@ pub fn replace_copies(tree: Tree, reading: Reading) -> Tree? {
     if node.slot == 1 and parent.label is :let(binder) and tree.symbols.names[binder] is not none {
       holder = Holder { binder, end: parent.end }
       note_holder(edit holders, insight.held[binder], holder, at)
-      if reading == :left_out and tree.nodes[node.parent + 1].label is :let(_) {
-        note_holder(edit holders, insight.classes[node.parent + 1], holder, at)
+
+      // A name whose value is a let holds both that let and its body.
+      value = tree.nodes[node.parent + 1]
+      if value.label is :let(_) and value.behavior != :has_effects and reading != :past_lets {
+        for held in [node.parent + 1, innermost_body(tree, node.parent + 1)] {
+          note_holder(edit holders, insight.classes[held], holder, at)
+        }
       }
     }
 

@@ -81,7 +81,7 @@ pub fn see_through(tree: Tree, reading: Reading) -> Insight {
   Insight { classes, held }
 }
 
-fn innermost_body(tree: Tree, top: Int) -> Int {
+pub fn innermost_body(tree: Tree, top: Int) -> Int {
   var at = top
   while tree.nodes[at].label is :let(_) { at = tree.nodes[at + 1].end }
   at
