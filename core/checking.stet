@@ -1,4 +1,5 @@
-// Checks a whole rewrite, from nothing but the trees before and after it.
+// Checks a whole rewrite, from nothing but the trees before and after it, and the steps of a
+// cascade.
 //
 // Naming and inlining are each other's reverse, so both come down to comparing a tree that has
 // extra lets with the one in which they're written out. Once those match, they can only differ in

@@ -78,6 +78,19 @@ fn try_triples(length: Int) {
   if reused(title, lookalikes) != lookalikes { fail Changed { title } }
 }
 
+// No v is an alias or a copy, so these stay apart, as README.md says.
+fn try_named_bodies(length: Int) {
+  work = call(:heavy, [:variable("i")])
+  var lets = Lets()
+  for n in 0..length {
+    lets.push(("a{n + 1}", sum("i", step("a", n), work)))
+    lets.push(("b{n + 1}", sum("i", step("b", n), :let("v", work, :variable("v")))))
+  }
+
+  (title, formula) = ("{length} pairs with named bodies", schedules(lets, length))
+  if reused(title, formula) != formula { fail Changed { title } }
+}
+
 // Loops inside loops, with all of their names used in the innermost. `inside` wraps that body.
 fn nested_loops(depth: Int, over: Formula, inside: fn(take Formula) -> Formula) -> Formula {
   var body = inside(call(:add, List.filled_by(depth, n => Formula.variable("i{n}"))))
@@ -114,6 +127,7 @@ fn main() {
   }
 
   try_beside_wide_column()
+  try_named_bodies(1000)
   try_deep_steps(200, 200)
   try_beside_deep_column(50_000)
 }

@@ -72,6 +72,12 @@ test "a copy of such a value goes whole, though its body is seen to be a copy fi
     == "{start} (if c h 0)))"
 }
 
+test "a let that's no alias keeps two loops apart, even if it can't fail" {
+  expect is_left_alone(
+    "(let a (sum [i] x (heavy i)) (let b (sum [i] x (let v (heavy i) v)) (+ a b)))"
+  )
+}
+
 test "a name whose value has effects stands only for itself" {
   expect reused("(let a (tick) (let b a (list (heavy a) (heavy b) (tick))))")
     == "(let a (tick) (let t1 (heavy a) (list t1 t1 (tick))))"

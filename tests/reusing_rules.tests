@@ -244,7 +244,7 @@ test "the rules hold when the rounds run out" (seed: u16, name_cost: NameCost) {
 }
 
 // Each step of b is like a's once its unused let has become an alias and gone. That let has one
-// binder in it and another around it, so each pass gets only one step further.
+// binder in it and another around it, so only a cascade gets more than one step further.
 fn stubborn_chain(length: Int) -> Expr<Op> {
   lets = List.filled_by(length, n => {
     (a, b) = ("a{n}", if n == 0 { "a0" } else { "b{n}" })
@@ -279,7 +279,7 @@ test "that includes lets for a name whose value is a let, where the body is a co
   expect_merged(each(178, 1459), 1)
 }
 
-test "a chain in the scope of a like chain is merged whole, wherever their lets are" {
+test "chains that give different parts of each step a name are merged when the rounds run out" {
   styles = [
     "(+ (root P) (/ P y))",
     "(+ (let v (root P) v) (/ P y))",

@@ -1,0 +1,29 @@
+import ../tests/language { describe, parse, show }
+import ./reading { read_expr }
+import ./writing { write_expr }
+
+// The lets whose names start with t count as the package's own.
+fn ended(text: Str) -> Text {
+  input = read_expr(parse(text), describe)
+  var symbols = input.tree.symbols
+  for edit name in symbols.names {
+    if name?.starts_with("t") == true { name = none }
+  }
+
+  tree = Tree(input.tree.nodes.map(node => node.label), symbols)
+  options = Options { reuses_names: true }
+  var course = Course { options, rounds: 0, room: 100, turns: find_turns(tree), spare_passes: 0 }
+  show(write_expr(course.finished(tree), input.ops, "t"))
+}
+
+test "a naming that runs out of rounds leaves no alias, and no name that has stopped paying" {
+  start = "(let h (heavy x) (let a (f (* y y))"
+  expect ended("{start} (let t1 (+ y y) (let b (f (let u (heavy x) (* y y))) (list a b t1)))))")
+    == "{start} (list a a (+ y y))))"
+}
+
+test "a new name doesn't become mine then, since it would hold work that's done again" {
+  start = "(let h (heavy x) (let t1 (root y)"
+  expect ended("{start} (list t1 (root y) (let p (let u (heavy x) t1) p))))")
+    == "{start} (list t1 (root y) t1)))"
+}
