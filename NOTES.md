@@ -13,7 +13,8 @@ None.
 7. With `reuses_names`, work that one of my names holds is never done again in that name's scope, unless it has effects or costs nothing.
 8. After inlining, no name is left for a literal or a bare variable. A literal is an operator with no operands or names that's described as harmless, with cost 0.
 9. Time and memory stay close to linear in the size of the expression, with `reuses_names` on or off.
-10. If the search has to give up on some formula, the columns that have nothing to do with it are still named.
+10. If the search has to give up on some formula, the columns that have nothing to do with it are still named. The exception is when the naming has to start again, which may affect every column, since the total cost is judged on the whole expression.
+11. With `reuses_names`, no let in my result has a bare variable for its value, whatever a chain's length or shape.
 
 ## Other rules that a user would notice
 - Expressions that differ only in the names of their own bound variables are repeats. No algebra is tried, so `a + b` and `b + a` aren't.
@@ -36,7 +37,9 @@ None.
 - Harmless work may change places with a failure, so a run that fails may do more or less of it than before.
 
 With `reuses_names`:
-- A let inside a piece of work is part of that work, so `heavy(let u = 1 in x)` is no copy of `heavy(x)`. But a name whose value is a let also holds that let's body. Once a long chain has used up its rounds, any let that can't fail is read past, anywhere in the expression, and goes with the copy that it's in.
+- A let inside a piece of work is part of that work, so `heavy(let u = 1 in x)` is no copy of `heavy(x)`. But a name whose value is a let also holds that let's body. Once a long chain has used up its rounds, a let that can't fail may be read past, anywhere in the expression, and go with the copy that it's in.
+- If work becomes a copy of such a name's whole value only once its aliases have gone, it may keep its lets around that name, as in `let n = 1 in p`, if their values cost nothing.
+- Once the rounds are used up, a let of mine that turns out to be an alias of a new name may go without giving that name its spelling.
 - A large table that's written out in the scope of my name for it may come back as that name, if it's part of a repeat whose other copies use the name.
 - My lets move before any new name is chosen, so two columns that are alike keep one set of my names.
 - A let that has moved also serves the copies that it couldn't have moved for, such as an earlier one under a condition. If another of my lets held that copy, the first one's spelling is kept.

@@ -87,10 +87,11 @@ If your expressions come with lets of their own, pass `Options { reuses_names: t
 
 The time stays close to linear: about two seconds for 100,000 lets that each use the one before twice. Lets move in rounds, each of which takes about as long again, or a little more. The limits are:
 - If its lets have to move, as they do between separate columns, a chain of lets that are each built on the one before is followed for six rounds, and each round takes one link at least. A smaller expression gets more: 200,000 divided by its number of nodes. If one chain has to wait for another, they share those rounds.
-- A chain in the scope of a like chain is merged whole, at any length, if they differ only in lets that can't fail there. The exception is a chain in which each step is a copy only once an alias has gone from the step before, as when it has an unused let for a loop inside another loop. That's followed for a few steps in each round, and an alias may be left where it stops.
+- No limit leaves an alias, or a copy in the scope of your name for it. So a chain in the scope of a like chain is merged at any length, for as long as each step is a copy once the copies inside it have become names and the aliases have gone.
+- Steps that differ in any other let may stay apart, even if it can't fail. So `let a = sum(i in x: heavy(i)) in let b = sum(i in x: let v = heavy(i) in v) in a + b` is unchanged, as is a long chain of such steps.
 - A repeat outside a name's scope may be missed if that name's let can't move, or saves nothing by moving. So in `list(let n = 1 in heavy(n), heavy(1))` both stay, unless you call `inline_names` first. A repeat may also be missed if it would have to pass work that uses such a name.
 - Very rarely, a repeat or a move is missed where it's inside another, or where one of your names holds work that can fail but costs nothing.
-- Very rarely, the rounds end with new names that cost more in all than they save, or with one that has no purpose and can't be taken back. The naming then starts again, and no new name makes way for one of your lets, nor any of those for a new name.
+- Very rarely, the rounds end with new names that cost more in all than they save, or with one that has no purpose and can't be taken back. The naming then starts again, and no new name makes way for one of your lets, nor any of those for a new name. The total is judged on the whole expression, so that can affect every column.
 
 ## Inlining trivial names
 `inline_names` writes a trivial value out at every use, even under a condition or a handler, or in a loop or a function. So columns that each name their constants can share their work, if you inline first:
@@ -129,7 +130,8 @@ That the value, the failure and the effects stay the same is checked on every ca
 - Writing out the names that were added or removed makes the two the same, with every variable in scope and tied to the same binder. So each replaced copy is inside its let, and means what the let's value does.
 - Work that can fail or has effects is never dropped or added. It first runs under the same conditions, loops and handlers, and in the same order.
 - Work with effects is never shared or copied.
-- With `reuses_names`, each step is checked in this way. A name may then also replace work that's the same once names are read as their values, if it's in scope there and the work has no effects. So may a name for work that differs only in lets that can't fail there. And a name with no purpose may be written out past work that has been done before, which can't fail again. The check works those out for itself.
+- With `reuses_names`, each step is checked in this way. A name may then also replace work that's the same once names are read as their values, if it's in scope there and the work has no effects. So may a name for work that differs only in lets that can't fail there. And a name with no purpose may be written out past work that has been done before, which can't fail again. The check works those out for itself. Where a copy is one only once others inside it have been replaced, the check is told of each of those, and checks them in turn.
+- With `reuses_names`, no let in the result has a bare variable for its value.
 - The result of `name_repeats` and its new names cost no more than the original.
 - Whatever `inline_names` copies, or moves into a loop, is trivial as it stands in the result. The check works that out for itself.
 
@@ -154,8 +156,8 @@ That the tree has your operators, operands and names in the right places is only
 - On the smaller expressions, inlining leaves no name for a literal, a bare variable or any other trivial value. Its answer is the same as if a plain model had written those out first.
 - Each new name pays or makes way for one that does, and together they cost no more than they save. On the smaller expressions, none that doesn't pay could be written out and keep its turn, apart from the case in NOTES.md.
 - Columns that only just pay for their names cost the same beside each of five formulas that are hard to name.
-- With `reuses_names`, on the smaller expressions: no work is done again in the scope of a name of yours that holds it, no alias is left, and no let stops short of a copy that it could reach for half of what that saves. Apart from the aliases and the moves, that also holds if the rounds are cut short. Which spelling is kept, and the exact price of a way for your let, are tested only on examples.
+- With `reuses_names`, on the smaller expressions: no work is done again in the scope of a name of yours that holds it, and no let stops short of a copy that it could reach for half of what that saves. The first also holds if the rounds are cut short, and pairs of chains of many shapes are then merged whole, where the lets that they differ in all become aliases. Which spelling is kept, and the exact price of a way for your let, are tested only on examples.
 - On the smaller expressions, each repeat that's left and would save twice its cost is given a name, to see that another would then go unpaid. Where repeats share a way, the package's own weighing is the judge of that.
 - On the smaller expressions and without `reuses_names`, names are as deep as their uses and their order allow. No worthwhile repeat or group is missed, apart from the cases above and in NOTES.md, and no name stays that could safely be inlined.
 
-Three scripts also run expressions that are 100,000 levels deep, or that wide, or that bind that many names at once or in a chain, within limits on time and memory. Two more run reports with large tables and long schedules, some of whose shapes are drawn at random. Time and memory are only tested in that way.
+Three scripts also run expressions that are 100,000 levels deep, or that wide, or that bind that many names at once or in a chain, within limits on time and memory. Three more run reports with large tables and long schedules, some of whose shapes are drawn at random. Time and memory are only tested in that way.
