@@ -1,6 +1,6 @@
 // Examples of `reuses_names`. A division costs 4 here, and `tick` stands for a random number.
 import ../core/reading { read_expr }
-import ../subexpr { Description, Options, name_repeats }
+import ../subexpr { Description, NameMismatch, Options, inline_names, name_repeats }
 import ./language { Op, describe, parse, show }
 import ./measuring { written_cost }
 import ./paying { names_pay, new_prefix }
@@ -313,4 +313,49 @@ test "a report with lets in each column ends no dearer than it would with no let
 
   plain = name_repeats(parse("(list {without.join(" ")})"), with_dear_division)
   expect written_cost(parse(reused("(list {with_lets.join(" ")})"))) == written_cost(plain)
+}
+
+test "the option can give a dearer result than leaving it off, as README.md shows" {
+  text = "(list (list (print (+ a b)) (root x) (let s (+ a b) (* s s))) (root x))"
+  with_option = reused(text)
+  expect with_option == "(list (let s (+ a b) (list (print s) (root x) (* s s))) (root x))"
+  expect written_cost(parse(with_option)) == 25
+
+  without = show(name_repeats(parse(text), describe))
+  expect without
+    == "(let t1 (+ a b) (let t2 (print t1) (let t3 (root x) "
+      + "(list (list t2 t3 (let s t1 (* s s))) t3))))"
+  expect written_cost(parse(without)) + 3 == 18
+}
+
+test "a named constant hides a repeat outside its scope, until it's inlined" {
+  text = "(list (let n 1 (heavy n)) (heavy 1))"
+  expect is_left_alone(text)
+  expect reused(show(inline_names(parse(text), describe))) == "(let t1 (heavy 1) (list t1 t1))"
+}
+
+test "my name keeps its spelling though it looks like a new one, which passes it over" {
+  text = "(let v1 (heavy x) (list (heavy x) (root y) (root y)))"
+  expect show(name_repeats(parse(text), describe, Options { prefix: "v", reuses_names: true }))
+    == "(let v1 (heavy x) (let v2 (root y) (list v1 v2 v2)))"
+}
+
+test "a let that's renamed takes no free variable's name" {
+  expect reused("(list (let r (heavy x) (+ r 1)) r r_1 (heavy x))")
+    == "(let r_2 (heavy x) (list (+ r_2 1) r r_1 r_2))"
+}
+
+test "my let still moves at the largest name cost" {
+  text = "(list (let d (root x) (+ d 1)) (root x) (heavy y) (heavy y))"
+  expect reused(text, name_cost: 4_294_967_295)
+    == "(let d (root x) (list (+ d 1) d (heavy y) (heavy y)))"
+  expect reused(text, name_cost: 10) == "(let d (root x) (let t1 (heavy y) (list (+ d 1) d t1 t1)))"
+}
+
+test "an operator with a name too many is refused, as it is with the option off" {
+  expr = parse("(let a x (sum [i j] n a))")
+  options = Options { reuses_names: each(false, true) }
+  expect name_repeats(expr, describe, options) fails NameMismatch { .. }
+  message = show(name_repeats(expr, describe, options)) catch e { "{e}" }
+  expect message == "an operator has 2 names, but is described as binding those at positions [0]"
 }
