@@ -13,7 +13,7 @@ pub fn find_aliases(tree: Tree, first: Binder = 0) -> Map<Binder, Binder> {
   for at in tree.finishing_order() {
     variables[at] = match tree.nodes[at].label {
       :variable(binder) => aliases.get(binder) else binder
-      :let(binder) if aliases.has(binder) => variables[tree.nodes[at + 1].end]
+      :let(binder) if aliases.has(binder) => variables[tree.body_of(at)]
       :let(_) | :apply(_, _) => none
     }
 
@@ -33,8 +33,7 @@ pub fn remove_aliases(tree: Tree, aliases: Map<Binder, Binder>, take symbols: Sy
     match node.label {
       :variable(binder) if aliases.get(binder) is some(target) =>
         changes.replacements[at] = :variable(target)
-      :let(binder) if aliases.has(binder) =>
-        changes.replacements[at] = :node(tree.nodes[at + 1].end)
+      :let(binder) if aliases.has(binder) => changes.replacements[at] = :node(tree.body_of(at))
       else => {}
     }
   }

@@ -62,7 +62,7 @@ pub fn find_cascade(tree: Tree) -> Steps {
 
     forms[at] = own
     binder = tree.holder(at) else continue
-    is_users = tree.symbols.names[binder] is not none
+    is_users = not tree.symbols.is_new(binder)
     bare = if is_users { own.body.1 } else { own.bare }
     names[binder] = Forms { now: own.then, then: own.then, bare, body: (own.then, bare) }
     if not is_users { continue }

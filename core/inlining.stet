@@ -42,7 +42,7 @@ fn count_uses(tree: Tree) -> List<Uses> {
     is_needless = node.slot == 1
       and tree.nodes[node.parent].label is :let(binder)
       and uses[binder] is :unused
-      and tree.nodes[node.parent + 1].behavior == :harmless
+      and tree.nodes[tree.value_of(node.parent)].behavior == :harmless
     at = if is_needless { node.parent } else { at - 1 }
   }
 
@@ -84,7 +84,7 @@ fn unused_changes(tree: Tree) -> Changes {
   var changes = Changes {}
   for at, node in tree.nodes {
     :let(binder) = node.label else continue
-    if uses[binder] is :unused and tree.nodes[at + 1].behavior == :harmless {
+    if uses[binder] is :unused and tree.nodes[tree.value_of(at)].behavior == :harmless {
       remove_let(tree, at, edit changes)
     }
   }
@@ -102,7 +102,8 @@ fn harmless_changes(tree: Tree) -> Changes {
   for at, node in tree.nodes {
     :let(binder) = node.label else continue
     :once(use) = uses[binder] else continue
-    if tree.nodes[at + 1].behavior == :harmless and tree.nodes[use].loop_body == node.loop_body {
+    if tree.nodes[tree.value_of(at)].behavior == :harmless
+        and tree.nodes[use].loop_body == node.loop_body {
       inline_let(tree, at, use, edit changes)
     }
   }
@@ -127,7 +128,7 @@ pub fn lets_in_turn(tree: Tree, uses: [Uses]) -> List<(Int, Int)> {
     var leading = Deque<Binder>()
     match node.label {
       :variable(binder) => if uses[binder] == :once(at) { leading.push_back(binder) }
-      :let(binder) if tree.nodes[at + 1].behavior != :harmless => {
+      :let(binder) if tree.nodes[tree.value_of(at)].behavior != :harmless => {
         in_value = next(edit finished)
         var in_body = next(edit finished)
         if uses[binder] is :once(use) and cut_at(edit in_body, binder) {
@@ -179,11 +180,10 @@ fn joined(take front: Deque<Binder>, take back: Deque<Binder>) -> Deque<Binder> 
 }
 
 fn remove_let(tree: Tree, at: Int, edit changes: Changes) {
-  body = tree.nodes[at + 1].end
-  changes.replacements[at] = :node(body)
+  changes.replacements[at] = :node(tree.body_of(at))
 }
 
 fn inline_let(tree: Tree, at: Int, use: Int, edit changes: Changes) {
   remove_let(tree, at, edit changes)
-  changes.replacements[use] = :node(at + 1)
+  changes.replacements[use] = :node(tree.value_of(at))
 }

@@ -98,7 +98,7 @@ fn find_shapes(tree: Tree, scopes: [Int]) -> List<Int> {
       }
       // A new let is unlike one of the user's, since it goes when new names are written out.
       :let(binder) =>
-        :let(tree.symbols.names[binder] is none, tree.children(at).map(child => shapes[child]))
+        :let(tree.symbols.is_new(binder), tree.children(at).map(child => shapes[child]))
       :apply(operator, _) => :apply(operator, tree.children(at).map(child => shapes[child]))
     }
 

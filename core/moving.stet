@@ -24,8 +24,8 @@ pub fn Lets.new(tree: Tree, movable: Movable) -> Lets {
   for at, node in tree.nodes {
     match node.label {
       :let(binder) if movable.has(binder) => {
-        values[binder] = at + 1
-        uses[at + 1] = []
+        values[binder] = tree.value_of(at)
+        uses[tree.value_of(at)] = []
       }
       :variable(binder) if values.get(binder) is some(value) => uses[value].push(at)
       else => {}
@@ -55,8 +55,8 @@ pub fn Lets.note_name(edit self, at: Int, place: Int) {
 // names still in scope, now that all the lets around it have been dealt with.
 pub fn Lets.enter(edit self, at: Int) -> Int {
   node = @tree.nodes[at]
-  if node.slot == 1 and @uses.get(node.parent + 1) is some(uses) {
-    place = @places.get(node.parent + 1) else at
+  if node.slot == 1 and @uses.get(@tree.value_of(node.parent)) is some(uses) {
+    place = @places.get(@tree.value_of(node.parent)) else at
     for use in uses { @needs.raise(use, place) }
   }
 

@@ -28,10 +28,10 @@ pub fn find_names(tree: Tree, named: Tree) -> List<Name> {
     var at = next
     while tree.nodes[plain].label is not :variable(_) {
       match named.nodes[at].label {
-        :let(binder) if binder >= tree.symbols.names.size => {
-          open[binder] = (names.size, at + 1)
+        :let(binder) if tree.symbols.predates(binder) => {
+          open[binder] = (names.size, named.value_of(at))
           names.push(Name { binder, place: plain, copies: [] })
-          at = named.nodes[at + 1].end
+          at = named.body_of(at)
         }
         :variable(binder) => {
           (name, value) = open[binder] else break

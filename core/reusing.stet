@@ -9,7 +9,7 @@ import ./cascading { find_cascade, with_steps }
 import ./checking { costs_more, leaves_alias, reuse_flaw }
 import ./moving { Movable }
 import ./rewriting { Changes, rewrite }
-import ./seeing { Reading, innermost_body, see_through, written_costs }
+import ./seeing { Reading, see_through, written_costs }
 import ./sharing { Plan, settle }
 import ./stranding { stranded_lets, without_stranded_names }
 import ./tree { Binder, Tree }
@@ -134,7 +134,7 @@ fn cheaper(take tree: Tree, take earlier: Tree?, options: Options) -> Tree {
 // Returns what a tree costs as it's written, along with its new names.
 fn total_cost(tree: Tree, options: Options) -> Int {
   tree.nodes.sum(node => match node.label {
-    :let(binder) if tree.symbols.names[binder] is none => Int(options.name_cost)
+    :let(binder) if tree.symbols.is_new(binder) => Int(options.name_cost)
     label => tree.symbols.cost(label)
   })
 }
@@ -151,7 +151,7 @@ fn has_alias(tree: Tree) -> Bool {
 fn has_harmless_way(tree: Tree, first_new: Binder) -> Bool {
   for at, node in tree.nodes {
     binder = tree.holder(at) else continue
-    is_kept = binder < first_new and tree.symbols.names[binder] is none
+    is_kept = binder < first_new and tree.symbols.is_new(binder)
     if is_kept and node.behavior == :harmless { return true }
   }
 
@@ -207,10 +207,10 @@ fn without_aliases(take tree: Tree, edit turns: Turns, spells_new_names: Bool = 
 
   var symbols = copy tree.symbols
   for alias, target in aliases {
-    if symbols.names[alias] is none { continue }
-    if symbols.names[target] is none and not spells_new_names { continue }
+    if symbols.is_new(alias) { continue }
+    if symbols.is_new(target) and not spells_new_names { continue }
     turn = turns.get(alias) else Int.max_value()
-    if symbols.names[target] is none or (turns.get(target) is some(other) and turn < other) {
+    if symbols.is_new(target) or (turns.get(target) is some(other) and turn < other) {
       symbols.names[target] = symbols.names[alias]
       turns[target] = turn
     }
@@ -231,9 +231,7 @@ fn with_copies_replaced(tree: Tree) -> Tree? {
 pub fn replace_copies(tree: Tree, reading: Reading) -> Tree? {
   claim if result is some(after) { reuse_flaw(tree, after) is none }
 
-  if not tree.nodes.any(
-    node => node.label is :let(binder) and tree.symbols.names[binder] is not none
-  ) {
+  if not tree.nodes.any(node => node.label is :let(binder) and not tree.symbols.is_new(binder)) {
     return none
   }
 
@@ -243,14 +241,16 @@ pub fn replace_copies(tree: Tree, reading: Reading) -> Tree? {
   while at < tree.nodes.size {
     node = tree.nodes[at]
     parent = tree.nodes[node.parent]
-    if node.slot == 1 and parent.label is :let(binder) and tree.symbols.names[binder] is not none {
+    if node.slot == 1 and parent.label is :let(binder) and not tree.symbols.is_new(binder) {
       holder = Holder { binder, end: parent.end }
       note_holder(edit holders, insight.held[binder], holder, at)
 
       // A name whose value is a let holds both that let and its body.
-      value = tree.nodes[node.parent + 1]
-      if value.label is :let(_) and value.behavior != :has_effects and reading != :past_lets {
-        for held in [node.parent + 1, innermost_body(tree, node.parent + 1)] {
+      value = tree.value_of(node.parent)
+      if tree.nodes[value].label is :let(_)
+          and tree.nodes[value].behavior != :has_effects
+          and reading != :past_lets {
+        for held in [value, tree.innermost_body(value)] {
           note_holder(edit holders, insight.classes[held], holder, at)
         }
       }
@@ -278,7 +278,7 @@ pub fn replace_copies(tree: Tree, reading: Reading) -> Tree? {
 fn goes_whole(tree: Tree, at: Int, reading: Reading, classes: [Int], costs: [Int]) -> Bool {
   match reading {
     :as_written | :for_search => true
-    :left_out => classes[at] != classes[tree.nodes[at + 1].end] and names_work(tree, at, costs)
+    :left_out => classes[at] != classes[tree.body_of(at)] and names_work(tree, at, costs)
     :past_lets => tree.holder(at) is not none
   }
 }
@@ -287,8 +287,8 @@ fn goes_whole(tree: Tree, at: Int, reading: Reading, classes: [Int], costs: [Int
 fn names_work(tree: Tree, top: Int, costs: [Int]) -> Bool {
   var at = top
   while tree.nodes[at].label is :let(binder) {
-    if costs[at + 1] > 0 and tree.symbols.names[binder] is not none { return true }
-    at = tree.nodes[at + 1].end
+    if costs[tree.value_of(at)] > 0 and not tree.symbols.is_new(binder) { return true }
+    at = tree.body_of(at)
   }
 
   false

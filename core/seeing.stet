@@ -60,7 +60,7 @@ pub fn see_through(tree: Tree, reading: Reading) -> Insight {
     }
 
     binder = tree.holder(at) else continue
-    is_opaque = reading == :for_search and tree.symbols.names[binder] is none
+    is_opaque = reading == :for_search and tree.symbols.is_new(binder)
     held[binder] = if is_opaque {
       numbers.position_or_insert(:free(binder), ())
     } else {
@@ -71,7 +71,7 @@ pub fn see_through(tree: Tree, reading: Reading) -> Insight {
 
     end = tree.nodes[node.parent].end
     if held_until.get(classes[at]) is some(until) and until >= end { needless.add(node.parent) }
-    if tree.symbols.names[binder] is not none { held[binder] = classes[innermost_body(tree, at)] }
+    if not tree.symbols.is_new(binder) { held[binder] = classes[tree.innermost_body(at)] }
     for class in [classes[at], held[binder]] {
       edit until = held_until.get_or_insert(class, end)
       until = max(until, end)
@@ -79,12 +79,6 @@ pub fn see_through(tree: Tree, reading: Reading) -> Insight {
   }
 
   Insight { classes, held }
-}
-
-pub fn innermost_body(tree: Tree, top: Int) -> Int {
-  var at = top
-  while tree.nodes[at].label is :let(_) { at = tree.nodes[at + 1].end }
-  at
 }
 
 // Returns the node that declares each binder.

@@ -20,7 +20,7 @@ pub fn stranded_lets(tree: Tree) -> List<Int> {
     }
 
     binder = tree.holder(at) else continue
-    if tree.symbols.names[binder] is none { lets[binder] = at - 1 }
+    if tree.symbols.is_new(binder) { lets[binder] = tree.nodes[at].parent }
     latest = binder
   }
 

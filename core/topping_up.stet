@@ -130,7 +130,7 @@ fn TopUp.first_ceilings(self, kind: Kind) -> List<Int> {
   for at, class in find_meanings(@named).classes {
     if values.get(class) is some(value) {
       if @named.nodes[at].region != @named.nodes[value].region { ceilings[value] = value }
-    } else if @named.holder(at) is some(binder) and binder >= @original.symbols.names.size {
+    } else if @named.holder(at) is some(binder) and @original.symbols.predates(binder) {
       values[class] = at
     }
   }
@@ -144,7 +144,7 @@ fn with_neighbors(tree: Tree, names: Set<Binder>) -> Set<Binder> {
   var owners = List<Binder?>.filled(tree.nodes.size, none)  // The innermost new name around each.
   for at, node in tree.nodes {
     holder = tree.holder(at)
-    is_new = holder is some(binder) and tree.symbols.names[binder] is none
+    is_new = holder is some(binder) and tree.symbols.is_new(binder)
     owners[at] = if is_new { holder } else { owners[node.parent] }
     if node.label is :variable(used) and owners[at] is some(owner) {
       if names.has(owner) { all.add(used) }

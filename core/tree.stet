@@ -192,6 +192,18 @@ pub fn Tree.finishing_order(self) -> List<Int> {
   order
 }
 
+// These two take a let's node.
+pub fn Tree.value_of(self, let_at: Int) -> Int { let_at + 1 }
+
+pub fn Tree.body_of(self, let_at: Int) -> Int { @nodes[@value_of(let_at)].end }
+
+// Returns the body of the last in a row of lets, or the node itself if it isn't a let.
+pub fn Tree.innermost_body(self, top: Int) -> Int {
+  var at = top
+  while @nodes[at].label is :let(_) { at = @body_of(at) }
+  at
+}
+
 // Returns the binder of the let whose value this node is, if there is one.
 pub fn Tree.holder(self, at: Int) -> Binder? {
   if @nodes.get(at - 1)?.label is some(:let(binder)) { binder } else { none }
@@ -261,6 +273,13 @@ pub fn Symbols.behavior(self, label: Label) -> Behavior {
 pub fn Symbols.cost(self, label: Label) -> Int {
   if label is :apply(operator, _) { @operators[operator].cost } else { 0 }
 }
+
+// Whether the package made this binder, in any pass. Otherwise it's one of the user's.
+pub fn Symbols.is_new(self, binder: Binder) -> Bool { @names[binder] is none }
+
+// Whether a binder of some later tree was declared after these symbols. That isn't so for every new
+// name, since a search may start from a tree that has some already.
+pub fn Symbols.predates(self, binder: Binder) -> Bool { binder >= @names.size }
 
 // Adds a binder. One with no name gets a fresh one when the tree is written out.
 pub fn Symbols.declare(edit self, take name: Text?) -> Binder {

@@ -20,7 +20,7 @@ pub fn trivial_changes(tree: Tree) -> Changes {
         if of_binders[binder] is some(value) { changes.replacements[at] = :node(value.top) }
       }
       :let(binder) => if of_binders[binder] is not none {
-        body = tree.nodes[at + 1].end
+        body = tree.body_of(at)
         of_nodes[at] = of_nodes[body]
         changes.replacements[at] = :node(of_nodes[body]?.top else body)
       }

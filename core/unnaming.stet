@@ -10,7 +10,7 @@ import ./weighing { net_saving }
 // Harmless values go first, since they may hold the first use of another name. `room` is how many
 // nodes the result can have before it has to be written more briefly.
 pub fn without_new_names(take tree: Tree, room: Int) -> Tree {
-  harmless = new_lets(tree).filter(at => tree.nodes[at + 1].behavior == :harmless)
+  harmless = new_lets(tree).filter(at => tree.nodes[tree.value_of(at)].behavior == :harmless)
   if not harmless.is_empty() { tree = written_out(tree, harmless, room) }
   if new_lets(tree).is_empty() { return tree }
 
@@ -23,7 +23,8 @@ pub fn without_new_names(take tree: Tree, room: Int) -> Tree {
 pub fn without_idle_names(tree: Tree, name_cost: u32, room: Int) -> Tree? {
   (counts, costs) = (count_uses(tree), written_costs(tree))
   unpaid = new_lets(tree).filter(at => {
-    net_saving(counts[tree.nodes[at].label.first_binder()], costs[at + 1], 1, name_cost) is none
+    net_saving(counts[tree.nodes[at].label.first_binder()], costs[tree.value_of(at)], 1, name_cost)
+      is none
   })
 
   without_lets(tree, unpaid, room)
@@ -32,7 +33,7 @@ pub fn without_idle_names(tree: Tree, name_cost: u32, room: Int) -> Tree? {
 // Writes out some of these lets, if there are any whose work needn't keep its turn.
 pub fn without_lets(tree: Tree, lets: [Int], room: Int) -> Tree? {
   if lets.is_empty() { return none }
-  var idle = lets.filter(at => tree.nodes[at + 1].behavior == :harmless)
+  var idle = lets.filter(at => tree.nodes[tree.value_of(at)].behavior == :harmless)
   if idle.is_empty() {
     idle = lets_in_turn(tree, leading_uses(tree, lets)).map(((at, _)) => at)
   }
@@ -57,7 +58,7 @@ fn leading_uses(tree: Tree, lets: [Int]) -> List<Uses> {
   var uses = List.filled(counts.size, Uses.many)
   var owners = List.filled(tree.nodes.size, 0)  // The innermost new name's value around each node.
   for at, node in tree.nodes {
-    is_new_value = tree.holder(at) is some(binder) and tree.symbols.names[binder] is none
+    is_new_value = tree.holder(at) is some(binder) and tree.symbols.is_new(binder)
     owners[at] = if is_new_value { at } else { owners[node.parent] }
     :variable(binder) = node.label else continue
     let_at = unseen.swap_remove(binder) else continue
@@ -69,7 +70,7 @@ fn leading_uses(tree: Tree, lets: [Int]) -> List<Uses> {
 
 fn new_lets(tree: Tree) -> List<Int> {
   List.filled_by(tree.nodes.size, at => at).filter(at => {
-    tree.nodes[at].label is :let(binder) and tree.symbols.names[binder] is none
+    tree.nodes[at].label is :let(binder) and tree.symbols.is_new(binder)
   })
 }
 
@@ -80,9 +81,9 @@ fn first_uses(tree: Tree) -> List<Uses> {
   var values = List<Int?>.filled(uses.size, none), waiting: List<Int> = [0]
   while waiting.pop() is some(at) {
     match tree.nodes[at].label {
-      :let(binder) if tree.symbols.names[binder] is none => {
-        values[binder] = at + 1
-        waiting.push(tree.nodes[at + 1].end)
+      :let(binder) if tree.symbols.is_new(binder) => {
+        values[binder] = tree.value_of(at)
+        waiting.push(tree.body_of(at))
       }
       :variable(binder) => if values[binder].take() is some(value) {
         uses[binder] = :once(at)
@@ -98,7 +99,7 @@ fn first_uses(tree: Tree) -> List<Uses> {
 // A value may spell out a large table that the copies which it replaced knew by name. Writing that
 // at every use would multiply the two.
 fn written_out(tree: Tree, lets: [Int], room: Int) -> Tree {
-  values = Map.of(lets, at => (tree.nodes[at].label.first_binder(), at + 1))
+  values = Map.of(lets, at => (tree.nodes[at].label.first_binder(), tree.value_of(at)))
   if fits_in_full(tree, values, room) { in_full(tree, values) } else { in_brief(tree, values) }
 }
 
@@ -111,7 +112,7 @@ fn fits_in_full(tree: Tree, values: Values, room: Int) -> Bool {
     node = tree.nodes[at]
     sizes[at] = match node.label {
       :variable(binder) if values.get(binder) is some(value) => sizes[value]
-      :let(binder) if values.has(binder) => sizes[tree.nodes[at + 1].end]
+      :let(binder) if values.has(binder) => sizes[tree.body_of(at)]
       else => sizes[at] + 1
     }
 
@@ -127,7 +128,8 @@ fn in_full(tree: Tree, values: Values) -> Tree {
 
   var changes = Changes {}
   for _, value in values {
-    changes.replacements[value - 1] = :node(tree.nodes[value].end)
+    let_at = tree.nodes[value].parent
+    changes.replacements[let_at] = :node(tree.body_of(let_at))
   }
 
   for at, node in tree.nodes {
@@ -154,7 +156,7 @@ fn in_brief(tree: Tree, values: Values) -> Tree {
   var written = Set<Binder>(), labels = List<Label>(), steps: List<Step> = [:visit(0, false)]
   while steps.pop() is some(step) {
     match step {
-      :open(binder) => if tree.symbols.names[binder] is not none {
+      :open(binder) => if not tree.symbols.is_new(binder) {
         _ = holders.get_or_insert(insight.held[binder], binder)
       }
       :close(binder) => if holders.get(insight.held[binder]) == binder {
@@ -173,12 +175,17 @@ fn in_brief(tree: Tree, values: Values) -> Tree {
             written.add(binder)
           }
           :let(binder) => {
-            body = Step.visit(tree.nodes[at + 1].end, is_again)
+            body = Step.visit(tree.body_of(at), is_again)
             if values.has(binder) {
               steps.push(body)
             } else {
               labels.push(node.label)
-              steps.append([:close(binder), body, :open(binder), :visit(at + 1, is_again)])
+              steps.append([
+                :close(binder),
+                body,
+                :open(binder),
+                :visit(tree.value_of(at), is_again),
+              ])
             }
           }
           :variable(_) | :apply(_, _) => {
