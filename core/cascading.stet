@@ -7,8 +7,8 @@ import ./checking { reuse_flaw }
 import ./numbering { Head, Numbering }
 import ./retracing { Steps }
 import ./rewriting { Changes, rewrite }
-import ./seeing { find_owners, written_costs }
 import ./tree { Binder, Tree }
+import ./tree_facts { find_owners, written_costs }
 
 // The numbers that a node is known by.
 data Forms {

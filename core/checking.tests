@@ -1,6 +1,6 @@
 import ../subexpr { Options }
 import ../tests/language { describe, parse }
-import ../tests/pairs { read_pair }
+import ../tests/trees { read_pair }
 import ./reading { read_expr }
 import ./sharing { share }
 

@@ -3,8 +3,9 @@
 // A let can be left out wherever it can't fail: in the value of a name, which has been worked out
 // already, or if its own value is harmless or is sure to have been worked out earlier. Reading lets
 // like that follows a whole chain at once, where moving them would take a round for each link.
-import ./seeing { Insight, Shape, find_owners }
+import ./seeing { Insight, Shape }
 import ./tree { Tree }
+import ./tree_facts { find_owners }
 
 // Work at this node has given a value, whenever a later node before `end` is reached.
 data Known { node: Int, end: Int }

@@ -1,4 +1,4 @@
-import ../tests/pairs { read_pair }
+import ../tests/trees { read_pair }
 
 fn origins(named: Str, plain: Str) -> List<Int> {
   (named_tree, plain_tree) = read_pair(named, plain)

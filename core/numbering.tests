@@ -3,8 +3,8 @@ import ../subexpr { Expr }
 import ../tests/language { Op, describe, parse }
 import ./meaning { find_meanings }
 import ./reading { read_expr }
-import ./seeing { find_owners }
 import ./tree { Tree }
+import ./tree_facts { find_owners }
 
 // Numbers each node of a tree that has no lets.
 fn numbers_of(tree: Tree) -> List<Int> {

@@ -9,11 +9,12 @@ import ./cascading { find_cascade, with_steps }
 import ./checking { costs_more, leaves_alias, reuse_flaw }
 import ./moving { Movable }
 import ./rewriting { Changes, rewrite }
-import ./seeing { Reading, see_through, written_costs }
+import ./seeing { Reading, see_through }
 import ./sharing { Plan, settle }
-import ./stranding { stranded_lets, without_stranded_names }
+import ./stranding { stranded_lets, take_back_stranded }
 import ./tree { Binder, Tree }
-import ./unnaming { without_idle_names, without_new_names }
+import ./tree_facts { written_costs }
+import ./unnaming { clear_new_names, take_back_unpaid }
 
 // A round follows a chain of lets for one link at least. There are only so many, to keep the time
 // close to linear, but a small expression can have as many as add up to this many nodes.
@@ -107,7 +108,7 @@ fn Course.in_rounds(take self, take tree: Tree, may_keep_names: Bool) -> Tree {
 
 // Returns the tree without some of the new names that serve no purpose, if it can lose any.
 fn Course.trimmed(self, tree: Tree) -> Tree? {
-  without_idle_names(tree, @options.name_cost, @room) else without_stranded_names(tree, @room)
+  take_back_unpaid(tree, @options.name_cost, @room) else take_back_stranded(tree, @room)
 }
 
 fn none_movable(tree: Tree) -> Movable {
@@ -162,7 +163,7 @@ fn has_harmless_way(tree: Tree, first_new: Binder) -> Bool {
 fn Course.tidied(edit self, take tree: Tree) -> Tree {
   var hurried_passes = 0, is_again = false
   while hurried_passes < last_tries {
-    tree = without_new_names(without_aliases(tree, edit @turns), @room)
+    tree = clear_new_names(without_aliases(tree, edit @turns), @room)
     is_hurried = @spare_passes == 0
     var replaced = with_copies_replaced(tree)
     if is_hurried {

@@ -1,19 +1,19 @@
-import ../tests/language { describe, parse, show }
-import ./reading { read_expr }
+import ../tests/language { show }
+import ../tests/trees { read_with_new_names }
 import ./writing { write_expr }
 
-// The lets whose names start with t count as the package's own.
 fn ended(text: Str) -> Text {
-  input = read_expr(parse(text), describe)
-  var symbols = input.tree.symbols
-  for edit name in symbols.names {
-    if name?.starts_with("t") == true { name = none }
+  input = read_with_new_names(text)
+  options = Options { reuses_names: true }
+  var course = Course {
+    options,
+    rounds: 0,
+    room: 100,
+    turns: find_turns(input.tree),
+    spare_passes: 0,
   }
 
-  tree = Tree(input.tree.nodes.map(node => node.label), symbols)
-  options = Options { reuses_names: true }
-  var course = Course { options, rounds: 0, room: 100, turns: find_turns(tree), spare_passes: 0 }
-  show(write_expr(course.finished(tree), input.ops, "t"))
+  show(write_expr(course.finished(input.tree), input.ops, "t"))
 }
 
 test "a naming that runs out of rounds leaves no alias, and no name that has stopped paying" {

@@ -1,6 +1,7 @@
 // Finds the subtrees that mean the same thing once each let's name is read as its value.
 import ./knowing { see_past_lets }
 import ./tree { Tree }
+import ./tree_facts { find_owners, written_costs }
 
 // Two nodes with the same class mean the same thing, if the names that operators bind for one are
 // in scope at the other. Each piece of work with effects has a class of its own.
@@ -81,16 +82,6 @@ pub fn see_through(tree: Tree, reading: Reading) -> Insight {
   Insight { classes, held }
 }
 
-// Returns the node that declares each binder.
-pub fn find_owners(tree: Tree) -> List<Int?> {
-  var owners = List<Int?>.filled(tree.symbols.names.size, none)
-  for at, node in tree.nodes {
-    for i in 0..tree.symbols.name_count(node.label) { owners[node.label.first_binder() + i] = at }
-  }
-
-  owners
-}
-
 fn find_heights(tree: Tree, order: [Int]) -> List<Int> {
   var heights = List.filled(order.size, 0), held = List.filled(tree.symbols.names.size, 0)
   for at in order {
@@ -102,13 +93,6 @@ fn find_heights(tree: Tree, order: [Int]) -> List<Int> {
   }
 
   heights
-}
-
-// Returns what each subtree costs as it's written.
-pub fn written_costs(tree: Tree) -> List<Int> {
-  var costs = tree.nodes.map(node => tree.symbols.cost(node.label))
-  for at in reverse 1..costs.size { costs[tree.nodes[at].parent] += costs[at] }
-  costs
 }
 
 // Returns classes for the search. Its copies have to cost the same as they're written, or it would

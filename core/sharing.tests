@@ -2,8 +2,8 @@
 // and find_origins, which have tests of their own.
 import ../subexpr { Behavior }
 import ../tests/language { describe, parse, show }
-import ../tests/pairs { read_pair }
 import ../tests/samples { samples }
+import ../tests/trees { read_pair }
 import ./matching { find_origins }
 import ./names { measure }
 import ./reading { read_expr }

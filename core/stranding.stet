@@ -6,7 +6,7 @@
 import ./checking { is_fairly_eased }
 import ./seeing { see_through }
 import ./tree { Binder, Label, Operator, Tree }
-import ./unnaming { without_lets }
+import ./unnaming { take_back_some_of }
 
 // Returns the lets of the new names that save nothing, and that no other let passes on the way to a
 // use.
@@ -29,12 +29,12 @@ pub fn stranded_lets(tree: Tree) -> List<Int> {
 
 // Returns none if there are none that can go. Work may have been done before only thanks to one of
 // those names, and then it isn't safe once that's written out.
-pub fn without_stranded_names(tree: Tree, room: Int) -> Tree? {
+pub fn take_back_stranded(tree: Tree, room: Int) -> Tree? {
   lets = stranded_lets(tree)
   if lets.is_empty() { return none }
 
   eased_before = eased(tree)
-  eased_after = try without_lets(eased_before, lets, room)
+  eased_after = try take_back_some_of(eased_before, lets, room)
   after = restored(eased_after)
   if is_fairly_eased(tree, eased_before) and is_fairly_eased(after, eased_after) {
     after

@@ -1,17 +1,10 @@
-import ../tests/language { describe, parse, show }
-import ./reading { read_expr }
+import ../tests/language { show }
+import ../tests/trees { read_with_new_names }
 import ./writing { write_expr }
 
-// The lets whose names start with t count as the package's own.
 fn taken_back(text: Str) -> Text? {
-  input = read_expr(parse(text), describe)
-  var symbols = input.tree.symbols
-  for edit name in symbols.names {
-    if name?.starts_with("t") == true { name = none }
-  }
-
-  tree = Tree(input.tree.nodes.map(node => node.label), symbols)
-  show(write_expr(try without_stranded_names(tree, 100), input.ops, "t"))
+  input = read_with_new_names(text)
+  show(write_expr(try take_back_stranded(input.tree, 100), input.ops, "t"))
 }
 
 test taken_back {

@@ -8,9 +8,9 @@ import ./aliases { find_aliases, remove_aliases }
 import ./meaning { find_meanings }
 import ./moving { Movable }
 import ./reviewing { Hint, failed_names }
-import ./seeing { written_costs }
 import ./sharing { Kind, Plan, search_for }
 import ./tree { Binder, Tree }
+import ./tree_facts { enclosing_new_values, written_costs }
 
 // Trying many repeats at once keeps the time close to linear, but it can refuse one for the fault
 // of another. So they're then tried alone, in as many tries as add up to this many nodes.
@@ -141,12 +141,9 @@ fn TopUp.first_ceilings(self, kind: Kind) -> List<Int> {
 // Adds each name that's used in the value of one of these, or whose value uses one of them.
 fn with_neighbors(tree: Tree, names: Set<Binder>) -> Set<Binder> {
   var all = copy names
-  var owners = List<Binder?>.filled(tree.nodes.size, none)  // The innermost new name around each.
+  enclosing = enclosing_new_values(tree)
   for at, node in tree.nodes {
-    holder = tree.holder(at)
-    is_new = holder is some(binder) and tree.symbols.is_new(binder)
-    owners[at] = if is_new { holder } else { owners[node.parent] }
-    if node.label is :variable(used) and owners[at] is some(owner) {
+    if node.label is :variable(used) and tree.holder(enclosing[at]) is some(owner) {
       if names.has(owner) { all.add(used) }
       if names.has(used) { all.add(owner) }
     }

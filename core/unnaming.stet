@@ -1,15 +1,17 @@
-// Takes the package's own names out of a result again, so that they can be chosen afresh. Only
-// those stay whose work has to keep its turn ahead of one of the user's lets.
+// Takes the package's own names out of a result again, by writing their values out. A name stays if
+// its work has to keep its turn. `room` is how many nodes the result can have before it has to be
+// written more briefly.
 import ./checking { naming_flaw, reuse_flaw }
 import ./inlining { Uses, lets_in_turn }
 import ./rewriting { Changes, rewrite }
-import ./seeing { see_through, written_costs }
+import ./seeing { see_through }
 import ./tree { Binder, Label, Tree }
+import ./tree_facts { enclosing_new_values, new_lets, use_counts, written_costs }
 import ./weighing { net_saving }
 
-// Harmless values go first, since they may hold the first use of another name. `room` is how many
-// nodes the result can have before it has to be written more briefly.
-pub fn without_new_names(take tree: Tree, room: Int) -> Tree {
+// Takes out all the new names, so that they can be chosen afresh, except those that make way for
+// the user's lets. Harmless values go first, since they may hold the first use of another name.
+pub fn clear_new_names(take tree: Tree, room: Int) -> Tree {
   harmless = new_lets(tree).filter(at => tree.nodes[tree.value_of(at)].behavior == :harmless)
   if not harmless.is_empty() { tree = written_out(tree, harmless, room) }
   if new_lets(tree).is_empty() { return tree }
@@ -18,20 +20,20 @@ pub fn without_new_names(take tree: Tree, room: Int) -> Tree {
   if in_turn.is_empty() { tree } else { written_out(tree, in_turn, room) }
 }
 
-// Writes out just the new names that neither pay nor have to keep their turn, or returns none if
-// there aren't any.
-pub fn without_idle_names(tree: Tree, name_cost: u32, room: Int) -> Tree? {
-  (counts, costs) = (count_uses(tree), written_costs(tree))
+// Leaves the new names that pay, and takes back some of the rest. It returns none if none can go.
+pub fn take_back_unpaid(tree: Tree, name_cost: u32, room: Int) -> Tree? {
+  (counts, costs) = (use_counts(tree), written_costs(tree))
   unpaid = new_lets(tree).filter(at => {
     net_saving(counts[tree.nodes[at].label.first_binder()], costs[tree.value_of(at)], 1, name_cost)
       is none
   })
 
-  without_lets(tree, unpaid, room)
+  take_back_some_of(tree, unpaid, room)
 }
 
-// Writes out some of these lets, if there are any whose work needn't keep its turn.
-pub fn without_lets(tree: Tree, lets: [Int], room: Int) -> Tree? {
+// Takes back those of these lets whose values are harmless, or failing that, those whose work keeps
+// its turn without them. It returns none if none can go.
+pub fn take_back_some_of(tree: Tree, lets: [Int], room: Int) -> Tree? {
   if lets.is_empty() { return none }
   var idle = lets.filter(at => tree.nodes[tree.value_of(at)].behavior == :harmless)
   if idle.is_empty() {
@@ -41,37 +43,20 @@ pub fn without_lets(tree: Tree, lets: [Int], room: Int) -> Tree? {
   if idle.is_empty() { none } else { written_out(tree, idle, room) }
 }
 
-fn count_uses(tree: Tree) -> List<Int> {
-  var counts = List.filled(tree.symbols.names.size, 0)
-  for node in tree.nodes {
-    if node.label is :variable(binder) { counts[binder] += 1 }
-  }
-
-  counts
-}
-
 // Finds the first use of each of these lets' names, as the tree is written. But a name has to stay
 // if it has several and that one is in a later new name's value, which it has then made way for.
 fn leading_uses(tree: Tree, lets: [Int]) -> List<Uses> {
-  counts = count_uses(tree)
+  counts = use_counts(tree)
   var unseen = Map.of(lets, at => (tree.nodes[at].label.first_binder(), at))
   var uses = List.filled(counts.size, Uses.many)
-  var owners = List.filled(tree.nodes.size, 0)  // The innermost new name's value around each node.
+  enclosing = enclosing_new_values(tree)
   for at, node in tree.nodes {
-    is_new_value = tree.holder(at) is some(binder) and tree.symbols.is_new(binder)
-    owners[at] = if is_new_value { at } else { owners[node.parent] }
     :variable(binder) = node.label else continue
     let_at = unseen.swap_remove(binder) else continue
-    if counts[binder] == 1 or owners[at] <= let_at { uses[binder] = :once(at) }
+    if counts[binder] == 1 or enclosing[at] <= let_at { uses[binder] = :once(at) }
   }
 
   uses
-}
-
-fn new_lets(tree: Tree) -> List<Int> {
-  List.filled_by(tree.nodes.size, at => at).filter(at => {
-    tree.nodes[at].label is :let(binder) and tree.symbols.is_new(binder)
-  })
 }
 
 // Finds the use of each new name that would come first if they were all written out. Later uses

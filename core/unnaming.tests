@@ -1,24 +1,17 @@
 import ../subexpr { Options }
-import ../tests/language { describe, parse, show }
+import ../tests/language { describe, show }
 import ../tests/measuring { count_nodes }
 import ../tests/running { run }
 import ../tests/samples { reports, samples }
+import ../tests/trees { read_with_new_names }
 import ./reading { read_expr }
 import ./reusing { reuse_and_share }
 import ./sharing { share }
 import ./writing { write_expr }
 
-// The lets whose names start with t count as the package's own.
 fn unnamed(text: Str, room: Int = 100) -> Text {
-  input = read_expr(parse(text), describe)
-  var symbols = input.tree.symbols
-  for node in input.tree.nodes {
-    :let(binder) = node.label else continue
-    if symbols.names[binder]?.starts_with("t") == true { symbols.names[binder] = none }
-  }
-
-  tree = Tree(input.tree.nodes.map(node => node.label), symbols)
-  show(write_expr(without_new_names(tree, room), input.ops, "t"))
+  input = read_with_new_names(text)
+  show(write_expr(clear_new_names(input.tree, room), input.ops, "t"))
 }
 
 test "new names are written out, and mine stay" {
@@ -60,7 +53,7 @@ test "and it changes no value, failure or effect" (seed: u16) {
   for expr in reports(seed) + samples(seed) {
     input = read_expr(expr, describe)
     named = reuse_and_share(input.tree, Options { reuses_names: true })
-    brief = write_expr(without_new_names(named, room: 0), input.ops, "t")
+    brief = write_expr(clear_new_names(named, room: 0), input.ops, "t")
     for world in 0..4 { expect run(brief, world).outcome == run(expr, world).outcome }
   }
 }
@@ -69,7 +62,7 @@ test "any naming can be undone, if none of my lets has moved" (seed: u16, lifts:
   for expr in samples(seed) {
     input = read_expr(expr, describe)
     named = share(input.tree, Options { lifts_from_conditions: lifts })
-    plain = write_expr(without_new_names(named, 2 * count_nodes(expr)), input.ops, "t")
+    plain = write_expr(clear_new_names(named, 2 * count_nodes(expr)), input.ops, "t")
     expect count_nodes(plain) == count_nodes(expr)
     expect run(plain, 0) == run(expr, 0)
   }

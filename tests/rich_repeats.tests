@@ -10,9 +10,9 @@ import ../core/sharing { share }
 import ../core/tree { Tree }
 import ../subexpr { Options }
 import ./language { describe }
-import ./pairs { read_pair }
 import ./paying { names_pay, names_pay_alone, new_prefix }
 import ./samples { layered, samples }
+import ./trees { read_pair }
 
 // Returns the first copy, in `named`, of a repeat that should have had a name.
 fn missed_rich_repeat(original: Tree, named: Tree, options: Options) -> Int? {

@@ -1,10 +1,11 @@
-// Makes the trees from before and after a rewrite that's written by hand, and may well be wrong.
-import ../core/reading { read_expr }
+// Makes trees that are written by hand, for tests of the passes.
+import ../core/reading { Input, read_expr }
 import ../core/tree { Binder, Label, Symbols, Tree }
 import ../subexpr { Expr }
 import ./language { Op, describe, parse }
 
-// Each name stands for one binder throughout both, even where it's out of that binder's scope.
+// Reads the trees from before and after a rewrite, which may well be wrong. Each name stands for
+// one binder throughout both, even where it's out of that binder's scope.
 pub fn read_pair(first: Str, second: Str) -> (Tree, Tree) {
   both = read_expr(Expr.apply(Op.list, [], [parse(first), parse(second)]), describe).tree
   labels = both.nodes.map(node => match node.label {
@@ -21,4 +22,15 @@ pub fn read_pair(first: Str, second: Str) -> (Tree, Tree) {
 
 fn by_name(tree: Tree, binder: Binder) -> Binder {
   tree.symbols.names.find(tree.symbols.names[binder]) else panic("it has its own name")
+}
+
+// The names that start with t count as the package's own.
+pub fn read_with_new_names(text: Str) -> Input<Op> {
+  input = read_expr(parse(text), describe)
+  var symbols = input.tree.symbols
+  for edit name in symbols.names {
+    if name?.starts_with("t") == true { name = none }
+  }
+
+  Input { tree: Tree(input.tree.nodes.map(node => node.label), symbols), ops: input.ops }
 }
