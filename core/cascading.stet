@@ -4,6 +4,7 @@
 // this goes from the inside out, and reads each node as it will be written once all of that is
 // done. Then no copy is left for another pass to find.
 import ./checking { reuse_flaw }
+import ./holders { Holders }
 import ./numbering { Head, Numbering }
 import ./retracing { Steps }
 import ./rewriting { Changes, rewrite }
@@ -23,15 +24,12 @@ fn Forms.new(number: Int) -> Forms {
   Forms { now: number, then: number, bare: number, body: (number, number) }
 }
 
-// A let, and the nodes in its scope.
-data Holder { binder: Binder, start: Int, end: Int }
-
 // Returns a step for each copy, including those inside others.
 pub fn find_cascade(tree: Tree) -> Steps {
   (owners, costs) = (find_owners(tree), written_costs(tree))
   var numbering = Numbering(), forms = List.filled(tree.nodes.size, Forms(0))
   var names = List.filled(owners.size, Forms(0))  // The forms of each let's name.
-  var holders = Map<Int, Holder>(), steps = Steps()
+  var holders = Holders(), steps = Steps()
   for at in tree.finishing_order() {
     node = tree.nodes[at]
     parts = tree.children(at).map(child => forms[child])
@@ -67,10 +65,8 @@ pub fn find_cascade(tree: Tree) -> Steps {
     names[binder] = Forms { now: own.then, then: own.then, bare, body: (own.then, bare) }
     if not is_users { continue }
 
-    holder = Holder { binder, start: node.end, end: tree.nodes[node.parent].end }
     for number in [own.now, own.then, own.bare, own.body.0, own.body.1] {
-      edit outermost = holders.get_or_insert(number, holder)
-      if outermost.end <= node.end { outermost = holder }
+      holders.note(number, tree, node.parent)
     }
   }
 
@@ -84,11 +80,9 @@ fn combined(head: Head, at: Int, parts: [Forms], edit numbering: Numbering) -> F
   Forms { now, then, bare, body: (then, bare) }
 }
 
-fn holder_of(holders: Map<Int, Holder>, forms: Forms, at: Int) -> Binder? {
+fn holder_of(holders: Holders, forms: Forms, at: Int) -> Binder? {
   for number in [forms.now, forms.then, forms.bare] {
-    if holders.get(number) is some(holder) and holder.start <= at < holder.end {
-      return holder.binder
-    }
+    if holders.name_for(number, at) is some(binder) { return binder }
   }
 
   none

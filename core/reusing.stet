@@ -7,6 +7,7 @@ import ../subexpr { Options }
 import ./aliases { find_aliases, remove_aliases }
 import ./cascading { find_cascade, with_steps }
 import ./checking { costs_more, leaves_alias, reuse_flaw }
+import ./holders { Holders }
 import ./moving { Movable }
 import ./rewriting { Changes, rewrite }
 import ./seeing { Reading, see_through }
@@ -238,13 +239,12 @@ pub fn replace_copies(tree: Tree, reading: Reading) -> Tree? {
 
   insight = see_through(tree, reading)
   costs = written_costs(tree)
-  var holders = Map<Int, Holder>(), changes = Changes {}, at = 0
+  var holders = Holders(), changes = Changes {}, at = 0
   while at < tree.nodes.size {
     node = tree.nodes[at]
     parent = tree.nodes[node.parent]
     if node.slot == 1 and parent.label is :let(binder) and not tree.symbols.is_new(binder) {
-      holder = Holder { binder, end: parent.end }
-      note_holder(edit holders, insight.held[binder], holder, at)
+      holders.note(insight.held[binder], tree, node.parent)
 
       // A name whose value is a let holds both that let and its body.
       value = tree.value_of(node.parent)
@@ -252,16 +252,15 @@ pub fn replace_copies(tree: Tree, reading: Reading) -> Tree? {
           and tree.nodes[value].behavior != :has_effects
           and reading != :past_lets {
         for held in [value, tree.innermost_body(value)] {
-          note_holder(edit holders, insight.classes[held], holder, at)
+          holders.note(insight.classes[held], tree, node.parent)
         }
       }
     }
 
     if costs[at] > 0
-        and holders.get(insight.classes[at]) is some(holder)
-        and at < holder.end
+        and holders.name_for(insight.classes[at], at) is some(name)
         and (node.label is not :let(_) or goes_whole(tree, at, reading, insight.classes, costs)) {
-      changes.replacements[at] = :variable(holder.binder)
+      changes.replacements[at] = :variable(name)
       at = node.end
     } else {
       at += 1
@@ -293,13 +292,4 @@ fn names_work(tree: Tree, top: Int, costs: [Int]) -> Bool {
   }
 
   false
-}
-
-// A let, and where its scope ends.
-data Holder { binder: Binder, end: Int }
-
-// Of the lets that are in scope at this node, the outermost is the one that counts.
-fn note_holder(edit holders: Map<Int, Holder>, class: Int, holder: Holder, at: Int) {
-  edit outermost = holders.get_or_insert(class, holder)
-  if outermost.end <= at { outermost = holder }
 }

@@ -1,4 +1,5 @@
 // Finds the subtrees that mean the same thing once each let's name is read as its value.
+import ./holders { Holders }
 import ./knowing { see_past_lets }
 import ./tree { Tree }
 import ./tree_facts { find_owners, written_costs }
@@ -42,8 +43,8 @@ pub fn see_through(tree: Tree, reading: Reading) -> Insight {
 
   var numbers = Map<Shape, ()>(), classes = List.filled(order.size, 0)
   var held = List.filled(owners.size, 0)
-  var held_until = Map<Int, Int>()  // The end of the outermost let that holds each class.
-  var needless = Set<Int>()         // The lets that are left out.
+  var holders = Holders()
+  var needless = Set<Int>()  // The lets that are left out.
   for at in order {
     node = tree.nodes[at]
     parts = tree.children(at).map(child => classes[child])
@@ -70,13 +71,9 @@ pub fn see_through(tree: Tree, reading: Reading) -> Insight {
 
     if reading != :left_out or node.behavior == :has_effects { continue }
 
-    end = tree.nodes[node.parent].end
-    if held_until.get(classes[at]) is some(until) and until >= end { needless.add(node.parent) }
+    if holders.name_for(classes[at], at) is not none { needless.add(node.parent) }
     if not tree.symbols.is_new(binder) { held[binder] = classes[tree.innermost_body(at)] }
-    for class in [classes[at], held[binder]] {
-      edit until = held_until.get_or_insert(class, end)
-      until = max(until, end)
-    }
+    for class in [classes[at], held[binder]] { holders.note(class, tree, node.parent) }
   }
 
   Insight { classes, held }
