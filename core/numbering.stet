@@ -1,9 +1,9 @@
 // Numbers pieces of work from the inside out, so that two get the same number exactly if they
 // differ at most in the names that they bind themselves.
 //
-// seeing.stet knows a bound variable by its operator's height, which has to be worked out first.
-// This needs to know nothing about an operator until its operands are done, so those may still
-// change on the way. A variable is known by its very binder, until that operator is reached.
+// classes_by_value.stet knows a bound variable by its operator's height, which has to be worked out
+// first. This needs to know nothing about an operator until its operands are done, so those may
+// still change on the way. A variable is known by its very binder, until that operator is reached.
 import ./tree { Binder }
 
 pub type Head =

@@ -7,10 +7,10 @@ import ../subexpr { Options }
 import ./aliases { find_aliases, remove_aliases }
 import ./cascading { find_cascade, with_steps }
 import ./checking { costs_more, leaves_alias, reuse_flaw }
+import ./classes_by_value { classes_past_lets, classes_with_lets, classes_without_aliases }
 import ./holders { Holders }
 import ./moving { Movable }
 import ./rewriting { Changes, rewrite }
-import ./seeing { Reading, see_through }
 import ./sharing { Plan, settle }
 import ./stranding { stranded_lets, take_back_stranded }
 import ./tree { Binder, Tree }
@@ -225,9 +225,12 @@ fn without_aliases(take tree: Tree, edit turns: Turns, spells_new_names: Bool = 
 // Leaving them out then finds at once what would otherwise take a pass for each alias inside
 // another.
 fn with_copies_replaced(tree: Tree) -> Tree? {
-  first = replace_copies(tree, :as_written) else return replace_copies(tree, :left_out)
-  replace_copies(first, :left_out) else first
+  first = replace_copies(tree, :with_lets) else return replace_copies(tree, :without_aliases)
+  replace_copies(first, :without_aliases) else first
 }
+
+// Which lets count as part of a copy. classes_by_value.stet has a function for each of these.
+pub type Reading = with_lets | without_aliases | past_lets
 
 // Puts the user's names in place of the copies of their values, from the outside in.
 pub fn replace_copies(tree: Tree, reading: Reading) -> Tree? {
@@ -237,14 +240,19 @@ pub fn replace_copies(tree: Tree, reading: Reading) -> Tree? {
     return none
   }
 
-  insight = see_through(tree, reading)
+  classes = match reading {
+    :with_lets => classes_with_lets(tree)
+    :without_aliases => classes_without_aliases(tree)
+    :past_lets => classes_past_lets(tree).classes
+  }
+
   costs = written_costs(tree)
   var holders = Holders(), changes = Changes {}, at = 0
   while at < tree.nodes.size {
     node = tree.nodes[at]
     parent = tree.nodes[node.parent]
     if node.slot == 1 and parent.label is :let(binder) and not tree.symbols.is_new(binder) {
-      holders.note(insight.held[binder], tree, node.parent)
+      holders.note(classes.of_names[binder], tree, node.parent)
 
       // A name whose value is a let holds both that let and its body.
       value = tree.value_of(node.parent)
@@ -252,14 +260,14 @@ pub fn replace_copies(tree: Tree, reading: Reading) -> Tree? {
           and tree.nodes[value].behavior != :has_effects
           and reading != :past_lets {
         for held in [value, tree.innermost_body(value)] {
-          holders.note(insight.classes[held], tree, node.parent)
+          holders.note(classes.of_nodes[held], tree, node.parent)
         }
       }
     }
 
     if costs[at] > 0
-        and holders.name_for(insight.classes[at], at) is some(name)
-        and (node.label is not :let(_) or goes_whole(tree, at, reading, insight.classes, costs)) {
+        and holders.name_for(classes.of_nodes[at], at) is some(name)
+        and (node.label is not :let(_) or goes_whole(tree, at, reading, classes.of_nodes, costs)) {
       changes.replacements[at] = :variable(name)
       at = node.end
     } else {
@@ -277,8 +285,8 @@ pub fn replace_copies(tree: Tree, reading: Reading) -> Tree? {
 // chain goes whole, though, and so does a let that isn't left out, if it would do its work again.
 fn goes_whole(tree: Tree, at: Int, reading: Reading, classes: [Int], costs: [Int]) -> Bool {
   match reading {
-    :as_written | :for_search => true
-    :left_out => classes[at] != classes[tree.body_of(at)] and names_work(tree, at, costs)
+    :with_lets => true
+    :without_aliases => classes[at] != classes[tree.body_of(at)] and names_work(tree, at, costs)
     :past_lets => tree.holder(at) is not none
   }
 }

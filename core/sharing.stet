@@ -10,6 +10,7 @@
 // from that.
 import ../subexpr { Options }
 import ./checking { costs_more, naming_flaw, reuse_flaw }
+import ./classes_by_value { classes_for_search }
 import ./matching { pair_up }
 import ./meaning { Meanings, find_fixed_homes, find_meanings }
 import ./moving { Lets, Movable }
@@ -17,7 +18,6 @@ import ./obstacles { Obstacles }
 import ./remaining { Copies, Remaining }
 import ./reviewing { Hint, review }
 import ./rewriting { Changes, NewLet, rewrite }
-import ./seeing { classes_at_equal_cost }
 import ./topping_up { top_up }
 import ./tree { Binder, Node, Tree }
 import ./troubles { troubled_copies }
@@ -207,7 +207,7 @@ fn meanings_for(tree: Tree, options: Options, movable: Movable) -> Meanings {
 
   // The value of a let that has to stay can't be named or replaced, or it would be left an alias.
   // That goes for the lets of the pass before too, though only a harmless copy could replace those.
-  var classes = classes_at_equal_cost(tree), homes = find_fixed_homes(tree, movable)
+  var classes = classes_for_search(tree), homes = find_fixed_homes(tree, movable)
   for at in 0..tree.nodes.size {
     binder = tree.holder(at) else continue
     if binder < movable.first or (binder >= movable.end and tree.nodes[at].behavior != :harmless) {

@@ -4,7 +4,7 @@
 // stay where it is, but its work, or the work ahead of its next use, has been done before and can't
 // fail.
 import ./checking { is_fairly_eased }
-import ./seeing { see_through }
+import ./classes_by_value { classes_past_lets }
 import ./tree { Binder, Label, Operator, Tree }
 import ./unnaming { take_back_some_of }
 
@@ -45,7 +45,7 @@ pub fn take_back_stranded(tree: Tree, room: Int) -> Tree? {
 
 // Gives each operator a harmless twin, and uses that wherever its work has been done before.
 fn eased(tree: Tree) -> Tree {
-  is_known = see_through(tree, :past_lets).is_known
+  is_known = classes_past_lets(tree).is_known
   count = tree.symbols.operators.size
   labels = List.filled_by(tree.nodes.size, at => match tree.nodes[at].label {
     :apply(operator, first) if is_known[at] => Label.apply(count + operator, first)

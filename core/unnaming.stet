@@ -2,9 +2,9 @@
 // its work has to keep its turn. `room` is how many nodes the result can have before it has to be
 // written more briefly.
 import ./checking { naming_flaw, reuse_flaw }
+import ./classes_by_value { classes_with_lets }
 import ./inlining { Uses, lets_in_turn }
 import ./rewriting { Changes, rewrite }
-import ./seeing { see_through }
 import ./tree { Binder, Label, Tree }
 import ./tree_facts { enclosing_new_values, new_lets, use_counts, written_costs }
 import ./weighing { net_saving }
@@ -136,16 +136,16 @@ type Step = visit(Int, Bool) | open(Binder) | close(Binder)
 fn in_brief(tree: Tree, values: Values) -> Tree {
   claim reuse_flaw(result, tree) is none
 
-  insight = see_through(tree, :as_written)
+  classes = classes_with_lets(tree)
   var holders = Map<Int, Binder>()  // The outermost of the user's lets in scope, for each class.
   var written = Set<Binder>(), labels = List<Label>(), steps: List<Step> = [:visit(0, false)]
   while steps.pop() is some(step) {
     match step {
       :open(binder) => if not tree.symbols.is_new(binder) {
-        _ = holders.get_or_insert(insight.held[binder], binder)
+        _ = holders.get_or_insert(classes.of_names[binder], binder)
       }
-      :close(binder) => if holders.get(insight.held[binder]) == binder {
-        _ = holders.swap_remove(insight.held[binder])
+      :close(binder) => if holders.get(classes.of_names[binder]) == binder {
+        _ = holders.swap_remove(classes.of_names[binder])
       }
       :visit(at, is_again) => {
         node = tree.nodes[at]
@@ -153,7 +153,7 @@ fn in_brief(tree: Tree, values: Values) -> Tree {
         // A let's whole value stays, or it would be left an alias.
         may_shrink = is_again and node.end > at + 1 and labels.last() is not some(:let(_))
         match node.label {
-          _ if may_shrink and holders.get(insight.classes[at]) is some(holder) =>
+          _ if may_shrink and holders.get(classes.of_nodes[at]) is some(holder) =>
             labels.push(:variable(holder))
           :variable(binder) if values.get(binder) is some(value) => {
             steps.push(:visit(value, written.has(binder)))
