@@ -4,8 +4,8 @@
 // this goes from the inside out, and reads each node as it will be written once all of that is
 // done. Then no copy is left for another pass to find.
 import ./checking { reuse_flaw }
+import ./classes_in_cascade { Head, Numbering }
 import ./holders { Holders }
-import ./numbering { Head, Numbering }
 import ./retracing { Steps }
 import ./rewriting { Changes, rewrite }
 import ./tree { Binder, Tree }

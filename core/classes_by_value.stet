@@ -1,5 +1,6 @@
 // Finds the subtrees that mean the same thing once each let's name is read as its value. The four
 // public functions differ in which lets count as part of the work that they're in.
+import ./classes { unique_class }
 import ./holders { Holders }
 import ./tree { Tree }
 import ./tree_facts { find_owners, written_costs }
@@ -42,7 +43,7 @@ pub fn classes_for_search(tree: Tree) -> List<Int> {
   var numbers = Map<(Int, Int), ()>(), classes = take classifier.classes.of_nodes
   for at, node in tree.nodes {
     classes[at] = if node.label is :variable(_) {
-      -1 - at
+      unique_class(at)
     } else {
       numbers.position_or_insert((classes[at], costs[at]), ())
     }

@@ -1,5 +1,5 @@
 import ../tests/language { describe, parse }
-import ./meaning { find_meanings }
+import ./classes_as_written { find_meanings }
 import ./reading { read_expr }
 
 test "a copy that has been replaced no longer counts, and nor does anything in it" {

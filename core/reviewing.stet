@@ -2,7 +2,7 @@
 //
 // The search can only estimate what a name saves, since the names that it makes later may take over
 // parts of the value, or some of the uses.
-import ./meaning { find_meanings }
+import ./classes_as_written { find_meanings }
 import ./names { Name, Written, find_names, measure }
 import ./tree { Binder, Tree }
 import ./ways { Toll, find_reaches }

@@ -10,9 +10,10 @@
 // from that.
 import ../subexpr { Options }
 import ./checking { costs_more, naming_flaw, reuse_flaw }
+import ./classes { unique_class }
+import ./classes_as_written { Meanings, find_fixed_homes, find_meanings }
 import ./classes_by_value { classes_for_search }
 import ./matching { pair_up }
-import ./meaning { Meanings, find_fixed_homes, find_meanings }
 import ./moving { Lets, Movable }
 import ./obstacles { Obstacles }
 import ./remaining { Copies, Remaining }
@@ -211,7 +212,7 @@ fn meanings_for(tree: Tree, options: Options, movable: Movable) -> Meanings {
   for at in 0..tree.nodes.size {
     binder = tree.holder(at) else continue
     if binder < movable.first or (binder >= movable.end and tree.nodes[at].behavior != :harmless) {
-      (classes[at], homes[at]) = (-1 - at, at)
+      (classes[at], homes[at]) = (unique_class(at), at)
     }
   }
 
@@ -221,7 +222,7 @@ fn meanings_for(tree: Tree, options: Options, movable: Movable) -> Meanings {
 // Work with effects has no copies, however alike it looks, so each piece gets a class of its own.
 fn without_effects(tree: Tree, classes: [Int]) -> List<Int> {
   List.filled_by(classes.size, at => {
-    if tree.nodes[at].behavior == :has_effects { -1 - at } else { classes[at] }
+    if tree.nodes[at].behavior == :has_effects { unique_class(at) } else { classes[at] }
   })
 }
 

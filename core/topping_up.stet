@@ -5,7 +5,7 @@
 // way for free. What's added stays only if the review finds that every name still earns its keep.
 import ../subexpr { Options }
 import ./aliases { find_aliases, remove_aliases }
-import ./meaning { find_meanings }
+import ./classes_as_written { find_meanings }
 import ./moving { Movable }
 import ./reviewing { Hint, failed_names }
 import ./sharing { Kind, Plan, search_for }

@@ -1,7 +1,7 @@
 // Tries the rules for `reuses_names` on random expressions.
 import ../core/aliases { find_aliases, remove_aliases }
 import ../core/cascading { find_cascade, with_steps }
-import ../core/meaning { find_meanings }
+import ../core/classes_as_written { find_meanings }
 import ../core/reading { read_expr }
 import ../core/reusing { reuse_and_share }
 import ../core/tree { Binder, Tree }

@@ -2,7 +2,7 @@
 // name at each place, in the plainest way. It may be left only if some name would then be unpaid.
 import ../core/aliases { find_aliases, remove_aliases }
 import ../core/checking { naming_flaw }
-import ../core/meaning { find_meanings }
+import ../core/classes_as_written { find_meanings }
 import ../core/reading { read_expr }
 import ../core/reviewing { review }
 import ../core/rewriting { Changes, NewLet, rewrite }

@@ -1,5 +1,5 @@
 // Tries the rules of NOTES.md on name_repeats, with random expressions.
-import ../core/meaning { find_meanings }
+import ../core/classes_as_written { find_meanings }
 import ../core/reading { read_expr }
 import ../core/tree { Tree }
 import ../subexpr { Expr, Options, name_repeats }

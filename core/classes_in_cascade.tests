@@ -1,7 +1,7 @@
 import random
 import ../subexpr { Expr }
 import ../tests/language { Op, describe, parse }
-import ./meaning { find_meanings }
+import ./classes_as_written { find_meanings }
 import ./reading { read_expr }
 import ./tree { Tree }
 import ./tree_facts { find_owners }
@@ -59,7 +59,7 @@ test "two pieces get the same number exactly if they mean the same" (seed: u16) 
   var rng = random.new(seed)
   columns = List.filled_by(300, _ => nested_binders(rng.between(2, 5), edit rng))
 
-  // They're all in one operand, since meaning.stet tells an operator's operands apart.
+  // They're all in one operand, since find_meanings tells an operator's operands apart.
   whole = Expr.apply(Op.pair, ["i", "j"], [:variable("x"), :apply(:list, [], columns)])
   tree = read_expr(whole, describe).tree
   (numbers, classes) = (numbers_of(tree), find_meanings(tree).classes)
