@@ -9,6 +9,7 @@
 // result is reviewed, and if some name doesn't earn its keep, the search starts again with hints
 // from that.
 import ../subexpr { Options }
+import ./binding { Bound, Name, Place, bind_names }
 import ./checking { costs_more, naming_flaw, reuse_flaw }
 import ./classes { unique_class }
 import ./classes_as_written { Meanings, find_fixed_homes, find_meanings }
@@ -18,9 +19,8 @@ import ./moving { Lets, Movable }
 import ./obstacles { Obstacles }
 import ./remaining { Copies, Remaining }
 import ./reviewing { Hint, review }
-import ./rewriting { Changes, NewLet, rewrite }
 import ./topping_up { top_up }
-import ./tree { Binder, Node, Tree }
+import ./tree { Binder, Tree }
 import ./troubles { troubled_copies }
 import ./weighing { net_saving }
 
@@ -122,16 +122,8 @@ fn carried_over(hints: [Hint], tree: Tree, named: Tree) -> List<Hint> {
 
 pub type Kind = fallible | harmless
 
-// A let goes around a node, or wherever the let for a later node goes.
-type Place = around(Int) | ahead_of(Int)
-
-data Name { place: Place, other_copies: List<Int> = [] }
-
 // A node that has been given a name, and the node that its let goes around.
 data Move { node: Int, place: Int }
-
-// A let whose place is settled, and the other nodes that its name replaces.
-data Binding { value: Int, place: Int, copies: List<Int> }
 
 // A repeat that got a name for its own sake, and the place that it was given then.
 pub data Repeat { value: Int, place: Int, binder: Binder }
@@ -182,16 +174,13 @@ pub fn search_for(tree: Tree, kind: Kind, options: Options, hints: [Hint], plan:
     search.enter(at)
   }
 
-  bindings = merge_twins(in_order(tree, search.names), classes)
-  if bindings.is_empty() { return Found { named: tree, repeats: [] } }
-
-  named = bind_names(tree, search.homes, search.lets, bindings)
+  bound = bind_names(tree, search.names, classes, search.homes, search.lets)
+    else return Found { named: tree, repeats: [] }
+  Bound { named, binders } = take bound
   if options.reuses_names and reuse_flaw(tree, named) is some(flaw) {
     panic("a naming failed its check: {flaw}")
   }
 
-  var binders = Map<Int, Binder>()
-  for i, binding in bindings { binders[binding.value] = tree.symbols.names.size + i }
   repeats = search.repeats.filter_map(move => {
     Repeat { value: move.node, place: move.place, binder: try binders.get(move.node) }
   })
@@ -403,75 +392,4 @@ fn Search.makes_way_by_lets(self, at: Int) -> Bool {
     and @tree.nodes[at].region != at
     and @obstacles.names_needed(at - 1) == 0
     and @obstacles.hard_ceiling() <= at
-}
-
-// Lets at one place go in the order that their values used to finish, which also puts each after
-// the names that it uses.
-fn in_order(tree: Tree, names: Map<Int, Name>) -> List<Binding> {
-  values = names.keys().sorted_by(at => (tree.nodes[at].end, -at))
-
-  var places = Map<Int, Int>()
-  for value in reverse values {
-    places[value] = match names[value].place {
-      :around(at) => at
-      :ahead_of(later) => places[later]
-    }
-  }
-
-  values.map(value => Binding { value, place: places[value], copies: names[value].other_copies })
-}
-
-// Copies that weren't worth sharing can still end up at one place, making way for a later repeat.
-// They then need only one name. That repeat keeps its own, or the others would have moved in vain.
-fn merge_twins(take bindings: List<Binding>, classes: [Int]) -> List<Binding> {
-  var last_values = Map<Int, Int>()  // By place.
-  for binding in bindings { last_values[binding.place] = binding.value }
-
-  var kept = List<Binding>()
-  var positions = Map<(Int, Int), Int>()  // Where each is in `kept`, by its place and its class.
-  var latest_values = Map<Int, Int>()     // The last that was kept at each place.
-  for binding in take bindings {
-    (value, place) = (binding.value, binding.place)
-
-    // A value that finished earlier and starts later is inside this one. If that has a let here
-    // too, this value has to stay, since it holds that name's first use. Lets inside it go with it.
-    if positions.get((place, classes[value])) is some(twin)
-        and value != last_values[place]
-        and latest_values[place] < value {
-      while kept.last() is some(inner) and inner.value > value { _ = kept.pop() }
-      kept[twin].copies.push(value)
-      kept[twin].copies.extend(binding.copies)
-    } else {
-      positions[(place, classes[value])] = kept.size
-      latest_values[place] = value
-      kept.push(binding)
-    }
-  }
-
-  kept
-}
-
-fn bind_names(tree: Tree, homes: [Int], lets: Lets?, bindings: [Binding]) -> Tree {
-  var symbols = tree.symbols, changes = Changes {}
-  for binding in bindings {
-    (value, place) = (binding.value, binding.place)
-    if not may_move(tree.nodes[value], homes[value], place) {
-      panic("the search only makes safe moves")
-    }
-
-    binder = symbols.declare(none)
-    changes.lets.get_or_insert(place, []).push(NewLet { binder, value })
-    for at in [value] + binding.copies {
-      changes.replacements[at] = :variable(binder)
-      moving = lets else continue
-      for use in moving.uses_of(at) { changes.replacements[use] = :variable(binder) }
-    }
-  }
-
-  rewrite(tree, changes, symbols)
-}
-
-// A let can be moved several times to keep its turn, so its final place is checked again.
-fn may_move(node: Node, home: Int, place: Int) -> Bool {
-  place >= home and (node.behavior == :harmless or place >= node.region)
 }
