@@ -5,22 +5,22 @@
 // new names that it keeps are those of a search in which no let moved.
 import ../subexpr { Options }
 import ./aliases { find_aliases, remove_aliases }
+import ./budget { affordable_tries }
 import ./cascading { find_cascade, with_steps }
 import ./checking { costs_more, leaves_alias, reuse_flaw }
 import ./classes_by_value { classes_past_lets, classes_with_lets, classes_without_aliases }
 import ./holders { Holders }
 import ./moving { Movable }
 import ./rewriting { Changes, rewrite }
-import ./sharing { Plan, settle }
+import ./searching { Plan }
+import ./sharing { settle }
 import ./stranding { stranded_lets, take_back_stranded }
 import ./tree { Binder, Tree }
 import ./tree_facts { written_costs }
 import ./unnaming { clear_new_names, take_back_unpaid }
 
-// A round follows a chain of lets for one link at least. There are only so many, to keep the time
-// close to linear, but a small expression can have as many as add up to this many nodes.
+// A round follows a chain of lets for one link at least. A small tree can afford more than this.
 const min_rounds = 6
-const spare_nodes = 200_000
 
 // Once those are used up, no chain gets more than this many further rounds, or passes in each.
 const last_tries = 4
@@ -40,7 +40,7 @@ pub fn reuse_and_share(tree: Tree, options: Options, limit: Int? = none) -> Tree
   claim not costs_more(tree, result, options.name_cost)
   claim not leaves_alias(result)
 
-  rounds = limit else max(min_rounds, spare_nodes / tree.nodes.size)
+  rounds = limit else max(min_rounds, affordable_tries(tree))
   room = 2 * tree.nodes.size
   var course = Course { options, rounds, room, turns: find_turns(tree), spare_passes: rounds }
   plain = course.tidied(tree)

@@ -4,6 +4,7 @@ import ../subexpr { Behavior }
 import ../tests/language { describe, parse, show }
 import ../tests/samples { samples }
 import ../tests/trees { read_pair }
+import ./classes_as_written { Meanings, find_meanings }
 import ./matching { find_origins }
 import ./names { measure }
 import ./reading { read_expr }

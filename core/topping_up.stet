@@ -5,17 +5,17 @@
 // way for free. What's added stays only if the review finds that every name still earns its keep.
 import ../subexpr { Options }
 import ./aliases { find_aliases, remove_aliases }
+import ./budget { affordable_tries }
 import ./classes_as_written { find_meanings }
 import ./moving { Movable }
 import ./reviewing { Hint, failed_names }
-import ./sharing { Kind, Plan, search_for }
+import ./searching { Kind, Plan, Restraints, search_for }
 import ./tree { Binder, Tree }
 import ./tree_facts { enclosing_new_values, written_costs }
 
 // Trying many repeats at once keeps the time close to linear, but it can refuse one for the fault
-// of another. So they're then tried alone, in as many tries as add up to this many nodes.
+// of another. So they're then tried alone, in as many tries as the tree can afford.
 const tries_together = 16
-const spare_nodes = 200_000
 
 type TopUp {
   original: read Tree,
@@ -47,7 +47,7 @@ pub fn top_up(
   var top_up = TopUp { original, options, hints, first_movable, named }
   top_up.add_all()
   if top_up.tries_left < tries_together {
-    top_up.tries_left = spare_nodes / original.nodes.size
+    top_up.tries_left = affordable_tries(original)
     top_up.is_alone = true
     top_up.add_all()
   }
@@ -89,7 +89,8 @@ fn TopUp.add(edit self, kind: Kind) -> Bool {
     })
 
     movable = Movable { first: @first_movable, end: @named.symbols.names.size }
-    plan = Plan { movable, goal: :rich_repeats(allowed, @is_alone) }
+    restraints = Restraints { ceilings: allowed, stops_at_first: @is_alone }
+    plan = Plan { movable, goal: :rich_repeats(restraints) }
     found = search_for(@named, kind, @options, [], plan)
     blameless = Set()
     if found.repeats.is_empty() {
