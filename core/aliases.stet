@@ -1,4 +1,4 @@
-// Removes the lets whose value is a bare variable.
+// Removes the lets whose value is a bare variable, and chooses the spelling that's kept.
 import ./checking { naming_flaw }
 import ./rewriting { Changes, rewrite }
 import ./tree { Binder, Symbols, Tree }
@@ -41,4 +41,35 @@ pub fn remove_aliases(tree: Tree, aliases: Map<Binder, Binder>, take symbols: Sy
   without = rewrite(tree, changes, symbols)
   if naming_flaw(without, tree) is some(flaw) { panic("removing aliases failed its check: {flaw}") }
   without
+}
+
+// For each let that has one of the user's names, when that name got its value in the original.
+pub type Turns = Map<Binder, Int>
+
+pub fn find_turns(tree: Tree) -> Turns {
+  var turns = Turns()
+  for turn, at in tree.finishing_order() {
+    if tree.holder(at) is some(binder) { turns[binder] = turn }
+  }
+
+  turns
+}
+
+// A let that takes over from others is spelled as the first of them all was.
+pub fn without_aliases(take tree: Tree, edit turns: Turns, spells_new_names: Bool = true) -> Tree {
+  aliases = find_aliases(tree)
+  if aliases.is_empty() { return tree }
+
+  var symbols = copy tree.symbols
+  for alias, target in aliases {
+    if symbols.is_new(alias) { continue }
+    if symbols.is_new(target) and not spells_new_names { continue }
+    turn = turns.get(alias) else Int.max_value()
+    if symbols.is_new(target) or (turns.get(target) is some(other) and turn < other) {
+      symbols.names[target] = symbols.names[alias]
+      turns[target] = turn
+    }
+  }
+
+  remove_aliases(tree, aliases, symbols)
 }

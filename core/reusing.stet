@@ -4,19 +4,16 @@
 // bring more repeats to light, and change what a new name saves. So this goes in rounds, and the
 // new names that it keeps are those of a search in which no let moved.
 import ../subexpr { Options }
-import ./aliases { find_aliases, remove_aliases }
+import ./aliases { Turns, find_turns, without_aliases }
 import ./budget { affordable_tries }
 import ./cascading { find_cascade, with_steps }
-import ./checking { costs_more, leaves_alias, reuse_flaw }
-import ./classes_by_value { classes_past_lets, classes_with_lets, classes_without_aliases }
-import ./holders { Holders }
+import ./checking { costs_more, leaves_alias }
 import ./moving { Movable }
-import ./rewriting { Changes, rewrite }
+import ./replacing { replace_copies, with_copies_replaced }
 import ./searching { Plan }
 import ./sharing { settle }
 import ./stranding { stranded_lets, take_back_stranded }
 import ./tree { Binder, Tree }
-import ./tree_facts { written_costs }
 import ./unnaming { clear_new_names, take_back_unpaid }
 
 // A round follows a chain of lets for one link at least. A small tree can afford more than this.
@@ -188,116 +185,4 @@ fn Course.cascaded(edit self, take tree: Tree) -> Tree {
 
   // If a new name became one of the user's now, it could hold copies that the cascade has passed.
   without_aliases(after, edit @turns, spells_new_names: false)
-}
-
-// For each let that has one of the user's names, when that name got its value in the original.
-type Turns = Map<Binder, Int>
-
-fn find_turns(tree: Tree) -> Turns {
-  var turns = Turns()
-  for turn, at in tree.finishing_order() {
-    if tree.holder(at) is some(binder) { turns[binder] = turn }
-  }
-
-  turns
-}
-
-// A let that takes over from others is spelled as the first of them all was.
-fn without_aliases(take tree: Tree, edit turns: Turns, spells_new_names: Bool = true) -> Tree {
-  aliases = find_aliases(tree)
-  if aliases.is_empty() { return tree }
-
-  var symbols = copy tree.symbols
-  for alias, target in aliases {
-    if symbols.is_new(alias) { continue }
-    if symbols.is_new(target) and not spells_new_names { continue }
-    turn = turns.get(alias) else Int.max_value()
-    if symbols.is_new(target) or (turns.get(target) is some(other) and turn < other) {
-      symbols.names[target] = symbols.names[alias]
-      turns[target] = turn
-    }
-  }
-
-  remove_aliases(tree, aliases, symbols)
-}
-
-// Returns none if no copy is left. Reading lets as they're written finds the largest copies.
-// Leaving them out then finds at once what would otherwise take a pass for each alias inside
-// another.
-fn with_copies_replaced(tree: Tree) -> Tree? {
-  first = replace_copies(tree, :with_lets) else return replace_copies(tree, :without_aliases)
-  replace_copies(first, :without_aliases) else first
-}
-
-// Which lets count as part of a copy. classes_by_value.stet has a function for each of these.
-pub type Reading = with_lets | without_aliases | past_lets
-
-// Puts the user's names in place of the copies of their values, from the outside in.
-pub fn replace_copies(tree: Tree, reading: Reading) -> Tree? {
-  claim if result is some(after) { reuse_flaw(tree, after) is none }
-
-  if not tree.nodes.any(node => node.label is :let(binder) and not tree.symbols.is_new(binder)) {
-    return none
-  }
-
-  classes = match reading {
-    :with_lets => classes_with_lets(tree)
-    :without_aliases => classes_without_aliases(tree)
-    :past_lets => classes_past_lets(tree).classes
-  }
-
-  costs = written_costs(tree)
-  var holders = Holders(), changes = Changes {}, at = 0
-  while at < tree.nodes.size {
-    node = tree.nodes[at]
-    parent = tree.nodes[node.parent]
-    if node.slot == 1 and parent.label is :let(binder) and not tree.symbols.is_new(binder) {
-      holders.note(classes.of_names[binder], tree, node.parent)
-
-      // A name whose value is a let holds both that let and its body.
-      value = tree.value_of(node.parent)
-      if tree.nodes[value].label is :let(_)
-          and tree.nodes[value].behavior != :has_effects
-          and reading != :past_lets {
-        for held in [value, tree.innermost_body(value)] {
-          holders.note(classes.of_nodes[held], tree, node.parent)
-        }
-      }
-    }
-
-    if costs[at] > 0
-        and holders.name_for(classes.of_nodes[at], at) is some(name)
-        and (node.label is not :let(_) or goes_whole(tree, at, reading, classes.of_nodes, costs)) {
-      changes.replacements[at] = :variable(name)
-      at = node.end
-    } else {
-      at += 1
-    }
-  }
-
-  if changes.replacements.is_empty() { return none }
-  after = rewrite(tree, changes, copy tree.symbols)
-  if reuse_flaw(tree, after) is some(flaw) { panic("reusing names failed its check: {flaw}") }
-  after
-}
-
-// A let that's left out has the class of its body, but it's the body that's the copy. A step of a
-// chain goes whole, though, and so does a let that isn't left out, if it would do its work again.
-fn goes_whole(tree: Tree, at: Int, reading: Reading, classes: [Int], costs: [Int]) -> Bool {
-  match reading {
-    :with_lets => true
-    :without_aliases => classes[at] != classes[tree.body_of(at)] and names_work(tree, at, costs)
-    :past_lets => tree.holder(at) is not none
-  }
-}
-
-// Whether this row of lets has one of the user's whose value costs something.
-fn names_work(tree: Tree, top: Int, costs: [Int]) -> Bool {
-  var at = top
-  while tree.nodes[at].label is :let(binder) {
-    if costs[tree.value_of(at)] > 0 and not tree.symbols.is_new(binder) { return true }
-    at = tree.body_of(at)
-  }
-
-  false
 }

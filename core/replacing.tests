@@ -5,7 +5,6 @@ import ../tests/measuring { subexpressions }
 import ../tests/running { run }
 import ../tests/samples { reports, samples }
 import ./reading { read_expr }
-import ./reusing { replace_copies }
 import ./writing { write_expr }
 
 fn replaced(expr: Expr<Op>) -> Expr<Op> {
