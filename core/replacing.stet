@@ -14,11 +14,17 @@ pub fn with_copies_replaced(tree: Tree) -> Tree? {
   replace_copies(first, :without_aliases) else first
 }
 
+// The same, and then it also replaces the copies that differ in lets that can't fail.
+pub fn with_copies_replaced_past_lets(tree: Tree) -> Tree? {
+  first = with_copies_replaced(tree) else return replace_copies(tree, :past_lets)
+  replace_copies(first, :past_lets) else first
+}
+
 // Which lets count as part of a copy. classes_by_value.stet has a function for each of these.
-pub type Reading = with_lets | without_aliases | past_lets
+type Reading = with_lets | without_aliases | past_lets
 
 // Makes one pass, from the outside in. It returns none if it finds no copy.
-pub fn replace_copies(tree: Tree, reading: Reading) -> Tree? {
+fn replace_copies(tree: Tree, reading: Reading) -> Tree? {
   claim if result is some(after) { reuse_flaw(tree, after) is none }
 
   if not tree.nodes.any(node => node.label is :let(binder) and not tree.symbols.is_new(binder)) {

@@ -4,33 +4,24 @@
 // bring more repeats to light, and change what a new name saves. So this goes in rounds, and the
 // new names that it keeps are those of a search in which no let moved.
 import ../subexpr { Options }
-import ./aliases { Turns, find_turns, without_aliases }
 import ./budget { affordable_tries }
-import ./cascading { find_cascade, with_steps }
 import ./checking { costs_more, leaves_alias }
 import ./moving { Movable }
-import ./replacing { replace_copies, with_copies_replaced }
+import ./replacing { with_copies_replaced }
 import ./searching { Plan }
 import ./sharing { settle }
-import ./stranding { stranded_lets, take_back_stranded }
+import ./stranding { stranded_lets }
+import ./tidying { Tidier }
 import ./tree { Binder, Tree }
-import ./unnaming { clear_new_names, take_back_unpaid }
 
 // A round follows a chain of lets for one link at least. A small tree can afford more than this.
 const min_rounds = 6
 
-// Once those are used up, no chain gets more than this many further rounds, or passes in each.
-const last_tries = 4
+// Once those are used up, there are this many more to choose the new names.
+const closing_rounds = 4
 
 // What's carried from one round to the next, besides the tree.
-type Course {
-  options: read Options,
-  rounds: Int,
-  room: Int,  // How large the tree may grow when new names are written out.
-  turns: Turns,
-  // How many more times copies may be replaced again, before lets are read past to save time.
-  spare_passes: Int,
-}
+type Course { options: read Options, rounds: Int, tidier: Tidier }
 
 // Tests may give a lower `limit` on the rounds, to try with a small tree what a large one gets.
 pub fn reuse_and_share(tree: Tree, options: Options, limit: Int? = none) -> Tree {
@@ -38,9 +29,8 @@ pub fn reuse_and_share(tree: Tree, options: Options, limit: Int? = none) -> Tree
   claim not leaves_alias(result)
 
   rounds = limit else max(min_rounds, affordable_tries(tree))
-  room = 2 * tree.nodes.size
-  var course = Course { options, rounds, room, turns: find_turns(tree), spare_passes: rounds }
-  plain = course.tidied(tree)
+  var course = Course { options, rounds, tidier: Tidier(tree, options.name_cost, rounds) }
+  plain = course.tidier.tidied(tree)
   var named = (copy course).in_rounds(plain, may_keep_names: true)
 
   // A name that has made way for a let can't always be taken back. Very rarely a later round leaves
@@ -66,12 +56,12 @@ fn Course.in_rounds(take self, take tree: Tree, may_keep_names: Bool) -> Tree {
   }
 
   var spare: Tree? = none
-  for round in 1..@rounds + 1 + last_tries {
+  for round in 1..@rounds + 1 + closing_rounds {
     all = Movable { end: tree.symbols.names.size }
     if round <= @rounds and has_let(tree) {
       moved = settle(tree, for_moves, Plan { movable: all, goal: :moves })
       if has_alias(moved) {
-        tree = @tidied(moved)
+        tree = @tidier.tidied(moved)
         continue
       }
     }
@@ -81,12 +71,12 @@ fn Course.in_rounds(take self, take tree: Tree, may_keep_names: Bool) -> Tree {
     named = settle(tree, options, Plan { movable: if may_move { all } else { none_movable(tree) } })
     has_moved = has_alias(named)
     has_changed = has_moved or named.symbols.names.size > all.end
-    tree = without_aliases(named, edit @turns)
+    tree = @tidier.unaliased(named)
     is_valid = not has_changed or not has_harmless_way(tree, all.end)
 
     // The search has weighed its own names, but not those that were kept to make way. And even a
     // new let can make some work just like what one of the user's names holds.
-    if @trimmed(tree) is some(trimmed) {
+    if @tidier.trimmed(tree) is some(trimmed) {
       tree = trimmed
     } else if is_valid and has_changed and with_copies_replaced(tree) is some(replaced) {
       if not has_moved { tree = replaced }
@@ -96,31 +86,16 @@ fn Course.in_rounds(take self, take tree: Tree, may_keep_names: Bool) -> Tree {
       spare = best
     }
 
-    if round > @rounds { @spare_passes = 0 }
-    tree = @tidied(tree)
+    if round > @rounds { @tidier.hurry() }
+    tree = @tidier.tidied(tree)
   }
 
   named = settle(tree, options, Plan { movable: none_movable(tree) })
-  cheaper(@finished(named), spare, options)
-}
-
-// Returns the tree without some of the new names that serve no purpose, if it can lose any.
-fn Course.trimmed(self, tree: Tree) -> Tree? {
-  take_back_unpaid(tree, @options.name_cost, @room) else take_back_stranded(tree, @room)
+  cheaper(@tidier.finished(named), spare, options)
 }
 
 fn none_movable(tree: Tree) -> Movable {
   Movable { first: tree.symbols.names.size, end: tree.symbols.names.size }
-}
-
-// Ends a naming that has run out of rounds. It keeps the names that it has.
-fn Course.finished(edit self, take tree: Tree) -> Tree {
-  for _ in 0..last_tries {
-    tree = @cascaded(tree)
-    tree = @trimmed(tree) else return tree
-  }
-
-  @cascaded(tree)
 }
 
 // The names that made way for a let are free in later rounds, so a repeat that paid for them could
@@ -155,34 +130,4 @@ fn has_harmless_way(tree: Tree, first_new: Binder) -> Bool {
   }
 
   false
-}
-
-// Returns a tree with no aliases, in which no work is done in the scope of a name that holds it.
-fn Course.tidied(edit self, take tree: Tree) -> Tree {
-  var hurried_passes = 0, is_again = false
-  while hurried_passes < last_tries {
-    tree = clear_new_names(without_aliases(tree, edit @turns), @room)
-    is_hurried = @spare_passes == 0
-    var replaced = with_copies_replaced(tree)
-    if is_hurried {
-      replaced = replace_copies(replaced else tree, :past_lets) else replaced
-    }
-
-    tree = replaced else return tree
-
-    if is_hurried { hurried_passes += 1 } else if is_again { @spare_passes -= 1 }
-    is_again = true
-  }
-
-  @cascaded(tree)
-}
-
-// Returns the same at once, for a chain of any length in which each alias that goes leaves another.
-// It reads past no other lets, and leaves the new names as they are.
-fn Course.cascaded(edit self, take tree: Tree) -> Tree {
-  tree = without_aliases(tree, edit @turns)
-  after = with_steps(tree, find_cascade(tree)) else return tree
-
-  // If a new name became one of the user's now, it could hold copies that the cascade has passed.
-  without_aliases(after, edit @turns, spells_new_names: false)
 }

@@ -4,16 +4,8 @@ import ./writing { write_expr }
 
 fn ended(text: Str) -> Text {
   input = read_with_new_names(text)
-  options = Options { reuses_names: true }
-  var course = Course {
-    options,
-    rounds: 0,
-    room: 100,
-    turns: find_turns(input.tree),
-    spare_passes: 0,
-  }
-
-  show(write_expr(course.finished(input.tree), input.ops, "t"))
+  var tidier = Tidier { name_cost: 1, room: 100, turns: find_turns(input.tree), spare_passes: 0 }
+  show(write_expr(tidier.finished(input.tree), input.ops, "t"))
 }
 
 test "a naming that runs out of rounds leaves no alias, and no name that has stopped paying" {
