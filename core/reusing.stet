@@ -1,8 +1,9 @@
 // Names repeats with the user's own names where it can, and with new ones only after that.
 //
 // A let that moves has a wider scope, and leaves the work around it written differently. That can
-// bring more repeats to light, and change what a new name saves. So this goes in rounds, and the
-// new names that it keeps are those of a search in which no let moved.
+// bring more repeats to light, and change what a new name saves. So this goes in rounds, and tidies
+// the tree after each. A round moves the user's lets if any can move, and otherwise chooses the new
+// names. The naming is settled by a round that chooses those and disturbs nothing else.
 import ../subexpr { Options }
 import ./budget { affordable_tries }
 import ./checking { costs_more, leaves_alias }
@@ -12,7 +13,7 @@ import ./searching { Plan }
 import ./sharing { settle }
 import ./stranding { stranded_lets }
 import ./tidying { Tidier }
-import ./tree { Binder, Tree }
+import ./tree { Symbols, Tree }
 
 // A round follows a chain of lets for one link at least. A small tree can afford more than this.
 const min_rounds = 6
@@ -21,7 +22,21 @@ const min_rounds = 6
 const closing_rounds = 4
 
 // What's carried from one round to the next, besides the tree.
-type Course { options: read Options, rounds: Int, tidier: Tidier }
+type Course {
+  options: read Options,
+  rounds: Int,
+  tidier: Tidier,
+  // Whether the user's lets and the new names may make way for each other.
+  mixes_names: Bool = true,
+}
+
+// What a round that chooses the new names ends with.
+type Ending =
+  | settled(Tree)
+  // It would do as the answer. But a let has moved, so another round may find more.
+  | usable(Tree)
+  // It has lost a name, or it has a name or a copy that has to go.
+  | unfinished(Tree)
 
 // Tests may give a lower `limit` on the rounds, to try with a small tree what a large one gets.
 pub fn reuse_and_share(tree: Tree, options: Options, limit: Int? = none) -> Tree {
@@ -29,9 +44,10 @@ pub fn reuse_and_share(tree: Tree, options: Options, limit: Int? = none) -> Tree
   claim not leaves_alias(result)
 
   rounds = limit else max(min_rounds, affordable_tries(tree))
-  var course = Course { options, rounds, tidier: Tidier(tree, options.name_cost, rounds) }
+  tidier = Tidier(tree, options.name_cost, spare_passes: rounds)
+  var course = Course { options, rounds, tidier }
   plain = course.tidier.tidied(tree)
-  var named = (copy course).in_rounds(plain, may_keep_names: true)
+  var named = (copy course).in_rounds(plain)
 
   // A name that has made way for a let can't always be taken back. Very rarely a later round leaves
   // it with no purpose, or spends the savings that paid for it. Then this starts again, with no new
@@ -39,7 +55,8 @@ pub fn reuse_and_share(tree: Tree, options: Options, limit: Int? = none) -> Tree
   // names is weighed too.
   is_dearer = total_cost(named, options) > total_cost(plain, options)
   if is_dearer or not stranded_lets(named).is_empty() {
-    named = cheaper(course.in_rounds(plain, may_keep_names: false), plain, options)
+    course.mixes_names = false
+    named = cheaper(course.in_rounds(plain), plain, options)
   }
 
   if costs_more(tree, named, options.name_cost) { panic("a naming costs more than it saves") }
@@ -47,61 +64,98 @@ pub fn reuse_and_share(tree: Tree, options: Options, limit: Int? = none) -> Tree
   named
 }
 
-fn Course.in_rounds(take self, take tree: Tree, may_keep_names: Bool) -> Tree {
-  options = @options
-  for_moves = if may_keep_names {
-    options
-  } else {
-    Options { ..options, name_cost: u32.max_value() }
-  }
-
-  var spare: Tree? = none
-  for round in 1..@rounds + 1 + closing_rounds {
-    all = Movable { end: tree.symbols.names.size }
-    if round <= @rounds and has_let(tree) {
-      moved = settle(tree, for_moves, Plan { movable: all, goal: :moves })
-      if has_alias(moved) {
-        tree = @tidier.tidied(moved)
-        continue
-      }
+fn Course.in_rounds(take self, take tree: Tree) -> Tree {
+  // The names that made way for a let are free in later rounds, so a repeat that paid for them
+  // could spend the same savings again. The cheapest usable result is kept, in case it does.
+  var fallback: Tree? = none
+  for round in 1..=@rounds + closing_rounds {
+    if round <= @rounds and @with_lets_moved(tree) is some(moved) {
+      tree = @tidier.tidied(moved)
+      continue
     }
 
-    // After those rounds, lets get one more chance to move, along with the new names.
-    may_move = may_keep_names and round <= @rounds + 1
-    named = settle(tree, options, Plan { movable: if may_move { all } else { none_movable(tree) } })
-    has_moved = has_alias(named)
-    has_changed = has_moved or named.symbols.names.size > all.end
-    tree = @tidier.unaliased(named)
-    is_valid = not has_changed or not has_harmless_way(tree, all.end)
-
-    // The search has weighed its own names, but not those that were kept to make way. And even a
-    // new let can make some work just like what one of the user's names holds.
-    if @tidier.trimmed(tree) is some(trimmed) {
-      tree = trimmed
-    } else if is_valid and has_changed and with_copies_replaced(tree) is some(replaced) {
-      if not has_moved { tree = replaced }
-    } else if is_valid {
-      best = cheaper(tree, spare, options)
-      if not has_moved { return best }
-      spare = best
+    // In the first closing round, lets get one more chance to move, along with the new names.
+    match @choose_names(tree, moves_lets: @mixes_names and round <= @rounds + 1) {
+      :settled(named) => return cheaper(named, fallback, @options)
+      :usable(named) => {
+        fallback = cheaper(named, fallback, @options)
+        tree = named
+      }
+      :unfinished(named) => tree = named
     }
 
     if round > @rounds { @tidier.hurry() }
     tree = @tidier.tidied(tree)
   }
 
-  named = settle(tree, options, Plan { movable: none_movable(tree) })
-  cheaper(@tidier.finished(named), spare, options)
+  named = settle(tree, @options, Plan { movable: no_lets(tree) })
+  cheaper(@tidier.finished(named), fallback, @options)
 }
 
-fn none_movable(tree: Tree) -> Movable {
+// Returns none if no let has anything to gain by moving.
+fn Course.with_lets_moved(self, tree: Tree) -> Tree? {
+  if not tree.nodes.any(node => node.label is :let(_)) { return none }
+  options = if @mixes_names { @options } else { pricing_out_new_names(@options) }
+  moved = settle(tree, options, Plan { movable: all_lets(tree), goal: :moves })
+  if has_moved_let(moved) { moved } else { none }
+}
+
+// A search for moves adds a new name only to make way for a let, and only if the let's savings pay
+// for it. A move itself is free. So the highest price leaves just the moves that need no new name,
+// unless the work costs as much.
+fn pricing_out_new_names(options: Options) -> Options {
+  Options { ..options, name_cost: u32.max_value() }
+}
+
+fn Course.choose_names(edit self, tree: Tree, moves_lets: Bool) -> Ending {
+  movable = if moves_lets { all_lets(tree) } else { no_lets(tree) }
+  found = settle(tree, @options, Plan { movable })
+  has_moved = has_moved_let(found)
+  has_changed = has_moved or found.symbols.names.size > tree.symbols.names.size
+  named = @tidier.unaliased(found)
+
+  // The search has weighed its own names, but not those that were kept to make way.
+  if @tidier.trimmed(named) is some(trimmed) { return :unfinished(trimmed) }
+  if not has_changed { return :settled(named) }
+  if has_harmless_way(named, tree.symbols) { return :unfinished(named) }
+
+  // Even a new let can make some work just like what one of the user's names holds. If no let has
+  // moved, that copy has to go now, since tidying would take the new let out before it looked.
+  if with_copies_replaced(named) is some(replaced) {
+    return :unfinished(if has_moved { named } else { replaced })
+  }
+
+  if has_moved { :usable(named) } else { :settled(named) }
+}
+
+fn all_lets(tree: Tree) -> Movable { Movable { end: tree.symbols.names.size } }
+
+fn no_lets(tree: Tree) -> Movable {
   Movable { first: tree.symbols.names.size, end: tree.symbols.names.size }
 }
 
-// The names that made way for a let are free in later rounds, so a repeat that paid for them could
-// spend the same savings again. The result of the round in which it paid is kept, in case it does.
-fn cheaper(take tree: Tree, take earlier: Tree?, options: Options) -> Tree {
-  other = earlier else return tree
+// A search moves a let by giving its value a new name, which leaves the let behind as an alias. A
+// tidied tree has no aliases, so one in a search's result shows that a let has moved.
+fn has_moved_let(found: Tree) -> Bool {
+  found.nodes.any(node => {
+    node.slot == 0 and node.label is :variable(_) and found.nodes[node.parent].label is :let(_)
+  })
+}
+
+// Whether a name that was kept from an earlier round, to make way, now has nothing that could fail.
+fn has_harmless_way(tree: Tree, earlier: Symbols) -> Bool {
+  for at, node in tree.nodes {
+    binder = tree.holder(at) else continue
+    is_kept = tree.symbols.is_new(binder) and not earlier.predates(binder)
+    if is_kept and node.behavior == :harmless { return true }
+  }
+
+  false
+}
+
+// Returns the first tree if they cost the same.
+fn cheaper(take tree: Tree, take rival: Tree?, options: Options) -> Tree {
+  other = rival else return tree
   if total_cost(other, options) < total_cost(tree, options) { other } else { tree }
 }
 
@@ -111,23 +165,4 @@ fn total_cost(tree: Tree, options: Options) -> Int {
     :let(binder) if tree.symbols.is_new(binder) => Int(options.name_cost)
     label => tree.symbols.cost(label)
   })
-}
-
-fn has_let(tree: Tree) -> Bool { tree.nodes.any(node => node.label is :let(_)) }
-
-fn has_alias(tree: Tree) -> Bool {
-  tree.nodes.any(node => {
-    node.slot == 0 and node.label is :variable(_) and tree.nodes[node.parent].label is :let(_)
-  })
-}
-
-// Whether a name that was kept from an earlier round, to make way, now has nothing that could fail.
-fn has_harmless_way(tree: Tree, first_new: Binder) -> Bool {
-  for at, node in tree.nodes {
-    binder = tree.holder(at) else continue
-    is_kept = binder < first_new and tree.symbols.is_new(binder)
-    if is_kept and node.behavior == :harmless { return true }
-  }
-
-  false
 }
