@@ -173,7 +173,6 @@ fn Classifier.class_of(edit self, take shape: Shape) -> Int {
 
 fn Classifier.classify(edit self, at: Int) -> Int {
   node = @tree.nodes[at]
-  parts = @tree.children(at).map(child => @classes.of_nodes[child])
   class = match node.label {
     _ if node.behavior == :has_effects => @class_of(:effect(at))
     :variable(binder) => match @owners[binder] {
@@ -182,13 +181,20 @@ fn Classifier.classify(edit self, at: Int) -> Int {
         @class_of(:bound(@heights[owner], binder - first))
       some(_) => @classes.of_names[binder]
     }
-    :let(_) if @is_left_out[at] => parts[1]
-    :let(_) => @class_of(:let(parts))
-    :apply(operator, _) => @class_of(:apply(operator, @heights[at], parts))
+    :let(_) if @is_left_out[at] => @classes.of_nodes[@tree.body_of(at)]
+    :let(_) => @class_of(:let(@parts(at)))
+    :apply(operator, _) => @class_of(:apply(operator, @heights[at], @parts(at)))
   }
 
   @classes.of_nodes[at] = class
   class
+}
+
+// Returns the classes of a node's operands.
+fn Classifier.parts(self, at: Int) -> List<Int> {
+  var parts = @tree.children(at)
+  for edit part in parts { part = @classes.of_nodes[part] }
+  parts
 }
 
 // An operator that binds is higher than any that's inside it. Only those count toward a height, and
