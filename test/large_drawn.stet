@@ -1,8 +1,10 @@
-// Draws the shapes of large reports at random, and runs `reuses_names` on each within the limits of
-// large.stet. Every one is large enough that quadratic time or memory would pass those limits.
+// Draws the shapes of large reports at random, and runs `reuses_names` on each. Every one is large
+// enough that quadratic time or memory would pass the limits.
 import random { Rng }
-import ./large { Formula, Op, call, term, total }
-import ./large_reports { constants, cost, reused, step, with_lets }
+import ./support/formulas { call, constants, cost, term, total }
+import ./support/limits { reused }
+import ./support/operators { Formula, Op }
+import ./support/schedules { step, with_lets }
 
 data Grown { title: Text, before: Int, after: Int }
 
@@ -43,12 +45,12 @@ fn wrapped(layers: [Layer], take inner: Formula) -> Formula {
 fn report_with_table(edit rng: Rng) -> Formula {
   size = 4000
   layers = draw_layers(edit rng)
-  entries = call(if rng.chance(0.3) { Op.divide } else { :free }, [constants(size)])
+  entries = call(if rng.chance(0.3) { Op.cheap_divide } else { :free }, [constants(size)])
   first = wrapped(layers, entries)
   by_name = List.filled(size, wrapped(layers, :variable("k")))
 
-  moving = Formula.let("r", term(:ratio, 0), :variable("r"))
-  rest = [moving, term(:root, 0), term(if rng.chance(0.7) { Op.root } else { :ratio }, 0)]
+  moving = Formula.let("r", term(:dear_divide, 0), :variable("r"))
+  rest = [moving, term(:root, 0), term(if rng.chance(0.7) { Op.root } else { :dear_divide }, 0)]
   match rng.below(3) {
     0 => :let("k", entries, call(:add, [first] + by_name + rest))
     1 => :let("k", entries, call(:add, rest + [first] + by_name))
@@ -78,7 +80,7 @@ data Style { inner: Dressing = :plain, middle: Dressing = :plain, outer: Dressin
 fn step_value(layers: [Layer], style: Style, last: Formula) -> Formula {
   root = call(:root, [dressed(style.inner, last, last)])
   part = dressed(style.middle, wrapped(layers, root), last)
-  dressed(style.outer, call(:add, [part, call(:ratio, [last, :variable("y")])]), last)
+  dressed(style.outer, call(:add, [part, call(:dear_divide, [last, :variable("y")])]), last)
 }
 
 fn draw_dressing(edit rng: Rng) -> Dressing { Dressing.all[rng.below(Dressing.all.size)] }

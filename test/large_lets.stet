@@ -1,28 +1,10 @@
-// Runs `reuses_names` on expressions with very many lets, within the limits of large.stet.
-import subexpr { Options, name_repeats }
-import ./large { Formula, Op, call, describe, expect_lets, nest, term, terms }
-
-fn expect_reused(title: Str, expected: Int, formula: Formula) {
-  options = Options { reuses_names: true }
-  expect_lets(title, expected, () => name_repeats(formula, describe, options))
-}
-
-// Each let's value is `op` of the one before, twice. Written out, the last would be far too large.
-fn chain(stem: Str, op: fn(Int) -> Op, length: Int, take body: Formula) -> Formula {
-  for n in reverse 0..length {
-    last = Formula.variable(if n == 0 { "x" } else { "{stem}{n}" })
-    body = :let("{stem}{n + 1}", call(op(n), [last, last]), body)
-  }
-
-  body
-}
-
-pub fn column(stem: Str, op: fn(Int) -> Op, length: Int = terms) -> Formula {
-  chain(stem, op, length, :variable("{stem}{length}"))
-}
+// Runs `reuses_names` on expressions with very many lets.
+import ./support/formulas { call, chain, column, nest, term }
+import ./support/limits { expect_reused }
+import ./support/operators { Formula, Op, terms }
 
 fn alternating(n: Int) -> Op {
-  if n % 2 == 0 { :add } else { :divide }
+  if n % 2 == 0 { :add } else { :cheap_divide }
 }
 
 fn main() {
@@ -47,7 +29,7 @@ fn main() {
     nest((_, body) => :let("a", :variable("a"), body), aliases),
   )
 
-  for op in [Op.add, :divide] {
+  for op in [Op.add, :cheap_divide] {
     both = call(:add, [column("a", _ => op, terms / 2), column("b", _ => op, terms / 2)])
     expect_reused("a chain in two columns, {op}", terms / 2, both)
   }
@@ -62,7 +44,7 @@ fn main() {
   ])
   expect_reused("a chain that's too long to share", 2 * terms / 5 - 13, both)
 
-  way = List.filled_by(terms / 2, n => Formula.let("a", term(:divide, n), :variable("a")))
+  way = List.filled_by(terms / 2, n => Formula.let("a", term(:cheap_divide, n), :variable("a")))
   expect_reused(
     "many lets that make way",
     terms / 2 + 1,

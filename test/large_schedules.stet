@@ -1,7 +1,9 @@
 // Runs `reuses_names` on pairs of long schedules, in which each step of b is a copy of a's only
 // once an alias has gone from it. That alias comes to light only once the step before has gone.
-import ./large { Formula, Op, call, count_lets, expect_count, total }
-import ./large_reports { cost, expect_ending, reused, step, with_lets }
+import ./support/formulas { call, cost, count_lets, total }
+import ./support/limits { expect_count, reused }
+import ./support/operators { Formula, Op }
+import ./support/schedules { expect_ending, step, with_lets }
 
 type Lets = List<(Text, Formula)>
 

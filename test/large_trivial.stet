@@ -1,6 +1,7 @@
-// Inlines very many trivial names, within the limits of large.stet.
-import ./large { Formula, call, expect_inlined, nest, term, terms }
-import ./large_lets { column }
+// Inlines very many trivial names.
+import ./support/formulas { call, column, nest, term }
+import ./support/limits { expect_inlined }
+import ./support/operators { Formula, terms }
 
 fn main() {
   a = Formula.variable("a")
