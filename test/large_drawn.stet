@@ -1,10 +1,10 @@
 // Draws the shapes of large reports at random, and runs `reuses_names` on each. Every one is large
 // enough that quadratic time or memory would pass the limits.
 import random { Rng }
-import ./support/formulas { call, constants, cost, term, total }
+import ./support/formulas { call, constants, cost, sum, term, total }
 import ./support/limits { reused }
 import ./support/operators { Formula, Op }
-import ./support/schedules { step, with_lets }
+import ./support/schedules { Order, Step, schedules }
 
 data Grown { title: Text, before: Int, after: Int }
 
@@ -59,9 +59,7 @@ fn report_with_table(edit rng: Rng) -> Formula {
 }
 
 // Work that has a binder, and that a step may name without using it.
-fn aside(last: Formula) -> Formula {
-  :apply(:sum_over, ["j"], [last, call(:root, [:variable("j")])])
-}
+fn aside(last: Formula) -> Formula { sum("j", last, call(:root, [:variable("j")])) }
 
 // How a schedule has one part of each step. With `hidden`, it has an unused let for other work.
 type Dressing = plain | named | hidden
@@ -96,21 +94,16 @@ fn draw_style(edit rng: Rng) -> Style {
 // Two schedules have the same steps, in different styles. The second is in the first one's scope,
 // and either follows it or takes turns with it.
 fn report_with_schedules(edit rng: Rng) -> Formula {
-  length = 2000
   layers = draw_layers(edit rng)
   style_a = Style { outer: draw_dressing(edit rng) }
   style_b = draw_style(edit rng)
-  (takes_turns, holds_aside) = (rng.chance(0.5), rng.chance(0.7))
-
-  var lets = List<(Text, Formula)>(), later = List<(Text, Formula)>()
-  for n in 0..length {
-    if holds_aside { lets.push(("h{n}", aside(step("a", n)))) }
-    lets.push(("a{n + 1}", step_value(layers, style_a, step("a", n))))
-    edit of_b = if takes_turns { lets } else { later }
-    of_b.push(("b{n + 1}", step_value(layers, style_b, step("b", n))))
-  }
-
-  with_lets(lets + later, call(:add, [step("a", length), step("b", length)]))
+  order = if rng.chance(0.5) { Order.in_turns } else { :a_first }
+  holds_aside = rng.chance(0.7)
+  schedules(2000, order, (a, b) => Step {
+    h: if holds_aside { aside(a) } else { none },
+    a: step_value(layers, style_a, a),
+    b: step_value(layers, style_b, b),
+  })
 }
 
 fn main() {

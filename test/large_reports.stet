@@ -1,8 +1,8 @@
 // Runs `reuses_names` on large reports with lets of their own.
-import ./support/formulas { call, constants, cost, count_lets }
+import ./support/formulas { call, constants, cost, count_lets, sum }
 import ./support/limits { expect_count, reused }
 import ./support/operators { Formula }
-import ./support/schedules { expect_ending, step, with_lets }
+import ./support/schedules { Step, expect_merged, schedules }
 
 // One column writes out the table that all the others use by name.
 fn try_table(size: Int) {
@@ -17,39 +17,26 @@ fn try_table(size: Int) {
   expect_count(title, 27, cost(named))
 }
 
-fn expect_merged(title: Str, length: Int, step_cost: Int, take lets: List<(Text, Formula)>) {
-  named = reused(title, with_lets(lets, call(:add, [step("a", length), step("b", length)])))
-  expect_count(title, step_cost * length + 1, cost(named))
-  expect_ending(title, named, length)
-}
-
-// The second schedule gives part of each step a name.
+// The second schedule gives part of each step a name. How many of those stay depends on the rounds.
 fn try_named_parts(length: Int) {
-  var lets = List<(Text, Formula)>()
-  for stem in ["a", "b"] {
-    for n in 0..length {
-      root = call(:root, [step(stem, n)])
-      part = if stem == "a" { root } else { Formula.let("v", root, :variable("v")) }
-      lets.push(
-        ("{stem}{n + 1}", call(:add, [part, call(:dear_divide, [step(stem, n), :variable("y")])]))
-      )
-    }
-  }
+  y = Formula.variable("y")
+  formula = schedules(length, :a_first, (a, b) => Step {
+    a: call(:add, [call(:root, [a]), call(:dear_divide, [a, y])]),
+    b: call(:add, [:let("v", call(:root, [b]), :variable("v")), call(:dear_divide, [b, y])]),
+  })
 
-  expect_merged("{length} steps with named parts", length, 15, lets)
+  title = "{length} steps with named parts"
+  expect_merged(title, formula, length, 15 * length + 1, let_count: none)
 }
 
 // The schedules take turns, and each step of the first has an unused let.
 fn try_unused_sums(length: Int) {
-  var lets = List<(Text, Formula)>()
-  for n in 0..length {
-    last = step("a", n)
-    sum = Formula.apply(:sum_over, ["i"], [last, last])
-    lets.push(("a{n + 1}", :let("u", sum, call(:root, [last]))))
-    lets.push(("b{n + 1}", call(:root, [step("b", n)])))
-  }
+  formula = schedules(length, :in_turns, (a, b) => Step {
+    a: :let("u", sum("i", a, a), call(:root, [a])),
+    b: call(:root, [b]),
+  })
 
-  expect_merged("{length} steps with unused sums", length, 11, lets)
+  expect_merged("{length} steps with unused sums", formula, length, 11 * length + 1, 2 * length)
 }
 
 fn main() {

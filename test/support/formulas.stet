@@ -6,6 +6,10 @@ pub fn call(op: Op, take operands: List<Formula>) -> Formula { :apply(op, [], op
 // Work that's like no other, unless it has the same number.
 pub fn term(op: Op, n: Int) -> Formula { call(op, [:variable("x"), call(:number(n), [])]) }
 
+pub fn sum(name: Str, over: Formula, take body: Formula) -> Formula {
+  :apply(:sum_over, [name], [over, body])
+}
+
 pub fn nest(
   step: fn(Int, take Formula) -> Formula,
   take inner: Formula = :variable("x"),
