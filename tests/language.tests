@@ -102,6 +102,10 @@ pub fn describe(op: Op) -> Description {
   }
 }
 
+pub fn with_dear_division(op: Op) -> Description {
+  if op == :divide { Description { ..describe(op), cost: 4 } } else { describe(op) }
+}
+
 const word_bytes = ascii_set_where(c => c is 'a'..='z' | '0'..='9' | '_' | '+' | '*' | '/')
 
 pub fn parse(text: Str) -> Expr<Op> {

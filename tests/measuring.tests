@@ -36,6 +36,16 @@ pub fn count_nodes(expr: Expr<Op>) -> Int { total(expr, _ => 1) }
 
 pub fn count_lets(expr: Expr<Op>) -> Int { total(expr, each => Int(each is :let(_, _, _))) }
 
+// The new names are those that start with the prefix, so none of the input's lets may.
+pub fn count_new_lets(expr: Expr<Op>, prefix: Str = "t") -> Int {
+  total(expr, each => Int(each is :let(name, _, _) and name.starts_with(prefix)))
+}
+
+// Returns what a result costs as it's written, along with its new names.
+pub fn full_cost(expr: Expr<Op>, name_cost: u32, prefix: Str = "t") -> Int {
+  written_cost(expr) + count_new_lets(expr, prefix) * name_cost
+}
+
 pub fn count_operators(expr: Expr<Op>, behavior: Behavior) -> Int {
   total(expr, each => Int(each is :apply(op, _, _) and describe(op).behavior == behavior))
 }

@@ -1,14 +1,9 @@
 // A formula that's hard to name mustn't cost the columns beside it their names.
 import random
-import ../subexpr { Options, name_repeats }
-import ./language { describe, parse, show }
-import ./measuring { written_cost }
-
-fn named(text: Str, options: Options) -> Text { show(name_repeats(parse(text), describe, options)) }
-
-fn full_cost(text: Str, options: Options) -> Int {
-  written_cost(parse(text)) + options.name_cost * text.count("(let t")
-}
+import ../subexpr { Options }
+import ./calling { named }
+import ./language { parse }
+import ./measuring { count_new_lets, full_cost }
 
 // Three roots share the price of passing three effects.
 fn column(n: Int) -> Text {
@@ -23,7 +18,7 @@ test "a column gets its six names beside a formula that the search gives up on" 
   options = Options { name_cost: 2, reuses_names: each(false, true) }
   result = named(each("(list {column(0)} {hard})", "(list {hard} {column(0)})"), options)
   expect ["x0", "y0", "z0"].all(name => result.count("(root {name})") == 1)
-  expect result.count(" (tick) (let t") == 3 and full_cost(result, options) <= 80
+  expect result.count(" (tick) (let t") == 3 and full_cost(parse(result), options.name_cost) <= 80
 }
 
 test "so does each of a thousand columns" {
@@ -31,8 +26,8 @@ test "so does each of a thousand columns" {
   options = Options { name_cost: 2, reuses_names: each(false, true) }
   result =
     named("(list {List.filled_by(1000, n => "(if q {column(n)} 0)").join(" ")} {hard})", options)
-  expect result.count("(let t") == 6000 + named(hard, options).count("(let t")
-  expect full_cost(result, options) <= 47_034
+  expect count_new_lets(parse(result)) == 6000 + count_new_lets(parse(named(hard, options)))
+  expect full_cost(parse(result), options.name_cost) <= 47_034
 }
 
 // Each of these, at its name cost, makes the naming give up in some way.
@@ -83,7 +78,7 @@ test "columns cost the same beside such a formula as they do without it" (
 
     columns.insert(rng.below(4), formula)
     together = named("(list {common} {columns.join(" ")} {common})", options)
-    expect full_cost(together, options)
-      <= apart.sum(text => full_cost(named(text, options), options))
+    expect full_cost(parse(together), name_cost)
+      <= apart.sum(text => full_cost(parse(named(text, options)), name_cost))
   }
 }

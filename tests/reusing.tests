@@ -1,17 +1,14 @@
 // Examples of `reuses_names`. A division costs 4 here, and `tick` stands for a random number.
 import ../core/reading { read_expr }
-import ../subexpr { Description, NameMismatch, Options, inline_names, name_repeats }
-import ./language { Op, describe, parse, show }
-import ./measuring { written_cost }
+import ../subexpr { NameMismatch, Options, name_repeats }
+import ./calling { inlined, named }
+import ./language { describe, parse, show, with_dear_division }
+import ./measuring { full_cost, written_cost }
 import ./paying { names_pay, new_prefix }
-
-fn with_dear_division(op: Op) -> Description {
-  if op == :divide { Description { ..describe(op), cost: 4 } } else { describe(op) }
-}
 
 fn reused(text: Str, name_cost: u32 = 1, lifts_from_conditions: Bool = true) -> Text {
   options = Options { name_cost, lifts_from_conditions, reuses_names: true }
-  show(name_repeats(parse(text), with_dear_division, options))
+  named(text, options, with_dear_division)
 }
 
 fn is_left_alone(text: Str, name_cost: u32 = 1) -> Bool { reused(text, name_cost) == text }
@@ -286,8 +283,7 @@ test "nothing makes way for my let if a new name leaves its value harmless" {
 test "a repeat doesn't spend its savings twice, on the ways before and after my let" {
   first = "(+ (print x) (let p (+ (print y) (rate)) (rate)))"
   text = "(list {first} (* (rate) (rate)) (let q (+ y (rate)) (rate)))"
-  named = reused(text, name_cost: 4)
-  expect written_cost(parse(named)) + 4 * named.count("(let t") <= written_cost(parse(text))
+  expect full_cost(parse(reused(text, name_cost: 4)), 4) <= written_cost(parse(text))
 }
 
 test "nor does it spend them again once the names that made way have moved" {
@@ -296,9 +292,9 @@ test "nor does it spend them again once the names that made way have moved" {
     each(("(/ x)", "(tick) (tick)", u32(1)), ("(root x)", "(tick)", u32(10)))
   held = "(let a (list (tick) (tick) {work}) (list a (let b (+ {work} 1) (+ b {work}))))"
   expr = parse("(list (tick) (list {ticks} {held} (+ {work} 1)) {work})")
-  named = name_repeats(expr, describe, Options { name_cost, reuses_names: true })
+  result = name_repeats(expr, describe, Options { name_cost, reuses_names: true })
   expect written_cost(expr) == if name_cost == 1 { 17 } else { 61 }
-  expect written_cost(named) + name_cost * show(named).count("(let t") <= written_cost(expr)
+  expect full_cost(result, name_cost) <= written_cost(expr)
 }
 
 test "a report with lets in each column ends no dearer than it would with no lets" {
@@ -321,22 +317,22 @@ test "the option can give a dearer result than leaving it off, as README.md show
   expect with_option == "(list (let s (+ a b) (list (print s) (root x) (* s s))) (root x))"
   expect written_cost(parse(with_option)) == 25
 
-  without = show(name_repeats(parse(text), describe))
+  without = named(text)
   expect without
     == "(let t1 (+ a b) (let t2 (print t1) (let t3 (root x) "
       + "(list (list t2 t3 (let s t1 (* s s))) t3))))"
-  expect written_cost(parse(without)) + 3 == 18
+  expect full_cost(parse(without), 1) == 18
 }
 
 test "a named constant hides a repeat outside its scope, until it's inlined" {
   text = "(list (let n 1 (heavy n)) (heavy 1))"
   expect is_left_alone(text)
-  expect reused(show(inline_names(parse(text), describe))) == "(let t1 (heavy 1) (list t1 t1))"
+  expect reused(inlined(text)) == "(let t1 (heavy 1) (list t1 t1))"
 }
 
 test "my name keeps its spelling though it looks like a new one, which passes it over" {
   text = "(let v1 (heavy x) (list (heavy x) (root y) (root y)))"
-  expect show(name_repeats(parse(text), describe, Options { prefix: "v", reuses_names: true }))
+  expect named(text, Options { prefix: "v", reuses_names: true })
     == "(let v1 (heavy x) (let v2 (root y) (list v1 v2 v2)))"
 }
 

@@ -9,12 +9,12 @@ import ../core/writing { write_expr }
 import ../subexpr { Expr, Options, name_repeats }
 import ./chains { like_chains }
 import ./language { Op, describe, parse }
-import ./measuring { count_lets, count_operators, subexpressions, total, written_cost }
+import ./measuring {
+  count_lets, count_new_lets, count_operators, full_cost, subexpressions, total, written_cost,
+}
 import ./paying { has_idle_name, names_pay, new_prefix }
 import ./running { run }
-import ./samples { large_samples, layered_reports, reports, samples }
-
-type NameCost = u32 where it <= 12
+import ./samples { NameCost, large_samples, layered_reports, reports, samples }
 
 fn reused(expr: Expr<Op>, name_cost: u32, lifts_from_conditions: Bool) -> Expr<Op> {
   options = Options { name_cost, lifts_from_conditions, prefix: new_prefix, reuses_names: true }
@@ -203,9 +203,8 @@ test "no let is left short of a copy that it could reach" (seed: u16, cost: Name
 test "new names pay beside my own" (seed: u16, name_cost: NameCost, lifts: Bool) {
   for expr in reports(seed) + layered_reports(seed) + samples(seed) {
     named = reused(expr, name_cost, lifts)
-    new_count = subexpressions(named).count(is_new_let)
-    expect written_cost(named) + new_count * name_cost <= written_cost(expr)
-    expect count_lets(named) - new_count <= count_lets(expr)
+    expect full_cost(named, name_cost, new_prefix) <= written_cost(expr)
+    expect count_lets(named) - count_new_lets(named, new_prefix) <= count_lets(expr)
     expect names_pay(read_expr(named, describe).tree, name_cost, reuses_names: true)
   }
 }
@@ -234,8 +233,7 @@ fn hurried(expr: Expr<Op>, rounds: Int, name_cost: u32) -> Expr<Op> {
   for world in 0..4 { expect run(named, world).outcome == run(expr, world).outcome }
   expect not redoes_held_work(named) and not has_alias(named)
   expect not has_idle_name(read_expr(named, describe).tree, name_cost)
-  new_count = subexpressions(named).count(is_new_let)
-  expect written_cost(named) + new_count * name_cost <= written_cost(expr)
+  expect full_cost(named, name_cost, new_prefix) <= written_cost(expr)
   named
 }
 

@@ -4,6 +4,9 @@ import ../subexpr { Expr }
 import ./language { Op, describe }
 import ./measuring { count_nodes, count_uses }
 
+// The name costs that a random test tries.
+pub type NameCost = u32 where it <= 12
+
 // There are few names, so binders often hide each other, and two are like the package's own.
 const names: List<Text> = ["x", "y", "t1", "x_1"]
 

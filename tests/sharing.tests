@@ -1,9 +1,6 @@
 import ../subexpr { Description, Options, name_repeats }
+import ./calling { named }
 import ./language { Op, describe, parse, show }
-
-fn named(text: Str, options: Options = Options {}) -> Text {
-  show(name_repeats(parse(text), describe, options))
-}
 
 fn is_left_alone(text: Str, options: Options = Options {}) -> Bool { named(text, options) == text }
 

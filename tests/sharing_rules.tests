@@ -5,12 +5,10 @@ import ../core/tree { Tree }
 import ../subexpr { Expr, Options, name_repeats }
 import ./language { Op, describe }
 import ./measuring { count_lets, count_operators, count_uses, is_harmless, parts, subexpressions }
-import ./measuring { written_cost }
+import ./measuring { count_new_lets, full_cost, written_cost }
 import ./paying { names_pay, new_prefix }
 import ./running { run }
-import ./samples { large_samples, layered, samples }
-
-type NameCost = u32 where it <= 12
+import ./samples { NameCost, large_samples, layered, samples }
 
 test "the value, the failure and the effects stay the same" (seed: u16, lifts: Bool) {
   for expr in samples(seed) + large_samples(seed) {
@@ -34,9 +32,10 @@ test "if nothing may leave a condition, a run with no failure does no more work"
 
 test "the names cost no more than they save" (seed: u16, name_cost: NameCost, lifts: Bool) {
   for expr in samples(seed) {
-    named = name_repeats(expr, describe, Options { name_cost, lifts_from_conditions: lifts })
-    name_count = count_lets(named) - count_lets(expr)
-    expect written_cost(named) + name_count * name_cost <= written_cost(expr)
+    options = Options { name_cost, lifts_from_conditions: lifts, prefix: new_prefix }
+    named = name_repeats(expr, describe, options)
+    expect full_cost(named, name_cost, new_prefix) <= written_cost(expr)
+    expect count_lets(named) - count_new_lets(named, new_prefix) <= count_lets(expr)
     expect named == expr or written_cost(named) < written_cost(expr)
   }
 }

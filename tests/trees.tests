@@ -1,6 +1,6 @@
 // Makes trees that are written by hand, for tests of the passes.
 import ../core/reading { Input, read_expr }
-import ../core/tree { Binder, Label, Symbols, Tree }
+import ../core/tree { Binder, Label, Tree }
 import ../subexpr { Expr }
 import ./language { Op, describe, parse }
 

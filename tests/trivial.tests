@@ -1,10 +1,7 @@
 // Examples of inlining trivial names. `f` stands for any harmless operator that costs nothing.
 import ../subexpr { Description, inline_names, name_repeats }
+import ./calling { inlined, is_not_inlined }
 import ./language { Op, describe, parse, show }
-
-fn inlined(text: Str) -> Text { show(inline_names(parse(text), describe)) }
-
-fn is_left_alone(text: Str) -> Bool { inlined(text) == text }
 
 fn with_cost(op: Op, changed: Op, cost: u32) -> Description {
   if op == changed { Description { ..describe(op), cost } } else { describe(op) }
@@ -29,8 +26,8 @@ test "a use may be under a condition or a handler, or in a loop or a function" {
 
 test "a trivial value costs nothing in all" {
   expect inlined("(let p (f row) (+ p p))") == "(+ (f row) (f row))"
-  expect is_left_alone("(let s (+ a b) (+ s s))")
-  expect is_left_alone("(let s (f (heavy a)) (+ s s))")
+  expect is_not_inlined("(let s (+ a b) (+ s s))")
+  expect is_not_inlined("(let s (f (heavy a)) (+ s s))")
   expect inlined_with_cost("(let n 12 (+ n n))", :number(12), 1) == "(let n 12 (+ n n))"
 }
 
@@ -40,7 +37,7 @@ test "it has at most three nodes, once its trivial names are written out" {
   expect inlined("(let a (f 1) (let b (f a) (let c (f b) (list a b c c))))")
     == "(let c (f (f (f 1))) (list (f 1) (f (f 1)) c c))"
   expect inlined("(let a (f 1) (let b (f a x) (+ b b)))") == "(let b (f (f 1) x) (+ b b))"
-  expect is_left_alone("(let a (f x y z) (+ a a))")
+  expect is_not_inlined("(let a (f x y z) (+ a a))")
 }
 
 test "it holds no operator that binds a name" {
@@ -53,14 +50,14 @@ test "it holds no let, but those that go don't count" {
   expect inlined("(let a (f (let b x (let c b c))) (+ a a))") == "(+ (f x) (f x))"
   expect inlined("(let a (let u (heavy x) 1) (+ a a))") == "(+ 1 1)"
   expect inlined("(let a (let u (heavy x) (let v (f u) y)) (+ a a))") == "(+ y y)"
-  expect is_left_alone("(let a (let u (narrow x) 1) (+ a a))")
+  expect is_not_inlined("(let a (let u (narrow x) 1) (+ a a))")
 }
 
 test "a value that can fail or has effects isn't trivial, even if it costs nothing" {
-  expect is_left_alone("(let a (narrow x) (if c a 0))")
-  expect is_left_alone("(let a (narrow x) (rescue a a))")
-  expect is_left_alone("(let a (f (narrow x)) (list (tick) a a))")
-  expect is_left_alone("(let a (narrow x) (+ a a))")
+  expect is_not_inlined("(let a (narrow x) (if c a 0))")
+  expect is_not_inlined("(let a (narrow x) (rescue a a))")
+  expect is_not_inlined("(let a (f (narrow x)) (list (tick) a a))")
+  expect is_not_inlined("(let a (narrow x) (+ a a))")
   expect inlined("(let a (narrow x) (+ a 1))") == "(+ (narrow x) 1)"
 
   text = each("(let a (tick) (+ a a))", "(let a (tick) (sum [i] n a))", "(let a (tick) 1)")

@@ -1,117 +1,116 @@
 // Examples of which names pay. A division costs 4 here.
 import random
 import ../subexpr { Description, Options, name_repeats }
-import ./language { Op, describe, parse, show }
+import ./calling { named }
+import ./language { Op, describe, parse, show, with_dear_division }
+import ./measuring { count_new_lets }
 
-fn with_dear_division(op: Op) -> Description {
-  if op == :divide { Description { ..describe(op), cost: 4 } } else { describe(op) }
-}
-
-fn named(text: Str, name_cost: u32 = 1) -> Text {
-  show(name_repeats(parse(text), with_dear_division, Options { name_cost }))
+fn weighed(text: Str, name_cost: u32 = 1) -> Text {
+  named(text, Options { name_cost }, with_dear_division)
 }
 
 test "a name goes if the names inside it leave it saving less than it costs" {
-  expect named("(list (+ (heavy x) 1) (+ (heavy x) 1) (heavy x))", name_cost: 3)
+  expect weighed("(list (+ (heavy x) 1) (+ (heavy x) 1) (heavy x))", name_cost: 3)
     == "(let t1 (heavy x) (list (+ t1 1) (+ t1 1) t1))"
 }
 
 test "a name goes if they leave it saving nothing, and stays if it still pays" {
-  expect named("(+ (+ (f (root x)) (f (root x))) (root x))")
+  expect weighed("(+ (+ (f (root x)) (f (root x))) (root x))")
     == "(let t1 (root x) (+ (+ (f t1) (f t1)) t1))"
-  expect named("(+ (+ (heavy (root x)) (heavy (root x))) (root x))")
+  expect weighed("(+ (+ (heavy (root x)) (heavy (root x))) (root x))")
     == "(let t1 (root x) (+ (let t2 (heavy t1) (+ t2 t2)) t1))"
 }
 
 test "a name goes if a larger repeat takes over its uses" {
-  expect named("(list (+ a b) (heavy (+ a b)) (heavy (+ a b)))", name_cost: 2)
+  expect weighed("(list (+ a b) (heavy (+ a b)) (heavy (+ a b)))", name_cost: 2)
     == "(let t1 (heavy (+ a b)) (list (+ a b) t1 t1))"
 }
 
 test "when a name goes, one that was inside its value serves all the copies" {
   part = "(f (list (+ a b) (+ a b) (+ a b) (+ a b)))"
-  expect named("(list {part} {part})", name_cost: 3)
+  expect weighed("(list {part} {part})", name_cost: 3)
     == "(let t1 (+ a b) (list (f (list t1 t1 t1 t1)) (f (list t1 t1 t1 t1))))"
 }
 
 test "of a chain of repeats, those stay that pay between the others" {
   (one, two) = ("(+ (heavy x) 1)", "(+ (+ (heavy x) 1) 2)")
-  expect named("(list (+ {two} 3) (+ {two} 3) {two} {one} (heavy x))", name_cost: 3)
+  expect weighed("(list (+ {two} 3) (+ {two} 3) {two} {one} (heavy x))", name_cost: 3)
     == "(let t1 (heavy x) (let t2 (+ t1 1) (list (+ (+ t2 2) 3) (+ (+ t2 2) 3) (+ t2 2) t2 t1)))"
 }
 
 test "the names that made way for a name go with it" {
   text = "(list (/ c d) (/ (heavy x) y) (/ (heavy x) y) (heavy x))"
-  expect named(text, name_cost: 2)
+  expect weighed(text, name_cost: 2)
     == "(let t1 (/ c d) (let t2 (heavy x) (let t3 (/ t2 y) (list t1 t3 t3 t2))))"
 
   // The repeated division pays for its own name but not for the way, and then not even for that.
-  expect named(text, name_cost: each(3, 5))
+  expect weighed(text, name_cost: each(3, 5))
     == "(let t1 (heavy x) (list (/ c d) (/ t1 y) (/ t1 y) t1))"
 }
 
 test "a name that was bound higher for one that goes comes down again" {
   ratio = "(/ (heavy y) b)"
-  expect named("(list (list (root x) (root x) {ratio}) {ratio} (heavy y))", name_cost: 5)
+  expect weighed("(list (list (root x) (root x) {ratio}) {ratio} (heavy y))", name_cost: 5)
     == "(let t1 (heavy y) (list (let t2 (root x) (list t2 t2 (/ t1 b))) (/ t1 b) t1))"
 }
 
 test "the total is judged as it's written too" {
   // With a name for the outer repeat as well, six names would cost 24 and be written as saving 18.
   (way, ratio) = ("(/ 1 d) (/ 2 d) (/ 3 d) (/ 4 d)", "(/ (root x) y)")
-  expect named("(list {way} {ratio} {ratio} {ratio} (root x))", name_cost: 4)
+  expect weighed("(list {way} {ratio} {ratio} {ratio} (root x))", name_cost: 4)
     == "(let t1 (/ 1 d) (let t2 (/ 2 d) (let t3 (/ 3 d) (let t4 (/ 4 d) (let t5 (root x) "
       + "(list t1 t2 t3 t4 (/ t5 y) (/ t5 y) (/ t5 y) t5))))))"
 }
 
 test "work makes way for a repeat that holds a copy of it, and what's between them needn't" {
-  expect named("(list (narrow x) (/ c d) (heavy (narrow x)) (heavy (narrow x)))")
+  expect weighed("(list (narrow x) (/ c d) (heavy (narrow x)) (heavy (narrow x)))")
     == "(let t1 (narrow x) (let t2 (heavy t1) (list t1 (/ c d) t2 t2)))"
 }
 
 test "a repeat goes if it leaves a name that it needs neither paying nor making way" {
-  expect named("(list (/ a b) (if c (heavy (/ a b)) (heavy (/ a b))))", name_cost: 4)
+  expect weighed("(list (/ a b) (if c (heavy (/ a b)) (heavy (/ a b))))", name_cost: 4)
     == "(let t1 (/ a b) (list t1 (let t2 (heavy t1) (if c t2 t2))))"
-  expect named("(list (/ a b) (if c (heavy (/ a b)) (heavy (/ a b))))", name_cost: 5)
+  expect weighed("(list (/ a b) (if c (heavy (/ a b)) (heavy (/ a b))))", name_cost: 5)
     == "(let t1 (/ a b) (list t1 (if c (heavy t1) (heavy t1))))"
 }
 
 test "my own lets stay, whatever they save" {
-  expect named("(let y (f x) (let z y 1))", name_cost: 3) == "(let y (f x) (let z y 1))"
+  expect weighed("(let y (f x) (let z y 1))", name_cost: 3) == "(let y (f x) (let z y 1))"
 }
 
 test "effects make way at the same price, and each has a name of its own" {
   text = "(list (tick) (tick) (root x) (root x))"
-  expect named(text) == "(let t1 (tick) (let t2 (tick) (let t3 (root x) (list t1 t2 t3 t3))))"
-  expect named(text, name_cost: 4) == text
-  expect named("(list (tick) (root x) (tick) (root x) (tick))")
+  expect weighed(text) == "(let t1 (tick) (let t2 (tick) (let t3 (root x) (list t1 t2 t3 t3))))"
+  expect weighed(text, name_cost: 4) == text
+  expect weighed("(list (tick) (root x) (tick) (root x) (tick))")
     == "(let t1 (tick) (let t2 (root x) (list t1 t2 (tick) t2 (tick))))"
 }
 
 test "an effect takes its condition, loop or handler along" {
   guarded = each("(if c (tick) 0)", "(sum [i] n (print i))", "(rescue (tick) 0)")
-  expect named("(list {guarded} (root x) (root x))")
+  expect weighed("(list {guarded} (root x) (root x))")
     == "(let t1 {guarded} (let t2 (root x) (list t1 t2 t2)))"
 }
 
 test "an effect stays with a binder that it needs" {
   text = "(+ (let y 1 (+ (print y) (root x))) (root x))"
-  expect named(text) == text
+  expect weighed(text) == text
 }
 
 test "an effect gets no name unless a repeat has to pass it" {
-  expect named("(list (tick) (heavy x) (heavy x))") == "(let t1 (heavy x) (list (tick) t1 t1))"
-  expect named("(list (root x) (tick) (root x))") == "(let t1 (root x) (list t1 (tick) t1))"
-  expect named("(list (tick) (+ (root x) (root x)))") == "(list (tick) (let t1 (root x) (+ t1 t1)))"
+  expect weighed("(list (tick) (heavy x) (heavy x))") == "(let t1 (heavy x) (list (tick) t1 t1))"
+  expect weighed("(list (root x) (tick) (root x))") == "(let t1 (root x) (list t1 (tick) t1))"
+  expect weighed("(list (tick) (+ (root x) (root x)))")
+    == "(list (tick) (let t1 (root x) (+ t1 t1)))"
 
   // The sum is no longer in the way once the effect has left it.
-  expect named("(list (+ (tick) (root x)) (root y) (root x) (root y))")
+  expect weighed("(list (+ (tick) (root x)) (root y) (root x) (root y))")
     == "(let t1 (tick) (let t2 (root x) (let t3 (root y) (list (+ t1 t2) t3 t2 t3))))"
 }
 
 test "where a repeat and one inside it can't both have names, the one that saves more does" {
   (roots, sum) = ("(root (rate)) (root (rate)) (root (rate))", "(+ 1 (/ (rate) 6))")
-  expect named("(list {roots} (rate) {sum} {sum})", name_cost: 5)
+  expect weighed("(list {roots} (rate) {sum} {sum})", name_cost: 5)
     == "(let t1 (root (rate)) (list t1 t1 t1 (rate) {sum} {sum}))"
 }
 
@@ -135,7 +134,7 @@ test "work isn't taken for a copy because a new let has made it look like mine" 
   risk = "(switch [i j] x y y)"
   mine = "(switch [y y] {risk} (let v {risk} (list v v v)) {risk})"
   plain = "(switch [y y] {risk} (list {risk} {risk} {risk}) {risk})"
-  expect named("(list (let u {risk} u) {mine} (list {plain} (let w {risk} w)))") succeeds
+  expect weighed("(list (let u {risk} u) {mine} (list {plain} (let w {risk} w)))") succeeds
 }
 
 test "a repeat that saves twice its cost gets a name, though the one around it can't" {
@@ -161,19 +160,21 @@ test "a hundred repeats split the price of ten divisions, which one can't pay al
   lets =
     series(110, n => if n <= 10 { "(let t{n} (/ a{n} b)" } else { "(let t{n} (root x{n - 10})" })
   uses = series(110, n => if n <= 10 { "t{n}" } else { "t{n} t{n}" })
-  expect named("(list {divisions(10)} {roots_twice(100)})")
+  expect weighed("(list {divisions(10)} {roots_twice(100)})")
     == "{lets} (list {uses}){")".repeat(110)}"
 
   alone = "(list {divisions(10)} {roots_twice(1)})"
-  expect named(alone) == alone
+  expect weighed(alone) == alone
 }
 
 test "once the way is paid for, a repeat that needs only its own name is shared too" {
-  expect named("(list (/ c d) (/ a b) (+ 1 (/ a b)) (root x) (root x) (root x))", name_cost: 3)
+  expect weighed("(list (/ c d) (/ a b) (+ 1 (/ a b)) (root x) (root x) (root x))", name_cost: 3)
     == "(let t1 (/ c d) (let t2 (/ a b) (let t3 (root x) (list t1 t2 (+ 1 t2) t3 t3 t3))))"
 }
 
-fn name_count(text: Str, name_cost: u32 = 1) -> Int { named(text, name_cost).count("(let t") }
+fn name_count(text: Str, name_cost: u32 = 1) -> Int {
+  count_new_lets(parse(weighed(text, name_cost)))
+}
 
 test "a group stops where the rest of the way is too dear" {
   far = "{series(30, n => "(/ {n} d)")} (root y) (root y)"
@@ -231,9 +232,9 @@ test "repeats behind the same work are shared exactly if they cover it" (
 
 test "work that's moved aside lends its name to its copies, even if it wouldn't pay alone" {
   text = "(list (/ c d) (/ a b) (+ 1 (/ a b)) (root x) (root x) (root x))"
-  expect named(text, name_cost: 5)
+  expect weighed(text, name_cost: 5)
     == "(let t1 (/ c d) (let t2 (/ a b) (let t3 (root x) (list t1 t2 (+ 1 t2) t3 t3 t3))))"
-  expect named("(list (narrow x) (/ (narrow x) y) (root x) (root x))")
+  expect weighed("(list (narrow x) (/ (narrow x) y) (root x) (root x))")
     == "(let t1 (narrow x) (let t2 (/ t1 y) (let t3 (root x) (list t1 t2 t3 t3))))"
 }
 
@@ -252,13 +253,13 @@ test "a long chain of groups that fail in turn doesn't take other repeats with i
 }
 
 test "a name makes way from inside an earlier operand too" {
-  expect named("(list (+ 1 (/ a b)) (root (/ a b)) (root (/ a b)))", name_cost: 5)
+  expect weighed("(list (+ 1 (/ a b)) (root (/ a b)) (root (/ a b)))", name_cost: 5)
     == "(let t1 (/ a b) (let t2 (root t1) (list (+ 1 t1) t2 t2)))"
 }
 
 test "nothing makes way for a name that only makes way itself" {
   (first, second) = ("(heavy (rate))", "(heavy (+ 1 (rate)))")
-  expect named(
+  expect weighed(
     "(list (/ c d) (list (rate) {first} {first}) (list {second} {second}))",
     name_cost: 5,
   )
@@ -267,7 +268,7 @@ test "nothing makes way for a name that only makes way itself" {
 }
 
 test "a name that turns out harmless doesn't hold up a repeat, though it's tied to a binder" {
-  expect named(
+  expect weighed(
     "(list (let y 1 (list (list (heavy (rate)) y (heavy (rate))) (root x))) (rate) (root x))"
   )
     == "(let t1 (rate) (let t2 (root x) "
