@@ -24,12 +24,23 @@ pub fn share(tree: Tree, options: Options) -> Tree {
 }
 
 // Nearly every expression settles within three tries. But each name that goes can be the undoing of
-// another, so the later tries are ever more cautious, to keep the time close to linear. The last
-// two steps lose names that had paid, so they leave alone what has nothing to do with the trouble.
+// another, so the later tries are ever more cautious, to keep the time close to linear.
+
+// Only these tries look for new groups. So one is missed if its repeats' earlier copies were out of
+// reach that many times over.
 const tries_on_credit = 4
+
+// After these, only a repeat that has paid before may get a name for its own sake.
 const tries_that_add = 6
+
+// These two steps lose names that had paid. After the first, each repeat has to pay alone, and
+// after the second it gets no name unless top_up adds one. They reach only the names that fail, and
+// those that are tied to one by being inside a repeat or sharing a way.
 const tries_in_groups = 8
 const tries_before_giving_up = 12
+
+// If the last try failed too, only top_up would add names. No input that we know needs more
+// than 13.
 const max_tries = 16
 
 // Searches until it has a naming in which every name earns its keep, as one with no names does.
